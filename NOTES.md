@@ -1,0 +1,15 @@
+# Notes
+
+## Open questions about the spec
+- **Is a combination that has a value and is exempt counted as filled, or as exempt?** As exempt, so that values nobody asked for can't make a table look complete. The value is kept and can be read, and it counts as filled once no exemption covers it.
+- **Does an exemption cover keys that are added later?** Yes, unless it names the list's keys with `only`. "The logo needs no translation" still holds for the next language.
+- **How few is "a few blocks"?** Finding the fewest is NP-hard, so a summary is small, but not always the smallest. It's never cut short: scattered gaps take as many blocks as they need.
+
+## Rules that must always hold
+1. Filled, missing and exempt add up to the whole of any slice. Each combination is counted once, however many exemptions cover it.
+2. A gap summary shows me every missing combination, and nothing else.
+3. No combination is in two blocks of a summary.
+4. Retiring a key loses nothing, and restoring it brings back its values.
+5. A key that I add is owed its values at once, apart from those that I've exempted.
+6. A call that's refused changes nothing.
+7. Counting and summarizing never go through the missing combinations one by one.
