@@ -1,0 +1,40 @@
+fn translations() -> Table<Text> {
+  var texts = Table<Text>.new(["message", "language"])
+  texts.add_keys("message", ["hello", "bye", "logo"])
+  texts.add_keys("language", ["en", "fr"])
+  texts
+}
+
+test "a table needs lists with different names" {
+  expect Table<Int>.new([]) fails :no_lists
+  expect Table<Int>.new(["week", "store", "week"]) fails :repeated_list("week")
+  expect translations().list_names() == ["message", "language"]
+}
+
+test "a list keeps its keys in order, and has none twice" {
+  var texts = translations()
+  texts.add_keys("language", ["de", "en", "de"])
+  expect texts.keys("language") == ["en", "fr", "de"]
+  expect texts.add_keys("tongue", ["es"]) fails :unknown_list("tongue")
+}
+
+test "a value can be stored, replaced and removed" {
+  var texts = translations()
+  expect texts.put(["hello", "fr"], "Salut") is none
+  expect texts.put(["hello", "fr"], "Bonjour") == "Salut"
+  expect texts.get(["hello", "fr"]) == "Bonjour" and texts.get(["hello", "en"]) is none
+  expect texts.entries() == [Entry<Text> { combination: ["hello", "fr"], value: "Bonjour" }]
+  expect texts.remove(["hello", "fr"]) == "Bonjour"
+  expect texts.remove(["hello", "fr"]) is none and texts.get(["hello", "fr"]) is none
+}
+
+test "a combination needs one known key from each list, in order" {
+  var texts = translations()
+  expect texts.put(["hello"], "?") fails :wrong_key_count(KeyCount { expected: 2, given: 1 })
+  expect texts.put(["fr", "hello"], "?") fails :unknown_key(ListKey { list: "message", key: "fr" })
+  expect texts.get(["hello"]) is none and texts.get(["hello", "xx"]) is none
+  expect texts.entries().is_empty()
+}
+
+expect "{Problem.unknown_key(ListKey { list: "week", key: "54" })}"
+  == `the list "week" has no key "54"`

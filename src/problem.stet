@@ -1,0 +1,25 @@
+// The reasons why a table refuses a call.
+
+pub data ListKey { list: Text, key: Text }
+
+pub type Problem =
+  | no_lists
+  | repeated_list(Text)
+  | unknown_list(Text)
+  | unknown_key(ListKey)
+  | wrong_key_count(KeyCount)
+
+pub data KeyCount { expected: Size, given: Size }
+
+pub Problem is Shown {
+  fn text(self) -> Text {
+    match self {
+      :no_lists => "a table needs at least one list"
+      :repeated_list(list) => "two lists are named \"{list}\""
+      :unknown_list(list) => "there is no list named \"{list}\""
+      :unknown_key(named) => "the list \"{named.list}\" has no key \"{named.key}\""
+      :wrong_key_count(count) =>
+        "a combination needs {count.expected.with_noun("key", "keys")}, but got {count.given}"
+    }
+  }
+}
