@@ -13,3 +13,7 @@
 5. A key that I add is owed its values at once, apart from those that I've exempted.
 6. A call that's refused changes nothing.
 7. Counting and summarizing never go through the missing combinations one by one.
+
+## Other rules
+- Adding a key that's in use, retiring one that's retired or restoring one that's in use does nothing, and isn't refused.
+- Keys and names are compared byte for byte, so "en" and "EN" are different keys.

@@ -34,14 +34,34 @@ pub fn Table.new(list_names: [Text]) -> Table<V> fails Problem {
 
 pub fn Table.list_names(self) -> List<Text> { @lists.map(list => list.name) }
 
-// Adds keys to the end of a list. A key that the list already has is left as it is.
+// Adds keys to the end of a list. A key that's already in use is left as it is, and a retired one
+// is refused.
 pub fn Table.add_keys(edit self, list: Str, keys: [Text]) fails Problem {
   axis = @axis_of(list)
-  for key in keys { @lists[axis].add(key) }
+  @lists[axis].add(keys)
 }
 
-// Returns a list's keys, in the order that they were added.
-pub fn Table.keys(self, list: Str) -> List<Text> fails Problem { @lists[@axis_of(list)].names() }
+// Takes a key out of use, and sets its values aside. They can't be read by `get` or changed until
+// it's restored.
+pub fn Table.retire(edit self, list: Str, key: Str) fails Problem {
+  axis = @axis_of(list)
+  @lists[axis].set_state(key, :retired)
+}
+
+// Puts a key back in use, in its old place and with its values.
+pub fn Table.restore(edit self, list: Str, key: Str) fails Problem {
+  axis = @axis_of(list)
+  @lists[axis].set_state(key, :in_use)
+}
+
+// Returns a list's keys that are in use, in the order that they were added.
+pub fn Table.keys(self, list: Str) -> List<Text> fails Problem {
+  @lists[@axis_of(list)].keys_that_are(:in_use)
+}
+
+pub fn Table.retired_keys(self, list: Str) -> List<Text> fails Problem {
+  @lists[@axis_of(list)].keys_that_are(:retired)
+}
 
 // Stores a value, and returns the one that it replaces.
 pub fn Table.put(edit self, combination: [Text], take value: V) -> ignorable V? fails Problem {
@@ -53,15 +73,30 @@ pub fn Table.remove(edit self, combination: [Text]) -> ignorable V? fails Proble
   @values.swap_remove(@cell_of(combination))
 }
 
-// Returns none if the combination has no value, or isn't in the table.
+// Returns none if the combination has no value, has a retired key, or isn't in the table.
 pub fn Table.get(self, combination: [Text]) -> read V? {
   cell = @cell_of(combination) catch _ { return none }
   @values.get(cell)
 }
 
-// Returns a copy of each value with its combination, in no particular order.
+// Returns a copy of each value whose keys are all in use, in no particular order.
 pub fn Table.entries<V: Owned + Copy>(self) -> List<Entry<V>> {
-  @values.map((cell, value) => Entry { combination: @combination_of(cell), value })
+  @entries_where(cell => @is_in_use(cell))
+}
+
+// Returns a copy of each value that has a retired key, in no particular order.
+pub fn Table.set_aside<V: Owned + Copy>(self) -> List<Entry<V>> {
+  @entries_where(cell => not @is_in_use(cell))
+}
+
+fn Table.entries_where<V: Owned + Copy>(self, is_wanted: fn(Cell) -> Bool) -> List<Entry<V>> {
+  @values.filter_map((cell, value) => {
+    if is_wanted(cell) { Entry { combination: @combination_of(cell), value } } else { none }
+  })
+}
+
+fn Table.is_in_use(self, cell: [Int]) -> Bool {
+  every axis, list in @lists { list.is_in_use(cell[axis]) }
 }
 
 fn Table.axis_of(self, list: Str) -> Int fails Problem {
@@ -74,7 +109,7 @@ fn Table.cell_of(self, combination: [Text]) -> Cell fails Problem {
   }
 
   var cell = Cell()
-  for axis, list in @lists { cell.push(list.id_of(combination[axis])) }
+  for axis, list in @lists { cell.push(list.id_in_use(combination[axis])) }
   cell
 }
 

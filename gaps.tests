@@ -38,3 +38,38 @@ test "a combination needs one known key from each list, in order" {
 
 expect "{Problem.unknown_key(ListKey { list: "week", key: "54" })}"
   == `the list "week" has no key "54"`
+
+test "a retired key's values are set aside until it's restored" {
+  var texts = translations()
+  texts.put(["hello", "en"], "Hello")
+  texts.retire("language", "en")
+  expect texts.keys("language") == ["fr"] and texts.retired_keys("language") == ["en"]
+  expect texts.get(["hello", "en"]) is none and texts.entries().is_empty()
+  expect texts.set_aside() == [Entry<Text> { combination: ["hello", "en"], value: "Hello" }]
+
+  texts.restore("language", "en")
+  expect texts.keys("language") == ["en", "fr"]
+  expect texts.get(["hello", "en"]) == "Hello" and texts.set_aside().is_empty()
+}
+
+test "a value with two retired keys comes back when both are restored" {
+  var texts = translations()
+  texts.put(["hello", "en"], "Hello")
+  texts.retire("language", "en")
+  texts.retire("message", "hello")
+  texts.restore("language", "en")
+  expect texts.get(["hello", "en"]) is none
+  texts.restore("message", "hello")
+  expect texts.get(["hello", "en"]) == "Hello"
+}
+
+test "a retired key can't be written to or added again" {
+  var texts = translations()
+  texts.retire("language", "en")
+  english = ListKey { list: "language", key: "en" }
+  expect texts.put(["hello", "en"], "Hi") fails :retired_key(english)
+  expect texts.remove(["hello", "en"]) fails :retired_key(english)
+  expect texts.add_keys("language", ["de", "en"]) fails :retired_key(english)
+  expect texts.keys("language") == ["fr"]
+  expect texts.restore("language", "de") fails :unknown_key(_)
+}

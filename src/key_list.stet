@@ -1,19 +1,41 @@
-// One of a table's lists of keys. A key's id is its position in the list, and never changes.
+// One of a table's lists of keys. A key's id is its position in the list. A retired key keeps its
+// position, so an id never changes, and is never given to another key.
 
 import ./problem { ListKey, Problem }
 
-pub type KeyList { pub readonly name: Text, keys: Set<Text> }
+pub type KeyState = in_use | retired
 
-pub fn KeyList.new(name: Str) -> KeyList { KeyList { name, keys: Set() } }
+pub type KeyList { pub readonly name: Text, keys: Map<Text, KeyState> }
 
-pub fn KeyList.add(edit self, key: Str) { @keys.add(key) }
+pub fn KeyList.new(name: Str) -> KeyList { KeyList { name, keys: Map() } }
 
-pub fn KeyList.find(self, key: Str) -> Int? { @keys.position(key) }
+pub fn KeyList.add(edit self, keys: [Text]) fails Problem {
+  // Whether a retired key's old values come back is for the caller to say, by restoring it.
+  if keys.first_where(key => @keys.get(key) == :retired) is some(key) {
+    fail :retired_key(ListKey { list: @name, key })
+  }
+
+  for key in keys { @keys[key] = :in_use }
+}
+
+pub fn KeyList.set_state(edit self, key: Str, state: KeyState) fails Problem {
+  @keys.value_at(@id_of(key)) = state
+}
 
 pub fn KeyList.id_of(self, key: Str) -> Int fails Problem {
-  @find(key) else fail :unknown_key(ListKey { list: @name, key })
+  @keys.position(key) else fail :unknown_key(ListKey { list: @name, key })
 }
+
+pub fn KeyList.id_in_use(self, key: Str) -> Int fails Problem {
+  id = @id_of(key)
+  if not @is_in_use(id) { fail :retired_key(ListKey { list: @name, key }) }
+  id
+}
+
+pub fn KeyList.is_in_use(self, id: Int) -> Bool { @keys.value_at(id) == :in_use }
 
 pub fn KeyList.key_at(self, id: Int) -> Str { @keys.key_at(id) }
 
-pub fn KeyList.names(self) -> List<Text> { @keys.keys() }
+pub fn KeyList.keys_that_are(self, wanted: KeyState) -> List<Text> {
+  @keys.filter_map((key, state) => if state == wanted { copy key } else { none })
+}

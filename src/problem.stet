@@ -7,6 +7,7 @@ pub type Problem =
   | repeated_list(Text)
   | unknown_list(Text)
   | unknown_key(ListKey)
+  | retired_key(ListKey)
   | wrong_key_count(KeyCount)
 
 pub data KeyCount { expected: Size, given: Size }
@@ -18,6 +19,7 @@ pub Problem is Shown {
       :repeated_list(list) => "two lists are named \"{list}\""
       :unknown_list(list) => "there is no list named \"{list}\""
       :unknown_key(named) => "the list \"{named.list}\" has no key \"{named.key}\""
+      :retired_key(named) => "the key \"{named.key}\" of the list \"{named.list}\" is retired"
       :wrong_key_count(count) =>
         "a combination needs {count.expected.with_noun("key", "keys")}, but got {count.given}"
     }
