@@ -1,0 +1,32 @@
+type Small = Int where 0 <= it <= 12
+
+fn set_of(pairs: [(Small, Small)]) -> RunSet {
+  RunSet(pairs.map(((start, end)) => Run { start, end }))
+}
+
+fn numbers_where(is_member: fn(Int) -> Bool) -> List<Size> {
+  List.filled_by(14, number => Size(number)).filter(number => is_member(number))
+}
+
+test "runs that touch or overlap are joined" {
+  expect set_of([(5, 7), (0, 2), (9, 9), (2, 3), (4, 8)]).runs
+    == [Run { start: 0, end: 3 }, Run { start: 4, end: 8 }]
+}
+
+test "a set has the numbers of its runs, in one form" (pairs: List<(Small, Small)>) {
+  set = set_of(pairs)
+  expected = numbers_where(number => pairs.any(((start, end)) => start <= number < end))
+  expect set.numbers() == expected and set.size() == expected.size
+  expect numbers_where(number => set.has(number)) == expected
+  expect set == RunSet.of(expected)
+}
+
+test "a complement has the other numbers" (pairs: List<(Small, Small)>, end: Small) {
+  set = set_of(pairs)
+  expect set.complement(end).numbers() == numbers_where(n => n < end and not set.has(n))
+}
+
+test "one set can be taken from another" (kept: List<(Small, Small)>, taken: List<(Small, Small)>) {
+  (a, b) = (set_of(kept), set_of(taken))
+  expect a.without(b).numbers() == numbers_where(n => a.has(n) and not b.has(n))
+}
