@@ -6,19 +6,38 @@
 
 pub module
 
-import ./src/key_list { KeyList }
+import ./src/key_list { KeyList, axis_of }
 import ./src/problem
+import ./src/region { Cell, Region }
+import ./src/selection { region_of }
 
 pub type Problem = problem.Problem
 pub type ListKey = problem.ListKey
 pub type KeyCount = problem.KeyCount
+pub type Selection = selection.Selection
+pub type Condition = selection.Condition
+pub type ConditionKind = selection.ConditionKind
 
-// A combination's key ids.
-type Cell = List<Int>
+// Values and exemptions refer to keys by id, and stay where they are when a key is retired.
+pub type Table<V: Owned> { lists: List<KeyList>, values: Map<Cell, V>, exempted: List<Exempted> }
 
-pub type Table<V: Owned> { lists: List<KeyList>, values: Map<Cell, V> }
+type Exempted { exemption: Exemption, region: Region }
+
+pub data Exemption { reason: Text, selection: Selection }
+
+// A combination that's exempt isn't `filled`, even if it has a value.
+pub type Status = filled | missing | exempt
 
 pub data Entry<V: Owned> { combination: List<Text>, value: V }
+
+// Selects every combination.
+pub fn everything() -> Selection { Selection {} }
+
+// Selects the combinations that have one of these keys.
+pub fn only(list: Str, keys: [Text]) -> Selection { everything().only(list, keys) }
+
+// Selects the combinations that have none of these keys.
+pub fn except(list: Str, keys: [Text]) -> Selection { everything().except(list, keys) }
 
 // Makes a table whose lists have these names, and no keys yet.
 pub fn Table.new(list_names: [Text]) -> Table<V> fails Problem {
@@ -29,7 +48,7 @@ pub fn Table.new(list_names: [Text]) -> Table<V> fails Problem {
     if not seen.add(name) { fail :repeated_list(name) }
   }
 
-  Table { lists: list_names.map(name => KeyList.new(name)), values: Map() }
+  Table { lists: list_names.map(name => KeyList.new(name)), values: Map(), exempted: [] }
 }
 
 pub fn Table.list_names(self) -> List<Text> { @lists.map(list => list.name) }
@@ -37,30 +56,30 @@ pub fn Table.list_names(self) -> List<Text> { @lists.map(list => list.name) }
 // Adds keys to the end of a list. A key that's already in use is left as it is, and a retired one
 // is refused.
 pub fn Table.add_keys(edit self, list: Str, keys: [Text]) fails Problem {
-  axis = @axis_of(list)
+  axis = axis_of(@lists, list)
   @lists[axis].add(keys)
 }
 
 // Takes a key out of use, and sets its values aside. They can't be read by `get` or changed until
 // it's restored.
 pub fn Table.retire(edit self, list: Str, key: Str) fails Problem {
-  axis = @axis_of(list)
+  axis = axis_of(@lists, list)
   @lists[axis].set_state(key, :retired)
 }
 
 // Puts a key back in use, in its old place and with its values.
 pub fn Table.restore(edit self, list: Str, key: Str) fails Problem {
-  axis = @axis_of(list)
+  axis = axis_of(@lists, list)
   @lists[axis].set_state(key, :in_use)
 }
 
 // Returns a list's keys that are in use, in the order that they were added.
 pub fn Table.keys(self, list: Str) -> List<Text> fails Problem {
-  @lists[@axis_of(list)].keys_that_are(:in_use)
+  @lists[axis_of(@lists, list)].keys_that_are(:in_use)
 }
 
 pub fn Table.retired_keys(self, list: Str) -> List<Text> fails Problem {
-  @lists[@axis_of(list)].keys_that_are(:retired)
+  @lists[axis_of(@lists, list)].keys_that_are(:retired)
 }
 
 // Stores a value, and returns the one that it replaces.
@@ -89,18 +108,37 @@ pub fn Table.set_aside<V: Owned + Copy>(self) -> List<Entry<V>> {
   @entries_where(cell => not @is_in_use(cell))
 }
 
+// Stops expecting values for the selected combinations. Exemptions may overlap, and may share a
+// reason.
+pub fn Table.exempt(edit self, reason: Str, take selected: Selection) fails Problem {
+  region = region_of(selected, @lists)
+  @exempted.push(Exempted { exemption: Exemption { reason, selection: selected }, region })
+}
+
+// Removes the exemptions that have this reason, and returns how many there were.
+pub fn Table.lift_exemptions(edit self, reason: Str) -> ignorable Int {
+  size_before = @exempted.size
+  @exempted.retain(each => each.exemption.reason != reason)
+  size_before - @exempted.size
+}
+
+// Returns the exemptions, in the order that they were made.
+pub fn Table.exemptions(self) -> List<Exemption> { @exempted.map(each => each.exemption) }
+
+pub fn Table.status(self, combination: [Text]) -> Status fails Problem {
+  cell = @cell_of(combination)
+  if @exempted.any(each => each.region.has(cell)) { return :exempt }
+  if @values.has(cell) { :filled } else { :missing }
+}
+
 fn Table.entries_where<V: Owned + Copy>(self, is_wanted: fn(Cell) -> Bool) -> List<Entry<V>> {
   @values.filter_map((cell, value) => {
     if is_wanted(cell) { Entry { combination: @combination_of(cell), value } } else { none }
   })
 }
 
-fn Table.is_in_use(self, cell: [Int]) -> Bool {
+fn Table.is_in_use(self, cell: [Size]) -> Bool {
   every axis, list in @lists { list.is_in_use(cell[axis]) }
-}
-
-fn Table.axis_of(self, list: Str) -> Int fails Problem {
-  @lists.find_where(each => each.name == list) else fail :unknown_list(list)
 }
 
 fn Table.cell_of(self, combination: [Text]) -> Cell fails Problem {
@@ -113,6 +151,6 @@ fn Table.cell_of(self, combination: [Text]) -> Cell fails Problem {
   cell
 }
 
-fn Table.combination_of(self, cell: [Int]) -> List<Text> {
+fn Table.combination_of(self, cell: [Size]) -> List<Text> {
   List.filled_by(cell.size, axis => copy @lists[axis].key_at(cell[axis]))
 }

@@ -73,3 +73,33 @@ test "a retired key can't be written to or added again" {
   expect texts.keys("language") == ["fr"]
   expect texts.restore("language", "de") fails :unknown_key(_)
 }
+
+test "an exemption covers new keys, unless it names the ones that it covers" {
+  var texts = translations()
+  texts.exempt("a picture", only("message", ["logo"]))
+  texts.exempt("a sample", only("message", ["bye"]).except("language", ["en"]))
+  texts.exempt("too formal", only("message", ["hello"]).only("language", ["en", "fr"]))
+  texts.add_keys("language", ["de"])
+  expect texts.status(["logo", "de"]) == :exempt and texts.status(["bye", "de"]) == :exempt
+  expect texts.status(["hello", "de"]) == :missing and texts.status(["bye", "en"]) == :missing
+}
+
+test "a combination is exempt until all of its exemptions are lifted, and keeps its value" {
+  var texts = translations()
+  texts.put(["logo", "fr"], "Acme")
+  texts.exempt("a picture", only("message", ["logo"]))
+  texts.exempt("postponed", only("language", ["fr"]))
+  texts.exempt("postponed", only("message", ["bye"]))
+  expect texts.lift_exemptions("postponed") == 2 and texts.lift_exemptions("postponed") == 0
+  expect texts.exemptions().map(each => each.reason) == ["a picture"]
+  expect texts.status(["logo", "fr"]) == :exempt and texts.get(["logo", "fr"]) == "Acme"
+  expect texts.lift_exemptions("a picture") == 1
+  expect texts.status(["logo", "fr"]) == :filled
+}
+
+test "a misspelled exemption is refused" {
+  var texts = translations()
+  expect texts.exempt("typo", only("mesage", ["logo"])) fails :unknown_list("mesage")
+  expect texts.exempt("typo", except("message", ["lgoo"])) fails :unknown_key(_)
+  expect texts.exemptions().is_empty()
+}

@@ -22,20 +22,24 @@ pub fn KeyList.set_state(edit self, key: Str, state: KeyState) fails Problem {
   @keys.value_at(@id_of(key)) = state
 }
 
-pub fn KeyList.id_of(self, key: Str) -> Int fails Problem {
+pub fn KeyList.id_of(self, key: Str) -> Size fails Problem {
   @keys.position(key) else fail :unknown_key(ListKey { list: @name, key })
 }
 
-pub fn KeyList.id_in_use(self, key: Str) -> Int fails Problem {
+pub fn KeyList.id_in_use(self, key: Str) -> Size fails Problem {
   id = @id_of(key)
   if not @is_in_use(id) { fail :retired_key(ListKey { list: @name, key }) }
   id
 }
 
-pub fn KeyList.is_in_use(self, id: Int) -> Bool { @keys.value_at(id) == :in_use }
+pub fn KeyList.is_in_use(self, id: Size) -> Bool { @keys.value_at(id) == :in_use }
 
-pub fn KeyList.key_at(self, id: Int) -> Str { @keys.key_at(id) }
+pub fn KeyList.key_at(self, id: Size) -> Str { @keys.key_at(id) }
 
 pub fn KeyList.keys_that_are(self, wanted: KeyState) -> List<Text> {
   @keys.filter_map((key, state) => if state == wanted { copy key } else { none })
+}
+
+pub fn axis_of(lists: [KeyList], name: Str) -> Size fails Problem {
+  lists.find_where(list => list.name == name) else fail :unknown_list(name)
 }
