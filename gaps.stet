@@ -6,11 +6,15 @@
 
 pub module
 
+import ./src/counts { count }
+import ./src/grid { Grid }
 import ./src/key_list { KeyList, axis_of }
 import ./src/problem
 import ./src/region { Cell, Region }
 import ./src/selection { region_of }
+import ./src/slice { TableSlice }
 
+pub type Counts = counts.Counts
 pub type Problem = problem.Problem
 pub type ListKey = problem.ListKey
 pub type KeyCount = problem.KeyCount
@@ -129,6 +133,19 @@ pub fn Table.status(self, combination: [Text]) -> Status fails Problem {
   cell = @cell_of(combination)
   if @exempted.any(each => each.region.has(cell)) { return :exempt }
   if @values.has(cell) { :filled } else { :missing }
+}
+
+// Counts the selected combinations whose keys are all in use.
+pub fn Table.counts(self, selected: Selection = Selection {}) -> Counts fails Problem {
+  count(@grid_of(TableSlice(@lists, selected)))
+}
+
+fn Table.grid_of(self, slice: TableSlice) -> Grid {
+  Grid {
+    sizes: slice.sizes(),
+    exempt: @exempted.filter_map(each => slice.region(each.region)),
+    filled: @values.filter_map((cell, _) => slice.cell(cell)),
+  }
 }
 
 fn Table.entries_where<V: Owned + Copy>(self, is_wanted: fn(Cell) -> Bool) -> List<Entry<V>> {

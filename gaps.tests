@@ -103,3 +103,48 @@ test "a misspelled exemption is refused" {
   expect texts.exempt("typo", except("message", ["lgoo"])) fails :unknown_key(_)
   expect texts.exemptions().is_empty()
 }
+
+test "overlapping exemptions are counted once, even where there's a value" {
+  var texts = translations()
+  texts.put(["hello", "en"], "Hello")
+  texts.put(["logo", "fr"], "Acme")
+  texts.exempt("a picture", only("message", ["logo"]))
+  texts.exempt("postponed", only("language", ["fr"]))
+  expect texts.counts() == Counts { filled: 1, missing: 1, exempt: 4 }
+  expect texts.counts(only("message", ["hello"])) == Counts { filled: 1, missing: 0, exempt: 1 }
+  expect texts.counts(only("message", ["hello"])).is_complete()
+  expect "{texts.counts()}" == "1 filled, 1 missing, 4 exempt"
+}
+
+test "a new key is owed values at once, and a retired one isn't counted" {
+  var texts = translations()
+  texts.put(["hello", "en"], "Hello")
+  texts.add_keys("language", ["de"])
+  expect texts.counts() == Counts { filled: 1, missing: 8, exempt: 0 }
+  texts.retire("language", "en")
+  expect texts.counts() == Counts { filled: 0, missing: 6, exempt: 0 }
+  expect texts.counts(only("language", ["en"])).total() == 0
+}
+
+// Seven lists of 512 keys have 2^63 combinations, which is one too many for an Int.
+fn vast_table() -> Table<Int> {
+  names = List.filled_by(7, axis => "list {axis}")
+  var vast = Table<Int>.new(names)
+  for name in names { vast.add_keys(name, List.filled_by(512, key => "{key}")) }
+  vast
+}
+
+test "a slice is counted exactly, or refused if an Int can't hold its size" {
+  var vast = vast_table()
+  vast.put(["1", "1", "1", "1", "1", "1", "1"], 1)
+  vast.exempt("closed", only("list 3", ["7"]))
+  expect vast.counts() fails :too_many_combinations
+  expect vast.counts(except("list 0", ["0"]))
+    == Counts { filled: 1, missing: ((511 * 511) << 45) - 1, exempt: 511 << 45 }
+}
+
+test "an empty list leaves nothing to count, however large the others are" {
+  var vast = Table<Int>.new(List.filled_by(71, axis => "{axis}"))
+  for axis in 0..70 { vast.add_keys("{axis}", ["yes", "no"]) }
+  expect vast.counts().total() == 0
+}

@@ -9,6 +9,7 @@ pub type Problem =
   | unknown_key(ListKey)
   | retired_key(ListKey)
   | wrong_key_count(KeyCount)
+  | too_many_combinations
 
 pub data KeyCount { expected: Size, given: Size }
 
@@ -22,6 +23,7 @@ pub Problem is Shown {
       :retired_key(named) => "the key \"{named.key}\" of the list \"{named.list}\" is retired"
       :wrong_key_count(count) =>
         "a combination needs {count.expected.with_noun("key", "keys")}, but got {count.given}"
+      :too_many_combinations => "the slice has more than 2^63 - 1 combinations, so ask about less"
     }
   }
 }
