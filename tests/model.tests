@@ -1,0 +1,173 @@
+// Compares the table with a model that lists every combination, and shares no code with it.
+
+import gaps { Condition, Counts, Selection, Status, Table }
+import random
+
+data ModelKey { name: Text, is_retired: Bool }
+
+// List n is named "n".
+type Model {
+  lists: List<List<ModelKey>>,
+  values: Map<List<Text>, Int> = Map(),
+  exemptions: List<(Text, Selection)> = [],
+}
+
+fn Model.keys(self, list: Int) -> List<Text> {
+  @lists[list].filter(key => not key.is_retired).map(key => key.name)
+}
+
+fn Model.is_in_use(self, combination: [Text]) -> Bool {
+  every list, key in combination { @keys(list).has(key) }
+}
+
+fn Model.combinations(self, selected: Selection) -> List<List<Text>> {
+  var all: List<List<Text>> = [[]]
+  for list in 0..@lists.size {
+    all = all.flat_map(start => @keys(list).map(key => start + [key]))
+  }
+
+  all.filter(combination => selects(selected, combination))
+}
+
+fn selects(selected: Selection, combination: [Text]) -> Bool {
+  selected.conditions.all(condition => {
+    key = combination[condition.list.to_int() else panic("lists are named by number")]
+    condition.keys.has(key) == (condition.kind == :only)
+  })
+}
+
+fn Model.status(self, combination: List<Text>) -> Status {
+  if @exemptions.any(((_, selected)) => selects(selected, combination)) { return :exempt }
+  if @values.has(combination) { :filled } else { :missing }
+}
+
+fn Model.counts(self, selected: Selection) -> Counts {
+  statuses = @combinations(selected).map(combination => @status(combination))
+  Counts {
+    filled: statuses.count(status => status == :filled),
+    missing: statuses.count(status => status == :missing),
+    exempt: statuses.count(status => status == :exempt),
+  }
+}
+
+// These two may pick retired keys.
+fn Model.some_combination(self, edit rng: random.Rng) -> List<Text>? {
+  if @lists.any(keys => keys.is_empty()) { return none }
+  @lists.map(keys => keys[rng.below(keys.size)].name)
+}
+
+fn Model.some_selection(self, edit rng: random.Rng, conditions: Int) -> Selection {
+  var selected = Selection {}
+  for _ in 0..conditions {
+    list = rng.below(@lists.size)
+    keys = @lists[list].filter(_ => rng.below(2) == 0).map(key => key.name)
+    kind: gaps.ConditionKind = if rng.below(2) == 0 { :only } else { :except }
+    selected.conditions.push(Condition { list: "{list}", kind, keys })
+  }
+
+  selected
+}
+
+type Step = add_key | retire | restore | put | put_many | remove | exempt | lift
+
+fn take_step(edit real: Table<Int>, edit model: Model, edit rng: random.Rng, step: Step) {
+  list = rng.below(model.lists.size)
+  reason = "reason {rng.below(3)}"
+  match step {
+    :add_key => {
+      name = "key {model.lists[list].size}"
+      real.add_keys("{list}", [name])
+      model.lists[list].push(ModelKey { name, is_retired: false })
+    }
+    :retire | :restore => {
+      if model.lists[list].is_empty() { return }
+      at = rng.below(model.lists[list].size)
+      edit key = model.lists[list][at]
+      key.is_retired = step == :retire
+      if key.is_retired {
+        real.retire("{list}", key.name)
+      } else {
+        real.restore("{list}", key.name)
+      }
+    }
+    :put | :remove => {
+      combination = model.some_combination(edit rng) else return
+      value = rng.below(1000)
+      if not model.is_in_use(combination) {
+        expect real.put(combination, value) fails :retired_key(_)
+        expect real.remove(combination) fails :retired_key(_)
+      } else if step == :put {
+        expect real.put(combination, value) == model.values.put(combination, value)
+      } else {
+        expect real.remove(combination) == model.values.swap_remove(combination)
+      }
+    }
+    :put_many => for combination in model.combinations(model.some_selection(edit rng, 2)) {
+      value = rng.below(1000)
+      expect real.put(combination, value) == model.values.put(combination, value)
+    }
+    :exempt => {
+      selected = model.some_selection(edit rng, 1 + rng.below(4))
+      real.exempt(reason, selected)
+      model.exemptions.push((reason, selected))
+    }
+    :lift => {
+      expect real.lift_exemptions(reason) == model.exemptions.count(each => each.0 == reason)
+      model.exemptions.retain(each => each.0 != reason)
+    }
+  }
+}
+
+fn expect_same_values(real: Table<Int>, model: Model) {
+  for combination in model.combinations(Selection {}) {
+    expect real.get(combination) == model.values.get(combination)
+    expect real.status(combination) == model.status(combination)
+  }
+
+  expect Map.of(real.entries(), entry => (entry.combination, entry.value))
+    == model.values.filter((combination, _) => model.is_in_use(combination))
+
+  expect Map.of(real.set_aside(), entry => (entry.combination, entry.value))
+    == model.values.filter((combination, _) => not model.is_in_use(combination))
+}
+
+fn expect_same_answers(real: Table<Int>, model: Model, selected: Selection) {
+  expect real.counts(selected) == model.counts(selected)
+}
+
+fn run(sizes: [Int], steps: [Step], edit rng: random.Rng) {
+  var real = Table<Int>.new(List.filled_by(sizes.size, list => "{list}"))
+  var model = Model { lists: List.filled(sizes.size, List<ModelKey>()) }
+  for list, size in sizes {
+    model.lists[list] =
+      List.filled_by(size, key => ModelKey { name: "key {key}", is_retired: false })
+    real.add_keys("{list}", model.keys(list))
+  }
+
+  for step in steps {
+    take_step(edit real, edit model, edit rng, step)
+    expect_same_answers(real, model, model.some_selection(edit rng, rng.below(3)))
+  }
+
+  expect_same_values(real, model)
+  expect_same_answers(real, model, Selection {})
+}
+
+type ListSize = Int where 0 <= it <= 4
+type ListSizes = List<ListSize> where 1 <= it.size <= 3
+type Steps = List<Step> where it.size <= 20
+
+test "a table agrees with the model" (sizes: ListSizes, steps: Steps, seed: u32) {
+  var rng = random.new(seed)
+  run(sizes.map(size => Int(size)), steps, edit rng)
+}
+
+// Generated tables are mostly small, and often empty.
+test "a busy table agrees with the model" {
+  set_time_limit(120s)
+  shapes: List<List<Int>> = [[30], [12, 7], [3, 6, 4], [4, 2, 3, 3], [2, 2, 1, 2, 2, 2]]
+  sizes = shapes[each(0..5)]
+  var rng = random.new(each(0..30))
+  steps = List.filled_by(30, _ => Step.all[rng.below(Step.all.size)])
+  run(sizes, steps, edit rng)
+}
