@@ -6,7 +6,7 @@
 
 pub module
 
-import ./src/counts { count }
+import ./src/counts { count, count_by }
 import ./src/grid { Grid }
 import ./src/key_list { KeyList, axis_of }
 import ./src/problem
@@ -138,6 +138,20 @@ pub fn Table.status(self, combination: [Text]) -> Status fails Problem {
 // Counts the selected combinations whose keys are all in use.
 pub fn Table.counts(self, selected: Selection = Selection {}) -> Counts fails Problem {
   count(@grid_of(TableSlice(@lists, selected)))
+}
+
+// Breaks the counts down by one list. It has each of that list's selected keys that's in use, in
+// order, and is far faster than calling `counts` for each.
+pub fn Table.counts_by(self, list: Str, selected: Selection = Selection {}) -> Map<Text, Counts>
+    fails Problem {
+  axis = axis_of(@lists, list)
+  slice = TableSlice(@lists, selected)
+  var by_key = Map<Text, Counts>()
+  for at, key_counts in count_by(@grid_of(slice), axis) {
+    by_key[@lists[axis].key_at(slice.ids(axis)[at])] = key_counts
+  }
+
+  by_key
 }
 
 fn Table.grid_of(self, slice: TableSlice) -> Grid {

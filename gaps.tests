@@ -126,6 +126,17 @@ test "a new key is owed values at once, and a retired one isn't counted" {
   expect texts.counts(only("language", ["en"])).total() == 0
 }
 
+test "counts can be broken down by a list" {
+  var texts = translations()
+  texts.put(["hello", "en"], "Hello")
+  texts.exempt("postponed", only("language", ["fr"]).only("message", ["bye"]))
+  by_language = texts.counts_by("language", except("message", ["logo"]))
+  expect by_language.map((language, found) => "{language}: {found}")
+    == ["en: 1 filled, 1 missing, 0 exempt", "fr: 0 filled, 1 missing, 1 exempt"]
+
+  expect texts.counts_by("tongue") fails :unknown_list("tongue")
+}
+
 // Seven lists of 512 keys have 2^63 combinations, which is one too many for an Int.
 fn vast_table() -> Table<Int> {
   names = List.filled_by(7, axis => "list {axis}")
@@ -147,4 +158,5 @@ test "an empty list leaves nothing to count, however large the others are" {
   var vast = Table<Int>.new(List.filled_by(71, axis => "{axis}"))
   for axis in 0..70 { vast.add_keys("{axis}", ["yes", "no"]) }
   expect vast.counts().total() == 0
+  expect vast.counts_by("70").is_empty() and vast.counts_by("0")["yes"].total() == 0
 }

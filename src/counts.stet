@@ -30,6 +30,23 @@ pub fn count(grid: Grid) -> Counts {
   counts_of(combinations(grid, axes), found.size, found.cells.size)
 }
 
+// Returns the counts for each key of an axis.
+pub fn count_by(grid: Grid, axis: Size) -> List<Counts> {
+  var counts = List.filled(grid.sizes[axis], Counts { filled: 0, missing: 0, exempt: 0 })
+  if grid.sizes.has(0) { return counts }
+
+  others = grid.shortest_axes_first().filter(other => other != axis)
+  total = combinations(grid, others)
+  var filled = List.filled(grid.sizes[axis], 0)
+  for group in grid.groups(axis, grid.everything()) {
+    found = required(grid, others, group.matches)
+    for cell in found.cells { filled[grid.filled[cell][axis]] += 1 }
+    for key in group.keys.numbers() { counts[key] = counts_of(total, found.size, filled[key]) }
+  }
+
+  counts
+}
+
 fn counts_of(total: Int, required_size: Int, filled: Int) -> Counts {
   Counts { filled, missing: required_size - filled, exempt: total - required_size }
 }

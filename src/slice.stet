@@ -40,6 +40,9 @@ fn product_fits(sizes: [Size]) -> Bool {
 
 pub fn TableSlice.sizes(self) -> List<Size> { @axes.map(axis => axis.ids.size) }
 
+// Returns the ids of an axis's keys, in order.
+pub fn TableSlice.ids(self, axis: Size) -> [Size] { @axes[axis].ids }
+
 // Renumbers a cell of ids, or returns none if it's outside the slice.
 pub fn TableSlice.cell(self, ids: [Size]) -> Cell? {
   if any at, axis in @axes { not axis.has(ids[at]) } { return none }

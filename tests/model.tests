@@ -133,6 +133,15 @@ fn expect_same_values(real: Table<Int>, model: Model) {
 
 fn expect_same_answers(real: Table<Int>, model: Model, selected: Selection) {
   expect real.counts(selected) == model.counts(selected)
+  for list in 0..model.lists.size {
+    conditions = selected.conditions.filter(condition => condition.list == "{list}")
+    keys = model.keys(list).filter(key => {
+      selects(Selection { conditions }, List.filled(model.lists.size, key))
+    })
+
+    expect real.counts_by("{list}", selected).into_list()
+      == keys.map(key => (key, model.counts(selected.only("{list}", [key]))))
+  }
 }
 
 fn run(sizes: [Int], steps: [Step], edit rng: random.Rng) {
