@@ -6,6 +6,7 @@
 
 pub module
 
+import ./src/block { SliceKeys, blocks_of }
 import ./src/counts { count, count_by }
 import ./src/grid { Grid }
 import ./src/key_list { KeyList, axis_of }
@@ -13,7 +14,9 @@ import ./src/problem
 import ./src/region { Cell, Region }
 import ./src/selection { region_of }
 import ./src/slice { TableSlice }
+import ./src/summary { summarize }
 
+pub type Block = block.Block
 pub type Counts = counts.Counts
 pub type Problem = problem.Problem
 pub type ListKey = problem.ListKey
@@ -152,6 +155,18 @@ pub fn Table.counts_by(self, list: Str, selected: Selection = Selection {}) -> M
   }
 
   by_key
+}
+
+// Summarizes the selected combinations that are missing, largest block first. Each of them is in
+// exactly one block, and the blocks have nothing else.
+pub fn Table.gaps(self, selected: Selection = Selection {}) -> List<Block> fails Problem {
+  slice = TableSlice(@lists, selected)
+  lists = List.filled_by(@lists.size, axis => {
+    list = @lists[axis]
+    SliceKeys { list: list.name, keys: Set.of(slice.ids(axis).map(id => copy list.key_at(id))) }
+  })
+
+  blocks_of(lists, summarize(@grid_of(slice)))
 }
 
 fn Table.grid_of(self, slice: TableSlice) -> Grid {

@@ -137,6 +137,49 @@ test "counts can be broken down by a list" {
   expect texts.counts_by("tongue") fails :unknown_list("tongue")
 }
 
+fn sides(found: Block) -> Text {
+  "{found.keys("message").join(" ")} / {found.keys("language").join(" ")}"
+}
+
+test "a new message and a new language leave two blocks" {
+  var texts = translations()
+  for message in texts.keys("message") {
+    for language in texts.keys("language") { texts.put([message, language], "done") }
+  }
+
+  expect texts.gaps().is_empty()
+  texts.add_keys("language", ["de"])
+  texts.add_keys("message", ["thanks"])
+  expect texts.gaps().map(sides) == ["hello bye logo thanks / de", "thanks / en fr"]
+  expect texts.gaps(only("language", ["fr"])).map(sides) == ["thanks / fr"]
+}
+
+test "a summary goes by whichever list takes fewer blocks" {
+  var texts = translations()
+  texts.add_keys("message", List.filled_by(10, at => "old {at}"))
+  texts.add_keys("language", List.filled_by(6, at => "language {at}"))
+  texts.exempt("old", except("message", ["hello", "bye", "logo"]))
+
+  // Each of the eight languages lacks a different set of the three messages.
+  for at, language in texts.keys("language") {
+    for bit, message in ["hello", "bye", "logo"] {
+      if ((at >> bit) & 1) == 1 { texts.put([message, language], "done") }
+    }
+  }
+
+  expect texts.gaps().size == 3
+}
+
+test "exempting a block doesn't exempt the keys that come later" {
+  var texts = translations()
+  everything_missing = texts.gaps()[0]
+  texts.add_keys("language", ["de"])
+  texts.exempt("written off", everything_missing.selection())
+  expect texts.gaps().map(sides) == ["hello bye logo / de"]
+  expect not everything_missing.has(["hello", "de"]) and not everything_missing.has(["hello"])
+  expect everything_missing.keys("tongue") fails :unknown_list("tongue")
+}
+
 // Seven lists of 512 keys have 2^63 combinations, which is one too many for an Int.
 fn vast_table() -> Table<Int> {
   names = List.filled_by(7, axis => "list {axis}")
@@ -154,9 +197,17 @@ test "a slice is counted exactly, or refused if an Int can't hold its size" {
     == Counts { filled: 1, missing: ((511 * 511) << 45) - 1, exempt: 511 << 45 }
 }
 
+test "a vast slice is summarized without being listed" {
+  var vast = vast_table()
+  vast.put(["1", "1", "1", "1", "1", "1", "1"], 1)
+  expect vast.gaps() fails :too_many_combinations
+  blocks = vast.gaps(except("list 0", ["0"]))
+  expect blocks.size == 7 and blocks.sum(each => each.size) == (511 << 54) - 1
+}
+
 test "an empty list leaves nothing to count, however large the others are" {
   var vast = Table<Int>.new(List.filled_by(71, axis => "{axis}"))
   for axis in 0..70 { vast.add_keys("{axis}", ["yes", "no"]) }
-  expect vast.counts().total() == 0
+  expect vast.counts().total() == 0 and vast.gaps().is_empty()
   expect vast.counts_by("70").is_empty() and vast.counts_by("0")["yes"].total() == 0
 }

@@ -1,6 +1,6 @@
 // Compares the table with a model that lists every combination, and shares no code with it.
 
-import gaps { Condition, Counts, Selection, Status, Table }
+import gaps { Block, Condition, Counts, Selection, Status, Table }
 import random
 
 data ModelKey { name: Text, is_retired: Bool }
@@ -132,6 +132,7 @@ fn expect_same_values(real: Table<Int>, model: Model) {
 }
 
 fn expect_same_answers(real: Table<Int>, model: Model, selected: Selection) {
+  expect_exact_summary(real, model, selected)
   expect real.counts(selected) == model.counts(selected)
   for list in 0..model.lists.size {
     conditions = selected.conditions.filter(condition => condition.list == "{list}")
@@ -142,6 +143,27 @@ fn expect_same_answers(real: Table<Int>, model: Model, selected: Selection) {
     expect real.counts_by("{list}", selected).into_list()
       == keys.map(key => (key, model.counts(selected.only("{list}", [key]))))
   }
+}
+
+fn expect_exact_summary(real: Table<Int>, model: Model, selected: Selection) {
+  blocks = real.gaps(selected)
+  for combination in model.combinations(Selection {}) {
+    is_gap = selects(selected, combination) and model.status(combination) == :missing
+    expect blocks.count(block => block.has(combination)) == Int(is_gap)
+  }
+
+  for at, block in blocks {
+    inside = model.combinations(block.selection())
+    expect block.size == inside.size and inside.all(combination => block.has(combination))
+    expect block.size > 0 and blocks[..at].all(earlier => earlier.size >= block.size)
+
+    // Two blocks that differed in only one list could have been one.
+    expect blocks[..at].all(earlier => lists_that_differ(real, earlier, block) >= 2)
+  }
+}
+
+fn lists_that_differ(real: Table<Int>, a: Block, b: Block) -> Int {
+  real.list_names().count(list => a.keys(list) != b.keys(list))
 }
 
 fn run(sizes: [Int], steps: [Step], edit rng: random.Rng) {

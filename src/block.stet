@@ -1,0 +1,44 @@
+// A block of a gap summary, in the caller's own keys.
+
+import ./problem { Problem }
+import ./region { Region }
+import ./selection { Condition, Selection }
+
+// The keys of one list that a summary is about. A region's numbers are positions in `keys`.
+pub data SliceKeys { list: Text, keys: Set<Text> }
+
+// Every combination of some keys from each list. It's a snapshot, which later changes to the table
+// don't affect. A summary's blocks share one copy of the keys.
+pub type Block { lists: Frozen<List<SliceKeys>>, region: Region, pub readonly size: Int }
+
+// Returns the largest block first. Blocks of one size are in the order of their first combinations.
+pub fn blocks_of(take lists: List<SliceKeys>, take regions: List<Region>) -> List<Block> {
+  shared_lists = Frozen.of(lists)
+  var blocks = regions.map(region => Block { lists: shared_lists, region, size: region.size() })
+  blocks.sort_by(block => (-block.size, block.region.first_cell()))
+  blocks
+}
+
+// Returns the block's keys of one list, in that list's order.
+pub fn Block.keys(self, list: Str) -> List<Text> fails Problem {
+  @keys_at(@lists.find_where(each => each.list == list) else fail :unknown_list(list))
+}
+
+pub fn Block.has(self, combination: [Text]) -> Bool {
+  combination.size == @lists.size and every axis, list in @lists {
+    list.keys.position(combination[axis]) is some(at) and @region.sides[axis].has(at)
+  }
+}
+
+// Selects just this block's combinations, and so none with a key that's added later.
+pub fn Block.selection(self) -> Selection {
+  conditions = List.filled_by(@lists.size, axis => {
+    Condition { list: @lists[axis].list, kind: :only, keys: @keys_at(axis) }
+  })
+
+  Selection { conditions }
+}
+
+fn Block.keys_at(self, axis: Size) -> List<Text> {
+  @region.sides[axis].numbers().map(at => copy @lists[axis].keys.key_at(at))
+}
