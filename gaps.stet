@@ -163,7 +163,8 @@ pub fn Table.gaps(self, selected: Selection = Selection {}) -> List<Block> fails
   slice = TableSlice(@lists, selected)
   lists = List.filled_by(@lists.size, axis => {
     list = @lists[axis]
-    SliceKeys { list: list.name, keys: Set.of(slice.ids(axis).map(id => copy list.key_at(id))) }
+    keys = Set.of(slice.ids(axis).map(id => copy list.key_at(id)))
+    SliceKeys { list: list.name, is_whole_list: keys.size == list.in_use_count(), keys }
   })
 
   blocks_of(lists, summarize(@grid_of(slice)))

@@ -180,6 +180,22 @@ test "exempting a block doesn't exempt the keys that come later" {
   expect everything_missing.keys("tongue") fails :unknown_list("tongue")
 }
 
+test "a block is described in one line" {
+  var texts = translations()
+  texts.add_keys("message", ["yes", "no", "old"])
+  texts.retire("message", "old")
+  expect "{texts.gaps()[0]}" == "message: all 5; language: all 2 (10 missing)"
+  texts.exempt("a picture", only("message", ["logo"]))
+  expect "{texts.gaps()[0]}" == "message: all but logo; language: all 2 (8 missing)"
+  expect texts.gaps()[0].describe(0) == "message: all but 1 key; language: all 2 (8 missing)"
+}
+
+test "a description says all only of a whole list, and counts the keys that it doesn't name" {
+  found = translations().gaps(except("message", ["bye"]).only("language", ["fr"]))[0]
+  expect found.describe(2) == "message: hello, logo; language: fr (2 missing)"
+  expect found.describe(1) == "message: hello and 1 more; language: fr (2 missing)"
+}
+
 // Seven lists of 512 keys have 2^63 combinations, which is one too many for an Int.
 fn vast_table() -> Table<Int> {
   names = List.filled_by(7, axis => "list {axis}")

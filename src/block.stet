@@ -3,9 +3,10 @@
 import ./problem { Problem }
 import ./region { Region }
 import ./selection { Condition, Selection }
+import ./run_set { RunSet }
 
 // The keys of one list that a summary is about. A region's numbers are positions in `keys`.
-pub data SliceKeys { list: Text, keys: Set<Text> }
+pub data SliceKeys { list: Text, keys: Set<Text>, is_whole_list: Bool }
 
 // Every combination of some keys from each list. It's a snapshot, which later changes to the table
 // don't affect. A summary's blocks share one copy of the keys.
@@ -41,4 +42,37 @@ pub fn Block.selection(self) -> Selection {
 
 fn Block.keys_at(self, axis: Size) -> List<Text> {
   @region.sides[axis].numbers().map(at => copy @lists[axis].keys.key_at(at))
+}
+
+// Returns one line, such as "message: all but logo; language: de, fr (58 missing)". It names at
+// most `max_keys` keys of each list, and says how many more there are.
+pub fn Block.describe(self, max_keys: Size = 5) -> Text {
+  sides = List.filled_by(@lists.size, axis => {
+    "{@lists[axis].list}: {describe_side(@lists[axis], @region.sides[axis], max_keys)}"
+  })
+
+  "{sides.join("; ")} ({@size.with_commas()} missing)"
+}
+
+pub Block is Shown {
+  fn text(self) -> Text { @describe() }
+}
+
+fn describe_side(list: SliceKeys, side: RunSet, max_keys: Size) -> Text {
+  // In a slice that leaves out some of the list, "all" would claim gaps that weren't looked at.
+  if list.is_whole_list and side.size() > 1 {
+    others = side.complement(list.keys.size)
+    if others.is_empty() { return "all {side.size().with_commas()}" }
+    if 2 * others.size() < side.size() { return "all but {name_keys(list, others, max_keys)}" }
+  }
+
+  name_keys(list, side, max_keys)
+}
+
+fn name_keys(list: SliceKeys, side: RunSet, max_keys: Size) -> Text {
+  if max_keys == 0 { return side.size().with_noun("key", "keys") }
+
+  names = side.first_numbers(max_keys).map(at => list.keys.key_at(at)).join(", ")
+  more = side.size() - max_keys
+  if more > 0 { "{names} and {more.with_commas()} more" } else { names }
 }

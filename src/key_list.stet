@@ -34,6 +34,8 @@ pub fn KeyList.id_in_use(self, key: Str) -> Size fails Problem {
 
 pub fn KeyList.id_count(self) -> Size { @keys.size }
 
+pub fn KeyList.in_use_count(self) -> Int { @keys.count((_, state) => state == :in_use) }
+
 pub fn KeyList.is_in_use(self, id: Size) -> Bool { @keys.value_at(id) == :in_use }
 
 pub fn KeyList.key_at(self, id: Size) -> Str { @keys.key_at(id) }

@@ -58,10 +58,15 @@ pub fn RunSet.without(self, other: RunSet) -> RunSet {
   RunSet(@complement(last.end).runs + other.runs).complement(last.end)
 }
 
-pub fn RunSet.numbers(self) -> List<Size> {
+pub fn RunSet.numbers(self) -> List<Size> { @first_numbers(@size()) }
+
+pub fn RunSet.first_numbers(self, limit: Int) -> List<Size> {
   var numbers = List<Size>()
   for run in @runs {
-    for number in run.start..run.end { numbers.push(number) }
+    for number in run.start..run.end {
+      if numbers.size >= limit { return numbers }
+      numbers.push(number)
+    }
   }
 
   numbers
