@@ -53,6 +53,8 @@ fn counts_of(total: Int, required_size: Int, filled: Int) -> Counts {
 
 // Looks at the combinations of these axes alone, since `matches` already agrees with the others.
 fn required(grid: Grid, axes: [Size], matches: Matches) -> Required {
+  decreases axes.size
+
   if matches.regions.is_empty() {
     return Required { size: combinations(grid, axes), cells: matches.cells }
   }

@@ -25,6 +25,8 @@ pub fn summarize(grid: Grid) -> List<Region> {
 // Covers the combinations of these axes that nothing in `matches` has. The sides for the other
 // axes are left empty, for the callers to fill in.
 fn missing(grid: Grid, axes: [Size], matches: Matches) -> List<Region> {
+  decreases axes.size
+
   axis = axes[0]
   if axes.size == 1 { return missing_on_last_axis(grid, axis, matches) }
 

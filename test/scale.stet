@@ -1,0 +1,104 @@
+// Runs large tables through the package, checks the answers and prints how long each call took.
+
+import gaps { Counts, Table, only }
+import random
+
+data WrongAnswer { what: Text }
+
+fn check(is_right: Bool, what: Str) {
+  if not is_right { fail WrongAnswer { what } }
+}
+
+fn table_of(sizes: [(Str, Size)]) -> Table<Int> {
+  var made = Table<Int>.new(sizes.map(((list, _)) => copy list))
+  for (list, size) in sizes { made.add_keys(list, numbered(size)) }
+  made
+}
+
+fn numbered(size: Size) -> List<Text> { List.filled_by(size, key => "{key}") }
+
+fn measure(name: Str, large: Table<Int>, expected: Counts, max_blocks: Int) {
+  start = Clock.monotonic()
+  check(large.counts() == expected, "{name}: counts")
+  counted = Clock.monotonic()
+  by_key = large.counts_by(large.list_names()[0])
+  check(by_key.values().sum(each => each.missing) == expected.missing, "{name}: counts_by")
+  broken_down = Clock.monotonic()
+  blocks = large.gaps()
+  check(blocks.sum(block => block.size) == expected.missing, "{name}: gaps")
+  check(blocks.size <= max_blocks, "{name}: {blocks.size} blocks")
+  summarized = Clock.monotonic()
+  Console.print("{name}: {expected}, in {blocks.size.with_noun("block", "blocks")}")
+  Console.print("  counts {(counted - start).ms()} ms, counts_by {(broken_down - counted).ms()} ms")
+  Console.print("  gaps {(summarized - broken_down).ms()} ms")
+}
+
+fn translations() {
+  var texts = table_of([("message", 20_000), ("language", 50)])
+  var rng = random.new(1), filled = 0
+  for message in numbered(20_000) {
+    for language in numbered(50) {
+      if rng.below(100) == 0 { continue }
+      texts.put([message, language], 1)
+      filled += 1
+    }
+  }
+
+  measure("scattered gaps", texts, Counts { filled, missing: 1_000_000 - filled, exempt: 0 }, 50)
+}
+
+// Each store opens in some week, and reports until week 400. Every tenth week is a holiday.
+fn reports() {
+  var owed = table_of([("store", 5000), ("week", 520)])
+  weeks = numbered(520)
+  owed.exempt("holiday", only("week", List.filled_by(52, at => "{at * 10}")))
+
+  var filled = 0, missing = 0
+  for at, store in numbered(5000) {
+    opening = at * 7 % 300
+    owed.exempt("not open yet", only("store", [store]).only("week", weeks[..opening]))
+    for week in opening..520 {
+      if week < 400 { owed.put([store, weeks[week]], 1) }
+      if week % 10 == 0 { continue }
+      if week < 400 { filled += 1 } else { missing += 1 }
+    }
+  }
+
+  exempt = 5000 * 520 - filled - missing
+  measure("5,001 exemptions", owed, Counts { filled, missing, exempt }, 1)
+}
+
+// No two keys have the same gaps, so this is as bad as a summary gets.
+fn diagonal() {
+  var pairs = table_of([("from", 100_000), ("to", 100_000)])
+  for key in numbered(100_000) { pairs.put([key, key], 1) }
+  expected = Counts { filled: 100_000, missing: 100_000 * 99_999, exempt: 0 }
+  measure("a diagonal", pairs, expected, 100_000)
+}
+
+fn vast() {
+  var sparse = table_of([("a", 30_000), ("b", 30_000), ("c", 30_000), ("d", 30_000)])
+  for list in sparse.list_names() { sparse.exempt("half", only(list, numbered(15_000))) }
+  for key in 15_000..25_000 { sparse.put(List.filled(4, "{key}"), 1) }
+  required = 15_000.pow(4)
+  expected = Counts { filled: 10_000, missing: required - 10_000, exempt: 15 * required }
+  measure("four long lists", sparse, expected, 30_001)
+}
+
+// Every other key of each list is exempt, so no run of keys is longer than one.
+fn checkered() {
+  var sparse = table_of([("from", 20_000), ("to", 20_000)])
+  odd = List.filled_by(10_000, at => "{2 * at + 1}")
+  for list in sparse.list_names() { sparse.exempt("odd", only(list, odd)) }
+  for at in 0..10_000 { sparse.put(["{2 * at}", "0"], 1) }
+  expected = Counts { filled: 10_000, missing: 10_000 * 9_999, exempt: 300_000_000 }
+  measure("checkered exemptions", sparse, expected, 1)
+}
+
+fn main() {
+  translations()
+  reports()
+  diagonal()
+  vast()
+  checkered()
+}
