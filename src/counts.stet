@@ -68,6 +68,7 @@ fn required(grid: Grid, axes: [Size], matches: Matches) -> Required {
 
   var all = Required { size: 0, cells: [] }
   for group in grid.groups(axis, matches) {
+    // allow(deep-input): It goes one level deeper for each list, however many keys there are.
     found = required(grid, axes[1..], group.matches)
     all.size += group.keys.size() * found.size
     all.cells.extend(found.cells)

@@ -35,6 +35,8 @@ fn missing(grid: Grid, axes: [Size], matches: Matches) -> List<Region> {
   for group in grid.groups(axis, matches) {
     for part in parts(grid, axis, group) {
       narrowed = Matches { regions: group.matches.regions, cells: part.cells }
+
+      // allow(deep-input): It goes one level deeper for each list, however many keys there are.
       for rest in missing(grid, axes[1..], narrowed) {
         keys_by_rest.get_or_insert(rest, []).extend(part.keys.runs)
       }
