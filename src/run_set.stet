@@ -7,13 +7,37 @@ pub data Run { start: Size, end: Size }
 // The runs are in order, and none is empty or touches another. So a set has only one form, and two
 // sets with the same numbers are `==`.
 pub type RunSet { pub readonly runs: List<Run> }
+  claim is_tidy(@runs)
+
+spec fn is_tidy(runs: [Run]) -> Bool {
+  (every run in runs { run.start < run.end }) and every j in 0..runs.size {
+    every i in 0..j { runs[i].end < runs[j].start }
+  }
+}
+
+pub spec fn covers(runs: [Run], number: Int) -> Bool {
+  any run in runs { run.start <= number < run.end }
+}
+
+// What `has` means, for claims.
+pub spec fn RunSet.holds(self, number: Int) -> Bool { covers(@runs, number) }
 
 // Takes runs in any order, which may be empty or overlap.
 pub fn RunSet.new(take runs: List<Run>) -> RunSet {
+  claim every number: Int { result.holds(number) == covers(old runs, number) }
+
   runs.sort_by_int(run => run.start)
+  prove every number: Int { covers(runs, number) == covers(old runs, number) }
 
   var joined = List<Run>()
-  for run in runs {
+  for at, run in runs {
+    invariant is_tidy(joined)
+    invariant every earlier in joined {
+      every i in at..runs.size { earlier.start <= runs[i].start }
+    }
+
+    invariant every number: Int { covers(joined, number) == covers(runs[..at], number) }
+
     if run.end <= run.start { continue }
 
     if edit joined.last() is some(last) and run.start <= last.end {
@@ -28,23 +52,46 @@ pub fn RunSet.new(take runs: List<Run>) -> RunSet {
 
 pub fn Run.of(number: Size) -> Run { Run { start: number, end: number + 1 } }
 
-pub fn RunSet.of(numbers: [Size]) -> RunSet { RunSet(numbers.map(number => Run.of(number))) }
+pub fn RunSet.of(numbers: [Size]) -> RunSet {
+  claim every number: Int {
+    result.holds(number) == any each in numbers { each == number }
+  }
+
+  RunSet(numbers.map(number => Run.of(number)))
+}
 
 pub fn RunSet.below(end: Size) -> RunSet { RunSet([Run { start: 0, end }]) }
 
-pub fn RunSet.is_empty(self) -> Bool { @runs.is_empty() }
+pub fn RunSet.is_empty(self) -> Bool {
+  claim if result {
+    every number: Int { not @holds(number) }
+  }
+
+  @runs.is_empty()
+}
 
 pub fn RunSet.size(self) -> Int { @runs.sum(run => run.end - run.start) }
 
 pub fn RunSet.has(self, number: Int) -> Bool {
+  claim result == @holds(number)
+
   at = @runs.partition_point(run => run.end <= number)
   at < @runs.size and @runs[at].start <= number
 }
 
 // Returns the numbers below end that aren't in this set.
 pub fn RunSet.complement(self, end: Size) -> RunSet {
+  claim every number: Int {
+    result.holds(number) == (0 <= number < end and not @holds(number))
+  }
+
   var between = List<Run>(), start: Size = 0
-  for run in @runs {
+  for at, run in @runs {
+    invariant start == if at == 0 { 0 } else { @runs[at - 1].end }
+    invariant every number: Int {
+      covers(between, number) == (0 <= number < min(start, end) and not @holds(number))
+    }
+
     between.push(Run { start, end: min(run.start, end) })
     start = run.end
   }
@@ -54,6 +101,10 @@ pub fn RunSet.complement(self, end: Size) -> RunSet {
 }
 
 pub fn RunSet.without(self, other: RunSet) -> RunSet {
+  claim every number: Int {
+    result.holds(number) == (@holds(number) and not other.holds(number))
+  }
+
   last = @runs.last() else return self
   RunSet(@complement(last.end).runs + other.runs).complement(last.end)
 }
