@@ -171,6 +171,8 @@ pub fn Table.gaps(self, selected: Selection = Selection {}) -> List<Block> fails
 }
 
 fn Table.grid_of(self, slice: TableSlice) -> Grid {
+  claim result.is_valid()
+
   Grid {
     sizes: slice.sizes(),
     exempt: @exempted.filter_map(each => slice.region(each.region)),

@@ -23,6 +23,8 @@ data Required { size: Int, cells: List<Size> }
 
 // The grid's number of combinations has to fit in an Int.
 pub fn count(grid: Grid) -> Counts {
+  proved require grid.is_valid()
+
   if grid.sizes.has(0) { return Counts { filled: 0, missing: 0, exempt: 0 } }
 
   axes = grid.shortest_axes_first()
@@ -32,6 +34,8 @@ pub fn count(grid: Grid) -> Counts {
 
 // Returns the counts for each key of an axis.
 pub fn count_by(grid: Grid, axis: Size) -> List<Counts> {
+  proved require grid.is_valid()
+
   var counts = List.filled(grid.sizes[axis], Counts { filled: 0, missing: 0, exempt: 0 })
   if grid.sizes.has(0) { return counts }
 
@@ -53,6 +57,7 @@ fn counts_of(total: Int, required_size: Int, filled: Int) -> Counts {
 
 // Looks at the combinations of these axes alone, since `matches` already agrees with the others.
 fn required(grid: Grid, axes: [Size], matches: Matches) -> Required {
+  proved require grid.is_valid()
   decreases axes.size
 
   if matches.regions.is_empty() {

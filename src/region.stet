@@ -1,6 +1,6 @@
 // Blocks of combinations, as numbers. Each of a table's lists is an axis.
 
-import ./run_set { RunSet }
+import ./run_set { Run, RunSet, covers }
 
 // A combination, as one number for each axis.
 pub type Cell = List<Size>
@@ -27,3 +27,25 @@ pub fn Region.size(self) -> Int {
 
 // The region can't be empty.
 pub fn Region.first_cell(self) -> Cell { @sides.map(side => side.runs[0].start) }
+
+// The definitions below are for claims. They have a value for every axis, even one that isn't
+// there.
+
+pub spec fn key_on(cell: [Size], axis: Int) -> Int {
+  if 0 <= axis < cell.size { cell[axis] } else { -1 }
+}
+
+pub spec fn Region.runs_on(self, axis: Int) -> [Run] {
+  if 0 <= axis < @sides.size { @sides[axis].runs } else { [] }
+}
+
+pub spec fn Region.has_key(self, axis: Int, key: Int) -> Bool { covers(@runs_on(axis), key) }
+
+pub spec fn Region.holds_on(self, axes: [Size], cell: [Size]) -> Bool {
+  every axis in axes { @has_key(axis, key_on(cell, axis)) }
+}
+
+// What `has` means.
+pub spec fn Region.holds(self, cell: [Size]) -> Bool {
+  every axis, key in cell { @has_key(axis, key) }
+}

@@ -11,6 +11,7 @@ pub type TableSlice { axes: List<Axis> }
 
 // ranks[id] is how many of the slice's keys have a smaller id. It has one more item than the list.
 type Axis { ids: List<Size>, ranks: List<Size> }
+  claim every rank in @ranks { rank <= @ids.size }
 
 // Fails if the slice has more combinations than an Int can count.
 pub fn TableSlice.new(lists: [KeyList], selected: Selection) -> TableSlice fails Problem {
@@ -45,16 +46,30 @@ pub fn TableSlice.ids(self, axis: Size) -> [Size] { @axes[axis].ids }
 
 // Renumbers a cell of ids, or returns none if it's outside the slice.
 pub fn TableSlice.cell(self, ids: [Size]) -> Cell? {
+  claim if result is some(found) { found.size == @axes.size }
+
   if any at, axis in @axes { not axis.has(ids[at]) } { return none }
   List.filled_by(@axes.size, at => @axes[at].ranks[ids[at]])
 }
 
 // Renumbers the part of a region of ids that's inside the slice, or returns none if no part is.
 pub fn TableSlice.region(self, ids: Region) -> Region? {
+  claim if result is some(found) {
+    every at, axis in @axes {
+      every run in found.runs_on(at) { run.end <= axis.ids.size }
+    }
+  }
+
   var sides = List<RunSet>()
   for at, axis in @axes {
+    invariant sides.size == at
+    invariant every done, found in sides {
+      every run in found.runs { run.end <= @axes[done].ids.size }
+    }
+
     side = RunSet(ids.sides[at].runs.map(run => axis.run(run)))
     if side.is_empty() { return none }
+    prove every run in side.runs { run.end <= axis.ids.size } by { prove side.holds(run.end - 1) }
     sides.push(side)
   }
 

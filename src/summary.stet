@@ -1,65 +1,278 @@
 // Covers a grid's missing combinations with a few regions that don't overlap.
 
-import ./grid { Grid, Group, Matches }
-import ./region { Region }
-import ./run_set { Run, RunSet }
+part proofs/summary
+
+import ./grid { Grid, Group, Matches, has_no_repeats }
+import ./region { Cell, Region, key_on }
+import ./run_set { Run, RunSet, covers }
 
 // The order of the axes decides how many regions it takes. Three messages that each lack various
 // languages take three by message, and up to seven by language. So this tries each axis last.
 pub fn summarize(grid: Grid) -> List<Region> {
+  proved require grid.is_valid()
+  claim is_summary(grid, result)
+
   if grid.sizes.has(0) { return [] }
 
   axes = grid.shortest_axes_first()
-  everything = grid.everything()
-  var best = missing(grid, axes, everything)
-  for last in axes[..axes.size - 1] {
+  var best = summarize_in_order(grid, axes)
+  for at in 0..axes.size - 1 {
+    invariant is_summary(grid, best)
+
     if best.size <= 1 { break }
 
-    other = missing(grid, axes.filter(axis => axis != last) + [last], everything)
+    var reordered = copy axes
+    reordered.push(reordered.remove(at))
+    other = summarize_in_order(grid, reordered)
     if other.size < best.size { best = other }
   }
 
   best
 }
 
+// Each missing combination is in exactly one region, and no other combination is in any.
+pub spec fn is_summary(grid: Grid, regions: [Region]) -> Bool {
+  every cell: Cell {
+    if cell.size == grid.sizes.size {
+      regions.count(region => region.holds(cell)) == Int(grid.is_missing(cell))
+    }
+  }
+}
+
+fn summarize_in_order(grid: Grid, axes: [Size]) -> List<Region> {
+  proved require grid.is_valid() and grid.is_order(axes)
+  claim is_summary(grid, result)
+
+  matches = grid.everything()
+  found = missing(grid, axes, matches)
+  prove every cell: Cell {
+    if cell.size == grid.sizes.size {
+      found.count(region => region.holds(cell)) == Int(grid.is_missing(cell))
+    }
+  } by {
+    prove every region in found { region.holds(cell) == region.holds_on(axes, cell) }
+    gap_on_all_axes(grid, axes, matches, cell)
+  }
+
+  found
+}
+
 // Covers the combinations of these axes that nothing in `matches` has. The sides for the other
 // axes are left empty, for the callers to fill in.
 fn missing(grid: Grid, axes: [Size], matches: Matches) -> List<Region> {
+  proved require grid.is_valid() and has_no_repeats(axes)
+  claim every cell: Cell {
+    times_covered(result, axes, cell) == Int(is_gap(grid, axes, matches, cell))
+  }
+
   decreases axes.size
 
   axis = axes[0]
-  if axes.size == 1 { return missing_on_last_axis(grid, axis, matches) }
+  if axes.size == 1 { return missing_on_last_axis(grid, axes, matches) }
 
   // Keys that are missing the same region of the later axes share one region.
-  var keys_by_rest = Map<Region, List<Run>>()
-  for group in grid.groups(axis, matches) {
-    for part in parts(grid, axis, group) {
-      narrowed = Matches { regions: group.matches.regions, cells: part.cells }
+  var keys_by_rest = KeysByRest()
+  found = parts(grid, axis, matches)
+  for at, part in found {
+    invariant every cell: Cell {
+      times_listed(keys_by_rest, axes, cell)
+        == if is_gap(grid, axes, matches, cell) {
+          times_held(found[..at], key_on(cell, axis))
+        } else {
+          0
+        }
+    }
 
-      // allow(deep-input): It goes one level deeper for each list, however many keys there are.
-      for rest in missing(grid, axes[1..], narrowed) {
-        keys_by_rest.get_or_insert(rest, []).extend(part.keys.runs)
+    // allow(deep-input): It goes one level deeper for each list, however many keys there are.
+    rests = missing(grid, axes[1..], part.matches)
+    prove every cell: Cell {
+      if part.keys.holds(key_on(cell, axis)) {
+        times_covered(rests, axes[1..], cell) == Int(is_gap(grid, axes, matches, cell))
+          and times_held(found[..at], key_on(cell, axis)) == 0
+      }
+    } by {
+      gap_in_part(grid, axes, matches, part.matches, cell)
+      prove found == found[..at] + [part] + found[at + 1..]
+    }
+
+    add_keys(edit keys_by_rest, axes, rests, part.keys)
+  }
+
+  join(keys_by_rest, axes)
+}
+
+// For each region of the later axes, the keys of the first axis that are missing all of it.
+type KeysByRest = Map<Region, List<Run>>
+
+fn add_keys(edit keys_by_rest: KeysByRest, axes: [Size], rests: [Region], keys: RunSet) {
+  proved require axes.size > 0
+  claim every cell: Cell {
+    adds_once(
+      times_listed(old keys_by_rest, axes, cell),
+      if keys.holds(key_on(cell, axes[0])) { times_covered(rests, axes[1..], cell) } else { 0 },
+      times_listed(keys_by_rest, axes, cell),
+    )
+  }
+
+  for at, rest in rests {
+    invariant every cell: Cell {
+      adds_once(
+        times_listed(old keys_by_rest, axes, cell),
+        if keys.holds(key_on(cell, axes[0])) {
+          times_covered(rests[..at], axes[1..], cell)
+        } else {
+          0
+        },
+        times_listed(keys_by_rest, axes, cell),
+      )
+    }
+
+    keys_by_rest.get_or_insert(rest, []).extend(keys.runs)
+  }
+}
+
+fn join(keys_by_rest: KeysByRest, axes: [Size]) -> List<Region> {
+  proved require axes.size > 0 and has_no_repeats(axes)
+  claim every cell: Cell {
+    times_covered(result, axes, cell) == times_listed(keys_by_rest, axes, cell)
+  }
+
+  keys_by_rest.map((rest, keys) => rest.with_side(axes[0], RunSet(keys)))
+}
+
+fn missing_on_last_axis(grid: Grid, axes: [Size], matches: Matches) -> List<Region> {
+  proved require axes.size == 1
+  claim every cell: Cell {
+    times_covered(result, axes, cell) == Int(is_gap(grid, axes, matches, cell))
+  }
+
+  axis = axes[0]
+  filled = RunSet.of(matches.cells.map(cell => grid.filled[cell][axis]))
+  prove every key: Int {
+    filled.holds(key) == any cell in matches.cells { grid.key_of(cell, axis) == key }
+  }
+
+  keys = grid.keys_outside(axis, matches.regions).without(filled)
+  prove every cell: Cell {
+    keys.holds(key_on(cell, axis)) == is_gap(grid, axes, matches, cell)
+  } by {
+    gap_on_one_axis(grid, axes, matches, cell)
+  }
+
+  if keys.is_empty() { [] } else { [Region.empty(grid.sizes.size).with_side(axis, keys)] }
+}
+
+// Puts each key of an axis in one group, whose keys all match just the same regions and cells.
+fn parts(grid: Grid, axis: Size, matches: Matches) -> List<Group> {
+  proved require grid.is_valid()
+  claim every key: Int {
+    times_held(result, key) == Int(0 <= key < grid.size_of(axis))
+  }
+
+  claim every part in result { is_part(grid, axis, matches, part) }
+
+  var found = List<Group>()
+  groups = grid.groups(axis, matches)
+  for at, group in groups {
+    invariant every key: Int { times_held(found, key) == times_held(groups[..at], key) }
+    invariant every part in found { is_part(grid, axis, matches, part) }
+
+    pieces = split_by_cells(grid, axis, group)
+    prove every key: Int {
+      if group.keys.holds(key) {
+        grid.cells_with(group.matches.cells, axis, key) == grid.cells_with(matches.cells, axis, key)
+      }
+    } by {
+      same_cells_in_group(grid, axis, matches.cells, group, key)
+    }
+
+    prove every part in pieces { is_part(grid, axis, matches, part) }
+    found.append(pieces)
+  }
+
+  found
+}
+
+// Each key that has a filled cell becomes a group of its own, and the other keys stay together.
+fn split_by_cells(grid: Grid, axis: Size, group: Group) -> List<Group> {
+  proved require every cell in group.matches.cells { group.keys.holds(grid.key_of(cell, axis)) }
+  claim every key: Int { times_held(result, key) == Int(group.keys.holds(key)) }
+  claim every part in result {
+    every key: Int {
+      if part.keys.holds(key) {
+        group.keys.holds(key)
+          and part.matches.regions.value == group.matches.regions.value
+          and part.matches.cells == grid.cells_with(group.matches.cells, axis, key)
       }
     }
   }
 
-  keys_by_rest.map((rest, keys) => rest.with_side(axis, RunSet(keys)))
-}
+  regions = group.matches.regions
+  cells_by_key = group_cells(grid, axis, group.matches.cells)
+  var found = cells_by_key.map((key, cells) => {
+    Group { keys: RunSet.of([key]), matches: Matches { regions, cells } }
+  })
 
-fn missing_on_last_axis(grid: Grid, axis: Size, matches: Matches) -> List<Region> {
-  filled = RunSet.of(matches.cells.map(cell => grid.filled[cell][axis]))
-  keys = grid.keys_outside(axis, matches.regions).without(filled)
-  if keys.is_empty() { [] } else { [Region.empty(grid.sizes.size).with_side(axis, keys)] }
-}
+  prove every key: Size {
+    cells_by_key.has(key) == any cell in group.matches.cells { grid.key_of(cell, axis) == key }
+  }
 
-// Keys of a group that all have just these filled cells.
-data Part { keys: RunSet, cells: List<Size> }
+  prove every key, cells in cells_by_key {
+    cells == grid.cells_with(group.matches.cells, axis, key)
+  }
 
-// Each key that has a filled cell is a part of its own, and the other keys stay together.
-fn parts(grid: Grid, axis: Size, group: Group) -> List<Part> {
-  cells_by_key = group.matches.cells.group_by(cell => grid.filled[cell][axis])
-  var found = cells_by_key.map((key, cells) => Part { keys: RunSet.of([key]), cells })
-  others = group.keys.without(RunSet.of(cells_by_key.keys()))
-  if not others.is_empty() { found.push(Part { keys: others, cells: [] }) }
+  keys = cells_by_key.keys()
+  prove every at, part in found {
+    every key: Int { part.keys.holds(key) == (key == keys[at]) }
+  }
+
+  prove has_no_repeats(keys)
+  with_cells = RunSet.of(keys)
+  prove every key: Int { times_held(found, key) == Int(with_cells.holds(key)) } by {
+    held_once(found, keys, key)
+  }
+
+  prove every key: Int {
+    with_cells.holds(key) == any cell in group.matches.cells { grid.key_of(cell, axis) == key }
+  }
+
+  others = group.keys.without(with_cells)
+  prove every key: Int {
+    if others.holds(key) { grid.cells_with(group.matches.cells, axis, key).size == 0 }
+  }
+
+  if not others.is_empty() {
+    found.push(Group { keys: others, matches: Matches { regions, cells: [] } })
+  }
+
   found
+}
+
+fn group_cells(grid: Grid, axis: Size, cells: [Size]) -> Map<Size, List<Size>> {
+  claim every key, found in result {
+    found == grid.cells_with(cells, axis, key) and found.size > 0
+  }
+
+  claim every cell in cells {
+    grid.key_of(cell, axis) >= 0 and result.has(grid.key_of(cell, axis))
+  }
+
+  var by_key = Map<Size, List<Size>>()
+  for at, cell in cells {
+    invariant every key: Size {
+      if by_key.get(key) is some(found) {
+        found == grid.cells_with(cells[..at], axis, key) and found.size > 0
+      } else {
+        grid.cells_with(cells[..at], axis, key).size == 0
+      }
+    }
+
+    invariant every done in cells[..at] {
+      grid.key_of(done, axis) >= 0 and by_key.has(grid.key_of(done, axis))
+    }
+
+    by_key.get_or_insert(grid.filled[cell][axis], []).push(cell)
+  }
+
+  by_key
 }

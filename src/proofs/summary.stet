@@ -1,0 +1,104 @@
+// Definitions and lemmas for the proof that a summary is exact.
+
+part of summary
+
+// Whether a cell is missing, going by these axes and these regions and cells alone.
+spec fn is_gap(grid: Grid, axes: [Size], matches: Matches, cell: [Size]) -> Bool {
+  (every axis in axes { 0 <= key_on(cell, axis) < grid.size_of(axis) })
+    and (every region in matches.regions { not is_exempted_by(grid, axes, region, cell) })
+    and every filled in matches.cells { not is_filled_by(grid, axes, filled, cell) }
+}
+
+spec fn is_exempted_by(grid: Grid, axes: [Size], region: Int, cell: [Size]) -> Bool {
+  every axis in axes { grid.exempts(region, axis, key_on(cell, axis)) }
+}
+
+spec fn is_filled_by(grid: Grid, axes: [Size], filled: Int, cell: [Size]) -> Bool {
+  every axis in axes { grid.key_of(filled, axis) == key_on(cell, axis) }
+}
+
+spec fn is_part(grid: Grid, axis: Int, matches: Matches, part: Group) -> Bool {
+  every key: Int {
+    if part.keys.holds(key) {
+      part.matches.regions.value == grid.regions_with(matches.regions, axis, key)
+        and part.matches.cells == grid.cells_with(matches.cells, axis, key)
+    }
+  }
+}
+
+spec fn times_held(groups: [Group], key: Int) -> Int {
+  groups.count(group => group.keys.holds(key))
+}
+
+spec fn times_covered(regions: [Region], axes: [Size], cell: [Size]) -> Int {
+  regions.count(region => region.holds_on(axes, cell))
+}
+
+spec fn times_listed(keys_by_rest: KeysByRest, axes: [Size], cell: [Size]) -> Int {
+  require axes.size > 0
+
+  keys_by_rest.entry_list().count(entry => {
+    entry.key.holds_on(axes[1..], cell) and covers(entry.value, key_on(cell, axes[0]))
+  })
+}
+
+// A cell that was added twice under one region would only be listed once, but none is.
+spec fn adds_once(before: Int, added: Int, after: Int) -> Bool {
+  if added == 0 or before + added <= 1 { after == before + added }
+}
+
+proof fn gap_in_part(grid: Grid, axes: [Size], whole: Matches, part: Matches, cell: [Size]) {
+  require axes.size > 0 and 0 <= key_on(cell, axes[0]) < grid.size_of(axes[0])
+  require part.regions.value == grid.regions_with(whole.regions, axes[0], key_on(cell, axes[0]))
+  require part.cells == grid.cells_with(whole.cells, axes[0], key_on(cell, axes[0]))
+  claim is_gap(grid, axes, whole, cell) == is_gap(grid, axes[1..], part, cell)
+}
+
+proof fn gap_on_all_axes(grid: Grid, axes: [Size], matches: Matches, cell: [Size]) {
+  require grid.is_valid() and grid.is_order(axes) and cell.size == grid.sizes.size
+  require matches.regions.value == range_list(0, grid.exempt.size)
+  require matches.cells == range_list(0, grid.filled.size)
+  claim is_gap(grid, axes, matches, cell) == grid.is_missing(cell)
+
+  prove every at, region in grid.exempt {
+    is_exempted_by(grid, axes, at, cell) == region.holds(cell)
+  }
+
+  prove every at, filled in grid.filled { is_filled_by(grid, axes, at, cell) == (filled == cell) }
+}
+
+proof fn gap_on_one_axis(grid: Grid, axes: [Size], matches: Matches, cell: [Size]) {
+  require axes.size == 1
+
+  spec key = key_on(cell, axes[0])
+  claim is_gap(grid, axes, matches, cell)
+    == (0 <= key < grid.size_of(axes[0])
+      and (every region in matches.regions { not grid.exempts(region, axes[0], key) })
+      and every filled in matches.cells { grid.key_of(filled, axes[0]) != key })
+}
+
+proof fn same_cells_in_group(grid: Grid, axis: Int, whole: [Size], group: Group, key: Int) {
+  require group.matches.cells == whole.filter(cell => group.keys.holds(grid.key_of(cell, axis)))
+  require group.keys.holds(key)
+  claim grid.cells_with(group.matches.cells, axis, key) == grid.cells_with(whole, axis, key)
+
+  filter_twice(grid, axis, whole, group.keys, key)
+}
+
+proof fn filter_twice(grid: Grid, axis: Int, whole: [Size], keys: RunSet, key: Int) {
+  require keys.holds(key)
+  claim grid.cells_with(whole.filter(cell => keys.holds(grid.key_of(cell, axis))), axis, key)
+    == grid.cells_with(whole, axis, key)
+
+  if whole.size > 0 { filter_twice(grid, axis, whole[..whole.size - 1], keys, key) }
+}
+
+proof fn held_once(groups: [Group], keys: [Size], key: Int) {
+  require has_no_repeats(keys) and groups.size == keys.size
+  require every at, group in groups { group.keys.holds(key) == (key == keys[at]) }
+  claim times_held(groups, key) == Int(any each in keys { each == key })
+
+  if keys.size > 0 {
+    held_once(groups[..keys.size - 1], keys[..keys.size - 1], key)
+  }
+}
