@@ -254,17 +254,20 @@ fn indexes(size: Size) -> List<Size> { List.filled_by(size, index => Size(index)
 
 // Each cell has a key for each axis, and no region reaches past the end of one.
 pub spec fn Grid.is_valid(self) -> Bool {
-  (every cell in @filled { cell.size == @sizes.size }) and every region in @exempt {
+  (every cell in @filled { @has_room_for(cell) }) and every region in @exempt {
     every axis, size in @sizes {
       every run in region.runs_on(axis) { run.end <= size }
     }
   }
 }
 
+pub spec fn Grid.has_room_for(self, cell: [Size]) -> Bool {
+  cell.size == @sizes.size and every axis, size in @sizes { cell[axis] < size }
+}
+
 // What it means for a combination to be missing.
 pub spec fn Grid.is_missing(self, cell: [Size]) -> Bool {
-  cell.size == @sizes.size
-    and (every axis, size in @sizes { cell[axis] < size })
+  @has_room_for(cell)
     and (every region in @exempt { not region.holds(cell) })
     and every filled in @filled { filled != cell }
 }
@@ -282,6 +285,10 @@ pub spec fn has_no_repeats(axes: [Size]) -> Bool {
   every j in 0..axes.size {
     every i in 0..j { axes[i] != axes[j] }
   }
+}
+
+pub spec fn times_held(groups: [Group], key: Int) -> Int {
+  groups.count(group => group.keys.holds(key))
 }
 
 pub spec fn Grid.cells_with(self, cells: [Size], axis: Int, key: Int) -> [Size] {

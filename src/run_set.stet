@@ -70,7 +70,11 @@ pub fn RunSet.is_empty(self) -> Bool {
   @runs.is_empty()
 }
 
-pub fn RunSet.size(self) -> Int { @runs.sum(run => run.end - run.start) }
+pub fn RunSet.size(self) -> Int {
+  claim result == length_of(@runs)
+
+  @runs.sum(run => run.end - run.start)
+}
 
 pub fn RunSet.has(self, number: Int) -> Bool {
   claim result == @holds(number)
@@ -121,4 +125,39 @@ pub fn RunSet.first_numbers(self, limit: Int) -> List<Size> {
   }
 
   numbers
+}
+
+pub spec fn length_of(runs: [Run]) -> Int { runs.sum(run => run.end - run.start) }
+
+// A set's size is how many numbers it has.
+pub proof fn size_is_count(set: RunSet, end: Int) {
+  require end >= 0 and every number: Int {
+    if set.holds(number) { number < end }
+  }
+
+  claim length_of(set.runs) == range_list(0, end).count(number => set.holds(number))
+
+  prove every run in set.runs { run.end <= end } by { prove set.holds(run.end - 1) }
+
+  length_is_count(set.runs, end)
+}
+
+proof fn length_is_count(runs: [Run], end: Int) {
+  require end >= 0 and is_tidy(runs) and every run in runs { run.end <= end }
+  claim length_of(runs) == range_list(0, end).count(number => covers(runs, number))
+
+  if runs.last() is some(last) {
+    earlier = runs[..runs.size - 1]
+    length_is_count(earlier, last.start)
+    prove range_list(0, end)
+      == range_list(0, last.start) + range_list(last.start, last.end) + range_list(last.end, end)
+    count_same(
+      range_list(0, last.start),
+      number => covers(runs, number),
+      number => covers(earlier, number),
+    )
+    prove range_list(last.start, last.end).count(number => covers(runs, number))
+      == last.end - last.start
+    prove range_list(last.end, end).count(number => covers(runs, number)) == 0
+  }
 }

@@ -46,7 +46,9 @@ pub fn TableSlice.ids(self, axis: Size) -> [Size] { @axes[axis].ids }
 
 // Renumbers a cell of ids, or returns none if it's outside the slice.
 pub fn TableSlice.cell(self, ids: [Size]) -> Cell? {
-  claim if result is some(found) { found.size == @axes.size }
+  claim if result is some(found) {
+    found.size == @axes.size and every at, axis in @axes { found[at] < axis.ids.size }
+  }
 
   if any at, axis in @axes { not axis.has(ids[at]) } { return none }
   List.filled_by(@axes.size, at => @axes[at].ranks[ids[at]])

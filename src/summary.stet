@@ -2,7 +2,7 @@
 
 part proofs/summary
 
-import ./grid { Grid, Group, Matches, has_no_repeats }
+import ./grid { Grid, Group, Matches, has_no_repeats, times_held }
 import ./region { Cell, Region, key_on }
 import ./run_set { Run, RunSet, covers }
 

@@ -26,10 +26,6 @@ spec fn is_part(grid: Grid, axis: Int, matches: Matches, part: Group) -> Bool {
   }
 }
 
-spec fn times_held(groups: [Group], key: Int) -> Int {
-  groups.count(group => group.keys.holds(key))
-}
-
 spec fn times_covered(regions: [Region], axes: [Size], cell: [Size]) -> Int {
   regions.count(region => region.holds_on(axes, cell))
 }
