@@ -27,6 +27,12 @@ pub type ConditionKind = selection.ConditionKind
 
 // Values and exemptions refer to keys by id, and stay where they are when a key is retired.
 pub type Table<V: Owned> { lists: List<KeyList>, values: Map<Cell, V>, exempted: List<Exempted> }
+  // A call that's refused changes nothing.
+  claim every pub method {
+    if fails { identical(self, old self) }
+  }
+  // No call changes or loses a value that's set aside.
+  claim every pub method { @keeps_set_aside_of(old self) }
 
 type Exempted { exemption: Exemption, region: Region }
 
@@ -63,6 +69,8 @@ pub fn Table.list_names(self) -> List<Text> { @lists.map(list => list.name) }
 // Adds keys to the end of a list. A key that's already in use is left as it is, and a retired one
 // is refused.
 pub fn Table.add_keys(edit self, list: Str, keys: [Text]) fails Problem {
+  claim @keeps_all_of(old self)
+
   axis = axis_of(@lists, list)
   @lists[axis].add(keys)
 }
@@ -70,12 +78,16 @@ pub fn Table.add_keys(edit self, list: Str, keys: [Text]) fails Problem {
 // Takes a key out of use, and sets its values aside. They can't be read by `get` or changed until
 // it's restored.
 pub fn Table.retire(edit self, list: Str, key: Str) fails Problem {
+  claim @keeps_all_of(old self)
+
   axis = axis_of(@lists, list)
   @lists[axis].set_state(key, :retired)
 }
 
 // Puts a key back in use, in its old place and with its values.
 pub fn Table.restore(edit self, list: Str, key: Str) fails Problem {
+  claim @keeps_all_of(old self)
+
   axis = axis_of(@lists, list)
   @lists[axis].set_state(key, :in_use)
 }
@@ -91,16 +103,31 @@ pub fn Table.retired_keys(self, list: Str) -> List<Text> fails Problem {
 
 // Stores a value, and returns the one that it replaces.
 pub fn Table.put(edit self, combination: [Text], take value: V) -> ignorable V? fails Problem {
+  claim succeeds == (old self).uses(combination)
+  claim if succeeds { @keeps(combination, old value) }
+  claim @keeps_others_of(old self, combination)
+
   @values.put(@cell_of(combination), value)
 }
 
 // Takes a value out, and returns it.
 pub fn Table.remove(edit self, combination: [Text]) -> ignorable V? fails Problem {
+  claim succeeds == (old self).uses(combination)
+  claim if succeeds {
+    every value: V { not @keeps(combination, value) }
+  }
+
+  claim @keeps_others_of(old self, combination)
+
   @values.swap_remove(@cell_of(combination))
 }
 
 // Returns none if the combination has no value, has a retired key, or isn't in the table.
 pub fn Table.get(self, combination: [Text]) -> read V? {
+  claim every value: V {
+    identical(result, some(value)) == (@uses(combination) and @keeps(combination, value))
+  }
+
   cell = @cell_of(combination) catch _ { return none }
   @values.get(cell)
 }
@@ -191,15 +218,76 @@ fn Table.is_in_use(self, cell: [Size]) -> Bool {
 }
 
 fn Table.cell_of(self, combination: [Text]) -> Cell fails Problem {
+  claim succeeds == @uses(combination)
+  claim if succeeds {
+    every other: Cell { @is_cell_of(other, combination) == (other == result) }
+  }
+
   if combination.size != @lists.size {
     fail :wrong_key_count(KeyCount { expected: @lists.size, given: combination.size })
   }
 
   var cell = Cell()
-  for axis, list in @lists { cell.push(list.id_in_use(combination[axis])) }
+  for axis, list in @lists {
+    invariant cell.size == axis
+    invariant every done in 0..axis {
+      @lists[done].uses(combination[done]) and every id: Size {
+        @lists[done].is_id_of(id, combination[done]) == (id == cell[done])
+      }
+    }
+
+    cell.push(list.id_in_use(combination[axis]))
+  }
+
   cell
 }
 
 fn Table.combination_of(self, cell: [Size]) -> List<Text> {
   List.filled_by(cell.size, axis => copy @lists[axis].key_at(cell[axis]))
+}
+
+// The definitions below are for claims.
+
+// Whether a combination has one key from each list, and they're all in use.
+pub spec fn Table.uses(self, combination: [Text]) -> Bool {
+  combination.size == @lists.size and every axis, list in @lists { list.uses(combination[axis]) }
+}
+
+// Whether the table has this value for a combination, even if it's set aside.
+pub spec fn Table.keeps(self, combination: [Text], value: V) -> Bool {
+  any cell: Cell {
+    @is_cell_of(cell, combination) and identical(@values.get(cell), some(value))
+  }
+}
+
+pub spec fn Table.keeps_all_of(self, earlier: Table<V>) -> Bool {
+  every combination: List<Text> {
+    every value: V {
+      if earlier.keeps(combination, value) { @keeps(combination, value) }
+    }
+  }
+}
+
+pub spec fn Table.keeps_set_aside_of(self, earlier: Table<V>) -> Bool {
+  every combination: List<Text> {
+    every value: V {
+      if earlier.keeps(combination, value) and not earlier.uses(combination) {
+        @keeps(combination, value)
+      }
+    }
+  }
+}
+
+pub spec fn Table.keeps_others_of(self, earlier: Table<V>, changed: [Text]) -> Bool {
+  every other: List<Text> {
+    every value: V {
+      other == changed or @keeps(other, value) == earlier.keeps(other, value)
+    }
+  }
+}
+
+spec fn Table.is_cell_of(self, cell: [Size], combination: [Text]) -> Bool {
+  cell.size == @lists.size
+    and combination.size == @lists.size
+    and every axis, list in @lists { list.is_id_of(cell[axis], combination[axis]) }
 }

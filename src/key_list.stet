@@ -10,15 +10,37 @@ pub type KeyList { pub readonly name: Text, keys: Map<Text, KeyState> }
 pub fn KeyList.new(name: Str) -> KeyList { KeyList { name, keys: Map() } }
 
 pub fn KeyList.add(edit self, keys: [Text]) fails Problem {
+  claim @extends(old self)
+  claim every key: Text {
+    @uses(key) == ((old self).uses(key) or (succeeds and keys.has(key)))
+  }
+
+  claim every key: Text { @has_retired(key) == (old self).has_retired(key) }
+  claim if fails { identical(self, old self) }
+
   // Whether a retired key's old values come back is for the caller to say, by restoring it.
   if keys.first_where(key => @keys.get(key) == :retired) is some(key) {
     fail :retired_key(ListKey { list: @name, key })
   }
 
-  for key in keys { @keys[key] = :in_use }
+  for at, key in keys {
+    invariant @extends(old self)
+    invariant every other: Text {
+      @uses(other) == ((old self).uses(other) or keys[..at].has(other))
+    }
+
+    invariant every other: Text { @has_retired(other) == (old self).has_retired(other) }
+
+    @keys[key] = :in_use
+  }
 }
 
 pub fn KeyList.set_state(edit self, key: Str, state: KeyState) fails Problem {
+  claim @extends(old self) and @keys.size == old @keys.size
+  claim succeeds == (old @keys).has(key)
+  claim if succeeds { @keys.get(key) == state } else { identical(self, old self) }
+  claim every other: Text { other == key or @keys.get(other) == (old @keys).get(other) }
+
   @keys.value_at(@id_of(key)) = state
 }
 
@@ -27,6 +49,11 @@ pub fn KeyList.id_of(self, key: Str) -> Size fails Problem {
 }
 
 pub fn KeyList.id_in_use(self, key: Str) -> Size fails Problem {
+  claim succeeds == @uses(key)
+  claim if succeeds {
+    every id: Size { @is_id_of(id, key) == (id == result) }
+  }
+
   id = @id_of(key)
   if not @is_in_use(id) { fail :retired_key(ListKey { list: @name, key }) }
   id
@@ -46,4 +73,21 @@ pub fn KeyList.keys_that_are(self, wanted: KeyState) -> List<Text> {
 
 pub fn axis_of(lists: [KeyList], name: Str) -> Size fails Problem {
   lists.find_where(list => list.name == name) else fail :unknown_list(name)
+}
+
+// The definitions below are for claims.
+
+pub spec fn KeyList.uses(self, key: Str) -> Bool { @keys.get(key) == :in_use }
+
+pub spec fn KeyList.has_retired(self, key: Str) -> Bool { @keys.get(key) == :retired }
+
+pub spec fn KeyList.is_id_of(self, id: Size, key: Str) -> Bool {
+  id < @keys.size and @keys.key_at(id) == key
+}
+
+// Whether this is a later version of a list, in which each key has kept its id.
+pub spec fn KeyList.extends(self, earlier: KeyList) -> Bool {
+  @name == earlier.name
+    and @keys.size >= earlier.keys.size
+    and every id in 0..earlier.keys.size { @keys.key_at(id) == earlier.keys.key_at(id) }
 }

@@ -1,0 +1,56 @@
+// Laws about several calls. This file is only here for its proofs, and users can't import it.
+
+import ./gaps { Selection, Table }
+
+pub type Change =
+  | add_keys(Text, List<Text>)
+  | retire(Text, Text)
+  | restore(Text, Text)
+  | put(List<Text>, Int)
+  | remove(List<Text>)
+  | exempt(Text, Selection)
+  | lift_exemptions(Text)
+
+// Retiring a key and restoring it leaves every value readable as it was.
+pub fn retire_and_restore(edit values: Table<Int>, list: Str, key: Str) {
+  claim every combination: List<Text> {
+    if (old values).get(combination) is some(value) { values.get(combination) == value }
+  }
+
+  values.retire(list, key)
+  values.restore(list, key)
+}
+
+// Whatever is done while a value is set aside, `get` returns it once its keys are all in use again.
+pub fn change_until_restored(edit values: Table<Int>, combination: [Text], changes: [Change]) {
+  claim every value: Int {
+    if (old values).keeps(combination, value)
+        and not (old values).uses(combination)
+        and values.uses(combination) {
+      values.get(combination) == value
+    }
+  }
+
+  for change in changes {
+    invariant every value: Int {
+      if (old values).keeps(combination, value) { values.keeps(combination, value) }
+    }
+
+    if values.get(combination) is not none { return }
+    apply(edit values, change) catch _ {}
+  }
+}
+
+fn apply(edit values: Table<Int>, change: Change) {
+  claim values.keeps_set_aside_of(old values)
+
+  match change {
+    :add_keys(list, keys) => values.add_keys(list, keys)
+    :retire(list, key) => values.retire(list, key)
+    :restore(list, key) => values.restore(list, key)
+    :put(combination, value) => _ = values.put(combination, value)
+    :remove(combination) => _ = values.remove(combination)
+    :exempt(reason, selected) => values.exempt(reason, selected)
+    :lift_exemptions(reason) => _ = values.lift_exemptions(reason)
+  }
+}
