@@ -6,15 +6,17 @@
 
 pub module
 
-import ./src/block { SliceKeys, blocks_of }
+part src/proofs/gaps
+
+import ./src/block { SliceKeys, blocks_of, has_keys }
 import ./src/counts { count, count_by }
 import ./src/grid { Grid }
-import ./src/key_list { KeyList, axis_of }
+import ./src/key_list { KeyList, axis_of, keys_are_listed }
 import ./src/problem
 import ./src/region { Cell, Region }
-import ./src/selection { region_of }
+import ./src/selection { is_allowed, region_of }
 import ./src/slice { TableSlice }
-import ./src/summary { summarize }
+import ./src/summary { is_summary, summarize }
 
 pub type Block = block.Block
 pub type Counts = counts.Counts
@@ -27,6 +29,8 @@ pub type ConditionKind = selection.ConditionKind
 
 // Values and exemptions refer to keys by id, and stay where they are when a key is retired.
 pub type Table<V: Owned> { lists: List<KeyList>, values: Map<Cell, V>, exempted: List<Exempted> }
+  claim every cell, _ in @values { cell.size == @lists.size }
+  claim every each in @exempted { each.region.sides.size == @lists.size }
   // A call that's refused changes nothing.
   claim every pub method {
     if fails { identical(self, old self) }
@@ -160,6 +164,9 @@ pub fn Table.lift_exemptions(edit self, reason: Str) -> ignorable Int {
 pub fn Table.exemptions(self) -> List<Exemption> { @exempted.map(each => each.exemption) }
 
 pub fn Table.status(self, combination: [Text]) -> Status fails Problem {
+  claim succeeds == @uses(combination)
+  claim if succeeds { (result == :missing) == @is_missing(combination) }
+
   cell = @cell_of(combination)
   if @exempted.any(each => each.region.has(cell)) { return :exempt }
   if @values.has(cell) { :filled } else { :missing }
@@ -187,24 +194,75 @@ pub fn Table.counts_by(self, list: Str, selected: Selection = Selection {}) -> M
 // Summarizes the selected combinations that are missing, largest block first. Each of them is in
 // exactly one block, and the blocks have nothing else.
 pub fn Table.gaps(self, selected: Selection = Selection {}) -> List<Block> fails Problem {
-  slice = TableSlice(@lists, selected)
-  lists = List.filled_by(@lists.size, axis => {
-    list = @lists[axis]
-    keys = Set.of(slice.ids(axis).map(id => copy list.key_at(id)))
-    SliceKeys { list: list.name, is_whole_list: keys.size == list.in_use_count(), keys }
-  })
+  claim if succeeds {
+    every combination: List<Text> {
+      result.count(found => found.holds(combination))
+        == Int(@selects(selected, combination) and @is_missing(combination))
+    }
+  }
 
-  blocks_of(lists, summarize(@grid_of(slice)))
+  slice = TableSlice(@lists, selected)
+  lists = List.filled_by(@lists.size, axis => SliceKeys(@lists[axis], slice.ids(axis)))
+  grid = @grid_of(slice)
+  regions = summarize(grid)
+  prove every combination: List<Text> {
+    regions.count(region => has_keys(region, lists, combination))
+      == Int(@selects(selected, combination) and @is_missing(combination))
+  } by {
+    summary_in_keys(self, selected, slice, lists, grid, regions, combination)
+  }
+
+  blocks_of(lists, regions)
 }
 
 fn Table.grid_of(self, slice: TableSlice) -> Grid {
-  claim result.is_valid()
+  proved require slice.axis_count() == @lists.size
+  claim result.is_valid() and @is_grid_of(slice, result)
 
-  Grid {
-    sizes: slice.sizes(),
-    exempt: @exempted.filter_map(each => slice.region(each.region)),
-    filled: @values.filter_map((cell, _) => slice.cell(cell)),
+  Grid { sizes: slice.sizes(), exempt: @regions_in(slice), filled: @cells_in(slice) }
+}
+
+fn Table.regions_in(self, slice: TableSlice) -> List<Region> {
+  claim every region in result { slice.has_room_for(region) }
+  claim every cell: Cell {
+    every ids: Cell {
+      if slice.stands_for(cell, ids) {
+        (any region in result { region.holds(cell) }) == @exempts(ids)
+      }
+    }
   }
+
+  var regions = List<Region>()
+  for at, each in @exempted {
+    invariant every region in regions { slice.has_room_for(region) }
+    invariant every cell: Cell {
+      every ids: Cell {
+        if slice.stands_for(cell, ids) {
+          (any region in regions { region.holds(cell) })
+            == any done in @exempted[..at] { done.region.holds(ids) }
+        }
+      }
+    }
+
+    if slice.region(each.region) is some(region) { regions.push(region) }
+  }
+
+  regions
+}
+
+fn Table.cells_in(self, slice: TableSlice) -> List<Cell> {
+  proved require slice.axis_count() == @lists.size
+  claim every cell in result {
+    any ids, _ in @values { slice.stands_for(cell, ids) }
+  }
+
+  claim every ids, _ in @values {
+    every cell: Cell {
+      if slice.stands_for(cell, ids) { result.has(cell) }
+    }
+  }
+
+  @values.filter_map((ids, _) => slice.cell(ids))
 }
 
 fn Table.entries_where<V: Owned + Copy>(self, is_wanted: fn(Cell) -> Bool) -> List<Entry<V>> {
@@ -290,4 +348,19 @@ spec fn Table.is_cell_of(self, cell: [Size], combination: [Text]) -> Bool {
   cell.size == @lists.size
     and combination.size == @lists.size
     and every axis, list in @lists { list.is_id_of(cell[axis], combination[axis]) }
+}
+
+pub spec fn Table.selects(self, selected: Selection, combination: [Text]) -> Bool {
+  every axis, key in combination { is_allowed(selected.conditions, @lists, axis, key) }
+}
+
+// Whether a combination is in use, and has neither a value nor an exemption.
+pub spec fn Table.is_missing(self, combination: [Text]) -> Bool {
+  @uses(combination) and any cell: Cell { @is_cell_of(cell, combination) and @lacks(cell) }
+}
+
+spec fn Table.lacks(self, cell: Cell) -> Bool { not @values.has(cell) and not @exempts(cell) }
+
+spec fn Table.exempts(self, cell: [Size]) -> Bool {
+  any each in @exempted { each.region.holds(cell) }
 }

@@ -1,5 +1,6 @@
 // A block of a gap summary, in the caller's own keys.
 
+import ./key_list { KeyList }
 import ./problem { Problem }
 import ./region { Region }
 import ./selection { Condition, Selection }
@@ -8,12 +9,31 @@ import ./run_set { RunSet }
 // The keys of one list that a summary is about. A region's numbers are positions in `keys`.
 pub data SliceKeys { list: Text, keys: Set<Text>, is_whole_list: Bool }
 
+pub fn SliceKeys.new(list: KeyList, ids: [Size]) -> SliceKeys {
+  proved require every j in 0..ids.size {
+    every i in 0..j { ids[i] != ids[j] }
+  }
+
+  claim list.are_keys_of(result.keys, ids)
+
+  SliceKeys {
+    list: list.name,
+    keys: list.keys_at(ids),
+    is_whole_list: ids.size == list.in_use_count(),
+  }
+}
+
 // Every combination of some keys from each list. It's a snapshot, which later changes to the table
 // don't affect. A summary's blocks share one copy of the keys.
 pub type Block { lists: Frozen<List<SliceKeys>>, region: Region, pub readonly size: Int }
 
 // Returns the largest block first. Blocks of one size are in the order of their first combinations.
 pub fn blocks_of(take lists: List<SliceKeys>, take regions: List<Region>) -> List<Block> {
+  claim every combination: List<Text> {
+    result.count(block => block.holds(combination))
+      == (old regions).count(region => has_keys(region, old lists, combination))
+  }
+
   shared_lists = Frozen.of(lists)
   var blocks = regions.map(region => Block { lists: shared_lists, region, size: region.size() })
   blocks.sort_by(block => (-block.size, block.region.first_cell()))
@@ -26,6 +46,8 @@ pub fn Block.keys(self, list: Str) -> List<Text> fails Problem {
 }
 
 pub fn Block.has(self, combination: [Text]) -> Bool {
+  claim result == @holds(combination)
+
   combination.size == @lists.size and every axis, list in @lists {
     list.keys.position(combination[axis]) is some(at) and @region.sides[axis].has(at)
   }
@@ -75,4 +97,15 @@ fn name_keys(list: SliceKeys, side: RunSet, max_keys: Size) -> Text {
   names = side.first_numbers(max_keys).map(at => list.keys.key_at(at)).join(", ")
   more = side.size() - max_keys
   if more > 0 { "{names} and {more.with_commas()} more" } else { names }
+}
+
+// What `has` means, for claims.
+pub spec fn Block.holds(self, combination: [Text]) -> Bool {
+  has_keys(@region, @lists, combination)
+}
+
+pub spec fn has_keys(region: Region, lists: [SliceKeys], combination: [Text]) -> Bool {
+  combination.size == lists.size and every axis, list in lists {
+    list.keys.position(combination[axis]) is some(at) and region.has_key(axis, at)
+  }
 }

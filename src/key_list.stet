@@ -45,6 +45,10 @@ pub fn KeyList.set_state(edit self, key: Str, state: KeyState) fails Problem {
 }
 
 pub fn KeyList.id_of(self, key: Str) -> Size fails Problem {
+  claim if succeeds {
+    every id: Size { @is_id_of(id, key) == (id == result) }
+  }
+
   @keys.position(key) else fail :unknown_key(ListKey { list: @name, key })
 }
 
@@ -66,6 +70,27 @@ pub fn KeyList.in_use_count(self) -> Int { @keys.count((_, state) => state == :i
 pub fn KeyList.is_in_use(self, id: Size) -> Bool { @keys.value_at(id) == :in_use }
 
 pub fn KeyList.key_at(self, id: Size) -> Str { @keys.key_at(id) }
+
+pub fn KeyList.keys_at(self, ids: [Size]) -> Set<Text> {
+  proved require every j in 0..ids.size {
+    every i in 0..j { ids[i] != ids[j] }
+  }
+
+  claim @are_keys_of(result, ids)
+
+  var keys = Set<Text>()
+  for at, id in ids {
+    invariant @are_keys_of(keys, ids[..at])
+
+    key = @key_at(id)
+    prove @keys.position(key) == id
+    prove every done in 0..at { @keys.position(keys.key_at(done)) == ids[done] }
+    prove not keys.has(key)
+    keys.add(key)
+  }
+
+  keys
+}
 
 pub fn KeyList.keys_that_are(self, wanted: KeyState) -> List<Text> {
   @keys.filter_map((key, state) => if state == wanted { copy key } else { none })
@@ -90,4 +115,17 @@ pub spec fn KeyList.extends(self, earlier: KeyList) -> Bool {
   @name == earlier.name
     and @keys.size >= earlier.keys.size
     and every id in 0..earlier.keys.size { @keys.key_at(id) == earlier.keys.key_at(id) }
+}
+
+pub spec fn KeyList.are_keys_of(self, keys: Set<Text>, ids: [Size]) -> Bool {
+  keys.size == ids.size and every at, id in ids { @is_id_of(id, keys.key_at(at)) }
+}
+
+pub proof fn keys_are_listed(list: KeyList, keys: Set<Text>, ids: [Size], key: Text) {
+  require list.are_keys_of(keys, ids)
+  claim if list.keys.position(key) is some(id) {
+    list.is_id_of(id, key) and keys.has(key) == ids.has(id)
+  } else {
+    not keys.has(key) and not list.uses(key)
+  }
 }

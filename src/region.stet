@@ -9,6 +9,8 @@ pub type Cell = List<Size>
 pub data Region { sides: List<RunSet> }
 
 pub fn Region.has(self, cell: [Size]) -> Bool {
+  claim if cell.size == @sides.size { result == @holds(cell) }
+
   every axis, side in @sides { side.has(cell[axis]) }
 }
 

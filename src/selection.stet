@@ -29,15 +29,54 @@ const beyond_every_id: Size = 1 << 56
 
 // Returns the ids that a selection covers. They stay right as keys are added and retired.
 pub fn region_of(selection: Selection, lists: [KeyList]) -> Region fails Problem {
+  claim if succeeds { are_allowed_ids(result.sides, selection.conditions, lists) }
+
   var sides = List.filled(lists.size, RunSet.below(beyond_every_id))
-  for condition in selection.conditions {
+  for at, condition in selection.conditions {
+    invariant are_allowed_ids(sides, selection.conditions[..at], lists)
+
     axis = axis_of(lists, condition.list)
-    named = RunSet.of(condition.keys.map(key => lists[axis].id_of(key)))
-    sides[axis] = sides[axis].without(match condition.kind {
-      :only => named.complement(beyond_every_id)
-      :except => named
-    })
+    sides[axis] = sides[axis].without(ruled_out(condition, lists[axis]))
   }
 
   Region { sides }
+}
+
+fn ruled_out(condition: Condition, list: KeyList) -> RunSet fails Problem {
+  claim if succeeds {
+    every id: Size {
+      every key: Text {
+        if list.is_id_of(id, key) { result.holds(id) == not condition.allows(key) }
+      }
+    }
+  }
+
+  named = RunSet.of(condition.keys.map(key => list.id_of(key)))
+  match condition.kind {
+    :only => named.complement(beyond_every_id)
+    :except => named
+  }
+}
+
+// The definitions below are for claims.
+
+spec fn Condition.allows(self, key: Str) -> Bool { @keys.has(key) == (@kind == :only) }
+
+// Whether a key of one list meets all the conditions on that list.
+pub spec fn is_allowed(conditions: [Condition], lists: [KeyList], axis: Int, key: Str) -> Bool {
+  every condition in conditions {
+    if lists.find_where(list => list.name == condition.list) == axis { condition.allows(key) }
+  }
+}
+
+pub spec fn are_allowed_ids(sides: [RunSet], conditions: [Condition], lists: [KeyList]) -> Bool {
+  sides.size == lists.size and every axis, list in lists {
+    every id: Size {
+      every key: Text {
+        if list.is_id_of(id, key) {
+          sides[axis].holds(id) == is_allowed(conditions, lists, axis, key)
+        }
+      }
+    }
+  }
 }

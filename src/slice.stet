@@ -5,16 +5,18 @@ import ./key_list { KeyList }
 import ./problem { Problem }
 import ./region { Cell, Region }
 import ./run_set { Run, RunSet }
-import ./selection { Selection, region_of }
+import ./selection { Selection, is_allowed, region_of }
 
 pub type TableSlice { axes: List<Axis> }
 
 // ranks[id] is how many of the slice's keys have a smaller id. It has one more item than the list.
 type Axis { ids: List<Size>, ranks: List<Size> }
-  claim every rank in @ranks { rank <= @ids.size }
+  claim are_ranks(@ranks, @ids)
 
 // Fails if the slice has more combinations than an Int can count.
 pub fn TableSlice.new(lists: [KeyList], selected: Selection) -> TableSlice fails Problem {
+  claim if succeeds { result.is_slice_of(lists, selected) }
+
   sides = region_of(selected, lists).sides
   slice = TableSlice { axes: List.filled_by(lists.size, axis => Axis(lists[axis], sides[axis])) }
   if not product_fits(slice.sizes()) { fail :too_many_combinations }
@@ -22,13 +24,22 @@ pub fn TableSlice.new(lists: [KeyList], selected: Selection) -> TableSlice fails
 }
 
 fn Axis.new(list: KeyList, selected: RunSet) -> Axis {
-  var axis = Axis { ids: [], ranks: [0] }
-  for id in 0..list.id_count() {
-    if list.is_in_use(id) and selected.has(id) { axis.ids.push(id) }
-    axis.ranks.push(axis.ids.size)
+  claim every id: Size {
+    result.ids.has(id) == (id < list.id_count() and list.is_in_use(id) and selected.holds(id))
   }
 
-  axis
+  var ids = List<Size>(), ranks: List<Size> = [0]
+  for next in 0..list.id_count() {
+    invariant ranks.size == next + 1 and are_ranks(ranks, ids)
+    invariant every id: Size {
+      ids.has(id) == (id < next and list.is_in_use(id) and selected.holds(id))
+    }
+
+    if list.is_in_use(next) and selected.has(next) { ids.push(next) }
+    ranks.push(ids.size)
+  }
+
+  Axis { ids, ranks }
 }
 
 fn product_fits(sizes: [Size]) -> Bool {
@@ -42,12 +53,21 @@ fn product_fits(sizes: [Size]) -> Bool {
 pub fn TableSlice.sizes(self) -> List<Size> { @axes.map(axis => axis.ids.size) }
 
 // Returns the ids of an axis's keys, in order.
-pub fn TableSlice.ids(self, axis: Size) -> [Size] { @axes[axis].ids }
+pub fn TableSlice.ids(self, axis: Size) -> [Size] {
+  claim result == @ids_on(axis)
+  claim every j in 0..result.size {
+    every i in 0..j { result[i] != result[j] }
+  }
+
+  @axes[axis].ids
+}
 
 // Renumbers a cell of ids, or returns none if it's outside the slice.
 pub fn TableSlice.cell(self, ids: [Size]) -> Cell? {
-  claim if result is some(found) {
-    found.size == @axes.size and every at, axis in @axes { found[at] < axis.ids.size }
+  proved require ids.size == @axes.size
+  claim if result is some(found) { @stands_for(found, ids) }
+  claim every cell: Cell {
+    if @stands_for(cell, ids) { result == cell }
   }
 
   if any at, axis in @axes { not axis.has(ids[at]) } { return none }
@@ -55,23 +75,24 @@ pub fn TableSlice.cell(self, ids: [Size]) -> Cell? {
 }
 
 // Renumbers the part of a region of ids that's inside the slice, or returns none if no part is.
-pub fn TableSlice.region(self, ids: Region) -> Region? {
-  claim if result is some(found) {
-    every at, axis in @axes {
-      every run in found.runs_on(at) { run.end <= axis.ids.size }
+pub fn TableSlice.region(self, original: Region) -> Region? {
+  claim if result is some(found) { @has_room_for(found) }
+
+  claim every cell: Cell {
+    every ids: Cell {
+      if @stands_for(cell, ids) {
+        original.holds(ids) == (result is some(found) and found.holds(cell))
+      }
     }
   }
 
   var sides = List<RunSet>()
   for at, axis in @axes {
-    invariant sides.size == at
-    invariant every done, found in sides {
-      every run in found.runs { run.end <= @axes[done].ids.size }
-    }
+    invariant sides.size == at and at <= original.sides.size
+    invariant every done, found in sides { @axes[done].is_renumbered(found, original.sides[done]) }
 
-    side = RunSet(ids.sides[at].runs.map(run => axis.run(run)))
+    side = axis.renumber(original.sides[at])
     if side.is_empty() { return none }
-    prove every run in side.runs { run.end <= axis.ids.size } by { prove side.holds(run.end - 1) }
     sides.push(side)
   }
 
@@ -80,9 +101,78 @@ pub fn TableSlice.region(self, ids: Region) -> Region? {
 
 fn Axis.has(self, id: Size) -> Bool { @ranks[id] < @ranks[id + 1] }
 
-fn Axis.run(self, ids: Run) -> Run { Run { start: @rank(ids.start), end: @rank(ids.end) } }
+fn Axis.renumber(self, ids: RunSet) -> RunSet {
+  claim @is_renumbered(result, ids)
+
+  runs = ids.runs.map(run => Run { start: @rank(run.start), end: @rank(run.end) })
+  prove every at, id in @ids {
+    every index, run in ids.runs {
+      (run.start <= id < run.end) == (runs[index].start <= at < runs[index].end)
+    }
+  }
+
+  side = RunSet(runs)
+  prove every run in side.runs { run.end <= @ids.size } by { prove side.holds(run.end - 1) }
+  side
+}
 
 // A run may reach past the last id, to cover the keys that haven't been added yet.
 fn Axis.rank(self, id: Size) -> Size {
+  claim result <= @ids.size and every at, other in @ids { (other < id) == (at < result) }
+
   if id < @ranks.size { @ranks[id] } else { @ids.size }
+}
+
+// The definitions below are for claims.
+
+pub spec fn TableSlice.axis_count(self) -> Int { @axes.size }
+
+pub spec fn TableSlice.ids_on(self, axis: Int) -> [Size] {
+  if 0 <= axis < @axes.size { @axes[axis].ids } else { [] }
+}
+
+pub spec fn TableSlice.has_room_for(self, region: Region) -> Bool {
+  every at, axis in @axes {
+    every run in region.runs_on(at) { run.end <= axis.ids.size }
+  }
+}
+
+// Whether a cell of the slice is the same combination as a cell of ids.
+pub spec fn TableSlice.stands_for(self, cell: [Size], ids: [Size]) -> Bool {
+  cell.size == @axes.size
+    and ids.size == @axes.size
+    and every at, axis in @axes { cell[at] < axis.ids.size and axis.ids[cell[at]] == ids[at] }
+}
+
+// Whether the slice has just the keys that are selected and in use.
+pub spec fn TableSlice.is_slice_of(self, lists: [KeyList], selected: Selection) -> Bool {
+  @axes.size == lists.size and every axis, list in lists {
+    every id: Size {
+      every key: Text {
+        if list.is_id_of(id, key) {
+          @axes[axis].ids.has(id)
+            == (list.uses(key) and is_allowed(selected.conditions, lists, axis, key))
+        }
+      }
+    }
+  }
+}
+
+spec fn are_ranks(ranks: [Size], ids: [Size]) -> Bool {
+  ranks.size > 0
+    and ranks[ranks.size - 1] == ids.size
+    and (every j in 0..ranks.size {
+      every i in 0..j { ranks[i] <= ranks[j] }
+    })
+    and (every at, id in ids {
+      id + 1 < ranks.size and ranks[id] == at and ranks[id + 1] == at + 1
+    })
+    and every id in 0..ranks.size - 1 {
+      if ranks[id] < ranks[id + 1] { ranks[id] < ids.size and ids[ranks[id]] == id }
+    }
+}
+
+spec fn Axis.is_renumbered(self, side: RunSet, original: RunSet) -> Bool {
+  (every run in side.runs { run.end <= @ids.size })
+    and every at, id in @ids { side.holds(at) == original.holds(id) }
 }

@@ -1,0 +1,57 @@
+// Definitions and lemmas that carry a grid's summary over to the table's own keys.
+
+part of gaps
+
+spec fn Table.is_grid_of(self, slice: TableSlice, grid: Grid) -> Bool {
+  grid.sizes.size == slice.axis_count() and every cell: Cell {
+    every ids: Cell {
+      if slice.stands_for(cell, ids) { grid.is_missing(cell) == @lacks(ids) }
+    }
+  }
+}
+
+proof fn summary_in_keys<V: Owned>(
+  whole: Table<V>,
+  selected: Selection,
+  slice: TableSlice,
+  lists: [SliceKeys],
+  grid: Grid,
+  regions: [Region],
+  combination: List<Text>,
+) {
+  require slice.is_slice_of(whole.lists, selected) and whole.is_grid_of(slice, grid)
+  require lists.size == whole.lists.size and is_summary(grid, regions)
+  require every axis, list in lists { whole.lists[axis].are_keys_of(list.keys, slice.ids_on(axis)) }
+  claim regions.count(region => has_keys(region, lists, combination))
+    == Int(whole.selects(selected, combination) and whole.is_missing(combination))
+
+  if combination.size != lists.size {
+    prove every region in regions { not has_keys(region, lists, combination) }
+    return
+  }
+
+  prove every axis, list in lists {
+    list.keys.has(combination[axis])
+      == (whole.lists[axis].uses(combination[axis])
+        and is_allowed(selected.conditions, whole.lists, axis, combination[axis]))
+  } by {
+    keys_are_listed(whole.lists[axis], list.keys, slice.ids_on(axis), combination[axis])
+  }
+
+  if not every axis, list in lists { list.keys.has(combination[axis]) } {
+    prove every region in regions { not has_keys(region, lists, combination) }
+    return
+  }
+
+  cell: Cell =
+    List.filled_by(lists.size, axis => Size(lists[axis].keys.position(combination[axis]) else 0))
+  ids: Cell = List.filled_by(lists.size, axis => slice.ids_on(axis).get(cell[axis]) else 0)
+  prove slice.stands_for(cell, ids) and whole.is_cell_of(ids, combination)
+  prove every other: Cell {
+    if whole.is_cell_of(other, combination) { other == ids }
+  }
+
+  prove whole.is_missing(combination) == whole.lacks(ids)
+  prove every region in regions { has_keys(region, lists, combination) == region.holds(cell) }
+  count_same(regions, region => has_keys(region, lists, combination), region => region.holds(cell))
+}
