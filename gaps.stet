@@ -11,7 +11,7 @@ part src/proofs/gaps
 import ./src/block { SliceKeys, blocks_of, has_keys }
 import ./src/counts { count, count_by }
 import ./src/grid { Grid }
-import ./src/key_list { KeyList, axis_of, keys_are_listed }
+import ./src/key_list { KeyList, axis_of }
 import ./src/problem
 import ./src/region { Cell, Region }
 import ./src/selection { is_allowed, region_of }
@@ -234,7 +234,6 @@ fn Table.regions_in(self, slice: TableSlice) -> List<Region> {
 
   var regions = List<Region>()
   for at, each in @exempted {
-    invariant every region in regions { slice.has_room_for(region) }
     invariant every cell: Cell {
       every ids: Cell {
         if slice.stands_for(cell, ids) {
@@ -288,11 +287,6 @@ fn Table.cell_of(self, combination: [Text]) -> Cell fails Problem {
   var cell = Cell()
   for axis, list in @lists {
     invariant cell.size == axis
-    invariant every done in 0..axis {
-      @lists[done].uses(combination[done]) and every id: Size {
-        @lists[done].is_id_of(id, combination[done]) == (id == cell[done])
-      }
-    }
 
     cell.push(list.id_in_use(combination[axis]))
   }

@@ -39,10 +39,7 @@ pub fn count(grid: Grid) -> Counts {
     == grid.filled.count(cell => every region in grid.exempt { not region.holds(cell) })
 
   proof unexempt_is_at_most_whole(grid, order, regions)
-  if grid.sizes.has(0) {
-    proof empty_axis_leaves_nothing(grid, order)
-    return Counts { filled: 0, missing: 0, exempt: 0 }
-  }
+  if grid.sizes.has(0) { return Counts { filled: 0, missing: 0, exempt: 0 } }
 
   axes = grid.shortest_axes_first()
   matches = grid.everything()
@@ -115,16 +112,8 @@ fn required(grid: Grid, axes: [Size], matches: Matches) -> Required {
 
     // allow(deep-input): It goes one level deeper for each list, however many keys there are.
     found = required(grid, axes[1..], group.matches)
-    prove every key: Int {
-      if group.keys.holds(key) {
-        times_held(groups[..at], key) == 0 and 0 <= key < grid.size_of(axis)
-      }
-    } by {
-      prove groups == groups[..at] + [group] + groups[at + 1..]
-    }
 
     proof add_group(grid, axes, matches, groups[..at], group)
-    prove groups[..at + 1] == groups[..at] + [group]
     all.size += group.keys.size() * found.size
     all.cells.extend(found.cells)
   }
@@ -153,11 +142,7 @@ fn combinations(grid: Grid, axes: [Size]) -> Int {
   claim result == whole(grid, axes)
 
   var product = 1
-  for at, axis in reverse axes {
-    invariant product == whole(grid, axes[at..])
-
-    product *= grid.sizes[axis]
-  }
+  for axis in reverse axes { product *= grid.sizes[axis] }
 
   product
 }

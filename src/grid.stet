@@ -120,14 +120,7 @@ fn number_distinct(lists: [List<Size>]) -> (List<List<Size>>, List<Size>) {
   claim every at, number in result.1 { number < result.0.size and result.0[number] == lists[at] }
 
   var seen = Map<List<Size>, ()>(), numbers = List<Size>()
-  for next, list in lists {
-    invariant numbers.size == next
-    invariant every at, number in numbers {
-      number < seen.size and seen.key_at(number) == lists[at]
-    }
-
-    numbers.push(seen.position_or_insert(list, ()))
-  }
+  for list in lists { numbers.push(seen.position_or_insert(list, ())) }
 
   (seen.keys(), numbers)
 }
@@ -145,7 +138,6 @@ fn keys_by_group(cuts: [Size], group_of_segment: [Size], groups: Size) -> List<R
 
   var runs = List.filled(groups, List<Run>())
   for next, group in group_of_segment {
-    invariant runs.size == groups
     invariant every other, found in runs {
       every key: Int {
         covers(found, key) == any segment in 0..next {
@@ -172,13 +164,7 @@ fn Grid.cuts(self, axis: Size, regions: [Size]) -> List<Size> {
     invariant every done in regions[..at] { has_ends(cuts, @runs_of(done, axis)) }
 
     runs = @exempt[region].sides[axis].runs
-    for next, run in runs {
-      invariant cuts.has(0) and cuts.has(@sizes[axis]) and every cut in cuts { cut <= @sizes[axis] }
-      invariant every done in regions[..at] { has_ends(cuts, @runs_of(done, axis)) }
-      invariant has_ends(cuts, runs[..next])
-
-      cuts.extend([run.start, run.end])
-    }
+    for run in runs { cuts.extend([run.start, run.end]) }
   }
 
   cuts.sort()
@@ -193,7 +179,6 @@ fn Grid.regions_by_segment(self, axis: Size, regions: [Size], cuts: [Size]) -> L
 
   var covering = List.filled(cuts.size - 1, List<Size>())
   for at, region in regions {
-    invariant covering.size == cuts.size - 1
     invariant every segment, found in covering {
       found == @regions_with(regions[..at], axis, cuts[segment])
     }
@@ -226,16 +211,6 @@ fn add_to_segments(edit covering: [List<Size>], cuts: [Size], region: Size, side
     }
 
     for next in segment_of(cuts, run.start)..segment_of(cuts, run.end) {
-      invariant every segment, found in covering {
-        found
-          == if covers(side.runs[..at], cuts[segment])
-              or (run.start <= cuts[segment] and segment < next) {
-                (old covering)[segment] + [region]
-              } else {
-                (old covering)[segment]
-              }
-      }
-
       covering[next].push(region)
     }
   }

@@ -23,13 +23,8 @@ pub fn KeyList.add(edit self, keys: [Text]) fails Problem {
     fail :retired_key(ListKey { list: @name, key })
   }
 
-  for at, key in keys {
+  for key in keys {
     invariant @extends(old self)
-    invariant every other: Text {
-      @uses(other) == ((old self).uses(other) or keys[..at].has(other))
-    }
-
-    invariant every other: Text { @has_retired(other) == (old self).has_retired(other) }
 
     @keys[key] = :in_use
   }
@@ -79,13 +74,9 @@ pub fn KeyList.keys_at(self, ids: [Size]) -> Set<Text> {
   claim @are_keys_of(result, ids)
 
   var keys = Set<Text>()
-  for at, id in ids {
-    invariant @are_keys_of(keys, ids[..at])
-
+  for id in ids {
     key = @key_at(id)
     prove @keys.position(key) == id
-    prove every done in 0..at { @keys.position(keys.key_at(done)) == ids[done] }
-    prove not keys.has(key)
     keys.add(key)
   }
 
@@ -119,13 +110,4 @@ pub spec fn KeyList.extends(self, earlier: KeyList) -> Bool {
 
 pub spec fn KeyList.are_keys_of(self, keys: Set<Text>, ids: [Size]) -> Bool {
   keys.size == ids.size and every at, id in ids { @is_id_of(id, keys.key_at(at)) }
-}
-
-pub proof fn keys_are_listed(list: KeyList, keys: Set<Text>, ids: [Size], key: Text) {
-  require list.are_keys_of(keys, ids)
-  claim if list.keys.position(key) is some(id) {
-    list.is_id_of(id, key) and keys.has(key) == ids.has(id)
-  } else {
-    not keys.has(key) and not list.uses(key)
-  }
 }

@@ -27,11 +27,9 @@ pub fn RunSet.new(take runs: List<Run>) -> RunSet {
   claim every number: Int { result.holds(number) == covers(old runs, number) }
 
   runs.sort_by_int(run => run.start)
-  prove every number: Int { covers(runs, number) == covers(old runs, number) }
 
   var joined = List<Run>()
   for at, run in runs {
-    invariant is_tidy(joined)
     invariant every earlier in joined {
       every i in at..runs.size { earlier.start <= runs[i].start }
     }
@@ -158,6 +156,5 @@ proof fn length_is_count(runs: [Run], end: Int) {
     )
     prove range_list(last.start, last.end).count(number => covers(runs, number))
       == last.end - last.start
-    prove range_list(last.end, end).count(number => covers(runs, number)) == 0
   }
 }

@@ -31,9 +31,6 @@ fn Axis.new(list: KeyList, selected: RunSet) -> Axis {
   var ids = List<Size>(), ranks: List<Size> = [0]
   for next in 0..list.id_count() {
     invariant ranks.size == next + 1 and are_ranks(ranks, ids)
-    invariant every id: Size {
-      ids.has(id) == (id < next and list.is_in_use(id) and selected.holds(id))
-    }
 
     if list.is_in_use(next) and selected.has(next) { ids.push(next) }
     ranks.push(ids.size)
@@ -89,7 +86,6 @@ pub fn TableSlice.region(self, original: Region) -> Region? {
   var sides = List<RunSet>()
   for at, axis in @axes {
     invariant sides.size == at and at <= original.sides.size
-    invariant every done, found in sides { @axes[done].is_renumbered(found, original.sides[done]) }
 
     side = axis.renumber(original.sides[at])
     if side.is_empty() { return none }
@@ -105,11 +101,6 @@ fn Axis.renumber(self, ids: RunSet) -> RunSet {
   claim @is_renumbered(result, ids)
 
   runs = ids.runs.map(run => Run { start: @rank(run.start), end: @rank(run.end) })
-  prove every at, id in @ids {
-    every index, run in ids.runs {
-      (run.start <= id < run.end) == (runs[index].start <= at < runs[index].end)
-    }
-  }
 
   side = RunSet(runs)
   prove every run in side.runs { run.end <= @ids.size } by { prove side.holds(run.end - 1) }

@@ -17,8 +17,6 @@ pub fn summarize(grid: Grid) -> List<Region> {
   axes = grid.shortest_axes_first()
   var best = summarize_in_order(grid, axes)
   for at in 0..axes.size - 1 {
-    invariant is_summary(grid, best)
-
     if best.size <= 1 { break }
 
     var reordered = copy axes
@@ -92,7 +90,6 @@ fn missing(grid: Grid, axes: [Size], matches: Matches) -> List<Region> {
       }
     } by {
       gap_in_part(grid, axes, matches, part.matches, cell)
-      prove found == found[..at] + [part] + found[at + 1..]
     }
 
     add_keys(edit keys_by_rest, axes, rests, part.keys)
@@ -148,15 +145,9 @@ fn missing_on_last_axis(grid: Grid, axes: [Size], matches: Matches) -> List<Regi
 
   axis = axes[0]
   filled = RunSet.of(matches.cells.map(cell => grid.filled[cell][axis]))
-  prove every key: Int {
-    filled.holds(key) == any cell in matches.cells { grid.key_of(cell, axis) == key }
-  }
-
   keys = grid.keys_outside(axis, matches.regions).without(filled)
   prove every cell: Cell {
     keys.holds(key_on(cell, axis)) == is_gap(grid, axes, matches, cell)
-  } by {
-    gap_on_one_axis(grid, axes, matches, cell)
   }
 
   if keys.is_empty() { [] } else { [Region.empty(grid.sizes.size).with_side(axis, keys)] }
@@ -175,7 +166,6 @@ fn parts(grid: Grid, axis: Size, matches: Matches) -> List<Group> {
   groups = grid.groups(axis, matches)
   for at, group in groups {
     invariant every key: Int { times_held(found, key) == times_held(groups[..at], key) }
-    invariant every part in found { is_part(grid, axis, matches, part) }
 
     pieces = split_by_cells(grid, axis, group)
     prove every key: Int {
@@ -186,7 +176,6 @@ fn parts(grid: Grid, axis: Size, matches: Matches) -> List<Group> {
       same_cells_in_group(grid, axis, matches.cells, group, key)
     }
 
-    prove every part in pieces { is_part(grid, axis, matches, part) }
     found.append(pieces)
   }
 

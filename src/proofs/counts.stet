@@ -173,16 +173,7 @@ proof fn nothing_is_exempt(grid: Grid, axes: [Size], regions: [Size]) {
   require regions.size == 0
   claim unexempt(grid, axes, regions) == whole(grid, axes)
 
-  if axes.size > 0 {
-    nothing_is_exempt(grid, axes[1..], regions)
-    sum_grows(
-      range_list(0, grid.size_of(axes[0])),
-      _ => 0,
-      key => unexempt_at(grid, axes, regions, key),
-      _ => true,
-      whole(grid, axes[1..]),
-    )
-  }
+  if axes.size > 0 { nothing_is_exempt(grid, axes[1..], regions) }
 }
 
 proof fn unexempt_is_at_most_whole(grid: Grid, axes: [Size], regions: [Size]) {
@@ -198,13 +189,6 @@ proof fn unexempt_is_at_most_whole(grid: Grid, axes: [Size], regions: [Size]) {
   }
 }
 
-proof fn empty_axis_leaves_nothing(grid: Grid, axes: [Size]) {
-  require any axis in axes { grid.size_of(axis) == 0 }
-  claim whole(grid, axes) == 0
-
-  if grid.size_of(axes[0]) != 0 { empty_axis_leaves_nothing(grid, axes[1..]) }
-}
-
 proof fn required_on_all_axes(grid: Grid, axes: [Size], matches: Matches) {
   require grid.is_valid() and grid.is_order(axes)
   require matches.regions.value == range_list(0, grid.exempt.size)
@@ -215,9 +199,5 @@ proof fn required_on_all_axes(grid: Grid, axes: [Size], matches: Matches) {
   prove every at, cell in grid.filled {
     is_required(grid, axes, matches.regions, at)
       == every region in grid.exempt { not region.holds(cell) }
-  } by {
-    prove every index, region in grid.exempt {
-      region.holds(cell) == every axis in axes { grid.exempts(index, axis, grid.key_of(at, axis)) }
-    }
   }
 }

@@ -25,23 +25,15 @@ proof fn summary_in_keys<V: Owned>(
   claim regions.count(region => has_keys(region, lists, combination))
     == Int(whole.selects(selected, combination) and whole.is_missing(combination))
 
-  if combination.size != lists.size {
-    prove every region in regions { not has_keys(region, lists, combination) }
-    return
-  }
+  if combination.size != lists.size { return }
 
   prove every axis, list in lists {
     list.keys.has(combination[axis])
       == (whole.lists[axis].uses(combination[axis])
         and is_allowed(selected.conditions, whole.lists, axis, combination[axis]))
-  } by {
-    keys_are_listed(whole.lists[axis], list.keys, slice.ids_on(axis), combination[axis])
   }
 
-  if not every axis, list in lists { list.keys.has(combination[axis]) } {
-    prove every region in regions { not has_keys(region, lists, combination) }
-    return
-  }
+  if not every axis, list in lists { list.keys.has(combination[axis]) } { return }
 
   cell: Cell =
     List.filled_by(lists.size, axis => Size(lists[axis].keys.position(combination[axis]) else 0))
@@ -51,7 +43,6 @@ proof fn summary_in_keys<V: Owned>(
     if whole.is_cell_of(other, combination) { other == ids }
   }
 
-  prove whole.is_missing(combination) == whole.lacks(ids)
   prove every region in regions { has_keys(region, lists, combination) == region.holds(cell) }
   count_same(regions, region => has_keys(region, lists, combination), region => region.holds(cell))
 }

@@ -55,22 +55,6 @@ proof fn gap_on_all_axes(grid: Grid, axes: [Size], matches: Matches, cell: [Size
   require matches.regions.value == range_list(0, grid.exempt.size)
   require matches.cells == range_list(0, grid.filled.size)
   claim is_gap(grid, axes, matches, cell) == grid.is_missing(cell)
-
-  prove every at, region in grid.exempt {
-    is_exempted_by(grid, axes, at, cell) == region.holds(cell)
-  }
-
-  prove every at, filled in grid.filled { is_filled_by(grid, axes, at, cell) == (filled == cell) }
-}
-
-proof fn gap_on_one_axis(grid: Grid, axes: [Size], matches: Matches, cell: [Size]) {
-  require axes.size == 1
-
-  spec key = key_on(cell, axes[0])
-  claim is_gap(grid, axes, matches, cell)
-    == (0 <= key < grid.size_of(axes[0])
-      and (every region in matches.regions { not grid.exempts(region, axes[0], key) })
-      and every filled in matches.cells { grid.key_of(filled, axes[0]) != key })
 }
 
 proof fn same_cells_in_group(grid: Grid, axis: Int, whole: [Size], group: Group, key: Int) {
