@@ -17,3 +17,9 @@
 ## Other rules
 - Adding a key that's in use, retiring one that's retired or restoring one that's in use does nothing, and isn't refused.
 - Keys and names are compared byte for byte, so "en" and "EN" are different keys.
+- A selection may name a retired key. An exemption then applies once the key is restored, and a query counts nothing for it.
+- Exemptions outlast the retirement of their keys.
+- Several conditions on one list all have to hold. `only` with no keys selects nothing.
+- Blocks of one size are in the order of their first combinations, so a summary doesn't depend on the order in which values were put.
+- A block is a snapshot. Its `selection()` names its keys, and so doesn't cover later ones.
+- A description says "all" or "all but" only if the query selected that whole list.

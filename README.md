@@ -63,4 +63,14 @@ Each query reads all the keys, values and exemptions once, so prefer one `counts
 `gaps` is slower where many keys have values and an exemption names many scattered keys of another list: 10,000 of each take 3 s. With dozens of lists, exemptions that overlap can take time exponential in the number of lists.
 
 ## What's proved and what's tested
-Everything is tested against a model that lists every combination.
+These are proved for calls that return. The proofs are checked for tables of Int.
+- **A gap summary is exact.** Each selected combination whose `status` is `:missing` is in exactly one block, and no other combination is in any.
+- **The counts add up, however exemptions overlap.** Filled, missing and exempt add up to the slice's size. The exempt count is what going through the combinations one by one gives, and the filled count is the number of values that no exemption covers. This is proved of the counting, once a slice's keys are numbered. That `counts` hands it each value just once is only tested.
+- **Retiring loses nothing.** It hides just the combinations that have that key. No call changes or loses a value that's set aside, and `get` returns it once its keys are all in use again (proved.stet).
+- **`put` and `remove` change only their own combination,** and a call that's refused changes nothing.
+
+The rest is only tested, mostly against a model that lists every combination (tests/model.tests):
+- that an exemption covers just what it selects, including keys that are added later, until it's lifted
+- `counts_by`, `entries`, `set_aside`, and a block's `size`, `keys`, `selection` and description
+- that blocks come largest first, that none is empty, and that no two could be joined into one
+- that a query answers, without panicking, unless it should be refused. Indexes and arithmetic are checked at run time where they aren't proved.

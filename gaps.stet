@@ -74,6 +74,9 @@ pub fn Table.list_names(self) -> List<Text> { @lists.map(list => list.name) }
 // is refused.
 pub fn Table.add_keys(edit self, list: Str, keys: [Text]) fails Problem {
   claim @keeps_all_of(old self)
+  claim if succeeds {
+    every key in keys { @uses_key(list, key) }
+  }
 
   axis = axis_of(@lists, list)
   @lists[axis].add(keys)
@@ -83,6 +86,13 @@ pub fn Table.add_keys(edit self, list: Str, keys: [Text]) fails Problem {
 // it's restored.
 pub fn Table.retire(edit self, list: Str, key: Str) fails Problem {
   claim @keeps_all_of(old self)
+  claim if (old self).uses_key(list, key) { succeeds }
+  claim if succeeds {
+    every combination: List<Text> {
+      @uses(combination)
+        == ((old self).uses(combination) and not @is_key_of(combination, list, key))
+    }
+  }
 
   axis = axis_of(@lists, list)
   @lists[axis].set_state(key, :retired)
@@ -91,6 +101,7 @@ pub fn Table.retire(edit self, list: Str, key: Str) fails Problem {
 // Puts a key back in use, in its old place and with its values.
 pub fn Table.restore(edit self, list: Str, key: Str) fails Problem {
   claim @keeps_all_of(old self)
+  claim succeeds == @uses_key(list, key)
 
   axis = axis_of(@lists, list)
   @lists[axis].set_state(key, :in_use)
@@ -303,6 +314,14 @@ fn Table.combination_of(self, cell: [Size]) -> List<Text> {
 // Whether a combination has one key from each list, and they're all in use.
 pub spec fn Table.uses(self, combination: [Text]) -> Bool {
   combination.size == @lists.size and every axis, list in @lists { list.uses(combination[axis]) }
+}
+
+pub spec fn Table.uses_key(self, list: Str, key: Str) -> Bool {
+  @lists.find_where(each => each.name == list) is some(axis) and @lists[axis].uses(key)
+}
+
+pub spec fn Table.is_key_of(self, combination: [Text], list: Str, key: Str) -> Bool {
+  @lists.find_where(each => each.name == list) is some(axis) and combination.get(axis) == key
 }
 
 // Whether the table has this value for a combination, even if it's set aside.
