@@ -58,7 +58,7 @@ The selection can be left out of `counts`, `counts_by` and `gaps`, to ask about 
 A call fails with a `Problem`, and changes nothing, if it names a list or a key that doesn't exist, or if it tries to add, write to or get the status of a retired key. `get` returns none instead. A query fails if its slice has more than 2^63 - 1 combinations.
 
 ## Speed
-Each query reads all the keys, values and exemptions once, so prefer one `counts_by` to many calls of `counts`. With a million values, `counts` takes 40 to 170 ms and `gaps` about 150 ms. With 10,000 values among 8 × 10^17 combinations, they take 2 ms and 0.4 s. test/scale.stet has these cases.
+Each query reads all the keys, values and exemptions once, so prefer one `counts_by` to many calls of `counts`. With a million values, `counts` takes 40 to 200 ms and `gaps` about 200 ms. With 10,000 values among 8 × 10^17 combinations, they take 2 ms and 0.4 s. test/scale.stet has these cases.
 
 `gaps` is slower where many keys have values and an exemption names many scattered keys of another list: 10,000 of each take 3 s. With dozens of lists, exemptions that overlap can take time exponential in the number of lists.
 
