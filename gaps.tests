@@ -97,6 +97,17 @@ test "a combination is exempt until all of its exemptions are lifted, and keeps 
   expect texts.status(["logo", "fr"]) == :filled
 }
 
+test "exemptions are listed as they were given, in order" {
+  var texts = translations()
+  sample = only("message", ["bye", "hello"]).except("language", ["en"])
+  texts.exempt("a sample", sample)
+  texts.exempt("a picture", only("message", ["logo"]))
+  expect texts.exemptions() == [
+    Exemption { reason: "a sample", selection: sample },
+    Exemption { reason: "a picture", selection: only("message", ["logo"]) },
+  ]
+}
+
 test "a misspelled exemption is refused" {
   var texts = translations()
   expect texts.exempt("typo", only("mesage", ["logo"])) fails :unknown_list("mesage")
@@ -114,6 +125,15 @@ test "overlapping exemptions are counted once, even where there's a value" {
   expect texts.counts(only("message", ["hello"])) == Counts { filled: 1, missing: 0, exempt: 1 }
   expect texts.counts(only("message", ["hello"])).is_complete()
   expect "{texts.counts()}" == "1 filled, 1 missing, 4 exempt"
+}
+
+test "a slice with one gap isn't complete" {
+  var texts = translations()
+  hello = only("message", ["hello"])
+  texts.put(["hello", "en"], "Hello")
+  expect not texts.counts(hello).is_complete()
+  texts.put(["hello", "fr"], "Bonjour")
+  expect texts.counts(hello).is_complete()
 }
 
 test "a new key is owed values at once, and a retired one isn't counted" {
@@ -168,6 +188,14 @@ test "a summary goes by whichever list takes fewer blocks" {
   }
 
   expect texts.gaps().size == 3
+}
+
+test "blocks of one size are in the order of their first combinations" {
+  var texts = translations()
+  texts.add_keys("language", ["de"])
+  done: List<List<Text>> = [["hello", "en"], ["bye", "fr"], ["logo", "de"]]
+  for combination in each(done, done.reversed()) { texts.put(combination, "ok") }
+  expect texts.gaps().map(sides) == ["hello / fr de", "bye / en de", "logo / en fr"]
 }
 
 test "exempting a block doesn't exempt the keys that come later" {

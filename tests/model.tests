@@ -16,6 +16,10 @@ fn Model.keys(self, list: Int) -> List<Text> {
   @lists[list].filter(key => not key.is_retired).map(key => key.name)
 }
 
+fn Model.retired_keys(self, list: Int) -> List<Text> {
+  @lists[list].filter(key => key.is_retired).map(key => key.name)
+}
+
 fn Model.is_in_use(self, combination: [Text]) -> Bool {
   every list, key in combination { @keys(list).has(key) }
 }
@@ -118,7 +122,13 @@ fn take_step(edit real: Table<Int>, edit model: Model, edit rng: random.Rng, ste
   }
 }
 
-fn expect_same_values(real: Table<Int>, model: Model) {
+fn expect_same_contents(real: Table<Int>, model: Model) {
+  for list in 0..model.lists.size {
+    expect real.keys("{list}") == model.keys(list)
+    expect real.retired_keys("{list}") == model.retired_keys(list)
+  }
+
+  expect real.exemptions().map(each => (each.reason, each.selection)) == model.exemptions
   for combination in model.combinations(Selection {}) {
     expect real.get(combination) == model.values.get(combination)
     expect real.status(combination) == model.status(combination)
@@ -133,7 +143,13 @@ fn expect_same_values(real: Table<Int>, model: Model) {
 
 fn expect_same_answers(real: Table<Int>, model: Model, selected: Selection) {
   expect_exact_summary(real, model, selected)
-  expect real.counts(selected) == model.counts(selected)
+  counts = real.counts(selected)
+  expect counts == model.counts(selected)
+
+  statuses = model.combinations(selected).map(combination => model.status(combination))
+  expect counts.total() == statuses.size
+  expect counts.required() == statuses.count(status => status != :exempt)
+  expect counts.is_complete() == not statuses.has(:missing)
   for list in 0..model.lists.size {
     conditions = selected.conditions.filter(condition => condition.list == "{list}")
     keys = model.keys(list).filter(key => {
@@ -147,15 +163,25 @@ fn expect_same_answers(real: Table<Int>, model: Model, selected: Selection) {
 
 fn expect_exact_summary(real: Table<Int>, model: Model, selected: Selection) {
   blocks = real.gaps(selected)
-  for combination in model.combinations(Selection {}) {
+  all = model.combinations(Selection {})
+  for combination in all {
     is_gap = selects(selected, combination) and model.status(combination) == :missing
     expect blocks.count(block => block.has(combination)) == Int(is_gap)
   }
+
+  // The largest block comes first, and among equals, the one whose first combination is earliest.
+  expect blocks
+    .map(block => (-block.size, all.find_where(each => block.has(each)) else -1))
+    .is_sorted()
 
   for at, block in blocks {
     inside = model.combinations(block.selection())
     expect block.size == inside.size and inside.all(combination => block.has(combination))
     expect block.size > 0 and blocks[..at].all(earlier => earlier.size >= block.size)
+    for list in 0..model.lists.size {
+      expect block.keys("{list}")
+        == model.keys(list).filter(key => inside.any(combination => combination[list] == key))
+    }
 
     // Two blocks that differed in only one list could have been one.
     expect blocks[..at].all(earlier => lists_that_differ(real, earlier, block) >= 2)
@@ -164,6 +190,23 @@ fn expect_exact_summary(real: Table<Int>, model: Model, selected: Selection) {
 
 fn lists_that_differ(real: Table<Int>, a: Block, b: Block) -> Int {
   real.list_names().count(list => a.keys(list) != b.keys(list))
+}
+
+// A table with the same contents, whose values and exemptions arrived in another order.
+fn shuffled(model: Model, edit rng: random.Rng) -> Table<Int> {
+  var made = Table<Int>.new(List.filled_by(model.lists.size, list => "{list}"))
+  for list, keys in model.lists { made.add_keys("{list}", keys.map(key => key.name)) }
+
+  var values = model.values.entry_list(), exemptions = copy model.exemptions
+  rng.shuffle(edit values)
+  rng.shuffle(edit exemptions)
+  for entry in values { made.put(entry.key, entry.value) }
+  for (reason, selected) in exemptions { made.exempt(reason, selected) }
+  for list in 0..model.lists.size {
+    for key in model.retired_keys(list) { made.retire("{list}", key) }
+  }
+
+  made
 }
 
 fn run(sizes: [Int], steps: [Step], edit rng: random.Rng) {
@@ -180,8 +223,10 @@ fn run(sizes: [Int], steps: [Step], edit rng: random.Rng) {
     expect_same_answers(real, model, model.some_selection(edit rng, rng.below(3)))
   }
 
-  expect_same_values(real, model)
+  expect_same_contents(real, model)
   expect_same_answers(real, model, Selection {})
+  expect shuffled(model, edit rng).gaps().map(block => block.selection())
+    == real.gaps().map(block => block.selection())
 }
 
 type ListSize = Int where 0 <= it <= 4
