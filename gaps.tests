@@ -31,13 +31,38 @@ test "a value can be stored, replaced and removed" {
 test "a combination needs one known key from each list, in order" {
   var texts = translations()
   expect texts.put(["hello"], "?") fails :wrong_key_count(KeyCount { expected: 2, given: 1 })
+  expect texts.status(["hello", "en", "fr"]) fails :wrong_key_count(KeyCount {
+    expected: 2,
+    given: 3,
+  })
+
   expect texts.put(["fr", "hello"], "?") fails :unknown_key(ListKey { list: "message", key: "fr" })
   expect texts.get(["hello"]) is none and texts.get(["hello", "xx"]) is none
   expect texts.entries().is_empty()
 }
 
-expect "{Problem.unknown_key(ListKey { list: "week", key: "54" })}"
-  == `the list "week" has no key "54"`
+test "a refusal says what was wrong" {
+  week = ListKey { list: "week", key: "54" }
+  expect "{Problem.unknown_key(week)}" == `the list "week" has no key "54"`
+  expect "{Problem.retired_key(week)}" == `the key "54" of the list "week" is retired`
+  expect "{Problem.no_lists}" == "a table needs at least one list"
+  expect "{Problem.repeated_list("week")}" == `two lists are named "week"`
+  expect "{Problem.unknown_list("wek")}" == `there is no list named "wek"`
+  expect "{Problem.wrong_key_count(KeyCount { expected: 2, given: 3 })}"
+    == "a combination needs 2 keys, but got 3"
+
+  expect "{Problem.too_many_combinations}"
+    == "the slice has more than 2^63 - 1 combinations, so ask about less"
+}
+
+test "keys and names are compared byte for byte" {
+  var texts = translations()
+  texts.add_keys("language", ["EN", "en ", ""])
+  texts.put(["hello", "en"], "Hello")
+  expect texts.keys("language") == ["en", "fr", "EN", "en ", ""]
+  expect texts.status(["hello", each("EN", "en ", "")]) == :missing
+  expect texts.keys("Language") fails :unknown_list("Language")
+}
 
 test "a retired key's values are set aside until it's restored" {
   var texts = translations()
@@ -115,6 +140,13 @@ test "a misspelled exemption is refused" {
   expect texts.exemptions().is_empty()
 }
 
+test "a misspelled query is refused, and not answered as if nothing were missing" {
+  texts = translations()
+  expect texts.counts(only("tongue", ["en"])) fails :unknown_list("tongue")
+  expect texts.counts_by("message", only("language", ["xx"])) fails :unknown_key(_)
+  expect texts.gaps(only("language", []).except("language", ["xx"])) fails :unknown_key(_)
+}
+
 test "overlapping exemptions are counted once, even where there's a value" {
   var texts = translations()
   texts.put(["hello", "en"], "Hello")
@@ -190,6 +222,17 @@ test "a summary goes by whichever list takes fewer blocks" {
   expect texts.gaps().size == 3
 }
 
+test "a summary tries each of three lists, even to save one block" {
+  var texts = Table<Text>.new(["message", "language", "edition"])
+  texts.add_keys("message", ["hello", "bye", "logo", "icon"])
+  texts.add_keys("language", ["en", "fr", "de"])
+  texts.add_keys("edition", ["web"])
+  texts.exempt("a picture", only("message", ["logo", "icon"]))
+  texts.put(["hello", "en", "web"], "Hello")
+  texts.put(["bye", "fr", "web"], "Au revoir")
+  expect texts.gaps().map(sides) == ["hello / fr de", "bye / en de"]
+}
+
 test "blocks of one size are in the order of their first combinations" {
   var texts = translations()
   texts.add_keys("language", ["de"])
@@ -224,6 +267,19 @@ test "a description says all only of a whole list, and counts the keys that it d
   expect found.describe(1) == "message: hello and 1 more; language: fr (2 missing)"
 }
 
+test "a description names keys unless all but a few is shorter, and at most five of them" {
+  var weeks = Table<Int>.new(["store", "week"])
+  weeks.add_keys("store", ["York"])
+  weeks.add_keys("week", ["W1", "W2", "W3"])
+  weeks.put(["York", "W2"], 1)
+  expect "{weeks.gaps()[0]}" == "store: York; week: W1, W3 (2 missing)"
+
+  weeks.add_keys("week", List.filled_by(1200, at => "W{at + 4}"))
+  expect "{weeks.gaps()[0]}" == "store: York; week: all but W2 (1,202 missing)"
+  expect "{weeks.gaps(except("week", ["W1"]))[0]}"
+    == "store: York; week: W3, W4, W5, W6, W7 and 1,196 more (1,201 missing)"
+}
+
 // Seven lists of 512 keys have 2^63 combinations, which is one too many for an Int.
 fn vast_table() -> Table<Int> {
   names = List.filled_by(7, axis => "list {axis}")
@@ -239,6 +295,28 @@ test "a slice is counted exactly, or refused if an Int can't hold its size" {
   expect vast.counts() fails :too_many_combinations
   expect vast.counts(except("list 0", ["0"]))
     == Counts { filled: 1, missing: ((511 * 511) << 45) - 1, exempt: 511 << 45 }
+}
+
+test "a slice of exactly the largest Int is answered" {
+  // These are the factors of 2^63 - 1.
+  sizes: List<Size> = [49, 73, 127, 337, 92_737, 649_657]
+  var vast = Table<Int>.new(sizes.map(size => "{size}"))
+  for size in sizes {
+    vast.add_keys("{size}", List.filled_by(size, key => "{key}"))
+  }
+
+  expect vast.counts() == Counts { filled: 0, missing: Int.max_value(), exempt: 0 }
+  expect vast.gaps().map(found => found.size) == [Int.max_value()]
+}
+
+test "a vast slice is broken down without being listed" {
+  var vast = vast_table()
+  vast.put(["1", "1", "1", "1", "1", "1", "1"], 1)
+  vast.exempt("closed", only("list 3", ["7"]))
+  expect vast.counts_by("list 3") fails :too_many_combinations
+  by_key = vast.counts_by("list 3", except("list 0", ["0"]))
+  expect by_key["1"] == Counts { filled: 1, missing: (511 << 45) - 1, exempt: 0 }
+  expect by_key["7"] == Counts { filled: 0, missing: 0, exempt: 511 << 45 }
 }
 
 test "a vast slice is summarized without being listed" {

@@ -20,6 +20,11 @@ fn Model.retired_keys(self, list: Int) -> List<Text> {
   @lists[list].filter(key => key.is_retired).map(key => key.name)
 }
 
+fn Model.selected_keys(self, list: Int, selected: Selection) -> List<Text> {
+  conditions = selected.conditions.filter(condition => condition.list == "{list}")
+  @keys(list).filter(key => selects(Selection { conditions }, List.filled(@lists.size, key)))
+}
+
 fn Model.is_in_use(self, combination: [Text]) -> Bool {
   every list, key in combination { @keys(list).has(key) }
 }
@@ -142,7 +147,11 @@ fn expect_same_contents(real: Table<Int>, model: Model) {
 }
 
 fn expect_same_answers(real: Table<Int>, model: Model, selected: Selection) {
-  expect_exact_summary(real, model, selected)
+  blocks = real.gaps(selected)
+  expect_exact_summary(real, model, selected, blocks)
+  expect_few_blocks(model, selected, blocks)
+  for block in blocks { expect_true_description(model, selected, block) }
+
   counts = real.counts(selected)
   expect counts == model.counts(selected)
 
@@ -151,18 +160,13 @@ fn expect_same_answers(real: Table<Int>, model: Model, selected: Selection) {
   expect counts.required() == statuses.count(status => status != :exempt)
   expect counts.is_complete() == not statuses.has(:missing)
   for list in 0..model.lists.size {
-    conditions = selected.conditions.filter(condition => condition.list == "{list}")
-    keys = model.keys(list).filter(key => {
-      selects(Selection { conditions }, List.filled(model.lists.size, key))
-    })
-
+    keys = model.selected_keys(list, selected)
     expect real.counts_by("{list}", selected).into_list()
       == keys.map(key => (key, model.counts(selected.only("{list}", [key]))))
   }
 }
 
-fn expect_exact_summary(real: Table<Int>, model: Model, selected: Selection) {
-  blocks = real.gaps(selected)
+fn expect_exact_summary(real: Table<Int>, model: Model, selected: Selection, blocks: [Block]) {
   all = model.combinations(Selection {})
   for combination in all {
     is_gap = selects(selected, combination) and model.status(combination) == :missing
@@ -185,6 +189,40 @@ fn expect_exact_summary(real: Table<Int>, model: Model, selected: Selection) {
 
     // Two blocks that differed in only one list could have been one.
     expect blocks[..at].all(earlier => lists_that_differ(real, earlier, block) >= 2)
+  }
+}
+
+// Gaps that differ in only one list's key can share a block, whichever list that is.
+fn expect_few_blocks(model: Model, selected: Selection, blocks: [Block]) {
+  missing = model.combinations(selected).filter(each => model.status(each) == :missing)
+  for list in 0..model.lists.size {
+    rows = missing.group_by(combination => combination[..list] + combination[list + 1..])
+    expect blocks.size <= rows.size
+  }
+}
+
+// Reads a description back as a person would, and expects to get the block's own keys.
+fn expect_true_description(model: Model, selected: Selection, block: Block) {
+  (sides, size) = block.describe(1000).cut_text(" (")
+  expect size == "{block.size} missing)"
+
+  parts = sides.split_text("; ").list()
+  expect parts.size == model.lists.size
+  for list, part in parts {
+    words = part.strip_prefix("{list}: ") else panic("a side begins with its list's name")
+    keys = model.keys(list)
+    if words.starts_with("all ") { expect model.selected_keys(list, selected) == keys }
+
+    named: List<Text> = words.trim_prefix("all but ").split_text(", ").map(key => copy key)
+    meant = if words == "all {keys.size}" {
+      keys
+    } else if words.starts_with("all but ") {
+      keys.filter(key => not named.has(key))
+    } else {
+      named
+    }
+
+    expect meant == block.keys("{list}")
   }
 }
 
