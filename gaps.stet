@@ -11,7 +11,7 @@ part src/proofs/gaps
 import ./src/block { SliceKeys, blocks_of, has_keys }
 import ./src/counts { count, count_by }
 import ./src/grid { Grid }
-import ./src/key_list { KeyList, axis_of }
+import ./src/key_list { KeyList, are_extended, are_ids_in, axis_of, have_different_names }
 import ./src/problem
 import ./src/region { Cell, Region }
 import ./src/selection { is_allowed, region_of }
@@ -29,7 +29,8 @@ pub type ConditionKind = selection.ConditionKind
 
 // Values and exemptions refer to keys by id, and stay where they are when a key is retired.
 pub type Table<V: Owned> { lists: List<KeyList>, values: Map<Cell, V>, exempted: List<Exempted> }
-  claim every cell, _ in @values { cell.size == @lists.size }
+  claim @lists.size > 0 and have_different_names(@lists)
+  claim every cell, _ in @values { are_ids_in(@lists, cell) }
   claim every each in @exempted { each.region.sides.size == @lists.size }
   // A call that's refused changes nothing.
   claim every pub method {
@@ -37,6 +38,12 @@ pub type Table<V: Owned> { lists: List<KeyList>, values: Map<Cell, V>, exempted:
   }
   // No call changes or loses a value that's set aside.
   claim every pub method { @keeps_set_aside_of(old self) }
+  // No call drops or reorders a list or its keys.
+  claim every pub method { are_extended(@lists, old @lists) }
+  // Keys, values and exemptions are each changed only by their own calls.
+  claim every pub method except [add_keys, retire, restore] { identical(@lists, old @lists) }
+  claim every pub method except [put, remove] { @has_same_values_as(old self) }
+  claim every pub method except [exempt, lift_exemptions] { identical(@exempted, old @exempted) }
 
 type Exempted { exemption: Exemption, region: Region }
 
@@ -58,6 +65,18 @@ pub fn except(list: Str, keys: [Text]) -> Selection { everything().except(list, 
 
 // Makes a table whose lists have these names, and no keys yet.
 pub fn Table.new(list_names: [Text]) -> Table<V> fails Problem {
+  claim succeeds
+    == (list_names.size > 0 and every j in 0..list_names.size {
+      every i in 0..j { list_names[i] != list_names[j] }
+    })
+
+  claim if succeeds {
+    result.list_names() == list_names
+      and result.values.size == 0
+      and result.exempted.size == 0
+      and every list in result.lists { list.id_count() == 0 }
+  }
+
   if list_names.is_empty() { fail :no_lists }
 
   var seen = Set<Text>()
@@ -74,9 +93,13 @@ pub fn Table.list_names(self) -> List<Text> { @lists.map(list => list.name) }
 // is refused.
 pub fn Table.add_keys(edit self, list: Str, keys: [Text]) fails Problem {
   claim @keeps_all_of(old self)
+  claim succeeds
+    == (@has_list(list) and every key in keys { not (old self).has_retired(list, key) })
   claim if succeeds {
     every key in keys { @uses_key(list, key) }
   }
+
+  claim @keeps_other_keys_of(old self, list, keys)
 
   axis = axis_of(@lists, list)
   @lists[axis].add(keys)
@@ -86,7 +109,9 @@ pub fn Table.add_keys(edit self, list: Str, keys: [Text]) fails Problem {
 // it's restored.
 pub fn Table.retire(edit self, list: Str, key: Str) fails Problem {
   claim @keeps_all_of(old self)
-  claim if (old self).uses_key(list, key) { succeeds }
+  claim succeeds == (old self).has_key(list, key)
+  claim succeeds == @has_retired(list, key)
+  claim @keeps_other_keys_of(old self, list, [key])
   claim if succeeds {
     every combination: List<Text> {
       @uses(combination)
@@ -101,7 +126,9 @@ pub fn Table.retire(edit self, list: Str, key: Str) fails Problem {
 // Puts a key back in use, in its old place and with its values.
 pub fn Table.restore(edit self, list: Str, key: Str) fails Problem {
   claim @keeps_all_of(old self)
+  claim succeeds == (old self).has_key(list, key)
   claim succeeds == @uses_key(list, key)
+  claim @keeps_other_keys_of(old self, list, [key])
 
   axis = axis_of(@lists, list)
   @lists[axis].set_state(key, :in_use)
@@ -109,10 +136,20 @@ pub fn Table.restore(edit self, list: Str, key: Str) fails Problem {
 
 // Returns a list's keys that are in use, in the order that they were added.
 pub fn Table.keys(self, list: Str) -> List<Text> fails Problem {
+  claim succeeds == @has_list(list)
+  claim if succeeds {
+    every key: Text { result.has(key) == @uses_key(list, key) }
+  }
+
   @lists[axis_of(@lists, list)].keys_that_are(:in_use)
 }
 
 pub fn Table.retired_keys(self, list: Str) -> List<Text> fails Problem {
+  claim succeeds == @has_list(list)
+  claim if succeeds {
+    every key: Text { result.has(key) == @has_retired(list, key) }
+  }
+
   @lists[axis_of(@lists, list)].keys_that_are(:retired)
 }
 
@@ -316,6 +353,31 @@ pub spec fn Table.uses(self, combination: [Text]) -> Bool {
   combination.size == @lists.size and every axis, list in @lists { list.uses(combination[axis]) }
 }
 
+pub spec fn Table.has_list(self, list: Str) -> Bool {
+  any each in @lists { each.name == list }
+}
+
+pub spec fn Table.has_key(self, list: Str, key: Str) -> Bool {
+  @uses_key(list, key) or @has_retired(list, key)
+}
+
+pub spec fn Table.has_retired(self, list: Str, key: Str) -> Bool {
+  @lists.find_where(each => each.name == list) is some(axis) and @lists[axis].has_retired(key)
+}
+
+// Whether each key of each list, apart from the changed ones, is in use, retired or unknown as it
+// was.
+pub spec fn Table.keeps_other_keys_of(self, earlier: Table<V>, list: Str, changed: [Text]) -> Bool {
+  every other_list: Text {
+    every key: Text {
+      if other_list != list or not changed.has(key) {
+        @uses_key(other_list, key) == earlier.uses_key(other_list, key)
+          and @has_retired(other_list, key) == earlier.has_retired(other_list, key)
+      }
+    }
+  }
+}
+
 pub spec fn Table.uses_key(self, list: Str, key: Str) -> Bool {
   @lists.find_where(each => each.name == list) is some(axis) and @lists[axis].uses(key)
 }
@@ -335,6 +397,14 @@ pub spec fn Table.keeps_all_of(self, earlier: Table<V>) -> Bool {
   every combination: List<Text> {
     every value: V {
       if earlier.keeps(combination, value) { @keeps(combination, value) }
+    }
+  }
+}
+
+pub spec fn Table.has_same_values_as(self, earlier: Table<V>) -> Bool {
+  every combination: List<Text> {
+    every value: V {
+      @keeps(combination, value) == earlier.keeps(combination, value)
     }
   }
 }

@@ -84,6 +84,8 @@ pub fn KeyList.keys_at(self, ids: [Size]) -> Set<Text> {
 }
 
 pub fn KeyList.keys_that_are(self, wanted: KeyState) -> List<Text> {
+  claim every key: Text { result.has(key) == (@keys.get(key) == wanted) }
+
   @keys.filter_map((key, state) => if state == wanted { copy key } else { none })
 }
 
@@ -110,4 +112,19 @@ pub spec fn KeyList.extends(self, earlier: KeyList) -> Bool {
 
 pub spec fn KeyList.are_keys_of(self, keys: Set<Text>, ids: [Size]) -> Bool {
   keys.size == ids.size and every at, id in ids { @is_id_of(id, keys.key_at(at)) }
+}
+
+pub spec fn have_different_names(lists: [KeyList]) -> Bool {
+  every j in 0..lists.size {
+    every i in 0..j { lists[i].name != lists[j].name }
+  }
+}
+
+pub spec fn are_extended(lists: [KeyList], earlier: [KeyList]) -> Bool {
+  lists.size == earlier.size and every axis, list in lists { list.extends(earlier[axis]) }
+}
+
+// Whether a cell has the id of a key of each list.
+pub spec fn are_ids_in(lists: [KeyList], cell: [Size]) -> Bool {
+  cell.size == lists.size and every axis, list in lists { cell[axis] < list.keys.size }
 }
