@@ -14,7 +14,7 @@ import ./src/grid { Grid }
 import ./src/key_list { KeyList, are_extended, are_ids_in, axis_of, have_different_names }
 import ./src/problem
 import ./src/region { Cell, Region }
-import ./src/selection { is_allowed, region_of }
+import ./src/selection { are_known, is_allowed, is_region_of, region_of }
 import ./src/slice { TableSlice }
 import ./src/summary { is_summary, summarize }
 
@@ -31,7 +31,8 @@ pub type ConditionKind = selection.ConditionKind
 pub type Table<V: Owned> { lists: List<KeyList>, values: Map<Cell, V>, exempted: List<Exempted> }
   claim @lists.size > 0 and have_different_names(@lists)
   claim every cell, _ in @values { are_ids_in(@lists, cell) }
-  claim every each in @exempted { each.region.sides.size == @lists.size }
+  // An exemption's region is just what its selection says, of today's keys and of later ones.
+  claim every each in @exempted { is_region_of(each.region, each.exemption.selection, @lists) }
   // A call that's refused changes nothing.
   claim every pub method {
     if fails { identical(self, old self) }
@@ -100,6 +101,13 @@ pub fn Table.add_keys(edit self, list: Str, keys: [Text]) fails Problem {
   }
 
   claim @keeps_other_keys_of(old self, list, keys)
+
+  // A new key is owed its values at once, apart from those that were already exempted.
+  claim every combination: List<Text> {
+    if @uses(combination) and not (old self).uses(combination) {
+      @is_missing(combination) == not (old self).is_exempt(combination)
+    }
+  }
 
   axis = axis_of(@lists, list)
   @lists[axis].add(keys)
@@ -197,25 +205,54 @@ pub fn Table.set_aside<V: Owned + Copy>(self) -> List<Entry<V>> {
 // Stops expecting values for the selected combinations. Exemptions may overlap, and may share a
 // reason.
 pub fn Table.exempt(edit self, reason: Str, take selected: Selection) fails Problem {
+  claim succeeds == @knows(old selected)
+  claim if succeeds {
+    @exemption_list()
+      == (old self).exemption_list() + [Exemption { reason, selection: old selected }]
+  }
+
+  claim if succeeds {
+    every combination: List<Text> {
+      @is_exempt(combination)
+        == ((old self).is_exempt(combination) or @selects(old selected, combination))
+    }
+  }
+
   region = region_of(selected, @lists)
   @exempted.push(Exempted { exemption: Exemption { reason, selection: selected }, region })
 }
 
 // Removes the exemptions that have this reason, and returns how many there were.
 pub fn Table.lift_exemptions(edit self, reason: Str) -> ignorable Int {
+  spec before = (old self).exemption_list()
+  claim result == before.count(each => each.reason == reason)
+  claim @exemption_list() == before.filter(each => each.reason != reason)
+  claim every combination: List<Text> {
+    @is_exempt(combination) == any each in before {
+      each.reason != reason and @selects(each.selection, combination)
+    }
+  }
+
   size_before = @exempted.size
   @exempted.retain(each => each.exemption.reason != reason)
   size_before - @exempted.size
 }
 
 // Returns the exemptions, in the order that they were made.
-pub fn Table.exemptions(self) -> List<Exemption> { @exempted.map(each => each.exemption) }
+pub fn Table.exemptions(self) -> List<Exemption> {
+  claim result == @exemption_list()
+
+  @exempted.map(each => each.exemption)
+}
 
 pub fn Table.status(self, combination: [Text]) -> Status fails Problem {
   claim succeeds == @uses(combination)
   claim if succeeds { (result == :missing) == @is_missing(combination) }
+  claim if succeeds { (result == :filled) == @is_filled(combination) }
+  claim if succeeds { (result == :exempt) == @is_exempt(combination) }
 
   cell = @cell_of(combination)
+  proof cell_has_same_status(self, cell, combination)
   if @exempted.any(each => each.region.has(cell)) { return :exempt }
   if @values.has(cell) { :filled } else { :missing }
 }
@@ -437,9 +474,29 @@ pub spec fn Table.selects(self, selected: Selection, combination: [Text]) -> Boo
   every axis, key in combination { is_allowed(selected.conditions, @lists, axis, key) }
 }
 
-// Whether a combination is in use, and has neither a value nor an exemption.
+// Whether the table has each list and key that a selection names.
+pub spec fn Table.knows(self, selected: Selection) -> Bool {
+  are_known(selected.conditions, @lists)
+}
+
+// What `exemptions` returns.
+pub spec fn Table.exemption_list(self) -> [Exemption] { @exempted.map(each => each.exemption) }
+
+// This goes by the selections that the caller gave, and not by the regions that are made of them.
+pub spec fn Table.is_exempt(self, combination: [Text]) -> Bool {
+  any each in @exempted { @selects(each.exemption.selection, combination) }
+}
+
+pub spec fn Table.has_value(self, combination: [Text]) -> Bool {
+  any cell: Cell { @is_cell_of(cell, combination) and @values.has(cell) }
+}
+
+pub spec fn Table.is_filled(self, combination: [Text]) -> Bool {
+  @uses(combination) and not @is_exempt(combination) and @has_value(combination)
+}
+
 pub spec fn Table.is_missing(self, combination: [Text]) -> Bool {
-  @uses(combination) and any cell: Cell { @is_cell_of(cell, combination) and @lacks(cell) }
+  @uses(combination) and not @is_exempt(combination) and not @has_value(combination)
 }
 
 spec fn Table.lacks(self, cell: Cell) -> Bool { not @values.has(cell) and not @exempts(cell) }

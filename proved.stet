@@ -1,6 +1,6 @@
 // Laws about several calls. This file is only here for its proofs, and users can't import it.
 
-import ./gaps { Selection, Table }
+import ./gaps { Selection, Table, everything, except, only }
 
 pub type Change =
   | add_keys(Text, List<Text>)
@@ -11,10 +11,37 @@ pub type Change =
   | exempt(Text, Selection)
   | lift_exemptions(Text)
 
+// What each way of making a selection selects.
+pub proof fn selections_mean_what_they_say(
+  values: Table<Int>,
+  wider: Selection,
+  list: Str,
+  keys: [Text],
+  combination: [Text],
+) {
+  require values.has_list(list) and values.uses(combination)
+
+  spec is_named = any key in keys { values.is_key_of(combination, list, key) }
+  spec is_in_wider = values.selects(wider, combination)
+  claim values.selects(everything(), combination)
+  claim values.selects(only(list, keys), combination) == is_named
+  claim values.selects(except(list, keys), combination) == not is_named
+  claim values.selects(wider.only(list, keys), combination) == (is_in_wider and is_named)
+  claim values.selects(wider.except(list, keys), combination) == (is_in_wider and not is_named)
+}
+
 // Retiring a key and restoring it leaves every value readable as it was.
 pub fn retire_and_restore(edit values: Table<Int>, list: Str, key: Str) {
+  claim succeeds == (old values).has_key(list, key)
   claim every combination: List<Text> {
     if (old values).get(combination) is some(value) { values.get(combination) == value }
+  }
+
+  // No gap appears or goes away, and so no exemption is lost.
+  claim if (old values).uses_key(list, key) {
+    every combination: List<Text> {
+      values.is_missing(combination) == (old values).is_missing(combination)
+    }
   }
 
   values.retire(list, key)

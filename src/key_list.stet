@@ -99,6 +99,8 @@ pub spec fn KeyList.uses(self, key: Str) -> Bool { @keys.get(key) == :in_use }
 
 pub spec fn KeyList.has_retired(self, key: Str) -> Bool { @keys.get(key) == :retired }
 
+pub spec fn KeyList.has_key(self, key: Str) -> Bool { @keys.has(key) }
+
 pub spec fn KeyList.is_id_of(self, id: Size, key: Str) -> Bool {
   id < @keys.size and @keys.key_at(id) == key
 }

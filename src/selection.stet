@@ -29,11 +29,14 @@ const beyond_every_id: Size = 1 << 56
 
 // Returns the ids that a selection covers. They stay right as keys are added and retired.
 pub fn region_of(selection: Selection, lists: [KeyList]) -> Region fails Problem {
-  claim if succeeds { are_allowed_ids(result.sides, selection.conditions, lists) }
+  claim succeeds == are_known(selection.conditions, lists)
+  claim if succeeds { is_region_of(result, selection, lists) }
 
   var sides = List.filled(lists.size, RunSet.below(beyond_every_id))
   for at, condition in selection.conditions {
     invariant are_allowed_ids(sides, selection.conditions[..at], lists)
+    invariant are_allowed_later(sides, selection.conditions[..at], lists)
+    invariant are_known(selection.conditions[..at], lists)
 
     axis = axis_of(lists, condition.list)
     sides[axis] = sides[axis].without(ruled_out(condition, lists[axis]))
@@ -43,6 +46,11 @@ pub fn region_of(selection: Selection, lists: [KeyList]) -> Region fails Problem
 }
 
 fn ruled_out(condition: Condition, list: KeyList) -> RunSet fails Problem {
+  claim succeeds == every key in condition.keys { list.has_key(key) }
+  claim if succeeds {
+    every id in list.id_count()..beyond_every_id { result.holds(id) == (condition.kind == :only) }
+  }
+
   claim if succeeds {
     every id: Size {
       every key: Text {
@@ -79,4 +87,31 @@ pub spec fn are_allowed_ids(sides: [RunSet], conditions: [Condition], lists: [Ke
       }
     }
   }
+}
+
+// Whether each condition names one of these lists, and only keys that it has.
+pub spec fn are_known(conditions: [Condition], lists: [KeyList]) -> Bool {
+  every condition in conditions {
+    lists.find_where(list => list.name == condition.list) is some(axis)
+      and every key in condition.keys { lists[axis].has_key(key) }
+  }
+}
+
+// Whether the sides have the ids that no key has yet, on just the lists that have no `only`.
+spec fn are_allowed_later(sides: [RunSet], conditions: [Condition], lists: [KeyList]) -> Bool {
+  sides.size == lists.size and every axis, list in lists {
+    every id in list.id_count()..beyond_every_id {
+      sides[axis].holds(id) == every condition in conditions {
+        if lists.find_where(each => each.name == condition.list) == axis {
+          condition.kind == :except
+        }
+      }
+    }
+  }
+}
+
+pub spec fn is_region_of(region: Region, selection: Selection, lists: [KeyList]) -> Bool {
+  are_known(selection.conditions, lists)
+    and are_allowed_ids(region.sides, selection.conditions, lists)
+    and are_allowed_later(region.sides, selection.conditions, lists)
 }

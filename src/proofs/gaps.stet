@@ -10,6 +10,24 @@ spec fn Table.is_grid_of(self, slice: TableSlice, grid: Grid) -> Bool {
   }
 }
 
+proof fn cell_has_same_status<V: Owned>(whole: Table<V>, ids: Cell, combination: [Text]) {
+  require whole.is_cell_of(ids, combination)
+  claim whole.has_value(combination) == whole.values.has(ids)
+  claim whole.is_exempt(combination) == whole.exempts(ids)
+
+  prove every other: Cell {
+    if whole.is_cell_of(other, combination) { other == ids }
+  } by {
+    prove every axis, list in whole.lists {
+      list.id_of(combination[axis]) == other[axis] and list.id_of(combination[axis]) == ids[axis]
+    }
+  }
+
+  prove every each in whole.exempted {
+    each.region.holds(ids) == whole.selects(each.exemption.selection, combination)
+  }
+}
+
 proof fn summary_in_keys<V: Owned>(
   whole: Table<V>,
   selected: Selection,
@@ -39,10 +57,7 @@ proof fn summary_in_keys<V: Owned>(
     List.filled_by(lists.size, axis => Size(lists[axis].keys.position(combination[axis]) else 0))
   ids: Cell = List.filled_by(lists.size, axis => slice.ids_on(axis).get(cell[axis]) else 0)
   prove slice.stands_for(cell, ids) and whole.is_cell_of(ids, combination)
-  prove every other: Cell {
-    if whole.is_cell_of(other, combination) { other == ids }
-  }
-
+  cell_has_same_status(whole, ids, combination)
   prove every region in regions { has_keys(region, lists, combination) == region.holds(cell) }
   count_same(regions, region => has_keys(region, lists, combination), region => region.holds(cell))
 }
