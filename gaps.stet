@@ -12,9 +12,10 @@ import ./src/block { SliceKeys, blocks_of, has_keys }
 import ./src/counts { count, count_by }
 import ./src/grid { Grid }
 import ./src/key_list { KeyList, are_extended, are_ids_in, axis_of, have_different_names }
+import ./src/listing { are_different, combination_is_listed_once, combinations_of, takes_from }
 import ./src/problem
 import ./src/region { Cell, Region }
-import ./src/selection { are_known, is_allowed, is_region_of, region_of }
+import ./src/selection { are_known, is_allowed, is_region_of, region_of, selected_keys }
 import ./src/slice { TableSlice }
 import ./src/summary { is_summary, summarize }
 
@@ -259,6 +260,8 @@ pub fn Table.status(self, combination: [Text]) -> Status fails Problem {
 
 // Counts the selected combinations whose keys are all in use.
 pub fn Table.counts(self, selected: Selection = Selection {}) -> Counts fails Problem {
+  claim succeeds == @can_answer(selected)
+
   count(@grid_of(TableSlice(@lists, selected)))
 }
 
@@ -266,6 +269,8 @@ pub fn Table.counts(self, selected: Selection = Selection {}) -> Counts fails Pr
 // order, and is far faster than calling `counts` for each.
 pub fn Table.counts_by(self, list: Str, selected: Selection = Selection {}) -> Map<Text, Counts>
     fails Problem {
+  claim succeeds == (@has_list(list) and @can_answer(selected))
+
   axis = axis_of(@lists, list)
   slice = TableSlice(@lists, selected)
   var by_key = Map<Text, Counts>()
@@ -279,6 +284,7 @@ pub fn Table.counts_by(self, list: Str, selected: Selection = Selection {}) -> M
 // Summarizes the selected combinations that are missing, largest block first. Each of them is in
 // exactly one block, and the blocks have nothing else.
 pub fn Table.gaps(self, selected: Selection = Selection {}) -> List<Block> fails Problem {
+  claim succeeds == @can_answer(selected)
   claim if succeeds {
     every combination: List<Text> {
       result.count(found => found.holds(combination))
@@ -477,6 +483,17 @@ pub spec fn Table.selects(self, selected: Selection, combination: [Text]) -> Boo
 // Whether the table has each list and key that a selection names.
 pub spec fn Table.knows(self, selected: Selection) -> Bool {
   are_known(selected.conditions, @lists)
+}
+
+// Lists the selected combinations whose keys are all in use. `combinations_are_exact` shows that it
+// has each of them once, and nothing else.
+pub spec fn Table.combinations(self, selected: Selection) -> [List<Text>] {
+  combinations_of(selected_keys(selected, @lists))
+}
+
+// Whether a query about this selection has to be answered.
+pub spec fn Table.can_answer(self, selected: Selection) -> Bool {
+  @knows(selected) and @combinations(selected).size <= Int.max_value()
 }
 
 // What `exemptions` returns.

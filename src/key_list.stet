@@ -99,6 +99,13 @@ pub spec fn KeyList.uses(self, key: Str) -> Bool { @keys.get(key) == :in_use }
 
 pub spec fn KeyList.has_retired(self, key: Str) -> Bool { @keys.get(key) == :retired }
 
+// The keys in the order that they were added, retired or not.
+pub spec fn KeyList.all_keys(self) -> [Text] {
+  claim result.size == @keys.size and every id, key in result { @keys.key_at(id) == key }
+
+  @keys.entry_list().map(entry => entry.key)
+}
+
 pub spec fn KeyList.has_key(self, key: Str) -> Bool { @keys.has(key) }
 
 pub spec fn KeyList.is_id_of(self, id: Size, key: Str) -> Bool {

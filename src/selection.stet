@@ -77,6 +77,15 @@ pub spec fn is_allowed(conditions: [Condition], lists: [KeyList], axis: Int, key
   }
 }
 
+// The keys of each list that are selected and in use, in order.
+pub spec fn selected_keys(selection: Selection, lists: [KeyList]) -> [List<Text>] {
+  range_list(0, lists.size).map(axis => {
+    lists[axis].all_keys().filter(key => {
+      lists[axis].uses(key) and is_allowed(selection.conditions, lists, axis, key)
+    })
+  })
+}
+
 pub spec fn are_allowed_ids(sides: [RunSet], conditions: [Condition], lists: [KeyList]) -> Bool {
   sides.size == lists.size and every axis, list in lists {
     every id: Size {

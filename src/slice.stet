@@ -2,10 +2,11 @@
 // from 0 with no holes, so that a retired key doesn't break up a run.
 
 import ./key_list { KeyList }
+import ./listing { product_grows, product_of, sizes_of }
 import ./problem { Problem }
 import ./region { Cell, Region }
 import ./run_set { Run, RunSet }
-import ./selection { Selection, is_allowed, region_of }
+import ./selection { Selection, are_known, is_allowed, region_of, selected_keys }
 
 pub type TableSlice { axes: List<Axis> }
 
@@ -15,10 +16,26 @@ type Axis { ids: List<Size>, ranks: List<Size> }
 
 // Fails if the slice has more combinations than an Int can count.
 pub fn TableSlice.new(lists: [KeyList], selected: Selection) -> TableSlice fails Problem {
-  claim if succeeds { result.is_slice_of(lists, selected) }
+  spec keys = selected_keys(selected, lists)
+  claim succeeds
+    == (are_known(selected.conditions, lists) and product_of(sizes_of(keys)) <= Int.max_value())
+  claim if succeeds {
+    result.is_slice_of(lists, selected) and result.numbers(lists, keys)
+  }
 
   sides = region_of(selected, lists).sides
   slice = TableSlice { axes: List.filled_by(lists.size, axis => Axis(lists[axis], sides[axis])) }
+  prove every axis, list in lists { are_ids_of(slice.ids_on(axis), list, keys[axis]) } by {
+    side = sides[axis]
+    filters_agree(
+      list,
+      list.id_count(),
+      id => is_kept(list, side, id),
+      key => list.uses(key) and is_allowed(selected.conditions, lists, axis, key),
+    )
+  }
+
+  prove slice.sizes() == sizes_of(keys)
   if not product_fits(slice.sizes()) { fail :too_many_combinations }
   slice
 }
@@ -28,9 +45,12 @@ fn Axis.new(list: KeyList, selected: RunSet) -> Axis {
     result.ids.has(id) == (id < list.id_count() and list.is_in_use(id) and selected.holds(id))
   }
 
+  claim result.ids == range_list(0, list.id_count()).filter(id => is_kept(list, selected, id))
+
   var ids = List<Size>(), ranks: List<Size> = [0]
   for next in 0..list.id_count() {
     invariant ranks.size == next + 1 and are_ranks(ranks, ids)
+    invariant ids == range_list(0, next).filter(id => is_kept(list, selected, id))
 
     if list.is_in_use(next) and selected.has(next) { ids.push(next) }
     ranks.push(ids.size)
@@ -40,10 +60,18 @@ fn Axis.new(list: KeyList, selected: RunSet) -> Axis {
 }
 
 fn product_fits(sizes: [Size]) -> Bool {
+  claim result == (product_of(sizes) <= Int.max_value())
+
   if sizes.has(0) { return true }
 
   var product = 1
-  for size in sizes { product = product.checked_mul(size) else return false }
+  for at, size in sizes {
+    invariant product == product_of(sizes[..at])
+
+    proof product_grows(sizes, at + 1)
+    product = product.checked_mul(size) else return false
+  }
+
   true
 }
 
@@ -147,6 +175,40 @@ pub spec fn TableSlice.is_slice_of(self, lists: [KeyList], selected: Selection) 
       }
     }
   }
+}
+
+// Whether the slice numbers just these keys, in this order.
+pub spec fn TableSlice.numbers(self, lists: [KeyList], keys: [List<Text>]) -> Bool {
+  @axes.size == lists.size
+    and keys.size == lists.size
+    and @sizes() == sizes_of(keys)
+    and every axis, list in lists { are_ids_of(@ids_on(axis), list, keys[axis]) }
+}
+
+pub spec fn are_ids_of(ids: [Size], list: KeyList, keys: [Text]) -> Bool {
+  ids.size == keys.size and every at, id in ids { list.is_id_of(id, keys[at]) }
+}
+
+spec fn is_kept(list: KeyList, selected: RunSet, id: Int) -> Bool {
+  0 <= id < list.id_count() and list.uses(list.all_keys()[id]) and selected.holds(id)
+}
+
+// Filtering a list's ids keeps the same keys as filtering its keys does.
+proof fn filters_agree(
+  list: KeyList,
+  end: Int,
+  keeps_id: fn(Int) -> Bool,
+  keeps_key: fn(Text) -> Bool,
+) {
+  require 0 <= end <= list.id_count()
+  require every id, key in list.all_keys() { keeps_id(id) == keeps_key(key) }
+
+  spec ids = range_list(0, end).filter(keeps_id)
+  spec keys = list.all_keys()[..end].filter(keeps_key)
+  claim ids.size == keys.size
+    and every at, id in ids { 0 <= id < end and list.all_keys()[id] == keys[at] }
+
+  if end > 0 { filters_agree(list, end - 1, keeps_id, keeps_key) }
 }
 
 spec fn are_ranks(ranks: [Size], ids: [Size]) -> Bool {

@@ -10,6 +10,29 @@ spec fn Table.is_grid_of(self, slice: TableSlice, grid: Grid) -> Bool {
   }
 }
 
+pub proof fn combinations_are_exact<V: Owned>(
+  whole: Table<V>,
+  selected: Selection,
+  combination: [Text],
+) {
+  claim whole.combinations(selected).count(each => each == combination)
+    == Int(whole.uses(combination) and whole.selects(selected, combination))
+
+  sides = selected_keys(selected, whole.lists)
+  prove every axis, keys in sides {
+    are_different(keys) and keys.size <= whole.lists[axis].id_count()
+  }
+
+  prove every axis, keys in sides {
+    every key: Text {
+      keys.has(key)
+        == (whole.lists[axis].uses(key) and is_allowed(selected.conditions, whole.lists, axis, key))
+    }
+  }
+
+  combination_is_listed_once(sides, combination)
+}
+
 proof fn cell_has_same_status<V: Owned>(whole: Table<V>, ids: Cell, combination: [Text]) {
   require whole.is_cell_of(ids, combination)
   claim whole.has_value(combination) == whole.values.has(ids)

@@ -1,0 +1,107 @@
+// Lists combinations one by one, as the package itself never does. Claims use this to say what a
+// count is, and none of it is ever built.
+
+import ./region { Cell, key_on }
+
+// Every way to take one key from each side.
+pub spec fn combinations_of(sides: [List<Text>]) -> [List<Text>] {
+  all_cells(sizes_of(sides)).map(cell => keys_of(sides, cell))
+}
+
+pub spec fn sizes_of(sides: [List<Text>]) -> [Size] { sides.map(keys => Size.of(keys.size) else 0) }
+
+// The combination that has the keys at these positions.
+pub spec fn keys_of(sides: [List<Text>], cell: [Size]) -> List<Text> {
+  range_list(0, sides.size).map(axis => sides[axis].get(key_on(cell, axis)) else "")
+}
+
+// Every cell whose numbers are below these sizes.
+pub spec fn all_cells(sizes: [Size]) -> [Cell] {
+  claim result.size == product_of(sizes)
+  claim every cell in result { is_within(cell, sizes) }
+
+  last = sizes.last() else return [[]]
+  with_each_below(all_cells(sizes[..sizes.size - 1]), last)
+}
+
+spec fn with_each_below(starts: [Cell], end: Size) -> [Cell] {
+  claim result.size == starts.size * end
+  claim every cell in result {
+    cell.size > 0 and cell[cell.size - 1] < end and starts.has(cell[..cell.size - 1])
+  }
+
+  if end == 0 { return [] }
+  key: Size = end - 1
+  with_each_below(starts, key) + starts.map(start => start + [key])
+}
+
+pub spec fn is_within(cell: [Size], sizes: [Size]) -> Bool {
+  cell.size == sizes.size and every axis, size in sizes { cell[axis] < size }
+}
+
+pub spec fn product_of(sizes: [Size]) -> Int {
+  claim result >= 0 and (result == 0) == sizes.has(0)
+
+  last = sizes.last() else return 1
+  product_of(sizes[..sizes.size - 1]) * last
+}
+
+pub proof fn product_grows(sizes: [Size], end: Int) {
+  require 0 <= end <= sizes.size and not sizes.has(0)
+  claim product_of(sizes[..end]) <= product_of(sizes)
+
+  if end < sizes.size { product_grows(sizes[..sizes.size - 1], end) }
+}
+
+pub spec fn are_different(keys: [Text]) -> Bool {
+  every j in 0..keys.size {
+    every i in 0..j { keys[i] != keys[j] }
+  }
+}
+
+pub spec fn takes_from(sides: [List<Text>], combination: [Text]) -> Bool {
+  combination.size == sides.size and every axis, keys in sides { keys.has(combination[axis]) }
+}
+
+pub proof fn combination_is_listed_once(sides: [List<Text>], combination: [Text]) {
+  require every keys in sides { are_different(keys) and keys.size <= 1 << 56 }
+  claim combinations_of(sides).count(each => each == combination)
+    == Int(takes_from(sides, combination))
+
+  cells = all_cells(sizes_of(sides))
+  if takes_from(sides, combination) {
+    cell: Cell =
+      range_list(0, sides.size).map(axis => Size(sides[axis].find(combination[axis]) else 0))
+    prove every each in cells { (keys_of(sides, each) == combination) == (each == cell) }
+    listed_once(sizes_of(sides), cell)
+  } else {
+    prove every each in cells { takes_from(sides, keys_of(sides, each)) }
+  }
+}
+
+pub proof fn listed_once(sizes: [Size], cell: [Size]) {
+  claim all_cells(sizes).count(each => each == cell) == Int(is_within(cell, sizes))
+
+  if sizes.size > 0 and cell.size > 0 {
+    listed_once(sizes[..sizes.size - 1], cell[..cell.size - 1])
+    listed_with_last(all_cells(sizes[..sizes.size - 1]), sizes[sizes.size - 1], cell)
+  }
+}
+
+proof fn listed_with_last(starts: [Cell], end: Size, cell: [Size]) {
+  require cell.size > 0
+  claim with_each_below(starts, end).count(each => each == cell)
+    == if cell[cell.size - 1] < end {
+      starts.count(start => start == cell[..cell.size - 1])
+    } else {
+      0
+    }
+
+  if end > 0 {
+    key: Size = end - 1
+    listed_with_last(starts, key, cell)
+    prove every start in starts {
+      (start + [key] == cell) == (key == cell[cell.size - 1] and start == cell[..cell.size - 1])
+    }
+  }
+}
