@@ -9,10 +9,10 @@ pub module
 part src/proofs/gaps
 
 import ./src/block { SliceKeys, blocks_of, has_keys }
-import ./src/counts { count, count_by }
+import ./src/counts { are_counts_of, count, count_by }
 import ./src/grid { Grid }
 import ./src/key_list { KeyList, are_extended, are_ids_in, axis_of, have_different_names }
-import ./src/listing { are_different, combination_is_listed_once, combinations_of, takes_from }
+import ./src/listing { are_different, combination_is_listed_once, combinations_of, keys_of }
 import ./src/problem
 import ./src/region { Cell, Region }
 import ./src/selection { are_known, is_allowed, is_region_of, region_of, selected_keys }
@@ -261,8 +261,13 @@ pub fn Table.status(self, combination: [Text]) -> Status fails Problem {
 // Counts the selected combinations whose keys are all in use.
 pub fn Table.counts(self, selected: Selection = Selection {}) -> Counts fails Problem {
   claim succeeds == @can_answer(selected)
+  claim if succeeds { @has_counts(@combinations(selected), result) }
 
-  count(@grid_of(TableSlice(@lists, selected)))
+  slice = TableSlice(@lists, selected)
+  grid = @grid_of(slice)
+  found = count(grid)
+  proof counts_in_keys(self, selected, slice, grid, grid.cells(), found)
+  found
 }
 
 // Breaks the counts down by one list. It has each of that list's selected keys that's in use, in
@@ -308,7 +313,7 @@ pub fn Table.gaps(self, selected: Selection = Selection {}) -> List<Block> fails
 
 fn Table.grid_of(self, slice: TableSlice) -> Grid {
   proved require slice.axis_count() == @lists.size
-  claim result.is_valid() and @is_grid_of(slice, result)
+  claim result.is_valid() and result.has_no_cell_twice() and @is_grid_of(slice, result)
 
   Grid { sizes: slice.sizes(), exempt: @regions_in(slice), filled: @cells_in(slice) }
 }
@@ -342,6 +347,10 @@ fn Table.regions_in(self, slice: TableSlice) -> List<Region> {
 
 fn Table.cells_in(self, slice: TableSlice) -> List<Cell> {
   proved require slice.axis_count() == @lists.size
+  claim every j in 0..result.size {
+    every i in 0..j { result[i] != result[j] }
+  }
+
   claim every cell in result {
     any ids, _ in @values { slice.stands_for(cell, ids) }
   }
@@ -352,7 +361,32 @@ fn Table.cells_in(self, slice: TableSlice) -> List<Cell> {
     }
   }
 
-  @values.filter_map((ids, _) => slice.cell(ids))
+  var cells = List<Cell>()
+  for at in 0..@values.size {
+    invariant every cell in cells {
+      any done in 0..at { slice.stands_for(cell, @values.key_at(done)) }
+    }
+
+    invariant every done in 0..at {
+      every cell: Cell {
+        if slice.stands_for(cell, @values.key_at(done)) { cells.has(cell) }
+      }
+    }
+
+    invariant every j in 0..cells.size {
+      every i in 0..j { cells[i] != cells[j] }
+    }
+
+    if slice.cell(@values.key_at(at)) is some(cell) {
+      prove every done in 0..at { not slice.stands_for(cell, @values.key_at(done)) } by {
+        prove @values.key_at(done) != @values.key_at(at)
+      }
+
+      cells.push(cell)
+    }
+  }
+
+  cells
 }
 
 fn Table.entries_where<V: Owned + Copy>(self, is_wanted: fn(Cell) -> Bool) -> List<Entry<V>> {
@@ -516,7 +550,14 @@ pub spec fn Table.is_missing(self, combination: [Text]) -> Bool {
   @uses(combination) and not @is_exempt(combination) and not @has_value(combination)
 }
 
-spec fn Table.lacks(self, cell: Cell) -> Bool { not @values.has(cell) and not @exempts(cell) }
+// Whether these are the counts that asking for the `status` of each combination gives, and they add
+// up to the whole.
+pub spec fn Table.has_counts(self, combinations: [List<Text>], found: Counts) -> Bool {
+  found.filled == combinations.count(combination => @is_filled(combination))
+    and found.missing == combinations.count(combination => @is_missing(combination))
+    and found.exempt == combinations.count(combination => @is_exempt(combination))
+    and found.filled + found.missing + found.exempt == combinations.size
+}
 
 spec fn Table.exempts(self, cell: [Size]) -> Bool {
   any each in @exempted { each.region.holds(cell) }

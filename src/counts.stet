@@ -1,8 +1,10 @@
 // Counts a grid's filled, missing and exempt combinations.
 
-part proofs/counts
+part proofs/counts, proofs/listed_counts
 
-import ./grid { Grid, Group, Matches, times_held }
+import ./grid { Grid, Group, Matches, has_no_repeats, times_held }
+import ./listing { cells_at, count_splits, listed_once }
+import ./region { Cell, key_on }
 import ./run_set { RunSet, length_of, size_is_count }
 
 pub data Counts { filled: Int, missing: Int, exempt: Int }
@@ -26,7 +28,7 @@ data Required { size: Int, cells: List<Size> }
 
 // The grid's number of combinations has to fit in an Int.
 pub fn count(grid: Grid) -> Counts {
-  proved require grid.is_valid()
+  proved require grid.is_valid() and grid.has_no_cell_twice()
   spec order = grid.shortest_axes_first()
   spec regions = grid.everything().regions.value
 
@@ -38,7 +40,10 @@ pub fn count(grid: Grid) -> Counts {
   claim result.filled
     == grid.filled.count(cell => every region in grid.exempt { not region.holds(cell) })
 
+  claim are_counts_of(result, grid, grid.cells())
+
   proof unexempt_is_at_most_whole(grid, order, regions)
+  proof grid_is_listed(grid, order, regions)
   if grid.sizes.has(0) { return Counts { filled: 0, missing: 0, exempt: 0 } }
 
   axes = grid.shortest_axes_first()
@@ -65,6 +70,14 @@ pub fn count_by(grid: Grid, axis: Size) -> List<Counts> {
   }
 
   counts
+}
+
+// Whether these are the counts that looking at each of the cells gives.
+pub spec fn are_counts_of(counts: Counts, grid: Grid, cells: [Cell]) -> Bool {
+  counts.filled == cells.count(cell => grid.is_filled(cell))
+    and counts.missing == cells.count(cell => grid.is_missing(cell))
+    and counts.exempt == cells.count(cell => grid.is_exempt(cell))
+    and counts.filled + counts.missing + counts.exempt == cells.size
 }
 
 // How many combinations these axes have.

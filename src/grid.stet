@@ -5,6 +5,7 @@
 
 part proofs/grid
 
+import ./listing { all_cells }
 import ./region { Cell, Region, key_on }
 import ./run_set { Run, RunSet, covers }
 
@@ -238,6 +239,23 @@ pub spec fn Grid.is_valid(self) -> Bool {
 
 pub spec fn Grid.has_room_for(self, cell: [Size]) -> Bool {
   cell.size == @sizes.size and every axis, size in @sizes { cell[axis] < size }
+}
+
+pub spec fn Grid.has_no_cell_twice(self) -> Bool {
+  every j in 0..@filled.size {
+    every i in 0..j { @filled[i] != @filled[j] }
+  }
+}
+
+// Lists the grid's combinations.
+pub spec fn Grid.cells(self) -> [Cell] { all_cells(@sizes) }
+
+pub spec fn Grid.is_exempt(self, cell: [Size]) -> Bool {
+  any region in @exempt { region.holds(cell) }
+}
+
+pub spec fn Grid.is_filled(self, cell: [Size]) -> Bool {
+  not @is_exempt(cell) and any filled in @filled { filled == cell }
 }
 
 // What it means for a combination to be missing.

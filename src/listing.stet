@@ -35,6 +35,10 @@ spec fn with_each_below(starts: [Cell], end: Size) -> [Cell] {
   with_each_below(starts, key) + starts.map(start => start + [key])
 }
 
+pub spec fn cells_at(cells: [Cell], axis: Int, key: Int) -> [Cell] {
+  cells.filter(cell => key_on(cell, axis) == key)
+}
+
 pub spec fn is_within(cell: [Size], sizes: [Size]) -> Bool {
   cell.size == sizes.size and every axis, size in sizes { cell[axis] < size }
 }
@@ -104,4 +108,16 @@ proof fn listed_with_last(starts: [Cell], end: Size, cell: [Size]) {
       (start + [key] == cell) == (key == cell[cell.size - 1] and start == cell[..cell.size - 1])
     }
   }
+}
+
+pub proof fn count_splits<T: Exact>(
+  items: [T],
+  both: fn(T) -> Bool,
+  one: fn(T) -> Bool,
+  other: fn(T) -> Bool,
+) {
+  require every item in items { Int(both(item)) == Int(one(item)) + Int(other(item)) }
+  claim items.count(both) == items.count(one) + items.count(other)
+
+  if items.size > 0 { count_splits(items[..items.size - 1], both, one, other) }
 }

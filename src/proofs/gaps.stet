@@ -3,9 +3,11 @@
 part of gaps
 
 spec fn Table.is_grid_of(self, slice: TableSlice, grid: Grid) -> Bool {
-  grid.sizes.size == slice.axis_count() and every cell: Cell {
+  grid.sizes == slice.sizes() and every cell: Cell {
     every ids: Cell {
-      if slice.stands_for(cell, ids) { grid.is_missing(cell) == @lacks(ids) }
+      if slice.stands_for(cell, ids) {
+        grid.is_exempt(cell) == @exempts(ids) and grid.filled.has(cell) == @values.has(ids)
+      }
     }
   }
 }
@@ -48,6 +50,57 @@ proof fn cell_has_same_status<V: Owned>(whole: Table<V>, ids: Cell, combination:
 
   prove every each in whole.exempted {
     each.region.holds(ids) == whole.selects(each.exemption.selection, combination)
+  }
+}
+
+proof fn cell_in_keys<V: Owned>(
+  whole: Table<V>,
+  selected: Selection,
+  slice: TableSlice,
+  grid: Grid,
+  cell: Cell,
+) {
+  spec sides = selected_keys(selected, whole.lists)
+
+  require slice.numbers(whole.lists, sides) and whole.is_grid_of(slice, grid)
+  require grid.has_room_for(cell)
+
+  spec combination = keys_of(sides, cell)
+  claim whole.is_filled(combination) == grid.is_filled(cell)
+  claim whole.is_missing(combination) == grid.is_missing(cell)
+  claim whole.is_exempt(combination) == grid.is_exempt(cell)
+
+  ids: Cell = List.filled_by(cell.size, axis => slice.ids_on(axis).get(cell[axis]) else 0)
+  prove slice.stands_for(cell, ids)
+  prove every axis, keys in sides {
+    combination[axis] == keys[cell[axis]] and whole.lists[axis].uses(keys[cell[axis]])
+  }
+
+  prove whole.is_cell_of(ids, combination) and whole.uses(combination)
+  cell_has_same_status(whole, ids, combination)
+}
+
+proof fn counts_in_keys<V: Owned>(
+  whole: Table<V>,
+  selected: Selection,
+  slice: TableSlice,
+  grid: Grid,
+  cells: [Cell],
+  found: Counts,
+) {
+  spec sides = selected_keys(selected, whole.lists)
+
+  require slice.numbers(whole.lists, sides) and whole.is_grid_of(slice, grid)
+  require are_counts_of(found, grid, cells) and every cell in cells { grid.has_room_for(cell) }
+
+  claim whole.has_counts(cells.map(cell => keys_of(sides, cell)), found)
+
+  prove every cell in cells {
+    whole.is_filled(keys_of(sides, cell)) == grid.is_filled(cell)
+      and whole.is_missing(keys_of(sides, cell)) == grid.is_missing(cell)
+      and whole.is_exempt(keys_of(sides, cell)) == grid.is_exempt(cell)
+  } by {
+    cell_in_keys(whole, selected, slice, grid, cell)
   }
 }
 
