@@ -12,10 +12,14 @@ import ./src/block { SliceKeys, blocks_of, has_keys }
 import ./src/counts { are_counts_of, count, count_by }
 import ./src/grid { Grid }
 import ./src/key_list { KeyList, are_extended, are_ids_in, axis_of, have_different_names }
-import ./src/listing { are_different, combination_is_listed_once, combinations_of, keys_of }
+import ./src/listing {
+  are_different, cells_at, combination_is_listed_once, combinations_of, filter_of_keys, keys_of,
+}
 import ./src/problem
-import ./src/region { Cell, Region }
-import ./src/selection { are_known, is_allowed, is_region_of, region_of, selected_keys }
+import ./src/region { Cell, Region, key_on }
+import ./src/selection {
+  are_known, is_allowed, is_region_of, region_of, selected_keys, selected_keys_are_exact,
+}
 import ./src/slice { TableSlice }
 import ./src/summary { is_summary, summarize }
 
@@ -275,12 +279,34 @@ pub fn Table.counts(self, selected: Selection = Selection {}) -> Counts fails Pr
 pub fn Table.counts_by(self, list: Str, selected: Selection = Selection {}) -> Map<Text, Counts>
     fails Problem {
   claim succeeds == (@has_list(list) and @can_answer(selected))
+  claim if succeeds { result.keys() == @keys_in(selected, list) }
+  claim if succeeds {
+    every key, found in result {
+      @has_counts(@combinations(selected).filter(each => @is_key_of(each, list, key)), found)
+    }
+  }
 
   axis = axis_of(@lists, list)
   slice = TableSlice(@lists, selected)
+  grid = @grid_of(slice)
+  counted = count_by(grid, axis)
+  spec keys = selected_keys(selected, @lists)[axis]
+  proof selected_keys_are_exact(selected, @lists, axis)
+
   var by_key = Map<Text, Counts>()
-  for at, key_counts in count_by(@grid_of(slice), axis) {
+  for at, key_counts in counted {
+    invariant by_key.size == at and every done in 0..at {
+      by_key.key_at(done) == keys[done] and by_key.value_at(done) == counted[done]
+    }
+
+    prove not by_key.has(keys[at])
     by_key[@lists[axis].key_at(slice.ids(axis)[at])] = key_counts
+  }
+
+  prove every at, key in keys {
+    @has_counts(@combinations(selected).filter(each => @is_key_of(each, list, key)), counted[at])
+  } by {
+    key_counts_in_keys(self, selected, slice, grid, list, axis, at, key, counted[at])
   }
 
   by_key
@@ -523,6 +549,12 @@ pub spec fn Table.knows(self, selected: Selection) -> Bool {
 // has each of them once, and nothing else.
 pub spec fn Table.combinations(self, selected: Selection) -> [List<Text>] {
   combinations_of(selected_keys(selected, @lists))
+}
+
+// The keys of one list that are selected and in use, in order.
+pub spec fn Table.keys_in(self, selected: Selection, list: Str) -> [Text] {
+  axis = @lists.find_where(each => each.name == list) else return []
+  selected_keys(selected, @lists)[axis]
 }
 
 // Whether a query about this selection has to be answered.

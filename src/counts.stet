@@ -55,7 +55,11 @@ pub fn count(grid: Grid) -> Counts {
 
 // Returns the counts for each key of an axis.
 pub fn count_by(grid: Grid, axis: Size) -> List<Counts> {
-  proved require grid.is_valid()
+  proved require grid.is_valid() and grid.has_no_cell_twice() and axis < grid.sizes.size
+  claim result.size == grid.sizes[axis]
+  claim every key, found in result {
+    are_counts_of(found, grid, cells_at(grid.cells(), axis, key))
+  }
 
   var counts = List.filled(grid.sizes[axis], Counts { filled: 0, missing: 0, exempt: 0 })
   if grid.sizes.has(0) { return counts }
@@ -63,13 +67,61 @@ pub fn count_by(grid: Grid, axis: Size) -> List<Counts> {
   others = grid.shortest_axes_first().filter(other => other != axis)
   total = combinations(grid, others)
   var filled = List.filled(grid.sizes[axis], 0)
-  for group in grid.groups(axis, grid.everything()) {
+  prove grid.is_order([axis] + others)
+  groups = grid.groups(axis, grid.everything())
+  for at, group in groups {
+    invariant every key in 0..grid.sizes[axis] {
+      if times_held(groups[..at], key) > 0 {
+        are_counts_of(counts[key], grid, cells_at(grid.cells(), axis, key))
+      } else {
+        filled[key] == 0
+      }
+    }
+
     found = required(grid, others, group.matches)
-    for cell in found.cells { filled[grid.filled[cell][axis]] += 1 }
-    for key in group.keys.numbers() { counts[key] = counts_of(total, found.size, filled[key]) }
+    tally(edit filled, grid, axis, found.cells)
+    proof group_is_listed(grid, axis, others, group, found.cells)
+    prove every key in 0..grid.sizes[axis] {
+      if group.keys.holds(key) {
+        times_held(groups[..at], key) == 0
+          and add_up_to(total, found.size, filled[key], grid, cells_at(grid.cells(), axis, key))
+      }
+    }
+
+    set_counts(edit counts, group.keys, total, found.size, filled)
   }
 
   counts
+}
+
+// Adds each cell to the number for its key.
+fn tally(edit by_key: [Int], grid: Grid, axis: Size, cells: [Size]) {
+  claim every key, number in by_key {
+    number == (old by_key)[key] + grid.cells_with(cells, axis, key).size
+  }
+
+  for at, cell in cells {
+    invariant every key, number in by_key {
+      number == (old by_key)[key] + grid.cells_with(cells[..at], axis, key).size
+    }
+
+    by_key[grid.filled[cell][axis]] += 1
+  }
+}
+
+fn set_counts(edit counts: [Counts], keys: RunSet, total: Int, required_size: Int, filled: [Int]) {
+  proved require filled.size == counts.size
+  claim every key, found in counts {
+    if keys.holds(key) {
+      found.filled == filled[key]
+        and found.missing == required_size - filled[key]
+        and found.exempt == total - required_size
+    } else {
+      found == (old counts)[key]
+    }
+  }
+
+  for key in keys.numbers() { counts[key] = counts_of(total, required_size, filled[key]) }
 }
 
 // Whether these are the counts that looking at each of the cells gives.
@@ -107,6 +159,7 @@ fn required(grid: Grid, axes: [Size], matches: Matches) -> Required {
   claim result.size == unexempt(grid, axes, matches.regions)
   claim result.cells.size
     == matches.cells.count(cell => is_required(grid, axes, matches.regions, cell))
+  claim are_required(result.cells, grid, axes, matches)
   decreases axes.size
 
   if matches.regions.is_empty() {
@@ -122,11 +175,32 @@ fn required(grid: Grid, axes: [Size], matches: Matches) -> Required {
   for at, group in groups {
     invariant all.size == unexempt_in(grid, axes, matches.regions, groups[..at])
     invariant all.cells.size == cells_in(grid, axes, matches, groups[..at])
+    invariant every cell: Size {
+      all.cells.count_of(cell)
+        == if times_held(groups[..at], grid.key_of(cell, axis)) > 0
+            and is_required(grid, axes, matches.regions, cell) {
+              matches.cells.count_of(cell)
+            } else {
+              0
+            }
+    }
 
     // allow(deep-input): It goes one level deeper for each list, however many keys there are.
     found = required(grid, axes[1..], group.matches)
 
     proof add_group(grid, axes, matches, groups[..at], group)
+    prove every cell: Size {
+      found.cells.count_of(cell)
+        == if group.keys.holds(grid.key_of(cell, axis))
+            and is_required(grid, axes, matches.regions, cell) {
+              matches.cells.count_of(cell)
+            } else {
+              0
+            }
+    } by {
+      required_in_group(grid, axes, matches.regions, cell)
+    }
+
     all.size += group.keys.size() * found.size
     all.cells.extend(found.cells)
   }
@@ -140,6 +214,7 @@ fn required_on_last_axis(grid: Grid, axes: [Size], matches: Matches) -> Required
   claim result.size == unexempt(grid, axes, matches.regions)
   claim result.cells.size
     == matches.cells.count(cell => is_required(grid, axes, matches.regions, cell))
+  claim are_required(result.cells, grid, axes, matches)
 
   keys = grid.keys_outside(axes[0], matches.regions)
   proof unexempt_on_one_axis(grid, axes, matches.regions, keys)

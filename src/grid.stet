@@ -7,7 +7,7 @@ part proofs/grid
 
 import ./listing { all_cells }
 import ./region { Cell, Region, key_on }
-import ./run_set { Run, RunSet, covers }
+import ./run_set { Run, RunSet, covers, is_rising }
 
 // The regions may overlap each other and the cells. No cell is listed twice.
 pub data Grid { sizes: List<Size>, exempt: List<Region>, filled: List<Cell> }

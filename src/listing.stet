@@ -121,3 +121,18 @@ pub proof fn count_splits<T: Exact>(
 
   if items.size > 0 { count_splits(items[..items.size - 1], both, one, other) }
 }
+
+pub proof fn filter_of_keys(
+  sides: [List<Text>],
+  cells: [Cell],
+  keeps_cell: fn(Cell) -> Bool,
+  keeps_keys: fn(List<Text>) -> Bool,
+) {
+  require every cell in cells { keeps_cell(cell) == keeps_keys(keys_of(sides, cell)) }
+  claim cells.map(cell => keys_of(sides, cell)).filter(keeps_keys)
+    == cells.filter(keeps_cell).map(cell => keys_of(sides, cell))
+
+  if cells.size > 0 {
+    filter_of_keys(sides, cells[..cells.size - 1], keeps_cell, keeps_keys)
+  }
+}

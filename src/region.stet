@@ -1,6 +1,6 @@
 // Blocks of combinations, as numbers. Each of a table's lists is an axis.
 
-import ./run_set { Run, RunSet, covers }
+import ./run_set { Run, RunSet, covers, length_of }
 
 // A combination, as one number for each axis.
 pub type Cell = List<Size>
@@ -22,8 +22,15 @@ pub fn Region.with_side(take self, axis: Size, take side: RunSet) -> Region {
 }
 
 pub fn Region.size(self) -> Int {
+  claim result == volume_of(@sides)
+
   var product = 1
-  for side in @sides { product *= side.size() }
+  for at, side in @sides {
+    invariant product == volume_of(@sides[..at])
+
+    product *= side.size()
+  }
+
   product
 }
 
@@ -50,4 +57,23 @@ pub spec fn Region.holds_on(self, axes: [Size], cell: [Size]) -> Bool {
 // What `has` means.
 pub spec fn Region.holds(self, cell: [Size]) -> Bool {
   every axis, key in cell { @has_key(axis, key) }
+}
+
+pub spec fn volume_of(sides: [RunSet]) -> Int {
+  claim if every side in sides { side.runs.size > 0 } { result > 0 }
+
+  last = sides.last() else return 1
+  volume_of(sides[..sides.size - 1]) * length_of(last.runs)
+}
+
+// Whether the side on this axis has some numbers, and all of them are below end.
+pub spec fn Region.fits_on(self, axis: Int, end: Int) -> Bool {
+  @runs_on(axis).size > 0 and every key: Int {
+    if @has_key(axis, key) { key < end }
+  }
+}
+
+// Whether the region has a cell, and all of its cells are within these sizes.
+pub spec fn Region.fits(self, sizes: [Size]) -> Bool {
+  @sides.size == sizes.size and every axis, size in sizes { @fits_on(axis, size) }
 }

@@ -111,18 +111,45 @@ pub fn RunSet.without(self, other: RunSet) -> RunSet {
   RunSet(@complement(last.end).runs + other.runs).complement(last.end)
 }
 
-pub fn RunSet.numbers(self) -> List<Size> { @first_numbers(@size()) }
+pub fn RunSet.numbers(self) -> List<Size> {
+  claim result.size == length_of(@runs)
+  claim every number: Size { result.has(number) == @holds(number) }
+  claim is_rising(result)
+
+  @first_numbers(@size())
+}
 
 pub fn RunSet.first_numbers(self, limit: Int) -> List<Size> {
+  claim is_rising(result)
+  claim if limit >= length_of(@runs) {
+    result.size == length_of(@runs) and every number: Size { result.has(number) == @holds(number) }
+  }
+
   var numbers = List<Size>()
-  for run in @runs {
+  for at, run in @runs {
+    invariant is_rising(numbers) and numbers.size == length_of(@runs[..at])
+    invariant every other: Size { numbers.has(other) == covers(@runs[..at], other) }
+
+    prove length_of(@runs[..at + 1]) <= length_of(@runs)
     for number in run.start..run.end {
+      invariant is_rising(numbers) and every other in numbers { other < number }
+      invariant numbers.size == length_of(@runs[..at]) + number - run.start
+      invariant every other: Size {
+        numbers.has(other) == (covers(@runs[..at], other) or run.start <= other < number)
+      }
+
       if numbers.size >= limit { return numbers }
       numbers.push(number)
     }
   }
 
   numbers
+}
+
+pub spec fn is_rising(numbers: [Size]) -> Bool {
+  every j in 0..numbers.size {
+    every i in 0..j { numbers[i] < numbers[j] }
+  }
 }
 
 pub spec fn length_of(runs: [Run]) -> Int { runs.sum(run => run.end - run.start) }

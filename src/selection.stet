@@ -1,6 +1,7 @@
 // How a caller names a block of combinations, to exempt it or to ask about it.
 
 import ./key_list { KeyList, axis_of }
+import ./listing { are_different }
 import ./problem { Problem }
 import ./region { Region }
 import ./run_set { RunSet }
@@ -84,6 +85,16 @@ pub spec fn selected_keys(selection: Selection, lists: [KeyList]) -> [List<Text>
       lists[axis].uses(key) and is_allowed(selection.conditions, lists, axis, key)
     })
   })
+}
+
+pub proof fn selected_keys_are_exact(selection: Selection, lists: [KeyList], axis: Int) {
+  require 0 <= axis < lists.size
+
+  spec keys = selected_keys(selection, lists)[axis]
+  claim are_different(keys) and keys.size <= lists[axis].id_count()
+  claim every key: Text {
+    keys.has(key) == (lists[axis].uses(key) and is_allowed(selection.conditions, lists, axis, key))
+  }
 }
 
 pub spec fn are_allowed_ids(sides: [RunSet], conditions: [Condition], lists: [KeyList]) -> Bool {

@@ -11,6 +11,7 @@ import ./run_set { Run, RunSet, covers }
 pub fn summarize(grid: Grid) -> List<Region> {
   proved require grid.is_valid()
   claim is_summary(grid, result)
+  claim every region in result { region.fits(grid.sizes) }
 
   if grid.sizes.has(0) { return [] }
 
@@ -40,6 +41,7 @@ pub spec fn is_summary(grid: Grid, regions: [Region]) -> Bool {
 fn summarize_in_order(grid: Grid, axes: [Size]) -> List<Region> {
   proved require grid.is_valid() and grid.is_order(axes)
   claim is_summary(grid, result)
+  claim every region in result { region.fits(grid.sizes) }
 
   matches = grid.everything()
   found = missing(grid, axes, matches)
@@ -63,6 +65,7 @@ fn missing(grid: Grid, axes: [Size], matches: Matches) -> List<Region> {
     times_covered(result, axes, cell) == Int(is_gap(grid, axes, matches, cell))
   }
 
+  claim every region in result { fits_on(grid, axes, region) }
   decreases axes.size
 
   axis = axes[0]
@@ -81,6 +84,8 @@ fn missing(grid: Grid, axes: [Size], matches: Matches) -> List<Region> {
         }
     }
 
+    invariant all_fit(grid, axes, keys_by_rest)
+
     // allow(deep-input): It goes one level deeper for each list, however many keys there are.
     rests = missing(grid, axes[1..], part.matches)
     prove every cell: Cell {
@@ -92,6 +97,7 @@ fn missing(grid: Grid, axes: [Size], matches: Matches) -> List<Region> {
       gap_in_part(grid, axes, matches, part.matches, cell)
     }
 
+    prove are_keys_of(grid, axis, part.keys.runs)
     add_keys(edit keys_by_rest, axes, rests, part.keys)
   }
 
@@ -111,7 +117,23 @@ fn add_keys(edit keys_by_rest: KeysByRest, axes: [Size], rests: [Region], keys: 
     )
   }
 
+  claim every grid: Grid {
+    if all_fit(grid, axes, old keys_by_rest)
+        and are_keys_of(grid, axes[0], keys.runs)
+        and (every rest in rests { fits_on(grid, axes[1..], rest) }) {
+      all_fit(grid, axes, keys_by_rest)
+    }
+  }
+
   for at, rest in rests {
+    invariant every grid: Grid {
+      if all_fit(grid, axes, old keys_by_rest)
+          and are_keys_of(grid, axes[0], keys.runs)
+          and (every each in rests { fits_on(grid, axes[1..], each) }) {
+        all_fit(grid, axes, keys_by_rest)
+      }
+    }
+
     invariant every cell: Cell {
       adds_once(
         times_listed(old keys_by_rest, axes, cell),
@@ -134,6 +156,12 @@ fn join(keys_by_rest: KeysByRest, axes: [Size]) -> List<Region> {
     times_covered(result, axes, cell) == times_listed(keys_by_rest, axes, cell)
   }
 
+  claim every grid: Grid {
+    if all_fit(grid, axes, keys_by_rest) {
+      every region in result { fits_on(grid, axes, region) }
+    }
+  }
+
   keys_by_rest.map((rest, keys) => rest.with_side(axes[0], RunSet(keys)))
 }
 
@@ -142,6 +170,8 @@ fn missing_on_last_axis(grid: Grid, axes: [Size], matches: Matches) -> List<Regi
   claim every cell: Cell {
     times_covered(result, axes, cell) == Int(is_gap(grid, axes, matches, cell))
   }
+
+  claim every region in result { fits_on(grid, axes, region) }
 
   axis = axes[0]
   filled = RunSet.of(matches.cells.map(cell => grid.filled[cell][axis]))
@@ -160,7 +190,9 @@ fn parts(grid: Grid, axis: Size, matches: Matches) -> List<Group> {
     times_held(result, key) == Int(0 <= key < grid.size_of(axis))
   }
 
-  claim every part in result { is_part(grid, axis, matches, part) }
+  claim every part in result {
+    is_part(grid, axis, matches, part) and part.keys.runs.size > 0
+  }
 
   var found = List<Group>()
   groups = grid.groups(axis, matches)
@@ -195,6 +227,8 @@ fn split_by_cells(grid: Grid, axis: Size, group: Group) -> List<Group> {
       }
     }
   }
+
+  claim every part in result { part.keys.runs.size > 0 }
 
   regions = group.matches.regions
   cells_by_key = group_cells(grid, axis, group.matches.cells)

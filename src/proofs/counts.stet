@@ -15,6 +15,18 @@ spec fn is_required(grid: Grid, axes: [Size], regions: [Size], cell: Int) -> Boo
   }
 }
 
+// Whether these are the matching cells that no matching region exempts, in any order.
+spec fn are_required(cells: [Size], grid: Grid, axes: [Size], matches: Matches) -> Bool {
+  every cell: Size {
+    cells.count_of(cell)
+      == if is_required(grid, axes, matches.regions, cell) {
+        matches.cells.count_of(cell)
+      } else {
+        0
+      }
+  }
+}
+
 spec fn unexempt_at(grid: Grid, axes: [Size], regions: [Size], key: Int) -> Int {
   if axes.size == 0 { return 0 }
   unexempt(grid, axes[1..], grid.regions_with(regions, axes[0], key))

@@ -22,14 +22,12 @@ pub proof fn combinations_are_exact<V: Owned>(
 
   sides = selected_keys(selected, whole.lists)
   prove every axis, keys in sides {
-    are_different(keys) and keys.size <= whole.lists[axis].id_count()
-  }
-
-  prove every axis, keys in sides {
-    every key: Text {
+    are_different(keys) and keys.size <= 1 << 56 and every key: Text {
       keys.has(key)
         == (whole.lists[axis].uses(key) and is_allowed(selected.conditions, whole.lists, axis, key))
     }
+  } by {
+    selected_keys_are_exact(selected, whole.lists, axis)
   }
 
   combination_is_listed_once(sides, combination)
@@ -102,6 +100,45 @@ proof fn counts_in_keys<V: Owned>(
   } by {
     cell_in_keys(whole, selected, slice, grid, cell)
   }
+}
+
+proof fn key_counts_in_keys<V: Owned>(
+  whole: Table<V>,
+  selected: Selection,
+  slice: TableSlice,
+  grid: Grid,
+  list: Str,
+  axis: Size,
+  at: Int,
+  key: Str,
+  found: Counts,
+) {
+  spec sides = selected_keys(selected, whole.lists)
+
+  require slice.numbers(whole.lists, sides) and whole.is_grid_of(slice, grid)
+  require whole.lists.find_where(each => each.name == list) == axis and 0 <= at < sides[axis].size
+
+  require key == sides[axis][at]
+
+  spec cells = cells_at(grid.cells(), axis, at)
+  spec with_key = whole.combinations(selected).filter(each => whole.is_key_of(each, list, key))
+
+  require are_counts_of(found, grid, cells)
+
+  claim whole.has_counts(with_key, found)
+
+  counts_in_keys(whole, selected, slice, grid, cells, found)
+  selected_keys_are_exact(selected, whole.lists, axis)
+  prove every cell in grid.cells() {
+    whole.is_key_of(keys_of(sides, cell), list, key) == (key_on(cell, axis) == at)
+  }
+
+  filter_of_keys(
+    sides,
+    grid.cells(),
+    cell => key_on(cell, axis) == at,
+    each => whole.is_key_of(each, list, key),
+  )
 }
 
 proof fn summary_in_keys<V: Owned>(

@@ -10,12 +10,6 @@ spec fn Grid.are_cuts(self, axis: Int, regions: [Size], cuts: [Size]) -> Bool {
     and every region in regions { has_ends(cuts, @runs_of(region, axis)) }
 }
 
-spec fn is_rising(cuts: [Size]) -> Bool {
-  every j in 0..cuts.size {
-    every i in 0..j { cuts[i] < cuts[j] }
-  }
-}
-
 spec fn has_ends(cuts: [Size], runs: [Run]) -> Bool {
   every run in runs { cuts.has(run.start) and cuts.has(run.end) }
 }

@@ -119,12 +119,39 @@ proof fn filled_are_listed(grid: Grid, end: Int, passes: fn(Cell) -> Bool) {
   }
 }
 
-proof fn statuses_add_up(grid: Grid, cells: [Cell]) {
-  require every cell in cells { grid.has_room_for(cell) }
-  claim cells.count(cell => grid.is_filled(cell)) + cells.count(cell => grid.is_missing(cell))
-    == cells.count(cell => not grid.is_exempt(cell))
-  claim cells.count(cell => not grid.is_exempt(cell)) + cells.count(cell => grid.is_exempt(cell))
-    == cells.size
+// Whether the cells have this total, this many that are required, and this many that are filled.
+spec fn add_up_to(total: Int, required_size: Int, filled: Int, grid: Grid, cells: [Cell]) -> Bool {
+  total == cells.size
+    and filled == cells.count(cell => grid.is_filled(cell))
+    and required_size - filled == cells.count(cell => grid.is_missing(cell))
+    and total - required_size == cells.count(cell => grid.is_exempt(cell))
+}
+
+proof fn listing_adds_up(grid: Grid, axes: [Size], regions: [Size], cells: [Cell], filled: Int) {
+  require has_no_repeats(axes) and is_listing(grid, axes, cells)
+  require every cell in cells {
+    grid.has_room_for(cell) and is_outside(grid, axes, regions, cell) == not grid.is_exempt(cell)
+  }
+
+  require filled == cells.count(cell => grid.is_filled(cell))
+  claim add_up_to(whole(grid, axes), unexempt(grid, axes, regions), filled, grid, cells)
+
+  nothing_is_exempt(grid, axes, [])
+  unexempt_is_count(grid, axes, [], cells)
+  prove whole(grid, axes) == cells.size
+  unexempt_is_count(grid, axes, regions, cells)
+  count_splits(
+    cells,
+    cell => is_outside(grid, axes, regions, cell),
+    cell => grid.is_filled(cell),
+    cell => grid.is_missing(cell),
+  )
+  count_splits(
+    cells,
+    _ => true,
+    cell => is_outside(grid, axes, regions, cell),
+    cell => grid.is_exempt(cell),
+  )
 }
 
 proof fn outside_on_all_axes(grid: Grid, axes: [Size], regions: [Size], cell: [Size]) {
@@ -144,15 +171,9 @@ proof fn grid_is_listed(grid: Grid, axes: [Size], regions: [Size]) {
 
   spec cells = grid.cells()
   spec filled = grid.filled.count(cell => every region in grid.exempt { not region.holds(cell) })
-  claim whole(grid, axes) == cells.size
-  claim filled == cells.count(cell => grid.is_filled(cell))
-  claim unexempt(grid, axes, regions) - filled == cells.count(cell => grid.is_missing(cell))
-  claim cells.size - unexempt(grid, axes, regions) == cells.count(cell => grid.is_exempt(cell))
+  claim add_up_to(whole(grid, axes), unexempt(grid, axes, regions), filled, grid, cells)
 
   all_are_listed(grid, axes)
-  nothing_is_exempt(grid, axes, [])
-  unexempt_is_count(grid, axes, [], cells)
-  unexempt_is_count(grid, axes, regions, cells)
   prove every cell in cells {
     is_outside(grid, axes, regions, cell) == not grid.is_exempt(cell)
   } by {
@@ -165,5 +186,102 @@ proof fn grid_is_listed(grid: Grid, axes: [Size], regions: [Size]) {
     cell => grid.is_filled(cell),
     cell => not grid.is_exempt(cell) and grid.filled.has(cell),
   )
-  statuses_add_up(grid, cells)
+  listing_adds_up(grid, axes, regions, cells, filled)
+}
+
+spec fn filled_at(grid: Grid, axis: Int, key: Int) -> Int {
+  grid.filled.count(cell => key_on(cell, axis) == key and not grid.is_exempt(cell))
+}
+
+proof fn key_is_listed(grid: Grid, axis: Size, others: [Size], key: Int) {
+  require grid.is_valid() and grid.has_no_cell_twice() and grid.is_order([axis] + others)
+  require 0 <= key < grid.size_of(axis)
+
+  spec regions = grid.everything().regions.value
+  spec with_key = grid.regions_with(regions, axis, key)
+  spec cells = cells_at(grid.cells(), axis, key)
+  claim add_up_to(
+    whole(grid, others),
+    unexempt(grid, others, with_key),
+    filled_at(grid, axis, key),
+    grid,
+    cells,
+  )
+
+  axes = [axis] + others
+  prove axes[1..] == others and has_no_repeats(others)
+  all_are_listed(grid, axes)
+  rest_are_listed(grid, axes, grid.cells(), key)
+  prove every cell in cells {
+    is_outside(grid, others, with_key, cell) == not grid.is_exempt(cell)
+  } by {
+    outside_on_all_axes(grid, axes, regions, cell)
+    prove is_outside(grid, axes, regions, cell) == is_outside(grid, others, with_key, cell)
+  }
+
+  filled_are_listed(
+    grid,
+    grid.filled.size,
+    cell => key_on(cell, axis) == key and not grid.is_exempt(cell),
+  )
+  count_same(
+    grid.cells(),
+    cell => key_on(cell, axis) == key and grid.is_filled(cell),
+    cell => key_on(cell, axis) == key and not grid.is_exempt(cell) and grid.filled.has(cell),
+  )
+  listing_adds_up(grid, others, with_key, cells, filled_at(grid, axis, key))
+}
+
+proof fn group_is_listed(grid: Grid, axis: Size, others: [Size], group: Group, found: [Size]) {
+  spec all = grid.everything()
+
+  require grid.is_valid() and grid.has_no_cell_twice() and grid.is_order([axis] + others)
+  require group.matches.cells == all.cells.filter(cell => group.keys.holds(grid.key_of(cell, axis)))
+  require every key: Int {
+    if group.keys.holds(key) {
+      group.matches.regions.value == grid.regions_with(all.regions, axis, key)
+    }
+  }
+
+  require are_required(found, grid, others, group.matches)
+
+  claim every key in 0..grid.size_of(axis) {
+    if group.keys.holds(key) {
+      add_up_to(
+        whole(grid, others),
+        unexempt(grid, others, group.matches.regions),
+        grid.cells_with(found, axis, key).size,
+        grid,
+        cells_at(grid.cells(), axis, key),
+      )
+    } else {
+      grid.cells_with(found, axis, key).size == 0
+    }
+  } by {
+    kept =
+      group.matches.cells.filter(cell => is_required(grid, others, group.matches.regions, cell))
+    prove is_permutation(found, kept)
+    prove grid.cells_with(found, axis, key).size
+      == kept.count(cell => grid.key_of(cell, axis) == key)
+    if group.keys.holds(key) {
+      key_is_listed(grid, axis, others, key)
+      prove every at, cell in grid.filled {
+        if key_on(cell, axis) == key {
+          is_required(grid, others, group.matches.regions, at) == not grid.is_exempt(cell)
+        }
+      } by {
+        required_in_group(grid, [axis] + others, all.regions, at)
+        outside_on_all_axes(grid, [axis] + others, all.regions, cell)
+      }
+
+      prove kept.count(cell => grid.key_of(cell, axis) == key) == all.cells.count(
+        cell => grid.key_of(cell, axis) == key
+          and is_required(grid, others, group.matches.regions, cell)
+      )
+      prove all.cells.count(
+        cell => grid.key_of(cell, axis) == key
+          and is_required(grid, others, group.matches.regions, cell)
+      ) == filled_at(grid, axis, key)
+    }
+  }
 }

@@ -38,6 +38,26 @@ spec fn times_listed(keys_by_rest: KeysByRest, axes: [Size], cell: [Size]) -> In
   })
 }
 
+spec fn fits_on(grid: Grid, axes: [Size], region: Region) -> Bool {
+  region.sides.size == grid.sizes.size
+    and every axis in axes { region.fits_on(axis, grid.size_of(axis)) }
+}
+
+// Whether the runs have at least one key of an axis, and nothing else.
+spec fn are_keys_of(grid: Grid, axis: Int, runs: [Run]) -> Bool {
+  runs.size > 0 and covers(runs, runs[0].start) and every key: Int {
+    if covers(runs, key) { key < grid.size_of(axis) }
+  }
+}
+
+spec fn all_fit(grid: Grid, axes: [Size], keys_by_rest: KeysByRest) -> Bool {
+  require axes.size > 0
+
+  every rest, runs in keys_by_rest {
+    fits_on(grid, axes[1..], rest) and are_keys_of(grid, axes[0], runs)
+  }
+}
+
 // A cell that was added twice under one region would only be listed once, but none is.
 spec fn adds_once(before: Int, added: Int, after: Int) -> Bool {
   if added == 0 or before + added <= 1 { after == before + added }
