@@ -8,12 +8,13 @@ pub module
 
 part src/proofs/gaps
 
-import ./src/block { SliceKeys, blocks_of, has_keys }
+import ./src/block { SliceKeys, blocks_of, has_keys, is_made_of }
 import ./src/counts { are_counts_of, count, count_by }
 import ./src/grid { Grid }
 import ./src/key_list { KeyList, are_extended, are_ids_in, axis_of, have_different_names }
 import ./src/listing {
-  are_different, cells_at, combination_is_listed_once, combinations_of, filter_of_keys, keys_of,
+  all_cells, are_different, cells_at, combination_is_listed_once, combinations_of, filter_of_keys,
+  keys_of, volume_is_count,
 }
 import ./src/problem
 import ./src/region { Cell, Region, key_on }
@@ -323,6 +324,30 @@ pub fn Table.gaps(self, selected: Selection = Selection {}) -> List<Block> fails
     }
   }
 
+  // A block is never empty, and its size is the number of combinations that it has.
+  claim if succeeds {
+    every found in result {
+      found.size > 0
+        and found.size == @combinations(selected).count(combination => found.holds(combination))
+    }
+  }
+
+  // The sizes add up to the number that `counts` calls missing.
+  claim if succeeds {
+    result.sum(found => found.size)
+      == @combinations(selected).count(combination => @is_missing(combination))
+  }
+
+  claim if succeeds {
+    every j in 0..result.size {
+      every i in 0..j { result[i].size >= result[j].size }
+    }
+  }
+
+  claim if succeeds {
+    every found in result { @has_keys_of(found) }
+  }
+
   slice = TableSlice(@lists, selected)
   lists = List.filled_by(@lists.size, axis => SliceKeys(@lists[axis], slice.ids(axis)))
   grid = @grid_of(slice)
@@ -334,7 +359,19 @@ pub fn Table.gaps(self, selected: Selection = Selection {}) -> List<Block> fails
     summary_in_keys(self, selected, slice, lists, grid, regions, combination)
   }
 
-  blocks_of(lists, regions)
+  spec before = (lists, regions)
+  blocks = blocks_of(lists, regions)
+  prove every found in blocks {
+    @has_keys_of(found)
+      and found.size == @combinations(selected).count(combination => found.holds(combination))
+  } by {
+    if before.1.first_where(region => is_made_of(found, before.0, region)) is some(region) {
+      block_in_keys(self, selected, slice, before.0, region, found)
+    }
+  }
+
+  proof sizes_add_up(self, selected, blocks)
+  blocks
 }
 
 fn Table.grid_of(self, slice: TableSlice) -> Grid {
@@ -555,6 +592,15 @@ pub spec fn Table.combinations(self, selected: Selection) -> [List<Text>] {
 pub spec fn Table.keys_in(self, selected: Selection, list: Str) -> [Text] {
   axis = @lists.find_where(each => each.name == list) else return []
   selected_keys(selected, @lists)[axis]
+}
+
+// Whether a block has this table's lists, and only keys that those have.
+pub spec fn Table.has_keys_of(self, found: Block) -> Bool {
+  found.list_names() == @lists.map(list => list.name) and every axis, list in @lists {
+    every key: Text {
+      if found.has_key(axis, key) { list.has_key(key) }
+    }
+  }
 }
 
 // Whether a query about this selection has to be answered.

@@ -1,6 +1,6 @@
 // Laws about several calls. This file is only here for its proofs, and users can't import it.
 
-import ./gaps { Selection, Table, everything, except, only }
+import ./gaps { Block, Selection, Table, combinations_are_exact, everything, except, only }
 
 pub type Change =
   | add_keys(Text, List<Text>)
@@ -28,6 +28,66 @@ pub proof fn selections_mean_what_they_say(
   claim values.selects(except(list, keys), combination) == not is_named
   claim values.selects(wider.only(list, keys), combination) == (is_in_wider and is_named)
   claim values.selects(wider.except(list, keys), combination) == (is_in_wider and not is_named)
+}
+
+// A block has just the combinations that take one of its `keys` from each list.
+pub proof fn block_is_its_keys(values: Table<Int>, found: Block, combination: [Text]) {
+  require values.has_keys_of(found) and values.uses(combination)
+  require every list in values.list_names() { found.keys(list) returns _ }
+  claim found.has(combination)
+    == every axis, list in values.list_names() { found.keys(list).has(combination[axis]) }
+}
+
+// A block's `selection` is accepted, and selects the block and nothing else. That holds in any
+// table that has its keys, so it still holds once more are added.
+pub proof fn block_is_its_selection(values: Table<Int>, found: Block, combination: [Text]) {
+  require values.has_keys_of(found) and values.uses(combination)
+  claim values.knows(found.selection())
+  claim values.selects(found.selection(), combination) == found.has(combination)
+}
+
+// The counts and the summary never disagree about how much is missing, or whether anything is.
+pub proof fn counts_agree_with_gaps(values: Table<Int>, selected: Selection) {
+  claim if values.counts(selected) returns counted and values.gaps(selected) returns blocks {
+    counted.missing == blocks.sum(found => found.size)
+      and counted.is_complete() == blocks.is_empty()
+  }
+}
+
+pub proof fn totals_are_exact(values: Table<Int>, selected: Selection) {
+  spec all = values.combinations(selected)
+  claim if values.counts(selected) returns counted {
+    counted.total() == all.size
+      and counted.required() == all.count(each => not values.is_exempt(each))
+  }
+}
+
+// Nobody is told that a slice is complete while it lacks a value.
+pub proof fn complete_means_no_gap(
+  values: Table<Int>,
+  selected: Selection,
+  combination: List<Text>,
+) {
+  require values.uses(combination) and values.selects(selected, combination)
+  claim if values.counts(selected) returns counted and counted.is_complete() {
+    values.has_value(combination) or values.is_exempt(combination)
+  }
+
+  combinations_are_exact(values, selected, combination)
+}
+
+// Writing off a block closes its gaps, and no others.
+pub fn write_off(edit values: Table<Int>, selected: Selection, at: Size) {
+  claim succeeds == (old values).can_answer(selected)
+  claim if succeeds and (old values).gaps(selected).get(at) is some(found) {
+    every combination: List<Text> {
+      values.is_missing(combination)
+        == ((old values).is_missing(combination) and not found.holds(combination))
+    }
+  }
+
+  blocks = values.gaps(selected)
+  if blocks.get(at) is some(found) { values.exempt("written off", found.selection()) }
 }
 
 // Retiring a key and restoring it leaves every value readable as it was.

@@ -1,10 +1,11 @@
 // A block of a gap summary, in the caller's own keys.
 
 import ./key_list { KeyList }
+import ./listing { are_different }
 import ./problem { Problem }
-import ./region { Region }
+import ./region { Region, volume_of }
 import ./selection { Condition, Selection }
-import ./run_set { RunSet }
+import ./run_set { RunSet, length_of }
 
 // The keys of one list that a summary is about. A region's numbers are positions in `keys`.
 pub data SliceKeys { list: Text, keys: Set<Text>, is_whole_list: Bool }
@@ -14,7 +15,7 @@ pub fn SliceKeys.new(list: KeyList, ids: [Size]) -> SliceKeys {
     every i in 0..j { ids[i] != ids[j] }
   }
 
-  claim list.are_keys_of(result.keys, ids)
+  claim result.list == list.name and list.are_keys_of(result.keys, ids)
 
   SliceKeys {
     list: list.name,
@@ -26,9 +27,21 @@ pub fn SliceKeys.new(list: KeyList, ids: [Size]) -> SliceKeys {
 // Every combination of some keys from each list. It's a snapshot, which later changes to the table
 // don't affect. A summary's blocks share one copy of the keys.
 pub type Block { lists: Frozen<List<SliceKeys>>, region: Region, pub readonly size: Int }
+  claim is_inside(@region, @lists) and are_different(@lists.map(each => each.list))
+  claim @size == volume_of(@region.sides) and @size > 0
 
 // Returns the largest block first. Blocks of one size are in the order of their first combinations.
 pub fn blocks_of(take lists: List<SliceKeys>, take regions: List<Region>) -> List<Block> {
+  proved require every region in regions { is_inside(region, lists) }
+  proved require are_different(lists.map(each => each.list))
+  claim every block in result {
+    any region in old regions { is_made_of(block, old lists, region) }
+  }
+
+  claim every j in 0..result.size {
+    every i in 0..j { result[i].size >= result[j].size }
+  }
+
   claim every combination: List<Text> {
     result.count(block => block.holds(combination))
       == (old regions).count(region => has_keys(region, old lists, combination))
@@ -36,12 +49,20 @@ pub fn blocks_of(take lists: List<SliceKeys>, take regions: List<Region>) -> Lis
 
   shared_lists = Frozen.of(lists)
   var blocks = regions.map(region => Block { lists: shared_lists, region, size: region.size() })
-  blocks.sort_by(block => (-block.size, block.region.first_cell()))
+
+  // The second sort is stable, so blocks of one size keep the order of the first.
+  blocks.sort_by(block => block.region.first_cell())
+  blocks.sort_by_int(block => -block.size)
   blocks
 }
 
 // Returns the block's keys of one list, in that list's order.
 pub fn Block.keys(self, list: Str) -> List<Text> fails Problem {
+  claim succeeds == @list_names().has(list)
+  claim every axis, name in @list_names() {
+    if name == list { succeeds and @has_side(axis, result) }
+  }
+
   @keys_at(@lists.find_where(each => each.list == list) else fail :unknown_list(list))
 }
 
@@ -55,6 +76,13 @@ pub fn Block.has(self, combination: [Text]) -> Bool {
 
 // Selects just this block's combinations, and so none with a key that's added later.
 pub fn Block.selection(self) -> Selection {
+  claim result.conditions.size == @list_names().size
+    and every axis, condition in result.conditions {
+      condition.list == @list_names()[axis]
+        and condition.kind == :only
+        and @has_side(axis, condition.keys)
+    }
+
   conditions = List.filled_by(@lists.size, axis => {
     Condition { list: @lists[axis].list, kind: :only, keys: @keys_at(axis) }
   })
@@ -63,6 +91,8 @@ pub fn Block.selection(self) -> Selection {
 }
 
 fn Block.keys_at(self, axis: Size) -> List<Text> {
+  claim @has_side(axis, result)
+
   @region.sides[axis].numbers().map(at => copy @lists[axis].keys.key_at(at))
 }
 
@@ -99,7 +129,33 @@ fn name_keys(list: SliceKeys, side: RunSet, max_keys: Size) -> Text {
   if more > 0 { "{names} and {more.with_commas()} more" } else { names }
 }
 
-// What `has` means, for claims.
+// The definitions below are for claims.
+
+pub spec fn Block.list_names(self) -> [Text] { @lists.map(each => each.list) }
+
+pub spec fn Block.has_key(self, axis: Int, key: Str) -> Bool {
+  0 <= axis < @lists.size
+    and @lists[axis].keys.position(key) is some(at)
+    and @region.has_key(axis, at)
+}
+
+// Whether these are the block's keys of one list, each just once.
+pub spec fn Block.has_side(self, axis: Int, keys: [Text]) -> Bool {
+  are_different(keys)
+    and keys.size == length_of(@region.runs_on(axis))
+    and every key: Text { keys.has(key) == @has_key(axis, key) }
+}
+
+pub spec fn is_made_of(block: Block, lists: [SliceKeys], region: Region) -> Bool {
+  identical(block.lists.value, lists) and identical(block.region, region)
+}
+
+pub spec fn is_inside(region: Region, lists: [SliceKeys]) -> Bool {
+  region.sides.size == lists.size
+    and every axis, list in lists { region.fits_on(axis, list.keys.size) }
+}
+
+// What `has` means.
 pub spec fn Block.holds(self, combination: [Text]) -> Bool {
   has_keys(@region, @lists, combination)
 }

@@ -1,7 +1,8 @@
 // Lists combinations one by one, as the package itself never does. Claims use this to say what a
 // count is, and none of it is ever built.
 
-import ./region { Cell, key_on }
+import ./region { Cell, Region, key_on, volume_of }
+import ./run_set { length_of, size_is_count }
 
 // Every way to take one key from each side.
 pub spec fn combinations_of(sides: [List<Text>]) -> [List<Text>] {
@@ -134,5 +135,39 @@ pub proof fn filter_of_keys(
 
   if cells.size > 0 {
     filter_of_keys(sides, cells[..cells.size - 1], keeps_cell, keeps_keys)
+  }
+}
+
+// A region's volume is how many cells it has.
+pub proof fn volume_is_count(region: Region, sizes: [Size], axes: Int) {
+  require region.fits(sizes) and 0 <= axes <= sizes.size
+  claim all_cells(sizes[..axes]).count(cell => region.holds(cell))
+    == volume_of(region.sides[..axes])
+
+  if axes > 0 {
+    last = axes - 1
+    volume_is_count(region, sizes, last)
+    held_with_last(region, all_cells(sizes[..last]), last, sizes[last])
+    size_is_count(region.sides[last], sizes[last])
+    prove range_list(0, sizes[last]).count(key => region.has_key(last, key))
+      == length_of(region.sides[last].runs)
+  }
+}
+
+proof fn held_with_last(region: Region, starts: [Cell], axis: Int, end: Size) {
+  require every start in starts { start.size == axis }
+  claim with_each_below(starts, end).count(cell => region.holds(cell))
+    == starts.count(cell => region.holds(cell))
+      * range_list(0, end).count(key => region.has_key(axis, key))
+
+  if end > 0 {
+    last: Size = end - 1
+    held_with_last(region, starts, axis, last)
+    prove every start in starts {
+      region.holds(start + [last]) == (region.holds(start) and region.has_key(axis, last))
+    }
+
+    prove starts.map(start => start + [last]).count(cell => region.holds(cell))
+      == if region.has_key(axis, last) { starts.count(cell => region.holds(cell)) } else { 0 }
   }
 }
