@@ -81,7 +81,7 @@ pub fn Table.new(list_names: [Text]) -> Table<V> fails Problem {
     result.list_names() == list_names
       and result.values.size == 0
       and result.exempted.size == 0
-      and every list in result.lists { list.id_count() == 0 }
+      and every list in result.lists { list.all_keys().size == 0 }
   }
 
   if list_names.is_empty() { fail :no_lists }
@@ -155,6 +155,8 @@ pub fn Table.keys(self, list: Str) -> List<Text> fails Problem {
     every key: Text { result.has(key) == @uses_key(list, key) }
   }
 
+  claim if succeeds { result == @keys_in(Selection {}, list) }
+
   @lists[axis_of(@lists, list)].keys_that_are(:in_use)
 }
 
@@ -170,7 +172,10 @@ pub fn Table.retired_keys(self, list: Str) -> List<Text> fails Problem {
 // Stores a value, and returns the one that it replaces.
 pub fn Table.put(edit self, combination: [Text], take value: V) -> ignorable V? fails Problem {
   claim succeeds == (old self).uses(combination)
-  claim if succeeds { @keeps(combination, old value) }
+  claim if succeeds {
+    @keeps(combination, old value) and identical(result, (old self).get(combination))
+  }
+
   claim @keeps_others_of(old self, combination)
 
   @values.put(@cell_of(combination), value)
@@ -180,8 +185,10 @@ pub fn Table.put(edit self, combination: [Text], take value: V) -> ignorable V? 
 pub fn Table.remove(edit self, combination: [Text]) -> ignorable V? fails Problem {
   claim succeeds == (old self).uses(combination)
   claim if succeeds {
-    every value: V { not @keeps(combination, value) }
+    not @has_value(combination) and every value: V { not @keeps(combination, value) }
   }
+
+  claim if succeeds { identical(result, (old self).get(combination)) }
 
   claim @keeps_others_of(old self, combination)
 
@@ -194,18 +201,24 @@ pub fn Table.get(self, combination: [Text]) -> read V? {
     identical(result, some(value)) == (@uses(combination) and @keeps(combination, value))
   }
 
+  claim (result is not none) == (@uses(combination) and @has_value(combination))
+
   cell = @cell_of(combination) catch _ { return none }
   @values.get(cell)
 }
 
 // Returns a copy of each value whose keys are all in use, in no particular order.
 pub fn Table.entries<V: Owned + Copy>(self) -> List<Entry<V>> {
-  @entries_where(cell => @is_in_use(cell))
+  claim @has_entries(result, in_use: true)
+
+  @entries_where(in_use: true)
 }
 
 // Returns a copy of each value that has a retired key, in no particular order.
 pub fn Table.set_aside<V: Owned + Copy>(self) -> List<Entry<V>> {
-  @entries_where(cell => not @is_in_use(cell))
+  claim @has_entries(result, in_use: false)
+
+  @entries_where(in_use: false)
 }
 
 // Stops expecting values for the selected combinations. Exemptions may overlap, and may share a
@@ -452,13 +465,37 @@ fn Table.cells_in(self, slice: TableSlice) -> List<Cell> {
   cells
 }
 
-fn Table.entries_where<V: Owned + Copy>(self, is_wanted: fn(Cell) -> Bool) -> List<Entry<V>> {
-  @values.filter_map((cell, value) => {
-    if is_wanted(cell) { Entry { combination: @combination_of(cell), value } } else { none }
-  })
+fn Table.entries_where<V: Owned + Copy>(self, in_use: Bool) -> List<Entry<V>> {
+  claim @has_entries(result, in_use)
+
+  var entries = List<Entry<V>>()
+  for at in 0..@values.size {
+    invariant every entry in entries {
+      @keeps(entry.combination, entry.value) and @uses(entry.combination) == in_use
+    }
+
+    invariant every done in 0..at {
+      every combination: List<Text> {
+        if @is_cell_of(@values.key_at(done), combination) and @uses(combination) == in_use {
+          any entry in entries { entry.combination == combination }
+        }
+      }
+    }
+
+    cell = @values.key_at(at)
+    if @is_in_use(cell) == in_use {
+      entries.push(Entry { combination: @combination_of(cell), value: @values.value_at(at) })
+    }
+  }
+
+  entries
 }
 
 fn Table.is_in_use(self, cell: [Size]) -> Bool {
+  claim every combination: List<Text> {
+    if @is_cell_of(cell, combination) { result == @uses(combination) }
+  }
+
   every axis, list in @lists { list.is_in_use(cell[axis]) }
 }
 
@@ -483,6 +520,8 @@ fn Table.cell_of(self, combination: [Text]) -> Cell fails Problem {
 }
 
 fn Table.combination_of(self, cell: [Size]) -> List<Text> {
+  claim if are_ids_in(@lists, cell) { @is_cell_of(cell, result) }
+
   List.filled_by(cell.size, axis => copy @lists[axis].key_at(cell[axis]))
 }
 
@@ -531,6 +570,18 @@ pub spec fn Table.keeps(self, combination: [Text], value: V) -> Bool {
   any cell: Cell {
     @is_cell_of(cell, combination) and identical(@values.get(cell), some(value))
   }
+}
+
+// Whether the entries are the values whose keys are all in use, or else all the other values.
+pub spec fn Table.has_entries(self, entries: [Entry<V>], in_use: Bool) -> Bool {
+  (every entry in entries {
+    @keeps(entry.combination, entry.value) and @uses(entry.combination) == in_use
+  })
+    and every combination: List<Text> {
+      if @has_value(combination) and @uses(combination) == in_use {
+        any entry in entries { entry.combination == combination }
+      }
+    }
 }
 
 pub spec fn Table.keeps_all_of(self, earlier: Table<V>) -> Bool {

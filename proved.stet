@@ -1,6 +1,6 @@
 // Laws about several calls. This file is only here for its proofs, and users can't import it.
 
-import ./gaps { Block, Selection, Table, combinations_are_exact, everything, except, only }
+import ./gaps { Block, Entry, Selection, Table, combinations_are_exact, everything, except, only }
 
 pub type Change =
   | add_keys(Text, List<Text>)
@@ -106,6 +106,20 @@ pub fn retire_and_restore(edit values: Table<Int>, list: Str, key: Str) {
 
   values.retire(list, key)
   values.restore(list, key)
+}
+
+// A value that `entries` no longer has after a retirement is among those that are `set_aside`.
+pub fn retire_and_look(edit values: Table<Int>, list: Str, key: Str) -> List<Entry<Int>> {
+  claim if succeeds {
+    every combination: List<Text> {
+      if (old values).get(combination) is some(value) {
+        any entry in result { entry.combination == combination and entry.value == value }
+      }
+    }
+  }
+
+  values.retire(list, key)
+  values.entries() + values.set_aside()
 }
 
 // Whatever is done while a value is set aside, `get` returns it once its keys are all in use again.

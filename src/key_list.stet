@@ -85,6 +85,7 @@ pub fn KeyList.keys_at(self, ids: [Size]) -> Set<Text> {
 
 pub fn KeyList.keys_that_are(self, wanted: KeyState) -> List<Text> {
   claim every key: Text { result.has(key) == (@keys.get(key) == wanted) }
+  claim result == @all_keys().filter(key => @keys.get(key) == wanted)
 
   @keys.filter_map((key, state) => if state == wanted { copy key } else { none })
 }

@@ -61,10 +61,9 @@ pub fn RunSet.of(numbers: [Size]) -> RunSet {
 pub fn RunSet.below(end: Size) -> RunSet { RunSet([Run { start: 0, end }]) }
 
 pub fn RunSet.is_empty(self) -> Bool {
-  claim if result {
-    every number: Int { not @holds(number) }
-  }
+  claim result == every number: Int { not @holds(number) }
 
+  prove if @runs.first() is some(run) { @holds(run.start) }
   @runs.is_empty()
 }
 

@@ -139,6 +139,7 @@ fn expect_same_contents(real: Table<Int>, model: Model) {
     expect real.status(combination) == model.status(combination)
   }
 
+  expect real.entries().size + real.set_aside().size == model.values.size
   expect Map.of(real.entries(), entry => (entry.combination, entry.value))
     == model.values.filter((combination, _) => model.is_in_use(combination))
 
