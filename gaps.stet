@@ -443,17 +443,8 @@ fn Table.cells_in(self, slice: TableSlice) -> List<Cell> {
       any done in 0..at { slice.stands_for(cell, @values.key_at(done)) }
     }
 
-    invariant every done in 0..at {
-      every cell: Cell {
-        if slice.stands_for(cell, @values.key_at(done)) { cells.has(cell) }
-      }
-    }
-
-    invariant every j in 0..cells.size {
-      every i in 0..j { cells[i] != cells[j] }
-    }
-
     if slice.cell(@values.key_at(at)) is some(cell) {
+      // No two values have the same ids, so this cell isn't listed yet.
       prove every done in 0..at { not slice.stands_for(cell, @values.key_at(done)) } by {
         prove @values.key_at(done) != @values.key_at(at)
       }

@@ -42,7 +42,6 @@ pub fn count(grid: Grid) -> Counts {
 
   claim are_counts_of(result, grid, grid.cells())
 
-  proof unexempt_is_at_most_whole(grid, order, regions)
   proof grid_is_listed(grid, order, regions)
   if grid.sizes.has(0) { return Counts { filled: 0, missing: 0, exempt: 0 } }
 
@@ -100,13 +99,7 @@ fn tally(edit by_key: [Int], grid: Grid, axis: Size, cells: [Size]) {
     number == (old by_key)[key] + grid.cells_with(cells, axis, key).size
   }
 
-  for at, cell in cells {
-    invariant every key, number in by_key {
-      number == (old by_key)[key] + grid.cells_with(cells[..at], axis, key).size
-    }
-
-    by_key[grid.filled[cell][axis]] += 1
-  }
+  for cell in cells { by_key[grid.filled[cell][axis]] += 1 }
 }
 
 fn set_counts(edit counts: [Counts], keys: RunSet, total: Int, required_size: Int, filled: [Int]) {

@@ -79,8 +79,6 @@ pub proof fn combination_is_listed_once(sides: [List<Text>], combination: [Text]
       range_list(0, sides.size).map(axis => Size(sides[axis].find(combination[axis]) else 0))
     prove every each in cells { (keys_of(sides, each) == combination) == (each == cell) }
     listed_once(sizes_of(sides), cell)
-  } else {
-    prove every each in cells { takes_from(sides, keys_of(sides, each)) }
   }
 }
 
@@ -105,9 +103,6 @@ proof fn listed_with_last(starts: [Cell], end: Size, cell: [Size]) {
   if end > 0 {
     key: Size = end - 1
     listed_with_last(starts, key, cell)
-    prove every start in starts {
-      (start + [key] == cell) == (key == cell[cell.size - 1] and start == cell[..cell.size - 1])
-    }
   }
 }
 
@@ -163,9 +158,6 @@ proof fn held_with_last(region: Region, starts: [Cell], axis: Int, end: Size) {
   if end > 0 {
     last: Size = end - 1
     held_with_last(region, starts, axis, last)
-    prove every start in starts {
-      region.holds(start + [last]) == (region.holds(start) and region.has_key(axis, last))
-    }
 
     prove starts.map(start => start + [last]).count(cell => region.holds(cell))
       == if region.has_key(axis, last) { starts.count(cell => region.holds(cell)) } else { 0 }

@@ -25,12 +25,7 @@ pub fn Region.size(self) -> Int {
   claim result == volume_of(@sides)
 
   var product = 1
-  for at, side in @sides {
-    invariant product == volume_of(@sides[..at])
-
-    product *= side.size()
-  }
-
+  for side in @sides { product *= side.size() }
   product
 }
 

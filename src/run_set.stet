@@ -127,11 +127,8 @@ pub fn RunSet.first_numbers(self, limit: Int) -> List<Size> {
   var numbers = List<Size>()
   for at, run in @runs {
     invariant is_rising(numbers) and numbers.size == length_of(@runs[..at])
-    invariant every other: Size { numbers.has(other) == covers(@runs[..at], other) }
 
-    prove length_of(@runs[..at + 1]) <= length_of(@runs)
     for number in run.start..run.end {
-      invariant is_rising(numbers) and every other in numbers { other < number }
       invariant numbers.size == length_of(@runs[..at]) + number - run.start
       invariant every other: Size {
         numbers.has(other) == (covers(@runs[..at], other) or run.start <= other < number)

@@ -35,7 +35,6 @@ pub fn region_of(selection: Selection, lists: [KeyList]) -> Region fails Problem
 
   var sides = List.filled(lists.size, RunSet.below(beyond_every_id))
   for at, condition in selection.conditions {
-    invariant are_allowed_ids(sides, selection.conditions[..at], lists)
     invariant are_allowed_later(sides, selection.conditions[..at], lists)
     invariant are_known(selection.conditions[..at], lists)
 

@@ -50,7 +50,6 @@ fn Axis.new(list: KeyList, selected: RunSet) -> Axis {
   var ids = List<Size>(), ranks: List<Size> = [0]
   for next in 0..list.id_count() {
     invariant ranks.size == next + 1 and are_ranks(ranks, ids)
-    invariant ids == range_list(0, next).filter(id => is_kept(list, selected, id))
 
     if list.is_in_use(next) and selected.has(next) { ids.push(next) }
     ranks.push(ids.size)

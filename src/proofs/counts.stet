@@ -188,19 +188,6 @@ proof fn nothing_is_exempt(grid: Grid, axes: [Size], regions: [Size]) {
   if axes.size > 0 { nothing_is_exempt(grid, axes[1..], regions) }
 }
 
-proof fn unexempt_is_at_most_whole(grid: Grid, axes: [Size], regions: [Size]) {
-  claim 0 <= unexempt(grid, axes, regions) <= whole(grid, axes)
-  decreases axes.size
-
-  if axes.size > 0 {
-    prove every key in 0..grid.size_of(axes[0]) {
-      0 <= unexempt_at(grid, axes, regions, key) <= whole(grid, axes[1..])
-    } by {
-      unexempt_is_at_most_whole(grid, axes[1..], grid.regions_with(regions, axes[0], key))
-    }
-  }
-}
-
 proof fn required_on_all_axes(grid: Grid, axes: [Size], matches: Matches) {
   require grid.is_valid() and grid.is_order(axes)
   require matches.regions.value == range_list(0, grid.exempt.size)

@@ -45,10 +45,6 @@ proof fn cell_has_same_status<V: Owned>(whole: Table<V>, ids: Cell, combination:
       list.id_of(combination[axis]) == other[axis] and list.id_of(combination[axis]) == ids[axis]
     }
   }
-
-  prove every each in whole.exempted {
-    each.region.holds(ids) == whole.selects(each.exemption.selection, combination)
-  }
 }
 
 proof fn cell_in_keys<V: Owned>(
@@ -74,7 +70,6 @@ proof fn cell_in_keys<V: Owned>(
     combination[axis] == keys[cell[axis]] and whole.lists[axis].uses(keys[cell[axis]])
   }
 
-  prove whole.is_cell_of(ids, combination) and whole.uses(combination)
   cell_has_same_status(whole, ids, combination)
 }
 

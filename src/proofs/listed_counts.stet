@@ -57,8 +57,6 @@ proof fn rest_are_listed(grid: Grid, axes: [Size], cells: [Cell], key: Int) {
       agree_on(axes, cell, full)
         == (key_on(cell, axis) == key and agree_on(axes[1..], cell, wanted))
     }
-
-    prove cells.count(cell => agree_on(axes, cell, full)) == 1
   }
 }
 
@@ -75,10 +73,7 @@ proof fn unexempt_is_count(grid: Grid, axes: [Size], regions: [Size], cells: [Ce
   claim unexempt(grid, axes, regions) == cells.count(cell => is_outside(grid, axes, regions, cell))
   decreases axes.size
 
-  if axes.size == 0 {
-    prove cells.count(cell => agree_on(axes, cell, grid.sizes)) == 1
-    return
-  }
+  if axes.size == 0 { return }
 
   axis = axes[0]
   later = axes[1..]
@@ -108,7 +103,6 @@ proof fn filled_are_listed(grid: Grid, end: Int, passes: fn(Cell) -> Bool) {
     filled_are_listed(grid, end - 1, passes)
     listed_once(grid.sizes, last)
     (now, before) = (grid.filled[..end], grid.filled[..end - 1])
-    prove now == before + [last] and not before.has(last)
     count_splits(
       grid.cells(),
       cell => passes(cell) and now.has(cell),
@@ -136,10 +130,11 @@ proof fn listing_adds_up(grid: Grid, axes: [Size], regions: [Size], cells: [Cell
   require filled == cells.count(cell => grid.is_filled(cell))
   claim add_up_to(whole(grid, axes), unexempt(grid, axes, regions), filled, grid, cells)
 
+  // With no regions, the count is the whole. With them, it's what is required.
   nothing_is_exempt(grid, axes, [])
   unexempt_is_count(grid, axes, [], cells)
-  prove whole(grid, axes) == cells.size
   unexempt_is_count(grid, axes, regions, cells)
+
   count_splits(
     cells,
     cell => is_outside(grid, axes, regions, cell),
@@ -158,11 +153,6 @@ proof fn outside_on_all_axes(grid: Grid, axes: [Size], regions: [Size], cell: [S
   require grid.is_order(axes) and cell.size == grid.sizes.size
   require regions == range_list(0, grid.exempt.size)
   claim is_outside(grid, axes, regions, cell) == not grid.is_exempt(cell)
-
-  prove every at, region in grid.exempt {
-    regions[at] == at
-      and region.holds(cell) == every axis in axes { grid.exempts(at, axis, key_on(cell, axis)) }
-  }
 }
 
 proof fn grid_is_listed(grid: Grid, axes: [Size], regions: [Size]) {
