@@ -63,14 +63,20 @@ Each query reads all the keys, values and exemptions once, so prefer one `counts
 `gaps` is slower where many keys have values and an exemption names many scattered keys of another list: 10,000 of each take 3 s. With dozens of lists, exemptions that overlap can take time exponential in the number of lists.
 
 ## What's proved and what's tested
-These are proved for calls that return. The proofs are checked for tables of Int.
-- **A gap summary is exact.** Each selected combination whose `status` is `:missing` is in exactly one block, and no other combination is in any.
-- **The counts add up, however exemptions overlap.** Filled, missing and exempt add up to the slice's size. The exempt count is what going through the combinations one by one gives, and the filled count is the number of values that no exemption covers. This is proved of the counting, once a slice's keys are numbered. That `counts` hands it each value just once is only tested.
-- **Retiring loses nothing.** It hides just the combinations that have that key. No call changes or loses a value that's set aside, and `get` returns it once its keys are all in use again (proved.stet).
-- **`put` and `remove` change only their own combination,** and a call that's refused changes nothing.
+These are proved for calls that return. The proofs are checked for tables of Int, and the laws about several calls are in proved.stet.
+- **The counts are exact, however exemptions overlap.** `counts` gives what asking for the `status` of each selected combination would, and filled, missing and exempt add up to the whole. `counts_by` does the same for each selected key that's in use. A slice `is_complete()` just when it has no gaps.
+- **A gap summary is exact.** Each selected combination whose `status` is `:missing` is in exactly one block, and no other combination is in any. No block is empty, and the largest comes first.
+- **A block says what it has.** Its `keys`, `selection()` and `has` all name the same combinations, and its `size` is their number. The sizes add up to the missing count. Exempting a block's selection closes its gaps and no others.
+- **An exemption covers just what it selects,** including keys that are added later, until it's lifted. `exemptions()` returns them as they were given. A combination that isn't exempt is `:filled` just when `get` has a value for it.
+- **A new key is owed its values at once,** apart from those that are exempt.
+- **Retiring loses nothing.** It hides just the combinations that have that key, and `set_aside` has their values. No call changes or loses a value that's set aside, and `get` returns it once its keys are all in use again.
+- **A call changes only what it names.** `add_keys`, `retire` and `restore` leave every other key as it was, `put` and `remove` every other value, and `exempt` and `lift_exemptions` every other exemption. None of them touches what the other calls change, and keys keep their order.
+- **A call is refused only for cause,** and then it changes nothing. The causes are those under "The calls", a combination with the wrong number of keys, and a new table with no lists or two of one name.
 
 The rest is only tested, mostly against a model that lists every combination (tests/model.tests):
-- that an exemption covers just what it selects, including keys that are added later, until it's lifted
-- `counts_by`, `entries`, `set_aside`, and a block's `size`, `keys`, `selection` and description
-- that blocks come largest first, that none is empty, and that no two could be joined into one
-- that a query answers, without panicking, unless it should be refused. Indexes and arithmetic are checked at run time where they aren't proved.
+- a block's description, how counts and problems are worded, and which `Problem` a refusal gives
+- the order of blocks of one size, of a block's `keys` and of `retired_keys`, and that a summary doesn't depend on the order in which values were put
+- that a summary is small, and that no two of its blocks could be joined into one
+- that `entries` and `set_aside` list no value twice
+- that no query goes through the missing combinations one by one. The tests ask about slices of up to 2^63 - 1.
+- that a call returns, and doesn't panic. Indexes and arithmetic are checked at run time where they aren't proved.
