@@ -232,8 +232,9 @@ fn split_by_cells(grid: Grid, axis: Size, group: Group) -> List<Group> {
 
   regions = group.matches.regions
   cells_by_key = group_cells(grid, axis, group.matches.cells)
-  var found = cells_by_key.map((key, cells) => {
-    Group { keys: RunSet.of([key]), matches: Matches { regions, cells } }
+  var found = List.filled_by(cells_by_key.size, at => {
+    cells = cells_by_key.value_at(at)
+    Group { keys: RunSet.of([cells_by_key.key_at(at)]), matches: Matches { regions, cells } }
   })
 
   prove every key: Size {
