@@ -63,7 +63,7 @@ Each query reads all the keys, values and exemptions once, so prefer one `counts
 `gaps` is slower where many keys have values and an exemption names many scattered keys of another list: 10,000 of each take 3 s. With dozens of lists, exemptions that overlap can take time exponential in the number of lists.
 
 ## What's proved and what's tested
-These are proved for calls that return. The proofs are checked for tables of Int, and the laws about several calls are in proved.stet.
+These are proved for calls that return. The proofs are checked for tables of Int, and the laws about several calls are in proved.stet. To rely on a claim for your own type, put one on your own function, as test/importer.sh does.
 - **The counts are exact, however exemptions overlap.** `counts` gives what asking for the `status` of each selected combination would, and filled, missing and exempt add up to the whole. `counts_by` does the same for each selected key that's in use. A slice `is_complete()` just when it has no gaps.
 - **A gap summary is exact.** Each selected combination whose `status` is `:missing` is in exactly one block, and no other combination is in any. No block is empty, and the largest comes first.
 - **A block says what it has.** Its `keys`, `selection()` and `has` all name the same combinations, and its `size` is their number. The sizes add up to the missing count. Exempting a block's selection closes its gaps and no others.

@@ -638,11 +638,13 @@ pub spec fn Table.keys_in(self, selected: Selection, list: Str) -> [Text] {
 
 // Whether a block has this table's lists, and only keys that those have.
 pub spec fn Table.has_keys_of(self, found: Block) -> Bool {
-  found.list_names() == @lists.map(list => list.name) and every axis, list in @lists {
-    every key: Text {
-      if found.has_key(axis, key) { list.has_key(key) }
+  found.is_valid()
+    and found.list_names() == @lists.map(list => list.name)
+    and every axis, list in @lists {
+      every key: Text {
+        if found.has_key(axis, key) { list.has_key(key) }
+      }
     }
-  }
 }
 
 // Whether a query about this selection has to be answered.

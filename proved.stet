@@ -34,7 +34,7 @@ pub proof fn selections_mean_what_they_say(
 pub proof fn block_is_its_keys(values: Table<Int>, found: Block, combination: [Text]) {
   require values.has_keys_of(found) and values.uses(combination)
   require every list in values.list_names() { found.keys(list) returns _ }
-  claim found.has(combination)
+  claim found.holds(combination)
     == every axis, list in values.list_names() { found.keys(list).has(combination[axis]) }
 }
 
@@ -42,8 +42,9 @@ pub proof fn block_is_its_keys(values: Table<Int>, found: Block, combination: [T
 // table that has its keys, so it still holds once more are added.
 pub proof fn block_is_its_selection(values: Table<Int>, found: Block, combination: [Text]) {
   require values.has_keys_of(found) and values.uses(combination)
-  claim values.knows(found.selection())
-  claim values.selects(found.selection(), combination) == found.has(combination)
+  claim if found.selection() returns selected {
+    values.knows(selected) and values.selects(selected, combination) == found.holds(combination)
+  }
 }
 
 // The counts and the summary never disagree about how much is missing, or whether anything is.

@@ -27,13 +27,9 @@ pub fn SliceKeys.new(list: KeyList, ids: [Size]) -> SliceKeys {
 // Every combination of some keys from each list. It's a snapshot, which later changes to the table
 // don't affect. A summary's blocks share one copy of the keys.
 pub type Block { lists: Frozen<List<SliceKeys>>, region: Region, pub readonly size: Int }
-  claim is_inside(@region, @lists) and are_different(@lists.map(each => each.list))
-  claim @size == volume_of(@region.sides) and @size > 0
 
 // Returns the largest block first. Blocks of one size are in the order of their first combinations.
 pub fn blocks_of(take lists: List<SliceKeys>, take regions: List<Region>) -> List<Block> {
-  proved require every region in regions { is_inside(region, lists) }
-  proved require are_different(lists.map(each => each.list))
   claim every block in result {
     any region in old regions { is_made_of(block, old lists, region) }
   }
@@ -60,7 +56,7 @@ pub fn blocks_of(take lists: List<SliceKeys>, take regions: List<Region>) -> Lis
 pub fn Block.keys(self, list: Str) -> List<Text> fails Problem {
   claim succeeds == @list_names().has(list)
   claim every axis, name in @list_names() {
-    if name == list { succeeds and @has_side(axis, result) }
+    if @is_valid() and name == list { succeeds and @has_side(axis, result) }
   }
 
   @keys_at(@lists.find_where(each => each.list == list) else fail :unknown_list(list))
@@ -80,7 +76,7 @@ pub fn Block.selection(self) -> Selection {
     and every axis, condition in result.conditions {
       condition.list == @list_names()[axis]
         and condition.kind == :only
-        and @has_side(axis, condition.keys)
+        and (not @is_valid() or @has_side(axis, condition.keys))
     }
 
   conditions = List.filled_by(@lists.size, axis => {
@@ -91,7 +87,7 @@ pub fn Block.selection(self) -> Selection {
 }
 
 fn Block.keys_at(self, axis: Size) -> List<Text> {
-  claim @has_side(axis, result)
+  claim if @is_valid() { @has_side(axis, result) }
 
   @region.sides[axis].numbers().map(at => copy @lists[axis].keys.key_at(at))
 }
@@ -147,12 +143,17 @@ pub spec fn Block.has_side(self, axis: Int, keys: [Text]) -> Bool {
 }
 
 pub spec fn is_made_of(block: Block, lists: [SliceKeys], region: Region) -> Bool {
-  identical(block.lists.value, lists) and identical(block.region, region)
+  identical(block.lists.value, lists)
+    and identical(block.region, region)
+    and block.size == volume_of(region.sides)
 }
 
-pub spec fn is_inside(region: Region, lists: [SliceKeys]) -> Bool {
-  region.sides.size == lists.size
-    and every axis, list in lists { region.fits_on(axis, list.keys.size) }
+// Each block of a summary is valid. As a claim on the type, that would take a `proved require` on
+// `blocks_of`, which every importer would have to prove again.
+pub spec fn Block.is_valid(self) -> Bool {
+  are_different(@list_names())
+    and @region.sides.size == @lists.size
+    and every axis, list in @lists { @region.fits_on(axis, list.keys.size) }
 }
 
 // What `has` means.
