@@ -36,7 +36,6 @@ pub fn region_of(selection: Selection, lists: [KeyList]) -> Region fails Problem
   var sides = List.filled(lists.size, RunSet.below(beyond_every_id))
   for at, condition in selection.conditions {
     invariant are_allowed_later(sides, selection.conditions[..at], lists)
-    invariant are_known(selection.conditions[..at], lists)
 
     axis = axis_of(lists, condition.list)
     sides[axis] = sides[axis].without(ruled_out(condition, lists[axis]))

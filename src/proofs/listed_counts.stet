@@ -130,9 +130,11 @@ proof fn listing_adds_up(grid: Grid, axes: [Size], regions: [Size], cells: [Cell
   require filled == cells.count(cell => grid.is_filled(cell))
   claim add_up_to(whole(grid, axes), unexempt(grid, axes, regions), filled, grid, cells)
 
-  // With no regions, the count is the whole. With them, it's what is required.
+  // With no regions, the count is the whole.
   nothing_is_exempt(grid, axes, [])
   unexempt_is_count(grid, axes, [], cells)
+
+  // With them, it's what is required.
   unexempt_is_count(grid, axes, regions, cells)
 
   count_splits(
