@@ -1,7 +1,8 @@
 // Asks about tables that are quick to build and have short answers. A query that does far more work
 // than that runs into the test's limit.
 
-import gaps { Counts, Table, only }
+import gaps { Counts, Table, everything, only }
+import random
 
 fn numbered(size: Size) -> List<Text> { List.filled_by(size, key => "{key}") }
 
@@ -27,4 +28,46 @@ test "forty lists with an exemption each aren't tried in every combination" {
   for list in builds.list_names() { builds.exempt("unsupported", only(list, ["0"])) }
   expect builds.counts() == Counts { filled: 0, missing: 1, exempt: (1 << 40) - 1 }
   expect builds.gaps().map(block => block.size) == [1]
+}
+
+// Exempts about half of each list's keys, one at a time, and returns how many are left. With
+// `within`, the exemptions only apply to the first key of that list.
+fn exempt_keys(edit made: Table<Int>, edit rng: random.Rng, within: Size?) -> List<Int> {
+  scope = if within is some(list) { only("{list}", ["0"]) } else { everything() }
+  var left = List<Int>()
+  for at, list in made.list_names() {
+    keys = made.keys(list)
+    closed = keys[1..].filter(_ => at != within and rng.below(2) == 0)
+    for key in closed { made.exempt("{key} is closed", scope.only(list, [key])) }
+    left.push(keys.size - closed.size)
+  }
+
+  left
+}
+
+fn product(numbers: [Int]) -> Int {
+  var found = 1
+  for number in numbers { found *= number }
+  found
+}
+
+test "the work for exemptions on different lists adds up, and doesn't multiply" {
+  shapes: List<(Size, Size)> = [(3, 3000), (4, 500), (6, 100), (20, 8), (39, 3)]
+  (lists, keys) = shapes[each(0..5)]
+  var rng = random.new(each(0..3))
+  var made = table_of(List.filled(lists, keys))
+  within = if lists <= 6 and each(false, true) { Size(rng.below(lists)) } else { none }
+  left = exempt_keys(edit made, edit rng, within)
+  made.put(List.filled(lists, "0"), 1)
+
+  total = keys.pow(lists)
+  required = if within is none {
+    product(left)
+  } else {
+    product(left) / keys + total - total / keys
+  }
+
+  expect made.counts() == Counts { filled: 1, missing: required - 1, exempt: total - required }
+  expect made.counts_by("{rng.below(lists)}").values().sum(found => found.missing) == required - 1
+  expect made.gaps().sum(block => block.size) == required - 1
 }
