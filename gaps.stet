@@ -17,7 +17,7 @@ import ./src/listing {
   keys_of, volume_is_count,
 }
 import ./src/problem
-import ./src/region { Cell, Region, key_on }
+import ./src/region { Cell, Region, join_alike, key_on }
 import ./src/selection {
   are_known, is_allowed, is_region_of, region_of, selected_keys, selected_keys_are_exact,
 }
@@ -395,6 +395,7 @@ fn Table.grid_of(self, slice: TableSlice) -> Grid {
 }
 
 fn Table.regions_in(self, slice: TableSlice) -> List<Region> {
+  proved require slice.axis_count() == @lists.size
   claim every region in result { slice.has_room_for(region) }
   claim every cell: Cell {
     every ids: Cell {
@@ -418,7 +419,15 @@ fn Table.regions_in(self, slice: TableSlice) -> List<Region> {
     if slice.region(each.region) is some(region) { regions.push(region) }
   }
 
-  regions
+  // A query's work grows with the product of the regions on different lists, so there must be few.
+  joined = join_alike(regions, @lists.size)
+  prove every region in joined { slice.has_room_for(region) } by {
+    prove every axis in 0..@lists.size {
+      every run in region.runs_on(axis) { region.has_key(axis, run.end - 1) }
+    }
+  }
+
+  joined
 }
 
 fn Table.cells_in(self, slice: TableSlice) -> List<Cell> {

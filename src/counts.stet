@@ -160,7 +160,12 @@ fn required(grid: Grid, axes: [Size], matches: Matches) -> Required {
     return Required { size: combinations(grid, axes), cells: matches.cells }
   }
 
-  [axis, ..] = axes else return Required { size: 0, cells: [] }
+  if grid.is_covered(axes, matches.regions) {
+    proof all_is_exempt(grid, axes, matches.regions)
+    return Required { size: 0, cells: [] }
+  }
+
+  axis = axes[0]
   if axes.size == 1 { return required_on_last_axis(grid, axes, matches) }
 
   var all = Required { size: 0, cells: [] }

@@ -33,6 +33,13 @@ pub fn Grid.shortest_axes_first(self) -> List<Size> {
   indexes(@sizes.size).sorted_by(axis => @sizes[axis])
 }
 
+// Whether one of the regions has every combination of these axes, so that none is left to look at.
+pub fn Grid.is_covered(self, axes: [Size], regions: [Size]) -> Bool {
+  claim if result { @has_cover(axes, regions) }
+
+  regions.any(region => axes.all(axis => @exempt[region].sides[axis].has_all_below(@sizes[axis])))
+}
+
 // Returns the keys of an axis that none of these regions has.
 pub fn Grid.keys_outside(self, axis: Size, regions: [Size]) -> RunSet {
   claim every key: Int {
@@ -298,6 +305,14 @@ spec fn Grid.runs_of(self, region: Int, axis: Int) -> [Run] {
 
 pub spec fn Grid.exempts(self, region: Int, axis: Int, key: Int) -> Bool {
   covers(@runs_of(region, axis), key)
+}
+
+pub spec fn Grid.has_cover(self, axes: [Size], regions: [Size]) -> Bool {
+  any region in regions {
+    every axis in axes {
+      every key in 0..@size_of(axis) { @exempts(region, axis, key) }
+    }
+  }
 }
 
 pub spec fn Grid.regions_with(self, regions: [Size], axis: Int, key: Int) -> [Size] {

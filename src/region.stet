@@ -32,6 +32,49 @@ pub fn Region.size(self) -> Int {
 // The region can't be empty.
 pub fn Region.first_cell(self) -> Cell { @sides.map(side => side.runs[0].start) }
 
+// Covers the same cells, often with far fewer regions, by joining those that differ on just one
+// axis.
+pub fn join_alike(take regions: List<Region>, axes: Size) -> List<Region> {
+  claim are_joined(result, old regions, axes)
+
+  for axis in 0..axes {
+    invariant are_joined(regions, old regions, axes)
+
+    regions = join_on(regions, axis)
+  }
+
+  regions
+}
+
+fn join_on(regions: [Region], axis: Size) -> List<Region> {
+  claim are_joined(result, regions, axis + 1)
+
+  var runs_by_rest = Map<Region, List<Run>>()
+  for at, region in regions {
+    invariant every cell: Cell {
+      if cell.size > axis {
+        (any rest, runs in runs_by_rest { rest.holds_off(axis, cell) and covers(runs, cell[axis]) })
+          == any done in regions[..at] { done.holds(cell) }
+      }
+    }
+
+    invariant every rest, runs in runs_by_rest {
+      every other: Int {
+        every key: Int {
+          if rest.has_key(other, key) or (other == axis and covers(runs, key)) {
+            any done in regions[..at] { done.has_key(other, key) }
+          }
+        }
+      }
+    }
+
+    rest = region.with_side(axis, RunSet([]))
+    runs_by_rest.get_or_insert(rest, []).extend(region.sides[axis].runs)
+  }
+
+  runs_by_rest.map((rest, runs) => rest.with_side(axis, RunSet(runs)))
+}
+
 // The definitions below are for claims. They have a value for every axis, even one that isn't
 // there.
 
@@ -52,6 +95,28 @@ pub spec fn Region.holds_on(self, axes: [Size], cell: [Size]) -> Bool {
 // What `has` means.
 pub spec fn Region.holds(self, cell: [Size]) -> Bool {
   every axis, key in cell { @has_key(axis, key) }
+}
+
+spec fn Region.holds_off(self, left_out: Int, cell: [Size]) -> Bool {
+  every axis, key in cell { axis == left_out or @has_key(axis, key) }
+}
+
+// Whether two lists of regions have the same cells, and the first has no key that the second lacks.
+pub spec fn are_joined(joined: [Region], given: [Region], axes: Int) -> Bool {
+  (every cell: Cell {
+    if cell.size >= axes {
+      (any region in joined { region.holds(cell) }) == any region in given { region.holds(cell) }
+    }
+  })
+    and every region in joined {
+      every axis: Int {
+        every key: Int {
+          if region.has_key(axis, key) {
+            any each in given { each.has_key(axis, key) }
+          }
+        }
+      }
+    }
 }
 
 pub spec fn volume_of(sides: [RunSet]) -> Int {

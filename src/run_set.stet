@@ -80,6 +80,14 @@ pub fn RunSet.has(self, number: Int) -> Bool {
   at < @runs.size and @runs[at].start <= number
 }
 
+pub fn RunSet.has_all_below(self, end: Size) -> Bool {
+  claim if result {
+    every number in 0..end { @holds(number) }
+  }
+
+  end == 0 or (@runs.first() is some(run) and run.start == 0 and end <= run.end)
+}
+
 // Returns the numbers below end that aren't in this set.
 pub fn RunSet.complement(self, end: Size) -> RunSet {
   claim every number: Int {

@@ -68,6 +68,8 @@ fn missing(grid: Grid, axes: [Size], matches: Matches) -> List<Region> {
   claim every region in result { fits_on(grid, axes, region) }
   decreases axes.size
 
+  if grid.is_covered(axes, matches.regions) { return [] }
+
   axis = axes[0]
   if axes.size == 1 { return missing_on_last_axis(grid, axes, matches) }
 

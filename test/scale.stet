@@ -95,10 +95,27 @@ fn checkered() {
   measure("checkered exemptions", sparse, expected, 1)
 }
 
+// Half of each list's keys have an exemption of their own.
+fn closures() {
+  var sparse = table_of([("store", 100_000), ("product", 100_000), ("day", 100_000)])
+  for list in sparse.list_names() {
+    for at in 0..50_000 { sparse.exempt("closed", only(list, ["{2 * at}"])) }
+  }
+
+  required = 50_000.pow(3)
+  measure(
+    "150,000 exemptions",
+    sparse,
+    Counts { filled: 0, missing: required, exempt: 7 * required },
+    1,
+  )
+}
+
 fn main() {
   translations()
   reports()
   diagonal()
   vast()
   checkered()
+  closures()
 }

@@ -188,6 +188,18 @@ proof fn nothing_is_exempt(grid: Grid, axes: [Size], regions: [Size]) {
   if axes.size > 0 { nothing_is_exempt(grid, axes[1..], regions) }
 }
 
+proof fn all_is_exempt(grid: Grid, axes: [Size], regions: [Size]) {
+  require grid.has_cover(axes, regions)
+  claim unexempt(grid, axes, regions) == 0
+  decreases axes.size
+
+  if axes.size == 0 { return }
+
+  prove every key in 0..grid.size_of(axes[0]) { unexempt_at(grid, axes, regions, key) == 0 } by {
+    all_is_exempt(grid, axes[1..], grid.regions_with(regions, axes[0], key))
+  }
+}
+
 proof fn required_on_all_axes(grid: Grid, axes: [Size], matches: Matches) {
   require grid.is_valid() and grid.is_order(axes)
   require matches.regions.value == range_list(0, grid.exempt.size)
