@@ -71,3 +71,10 @@ test "the work for exemptions on different lists adds up, and doesn't multiply" 
   expect made.counts_by("{rng.below(lists)}").values().sum(found => found.missing) == required - 1
   expect made.gaps().sum(block => block.size) == required - 1
 }
+
+test "a scattered exemption isn't gone through again for each key that has a value" {
+  var sales = table_of([60_000, 60_000])
+  sales.exempt("dropped", only("1", List.filled_by(30_000, at => "{2 * at + 1}")))
+  for store in sales.keys("0") { sales.put([store, "0"], 1) }
+  expect sales.gaps().map(block => block.size) == [60_000 * 29_999]
+}
