@@ -78,3 +78,25 @@ test "a scattered exemption isn't gone through again for each key that has a val
   for store in sales.keys("0") { sales.put([store, "0"], 1) }
   expect sales.gaps().map(block => block.size) == [60_000 * 29_999]
 }
+
+test "the work for keys whose values are in the same places is done once" {
+  var rng = random.new(each(0..3))
+  lists = each(2, 3)
+  var made = table_of(List.filled(lists, 30_000))
+  for list in 1..lists {
+    made.exempt("dropped", only("{list}", numbered(30_000).filter(_ => rng.below(2) == 0)))
+  }
+
+  // Each key of the first list has values in one of three sets of places, put in any order.
+  var places = List.filled_by(3, _ => {
+    List.filled_by(3, _ => List.filled_by(lists - 1, _ => "{rng.below(30_000)}"))
+  })
+
+  for key in made.keys("0") {
+    edit rests = places[rng.below(3)]
+    rng.shuffle(edit rests)
+    for rest in rests { made.put([key] + rest, 1) }
+  }
+
+  expect made.gaps().sum(block => block.size) == made.counts().missing
+}
