@@ -75,7 +75,7 @@ fn missing(grid: Grid, axes: [Size], matches: Matches) -> List<Region> {
 
   // Keys that are missing the same region of the later axes share one region.
   var keys_by_rest = KeysByRest()
-  found = parts(grid, axis, matches)
+  found = parts(grid, axes, matches)
   for at, part in found {
     invariant every cell: Cell {
       times_listed(keys_by_rest, axes, cell)
@@ -185,23 +185,25 @@ fn missing_on_last_axis(grid: Grid, axes: [Size], matches: Matches) -> List<Regi
   if keys.is_empty() { [] } else { [Region.empty(grid.sizes.size).with_side(axis, keys)] }
 }
 
-// Puts each key of an axis in one group, whose keys all match just the same regions and cells.
-fn parts(grid: Grid, axis: Size, matches: Matches) -> List<Group> {
-  proved require grid.is_valid()
+// Puts each key of the first axis in one group, whose keys all have the same gaps on the later
+// axes.
+fn parts(grid: Grid, axes: [Size], matches: Matches) -> List<Group> {
+  proved require grid.is_valid() and axes.size > 1
   claim every key: Int {
-    times_held(result, key) == Int(0 <= key < grid.size_of(axis))
+    times_held(result, key) == Int(0 <= key < grid.size_of(axes[0]))
   }
 
   claim every part in result {
-    is_part(grid, axis, matches, part) and part.keys.runs.size > 0
+    is_part(grid, axes, matches, part) and part.keys.runs.size > 0
   }
 
+  axis = axes[0]
   var found = List<Group>()
   groups = grid.groups(axis, matches)
   for at, group in groups {
     invariant every key: Int { times_held(found, key) == times_held(groups[..at], key) }
 
-    pieces = split_by_cells(grid, axis, group)
+    pieces = split_by_cells(grid, axis, axes[1..], group)
     prove every key: Int {
       if group.keys.holds(key) {
         grid.cells_with(group.matches.cells, axis, key) == grid.cells_with(matches.cells, axis, key)
@@ -216,8 +218,10 @@ fn parts(grid: Grid, axis: Size, matches: Matches) -> List<Group> {
   found
 }
 
-// Each key that has a filled cell becomes a group of its own, and the other keys stay together.
-fn split_by_cells(grid: Grid, axis: Size, group: Group) -> List<Group> {
+// Keys stay together if their filled cells are in the same places on the later axes. The cells of
+// one such key stand for those of the others.
+fn split_by_cells(grid: Grid, axis: Size, later: [Size], group: Group) -> List<Group> {
+  proved require later.size > 0
   proved require every cell in group.matches.cells { group.keys.holds(grid.key_of(cell, axis)) }
   claim every key: Int { times_held(result, key) == Int(group.keys.holds(key)) }
   claim every part in result {
@@ -225,7 +229,12 @@ fn split_by_cells(grid: Grid, axis: Size, group: Group) -> List<Group> {
       if part.keys.holds(key) {
         group.keys.holds(key)
           and part.matches.regions.value == group.matches.regions.value
-          and part.matches.cells == grid.cells_with(group.matches.cells, axis, key)
+          and fill_alike(
+            grid,
+            later,
+            part.matches.cells,
+            grid.cells_with(group.matches.cells, axis, key),
+          )
       }
     }
   }
@@ -234,9 +243,9 @@ fn split_by_cells(grid: Grid, axis: Size, group: Group) -> List<Group> {
 
   regions = group.matches.regions
   cells_by_key = group_cells(grid, axis, group.matches.cells)
-  var found = List.filled_by(cells_by_key.size, at => {
-    cells = cells_by_key.value_at(at)
-    Group { keys: RunSet.of([cells_by_key.key_at(at)]), matches: Matches { regions, cells } }
+  alike = keys_filled_alike(grid, later, cells_by_key)
+  var found = alike.map(keys => {
+    Group { keys: RunSet.of(keys), matches: Matches { regions, cells: cells_by_key[keys[0]] } }
   })
 
   prove every key: Size {
@@ -247,15 +256,9 @@ fn split_by_cells(grid: Grid, axis: Size, group: Group) -> List<Group> {
     cells == grid.cells_with(group.matches.cells, axis, key)
   }
 
-  keys = cells_by_key.keys()
-  prove every at, part in found {
-    every key: Int { part.keys.holds(key) == (key == keys[at]) }
-  }
-
-  prove has_no_repeats(keys)
-  with_cells = RunSet.of(keys)
+  with_cells = RunSet.of(cells_by_key.keys())
   prove every key: Int { times_held(found, key) == Int(with_cells.holds(key)) } by {
-    held_once(found, keys, key)
+    held_as_listed(found, alike, key)
   }
 
   prove every key: Int {
@@ -272,6 +275,54 @@ fn split_by_cells(grid: Grid, axis: Size, group: Group) -> List<Group> {
   }
 
   found
+}
+
+fn keys_filled_alike(
+  grid: Grid,
+  axes: [Size],
+  cells_by_key: Map<Size, List<Size>>,
+) -> List<List<Size>> {
+  proved require axes.size > 0
+  claim every key: Size {
+    result.count(keys => keys.has(key)) == Int(cells_by_key.has(key))
+  }
+
+  claim every keys in result {
+    keys.size > 0 and every key in keys {
+      cells_by_key.has(key) and fill_alike(grid, axes, cells_by_key[keys[0]], cells_by_key[key])
+    }
+  }
+
+  var by_places = Map<Places, List<Size>>()
+  for at in 0..cells_by_key.size {
+    invariant every key: Size {
+      by_places.entry_list().count(entry => entry.value.has(key))
+        == Int(cells_by_key.position(key) is some(done) and done < at)
+    }
+
+    invariant every places, keys in by_places {
+      keys.size > 0 and every key in keys {
+        cells_by_key.has(key) and are_places_of(places, grid, axes, cells_by_key[key])
+      }
+    }
+
+    places = places_of(grid, axes, cells_by_key.value_at(at))
+    by_places.get_or_insert(places, []).push(cells_by_key.key_at(at))
+  }
+
+  by_places.values()
+}
+
+// Where some cells are. It has a list for each axis, with each cell's key on that axis.
+type Places = List<List<Size>>
+
+fn places_of(grid: Grid, axes: [Size], cells: [Size]) -> Places {
+  proved require axes.size > 0
+  claim are_places_of(result, grid, axes, cells)
+
+  // The order in which the values were put mustn't matter.
+  sorted = cells.sorted_by(cell => grid.filled[cell][..])
+  axes.map(axis => sorted.map(cell => grid.filled[cell][axis]))
 }
 
 fn group_cells(grid: Grid, axis: Size, cells: [Size]) -> Map<Size, List<Size>> {

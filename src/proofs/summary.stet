@@ -6,7 +6,7 @@ part of summary
 spec fn is_gap(grid: Grid, axes: [Size], matches: Matches, cell: [Size]) -> Bool {
   (every axis in axes { 0 <= key_on(cell, axis) < grid.size_of(axis) })
     and (every region in matches.regions { not is_exempted_by(grid, axes, region, cell) })
-    and every filled in matches.cells { not is_filled_by(grid, axes, filled, cell) }
+    and not fills(grid, axes, matches.cells, cell)
 }
 
 spec fn is_exempted_by(grid: Grid, axes: [Size], region: Int, cell: [Size]) -> Bool {
@@ -17,11 +17,43 @@ spec fn is_filled_by(grid: Grid, axes: [Size], filled: Int, cell: [Size]) -> Boo
   every axis in axes { grid.key_of(filled, axis) == key_on(cell, axis) }
 }
 
-spec fn is_part(grid: Grid, axis: Int, matches: Matches, part: Group) -> Bool {
+spec fn fills(grid: Grid, axes: [Size], cells: [Size], cell: [Size]) -> Bool {
+  any filled in cells { is_filled_by(grid, axes, filled, cell) }
+}
+
+// Whether two lists of filled cells are in the same places, going by these axes alone.
+spec fn fill_alike(grid: Grid, axes: [Size], some_cells: [Size], others: [Size]) -> Bool {
+  every cell: Cell {
+    fills(grid, axes, some_cells, cell) == fills(grid, axes, others, cell)
+  }
+}
+
+spec fn has_place(places: Places, axes: [Size], cell: [Size]) -> Bool {
+  places.size > 0 and any at in 0..places[0].size {
+    every column, axis in axes {
+      column < places.size and at < places[column].size and places[column][at] == key_on(cell, axis)
+    }
+  }
+}
+
+spec fn are_places_of(places: Places, grid: Grid, axes: [Size], cells: [Size]) -> Bool {
+  every cell: Cell {
+    has_place(places, axes, cell) == fills(grid, axes, cells, cell)
+  }
+}
+
+spec fn is_part(grid: Grid, axes: [Size], matches: Matches, part: Group) -> Bool {
+  require axes.size > 0
+
   every key: Int {
     if part.keys.holds(key) {
-      part.matches.regions.value == grid.regions_with(matches.regions, axis, key)
-        and part.matches.cells == grid.cells_with(matches.cells, axis, key)
+      part.matches.regions.value == grid.regions_with(matches.regions, axes[0], key)
+        and fill_alike(
+          grid,
+          axes[1..],
+          part.matches.cells,
+          grid.cells_with(matches.cells, axes[0], key),
+        )
     }
   }
 }
@@ -63,10 +95,15 @@ spec fn adds_once(before: Int, added: Int, after: Int) -> Bool {
   if added == 0 or before + added <= 1 { after == before + added }
 }
 
-proof fn gap_in_part(grid: Grid, axes: [Size], whole: Matches, part: Matches, cell: [Size]) {
+proof fn gap_in_part(grid: Grid, axes: [Size], whole: Matches, part: Matches, cell: Cell) {
   require axes.size > 0 and 0 <= key_on(cell, axes[0]) < grid.size_of(axes[0])
   require part.regions.value == grid.regions_with(whole.regions, axes[0], key_on(cell, axes[0]))
-  require part.cells == grid.cells_with(whole.cells, axes[0], key_on(cell, axes[0]))
+  require fill_alike(
+    grid,
+    axes[1..],
+    part.cells,
+    grid.cells_with(whole.cells, axes[0], key_on(cell, axes[0])),
+  )
   claim is_gap(grid, axes, whole, cell) == is_gap(grid, axes[1..], part, cell)
 }
 
@@ -93,12 +130,16 @@ proof fn filter_twice(grid: Grid, axis: Int, whole: [Size], keys: RunSet, key: I
   if whole.size > 0 { filter_twice(grid, axis, whole[..whole.size - 1], keys, key) }
 }
 
-proof fn held_once(groups: [Group], keys: [Size], key: Int) {
-  require has_no_repeats(keys) and groups.size == keys.size
-  require every at, group in groups { group.keys.holds(key) == (key == keys[at]) }
-  claim times_held(groups, key) == Int(any each in keys { each == key })
+proof fn held_as_listed(groups: [Group], lists: [List<Size>], key: Int) {
+  require groups.size == lists.size
+  require every at, group in groups {
+    group.keys.holds(key) == any each in lists[at] { each == key }
+  }
 
-  if keys.size > 0 {
-    held_once(groups[..keys.size - 1], keys[..keys.size - 1], key)
+  claim times_held(groups, key)
+    == if Size.of(key) is some(listed) { lists.count(keys => keys.has(listed)) } else { 0 }
+
+  if lists.size > 0 {
+    held_as_listed(groups[..lists.size - 1], lists[..lists.size - 1], key)
   }
 }
