@@ -280,6 +280,22 @@ test "a description names keys unless all but a few is shorter, and at most five
     == "store: York; week: W3, W4, W5, W6, W7 and 1,196 more (1,201 missing)"
 }
 
+test "a key that could be misread is quoted, so that a description is one true line" {
+  keys: List<Text> = ["Yes, please", "Dear user,\nwelcome", "", "all 6", "10:30", `5" wide`]
+  var texts = Table<Text>.new(["message"])
+  texts.add_keys("message", keys)
+  expect keys.map(key => "{texts.gaps(only("message", [key]))[0]}") == [
+    `message: "Yes, please" (1 missing)`,
+    `message: "Dear user,\nwelcome" (1 missing)`,
+    `message: "" (1 missing)`,
+    `message: "all 6" (1 missing)`,
+    `message: 10:30 (1 missing)`,
+    `message: "5\" wide" (1 missing)`,
+  ]
+
+  expect "{Problem.unknown_list("a\"\n\u{1b}[2J")}" == `there is no list named "a\"\n\u001b[2J"`
+}
+
 // Seven lists of 512 keys have 2^63 combinations, which is one too many for an Int.
 fn vast_table() -> Table<Int> {
   names = List.filled_by(7, axis => "list {axis}")
