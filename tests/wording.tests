@@ -1,0 +1,114 @@
+// Reads descriptions and refusals back as a person would, with names that are made to mislead.
+
+import gaps { Problem, Table }
+import json
+
+const pieces: List<Text> = [
+  "a",
+  "é",
+  "2",
+  " ",
+  ",",
+  ", ",
+  "; ",
+  ": ",
+  "all",
+  "all but ",
+  " and 2 more",
+  " (1 missing)",
+  "\"",
+  "\\",
+  "\n",
+  "\u{1b}",
+  "\u{85}",
+  "\u{a0}",
+  "\u{2028}",
+  "\u{202e}",
+]
+
+type Piece = Int where 0 <= it < pieces.size
+type Name = List<Piece> where it.size <= 3
+type Keys = List<(Name, Bool)> where it.size <= 6
+type MaxKeys = Int where 1 <= it <= 6
+
+fn spelled(name: Name) -> Text { name.map(piece => pieces[piece]).join("") }
+
+// A line in which each quoted name has been replaced by "#" and its position in `quoted`.
+type Reading { line: Text = "", quoted: List<Text> = [] }
+
+fn Reading.new(text: Str) -> Reading {
+  expect not text.chars.any(c => c.is_unsafe_to_print())
+
+  var reading = Reading {}, rest = text
+  while rest.find('"') is some(start) {
+    var end = start + 1
+    while rest[end] != '"' {
+      end += if rest[end] == '\\' { 2 } else { 1 }
+    }
+
+    reading.line.add("{rest[..start]}#{reading.quoted.size}")
+    reading.quoted.push(json.unquote(rest[start..end + 1]) else panic("it's a JSON string"))
+    rest = rest[end + 1..]
+  }
+
+  reading.line.add(rest)
+  reading
+}
+
+fn Reading.name(self, word: Str) -> Text {
+  if word.strip_prefix("#")?.to_int() is some(at) { return @quoted[at] }
+
+  // Nobody can see a name that's empty, or the space around one.
+  chars = word.char_list()
+  expect chars.size > 0 and not chars[0].is_space() and not chars[chars.size - 1].is_space()
+  word
+}
+
+// Expects words such as "a, b and 2 more" to stand for these keys.
+fn Reading.expect_keys(self, words: Str, keys: [Text]) {
+  (names, more) = if words.ends_with(" more") {
+    words.cut_last_text(" and ")
+  } else {
+    (words, none)
+  }
+
+  named = names.split_text(", ").map(word => @name(word))
+  expect named == keys.first_items(named.size)
+  expect more == if named.size < keys.size { "{keys.size - named.size} more" } else { none }
+}
+
+test "a description reads back as the block's own keys" (
+  list: Name,
+  keys: Keys,
+  max_keys: MaxKeys,
+) {
+  list_name = spelled(list)
+  var made = Table<Int>.new([list_name])
+  for (key, is_filled) in keys {
+    made.add_keys(list_name, [spelled(key)])
+    if is_filled { made.put([spelled(key)], 1) }
+  }
+
+  for block in made.gaps() {
+    reading = Reading(block.describe(max_keys))
+    side = reading.line.strip_suffix(" ({block.size} missing)") else panic("it ends with its size")
+    (name, some(words)) = side.cut_text(": ") else panic("a side begins with its list's name")
+    expect reading.name(name) == list_name and not side.contains("; ")
+
+    if words.strip_prefix("all but ") is some(others) {
+      reading.expect_keys(others, made.keys(list_name).filter(key => not block.has([key])))
+    } else if words == "all" or words.starts_with("all ") {
+      expect words == "all {block.size}" and block.keys(list_name) == made.keys(list_name)
+    } else {
+      reading.expect_keys(words, block.keys(list_name))
+    }
+  }
+}
+
+test "a refusal reads back as the names that were given" (list: Name, key: Name) {
+  named = gaps.ListKey { list: spelled(list), key: spelled(key) }
+  expect Reading("{Problem.repeated_list(named.list)}").quoted == [named.list]
+  expect Reading("{Problem.unknown_list(named.list)}").quoted == [named.list]
+  expect Reading("{Problem.unknown_key(named)}").quoted == [named.list, named.key]
+  expect Reading("{Problem.retired_key(named)}").quoted == [named.key, named.list]
+}
