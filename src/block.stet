@@ -6,6 +6,7 @@ import ./problem { Problem }
 import ./region { Region, volume_of }
 import ./selection { Condition, Selection }
 import ./run_set { RunSet, length_of }
+import ./wording { quote_if_unclear }
 
 // The keys of one list that a summary is about. A region's numbers are positions in `keys`.
 pub data SliceKeys { list: Text, keys: Set<Text>, is_whole_list: Bool }
@@ -93,10 +94,12 @@ fn Block.keys_at(self, axis: Size) -> List<Text> {
 }
 
 // Returns one line, such as "message: all but logo; language: de, fr (58 missing)". It names at
-// most `max_keys` keys of each list, and says how many more there are.
+// most `max_keys` keys of each list, and says how many more there are. A key that could be misread
+// is quoted.
 pub fn Block.describe(self, max_keys: Size = 5) -> Text {
   sides = List.filled_by(@lists.size, axis => {
-    "{@lists[axis].list}: {describe_side(@lists[axis], @region.sides[axis], max_keys)}"
+    list = @lists[axis]
+    "{quote_if_unclear(list.list)}: {describe_side(list, @region.sides[axis], max_keys)}"
   })
 
   "{sides.join("; ")} ({@size.with_commas()} missing)"
@@ -120,7 +123,7 @@ fn describe_side(list: SliceKeys, side: RunSet, max_keys: Size) -> Text {
 fn name_keys(list: SliceKeys, side: RunSet, max_keys: Size) -> Text {
   if max_keys == 0 { return side.size().with_noun("key", "keys") }
 
-  names = side.first_numbers(max_keys).map(at => list.keys.key_at(at)).join(", ")
+  names = side.first_numbers(max_keys).map(at => quote_if_unclear(list.keys.key_at(at))).join(", ")
   more = side.size() - max_keys
   if more > 0 { "{names} and {more.with_commas()} more" } else { names }
 }
