@@ -100,3 +100,10 @@ test "the work for keys whose values are in the same places is done once" {
 
   expect made.gaps().sum(block => block.size) == made.counts().missing
 }
+
+test "a selection can leave out many keys one at a time" {
+  stores = table_of([120_000])
+  var open = everything()
+  for at in 0..60_000 { open = open.except("0", ["{2 * at}"]) }
+  expect stores.counts(open).missing == 60_000
+}
