@@ -107,3 +107,25 @@ test "a selection can leave out many keys one at a time" {
   for at in 0..60_000 { open = open.except("0", ["{2 * at}"]) }
   expect stores.counts(open).missing == 60_000
 }
+
+test "the work for a selection's conditions adds up, whatever they are and wherever it's used" {
+  var rng = random.new(each(0..2))
+  sizes = List.filled(each(1, 2), Size(200_000))
+  var made = table_of(sizes)
+  var selected = everything(), left = sizes.map(size => Set.of(numbered(size)))
+  for at in 0..100_000 {
+    list = rng.below(sizes.size)
+    key = "{rng.below(200_000)}"
+    _ = left[list].swap_remove(key)
+    selected = if at % 40_000 == 0 {
+      selected.only("{list}", left[list].keys())
+    } else {
+      selected.except("{list}", [key])
+    }
+  }
+
+  size = product(left.map(keys => keys.size))
+  expect made.counts(selected).missing == size
+  made.exempt("left out", selected)
+  expect made.counts().exempt == size
+}
