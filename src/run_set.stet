@@ -58,8 +58,6 @@ pub fn RunSet.of(numbers: [Size]) -> RunSet {
   RunSet(numbers.map(number => Run.of(number)))
 }
 
-pub fn RunSet.below(end: Size) -> RunSet { RunSet([Run { start: 0, end }]) }
-
 pub fn RunSet.is_empty(self) -> Bool {
   claim result == every number: Int { not @holds(number) }
 

@@ -4,7 +4,7 @@ import ./key_list { KeyList, axis_of }
 import ./listing { are_different }
 import ./problem { Problem }
 import ./region { Region }
-import ./run_set { RunSet }
+import ./run_set { Run, RunSet, covers }
 
 // Selects the combinations that meet all of its conditions. A list that no condition names has all
 // of its keys selected, including those that are added later.
@@ -33,15 +33,15 @@ pub fn region_of(selection: Selection, lists: [KeyList]) -> Region fails Problem
   claim succeeds == are_known(selection.conditions, lists)
   claim if succeeds { is_region_of(result, selection, lists) }
 
-  var sides = List.filled(lists.size, RunSet.below(beyond_every_id))
+  var left_out = List.filled(lists.size, List<Run>())
   for at, condition in selection.conditions {
-    invariant are_allowed_later(sides, selection.conditions[..at], lists)
+    invariant are_left_out(left_out, selection.conditions[..at], lists)
 
     axis = axis_of(lists, condition.list)
-    sides[axis] = sides[axis].without(ruled_out(condition, lists[axis]))
+    left_out[axis].extend(ruled_out(condition, lists[axis]).runs)
   }
 
-  Region { sides }
+  Region { sides: left_out.map(runs => RunSet(runs).complement(beyond_every_id)) }
 }
 
 fn ruled_out(condition: Condition, list: KeyList) -> RunSet fails Problem {
@@ -119,12 +119,30 @@ pub spec fn are_known(conditions: [Condition], lists: [KeyList]) -> Bool {
 spec fn are_allowed_later(sides: [RunSet], conditions: [Condition], lists: [KeyList]) -> Bool {
   sides.size == lists.size and every axis, list in lists {
     every id in list.id_count()..beyond_every_id {
-      sides[axis].holds(id) == every condition in conditions {
-        if lists.find_where(each => each.name == condition.list) == axis {
-          condition.kind == :except
+      sides[axis].holds(id) == allows_later_keys(conditions, lists, axis)
+    }
+  }
+}
+
+spec fn allows_later_keys(conditions: [Condition], lists: [KeyList], axis: Int) -> Bool {
+  every condition in conditions {
+    if lists.find_where(each => each.name == condition.list) == axis { condition.kind == :except }
+  }
+}
+
+// Whether the runs have the ids that the conditions rule out, of today's keys and of later ones.
+spec fn are_left_out(runs: [List<Run>], conditions: [Condition], lists: [KeyList]) -> Bool {
+  runs.size == lists.size and every axis, list in lists {
+    (every id: Size {
+      every key: Text {
+        if list.is_id_of(id, key) {
+          covers(runs[axis], id) == not is_allowed(conditions, lists, axis, key)
         }
       }
-    }
+    })
+      and every id in list.id_count()..beyond_every_id {
+        covers(runs[axis], id) == not allows_later_keys(conditions, lists, axis)
+      }
   }
 }
 
