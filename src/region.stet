@@ -37,11 +37,7 @@ pub fn Region.first_cell(self) -> Cell { @sides.map(side => side.runs[0].start) 
 pub fn join_alike(take regions: List<Region>, axes: Size) -> List<Region> {
   claim are_joined(result, old regions, axes)
 
-  for axis in 0..axes {
-    invariant are_joined(regions, old regions, axes)
-
-    regions = join_on(regions, axis)
-  }
+  for axis in 0..axes { regions = join_on(regions, axis) }
 
   regions
 }

@@ -248,14 +248,6 @@ fn split_by_cells(grid: Grid, axis: Size, later: [Size], group: Group) -> List<G
     Group { keys: RunSet.of(keys), matches: Matches { regions, cells: cells_by_key[keys[0]] } }
   })
 
-  prove every key: Size {
-    cells_by_key.has(key) == any cell in group.matches.cells { grid.key_of(cell, axis) == key }
-  }
-
-  prove every key, cells in cells_by_key {
-    cells == grid.cells_with(group.matches.cells, axis, key)
-  }
-
   with_cells = RunSet.of(cells_by_key.keys())
   prove every key: Int { times_held(found, key) == Int(with_cells.holds(key)) } by {
     held_as_listed(found, alike, key)
