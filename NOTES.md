@@ -3,7 +3,8 @@
 ## Open questions about the spec
 - **Is a combination that has a value and is exempt counted as filled, or as exempt?** As exempt, so that values nobody asked for can't make a table look complete. The value is kept and can be read, and it counts as filled once no exemption covers it.
 - **Does an exemption cover keys that are added later?** Yes, unless it names the list's keys with `only`. "The logo needs no translation" still holds for the next language.
-- **How few is "a few blocks"?** Finding the fewest is NP-hard, so a summary is small, but not always the smallest. It's never cut short: scattered gaps take as many blocks as they need.
+- **How few is "a few blocks"?** Finding the fewest is NP-hard, so a summary goes by whichever one list takes the fewest. That can be far from the smallest. If 10 of 1,000 stores and 10 of 520 weeks each lack half their reports, it has about 400 blocks where 20 would do. Mixing blocks by store with blocks by week would find those, at the cost of a slower search. A summary is never cut short: scattered gaps take as many blocks as they need.
+- **Should a query that would take very long be refused?** It isn't, and README.md's "Speed" says which tables are slow. Counting exemptions that overlap across many lists has no fast method in general. The alternative is a limit on the work, with a new `Problem`, which would matter if strangers can declare lists and exemptions.
 
 ## Rules that must always hold
 1. Filled, missing and exempt add up to the whole of any slice. Each combination is counted once, however many exemptions cover it.

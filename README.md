@@ -58,9 +58,12 @@ The selection can be left out of `counts`, `counts_by` and `gaps`, to ask about 
 A call fails with a `Problem`, and changes nothing, if it names a list or a key that doesn't exist, or if it tries to add, write to or get the status of a retired key. `get` returns none instead. A query fails if its slice has more than 2^63 - 1 combinations.
 
 ## Speed
-Each query reads all the keys, values and exemptions once, so prefer one `counts_by` to many calls of `counts`. With a million values, `counts` takes 40 to 200 ms and `gaps` about 200 ms. With 10,000 values among 8 × 10^17 combinations, they take 2 ms and 0.4 s. test/scale.stet has these cases.
+Each query reads all the keys, values and exemptions once, so prefer one `counts_by` to many calls of `counts`. With a million values, `counts` takes 40 to 200 ms and `gaps` about 200 ms. With 10,000 values among 8 × 10^17 combinations, they take 2 ms and 0.2 s. With 150,000 exemptions of one key each, on three lists, each takes 0.1 s. test/scale.stet has these cases.
 
-`gaps` is slower where many keys have values and an exemption names many scattered keys of another list: 10,000 of each take 3 s. With dozens of lists, exemptions that overlap can take time exponential in the number of lists.
+Some tables cost more:
+- **Thousands of keys that each have different gaps, where another long list has scattered exemptions.** The work grows with the product of the two. With 10,000 keys on each list, `gaps` takes 1 to 5 s and up to 3 GB, and `counts` up to 0.2 s.
+- **Dozens of lists, with exemptions that each name several.** Each such exemption can double the time. With 48 lists that are exempted in pairs, `counts` takes 10 s.
+- **Hundreds of lists.** The time for `gaps` grows with the cube of their number, and is 1 s for 300.
 
 ## What's proved and what's tested
 These are proved for calls that return. The proofs are checked for tables of Int, and the laws about several calls are in proved.stet. To rely on a claim for your own type, put one on your own function, as test/importer.sh does.
@@ -74,9 +77,10 @@ These are proved for calls that return. The proofs are checked for tables of Int
 - **A call is refused only for cause,** and then it changes nothing. The causes are those under "The calls", a combination with the wrong number of keys, and a new table with no lists or two of one name.
 
 The rest is only tested, mostly against a model that lists every combination (tests/model.tests):
-- a block's description, how counts and problems are worded, and which `Problem` a refusal gives
+- a block's description, how counts and problems are worded and names are quoted, and which `Problem` a refusal gives
+- the order in which one `add_keys` adds its keys
 - the order of blocks of one size, of a block's `keys` and of `retired_keys`, and that a summary doesn't depend on the order in which values were put
-- that a summary is small, and that no two of its blocks could be joined into one
+- that no two blocks of a summary could be joined into one, and that it has no more blocks than there are rows with a gap, whichever list the rows run along. It can still be far from the smallest.
 - that `entries` and `set_aside` list no value twice
-- that no query goes through the missing combinations one by one. The tests ask about slices of up to 2^63 - 1.
+- that no query goes through the missing combinations one by one. The tests ask about slices of up to 2^63 - 1, and tests/work.tests limits the work for many exemptions, values and conditions.
 - that a call returns, and doesn't panic. Indexes and arithmetic are checked at run time where they aren't proved.
