@@ -205,7 +205,7 @@ fn expect_few_blocks(model: Model, selected: Selection, blocks: [Block]) {
 // Reads a description back as a person would, and expects to get the block's own keys.
 fn expect_true_description(model: Model, selected: Selection, block: Block) {
   (sides, size) = block.describe(1000).cut_text(" (")
-  expect size == "{block.size} missing)"
+  expect size == "{block.size.with_commas()} missing)"
 
   parts = sides.split_text("; ").list()
   expect parts.size == model.lists.size
@@ -275,6 +275,11 @@ type Steps = List<Step> where it.size <= 20
 test "a table agrees with the model" (sizes: ListSizes, steps: Steps, seed: u32) {
   var rng = random.new(seed)
   run(sizes.map(size => Int(size)), steps, edit rng)
+}
+
+test "a table that grows past a thousand gaps agrees with the model" {
+  var rng = random.new(0)
+  run([3, 4, 4], List.filled(20, Step.add_key), edit rng)
 }
 
 // Generated tables are mostly small, and often empty.
