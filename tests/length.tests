@@ -1,0 +1,111 @@
+// Checks how many blocks a summary takes when some stores and some weeks are behind.
+
+import gaps { Counts, Table, only }
+import random
+
+fn named(prefix: Str, size: Size) -> List<Text> { List.filled_by(size, key => "{prefix}{key}") }
+
+// Has a value wherever `lacks(store, week)` is false. A list with another name has three keys,
+// which make no difference.
+fn reports(lists: [Text], stores: Size, weeks: Size, lacks: fn(Int, Int) -> Bool) -> Table<Int> {
+  var made = Table<Int>.new(lists)
+  for list in lists {
+    made.add_keys(list, match list {
+      "store" => named("s", stores)
+      "week" => named("w", weeks)
+      else => named("k", 3)
+    })
+  }
+
+  for store in 0..stores {
+    for week in 0..weeks {
+      if lacks(store, week) { continue }
+
+      var combinations: List<List<Text>> = [[]]
+      for list in lists {
+        keys: List<Text> = match list {
+          "store" => ["s{store}"]
+          "week" => ["w{week}"]
+          else => made.keys(list)
+        }
+
+        combinations = combinations.flat_map(start => keys.map(key => start + [key]))
+      }
+
+      for combination in combinations { made.put(combination, 1) }
+    }
+  }
+
+  made
+}
+
+// Store 64 + i lacks each week below 64 that has the bit i, and the same goes for week 64 + i.
+fn six_and_six(lists: [Text] = ["store", "week"]) -> Table<Int> {
+  reports(lists, 70, 70, (store, week) => {
+    (early, late) = (min(store, week), max(store, week))
+    early < 64 <= late and ((early >> (late - 64)) & 1) == 1
+  })
+}
+
+fn expect_summary(owed: Table<Int>, missing: Int, max_blocks: Int) {
+  blocks = owed.gaps()
+  expect owed.counts().missing == missing and blocks.sum(block => block.size) == missing
+  expect blocks.size <= max_blocks
+}
+
+test "six late stores and six late weeks take twelve blocks" {
+  owed = six_and_six()
+  expect owed.counts() == Counts { filled: 4516, missing: 384, exempt: 0 }
+  expect_summary(owed, 384, 12)
+}
+
+test "a gap where a late store crosses a late week is in just one of their blocks" {
+  var owed = six_and_six()
+  for store in 64..70 {
+    for week in 64..70 { owed.remove(["s{store}", "w{week}"]) }
+  }
+
+  expect_summary(owed, 420, 12)
+}
+
+test "a stray gap takes one more block" {
+  var owed = six_and_six()
+  for key in 1..=5 { owed.remove(["s{key}", "w{key}"]) }
+  expect_summary(owed, 389, 17)
+}
+
+test "a late store that's retired, or a late week that's exempt, takes no block" {
+  var owed = six_and_six()
+  owed.retire("store", "s64")
+  owed.exempt("holiday", only("week", ["w64"]))
+  expect owed.counts() == Counts { filled: 4441, missing: 320, exempt: 69 }
+  expect_summary(owed, 320, 10)
+}
+
+test "a list that makes no difference takes no blocks, wherever it's declared" {
+  var lists: List<Text> = each(["store", "week"], ["week", "store"])
+  lists.insert(each(0..3), "kind")
+  expect_summary(six_and_six(lists), 1152, 12)
+}
+
+test "any number of new stores and weeks take two more blocks" {
+  var owed = six_and_six()
+  owed.add_keys("store", named("new ", 100_000))
+  owed.add_keys("week", named("new ", 100_000))
+  expect_summary(owed, 10_014_000_384, 14)
+}
+
+test "stores that lack the same weeks still share a block" {
+  owed = reports(["store", "week"], 70, 70, (store, week) => store % 2 == week % 2)
+  expect_summary(owed, 2450, 2)
+}
+
+test "ten of a thousand stores and ten of 520 weeks take twenty blocks" {
+  var rng = random.new(1)
+  coins = List.filled_by(1000, _ => List.filled_by(520, _ => rng.below(2) == 0))
+  owed = reports(["store", "week"], 1000, 520, (store, week) => {
+    (store % 100 == 7 or week % 52 == 7) and coins[store][week]
+  })
+
+  expect owed.gaps().size <= 20
+}
