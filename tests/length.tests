@@ -109,3 +109,80 @@ test "ten of a thousand stores and ten of 520 weeks take twenty blocks" {
 
   expect owed.gaps().size <= 20
 }
+
+// Each of the gaps is a store and a week.
+data Backlog { stores: Size, weeks: Size, gaps: Set<(Int, Int)>, max_blocks: Int }
+
+fn some_keys(edit rng: random.Rng, size: Size, count: Int) -> List<Int> {
+  var keys = List.filled_by(size, key => Int(key))
+  rng.shuffle(edit keys)
+  copy keys[..count]
+}
+
+// A late key has just enough gaps, or lacks everything, or is anywhere between.
+fn late_gaps(edit rng: random.Rng, size: Size, least: Int) -> List<Int> {
+  count = [least, least, size, least + rng.below(size - least)][rng.below(4)]
+  some_keys(edit rng, size, count)
+}
+
+fn some_backlog(edit rng: random.Rng) -> Backlog {
+  (late_stores, late_weeks, strays) = (rng.below(7), rng.below(7), rng.below(5))
+  max_blocks = late_stores + late_weeks + strays
+  (stores, weeks) = (Size(max_blocks + 2 + rng.below(40)), Size(max_blocks + 2 + rng.below(40)))
+
+  var found = Set<(Int, Int)>()
+  for store in some_keys(edit rng, stores, late_stores) {
+    for week in late_gaps(edit rng, weeks, max_blocks + 1) { found.add((store, week)) }
+  }
+
+  for week in some_keys(edit rng, weeks, late_weeks) {
+    for store in late_gaps(edit rng, stores, max_blocks + 1) { found.add((store, week)) }
+  }
+
+  // The strays may all be in one store, which then looks late but isn't.
+  stray_stores = [1, stores][rng.below(2)]
+  for _ in 0..strays { found.add((rng.below(stray_stores), rng.below(weeks))) }
+
+  Backlog { stores, weeks, gaps: found, max_blocks }
+}
+
+// The lists come in any order. A further list may be the longest, with most of its keys exempt.
+fn table_with(backlog: Backlog, further: [Text], edit rng: random.Rng) -> Table<Int> {
+  var lists: List<Text> = ["store", "week"] + further
+  rng.shuffle(edit lists)
+  var owed = reports(lists, backlog.stores, backlog.weeks, (store, week) => {
+    backlog.gaps.has((store, week))
+  })
+
+  for list in further {
+    unused = named("unused ", Size(rng.below(100)))
+    owed.add_keys(list, unused)
+    owed.exempt("not used", only(list, unused))
+  }
+
+  owed
+}
+
+test "late stores, late weeks and strays take at most a block each" (seed: u32) {
+  set_time_limit(120s)
+  var rng = random.new(seed)
+  backlog = some_backlog(edit rng)
+  var owed = table_with(backlog, named("kind ", Size(rng.below(3))), edit rng)
+
+  // It makes no difference whether the rest are filled or exempt.
+  for store in some_keys(edit rng, backlog.stores, 2) {
+    done = some_keys(edit rng, backlog.weeks, backlog.weeks / 2)
+      .filter(week => not backlog.gaps.has((store, week)))
+    owed.exempt("closed", only("store", ["s{store}"]).only("week", done.map(week => "w{week}")))
+  }
+
+  expect owed.gaps().size <= backlog.max_blocks
+
+  added = [0, 1, 5, 1000]
+  owed.add_keys("store", named("new ", Size(added[rng.below(4)])))
+  owed.add_keys("week", named("new ", Size(added[rng.below(4)])))
+  expect owed.gaps().size <= backlog.max_blocks + 2
+
+  old_keys = only("store", named("s", backlog.stores)).only("week", named("w", backlog.weeks))
+  expect owed.gaps(old_keys).size <= backlog.max_blocks
+}

@@ -200,6 +200,31 @@ fn expect_few_blocks(model: Model, selected: Selection, blocks: [Block]) {
     rows = missing.group_by(combination => combination[..list] + combination[list + 1..])
     expect blocks.size <= rows.size
   }
+
+  // A summary is never longer than one that goes through the lists in turn, shortest first, with
+  // any one of them moved to the end.
+  lists = List
+    .filled_by(model.lists.size, list => Int(list))
+    .sorted_by(list => model.selected_keys(list, selected).size)
+  for last in lists {
+    expect blocks.size <= blocks_in_order(missing, lists.filter(list => list != last) + [last]).size
+  }
+}
+
+// A block is its keys of each of these lists. Keys of the first that lack the same block of the
+// others go together.
+fn blocks_in_order(missing: [List<Text>], lists: [Int]) -> List<List<List<Text>>> {
+  if missing.is_empty() { return [] }
+  if lists.is_empty() { return [[]] }
+
+  var keys_by_rest = Map<List<List<Text>>, List<Text>>()
+  for key, with_key in missing.group_by(combination => copy combination[lists[0]]) {
+    for rest in blocks_in_order(with_key, lists[1..]) {
+      keys_by_rest.get_or_insert(rest, []).push(key)
+    }
+  }
+
+  keys_by_rest.map((rest, keys) => [keys.sorted()] + rest)
 }
 
 // Reads a description back as a person would, and expects to get the block's own keys.
@@ -248,20 +273,28 @@ fn shuffled(model: Model, edit rng: random.Rng) -> Table<Int> {
   made
 }
 
+fn model_of(sizes: [Int]) -> Model {
+  lists = sizes.map(size => {
+    List.filled_by(size, key => ModelKey { name: "key {key}", is_retired: false })
+  })
+
+  Model { lists }
+}
+
 fn run(sizes: [Int], steps: [Step], edit rng: random.Rng) {
   var real = Table<Int>.new(List.filled_by(sizes.size, list => "{list}"))
-  var model = Model { lists: List.filled(sizes.size, List<ModelKey>()) }
-  for list, size in sizes {
-    model.lists[list] =
-      List.filled_by(size, key => ModelKey { name: "key {key}", is_retired: false })
-    real.add_keys("{list}", model.keys(list))
-  }
+  var model = model_of(sizes)
+  for list in 0..sizes.size { real.add_keys("{list}", model.keys(list)) }
 
   for step in steps {
     take_step(edit real, edit model, edit rng, step)
     expect_same_answers(real, model, model.some_selection(edit rng, rng.below(3)))
   }
 
+  expect_same_table(real, model, edit rng)
+}
+
+fn expect_same_table(real: Table<Int>, model: Model, edit rng: random.Rng) {
   expect_same_contents(real, model)
   expect_same_answers(real, model, Selection {})
   expect shuffled(model, edit rng).gaps().map(block => block.selection())
@@ -290,4 +323,26 @@ test "a busy table agrees with the model" {
   var rng = random.new(each(0..30))
   steps = List.filled_by(30, _ => Step.all[rng.below(Step.all.size)])
   run(sizes, steps, edit rng)
+}
+
+// Random steps seldom leave keys of several lists behind, which is when a summary goes by more than
+// one list.
+test "a table with late keys on every list agrees with the model" (seed: u32) {
+  set_time_limit(120s)
+  var rng = random.new(seed)
+  shapes: List<List<Int>> = [[9, 9], [14, 8], [8, 2, 8], [5, 6, 5], [5, 2, 5, 2]]
+  var model = model_of(shapes[rng.below(shapes.size)])
+  late = model.lists.map(keys => keys.map(key => key.name).filter(_ => rng.below(4) == 0))
+  for combination in model.combinations(Selection {}) {
+    is_late = any list, key in combination { late[list].has(key) }
+    if rng.below(if is_late { 2 } else { 50 }) > 0 { model.values.put(combination, 1) }
+  }
+
+  var real = shuffled(model, edit rng)
+  expect_same_table(real, model, edit rng)
+  for _ in 0..3 {
+    take_step(edit real, edit model, edit rng, Step.all[rng.below(Step.all.size)])
+  }
+
+  expect_same_answers(real, model, model.some_selection(edit rng, rng.below(2)))
 }
