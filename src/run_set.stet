@@ -116,6 +116,24 @@ pub fn RunSet.without(self, other: RunSet) -> RunSet {
   RunSet(@complement(last.end).runs + other.runs).complement(last.end)
 }
 
+// Only looks at those of the other set's runs that meet this one, so the other can be far larger.
+pub fn RunSet.intersection(self, other: RunSet) -> RunSet {
+  claim every number: Int {
+    result.holds(number) == (@holds(number) and other.holds(number))
+  }
+
+  var both = List<Run>()
+  for run in @runs {
+    first = other.runs.partition_point(each => each.end <= run.start)
+    for each in other.runs[first..] {
+      if each.start >= run.end { break }
+      both.push(Run { start: max(run.start, each.start), end: min(run.end, each.end) })
+    }
+  }
+
+  RunSet(both)
+}
+
 pub fn RunSet.numbers(self) -> List<Size> {
   claim result.size == length_of(@runs)
   claim every number: Size { result.has(number) == @holds(number) }

@@ -30,3 +30,11 @@ test "one set can be taken from another" (kept: List<(Small, Small)>, taken: Lis
   (a, b) = (set_of(kept), set_of(taken))
   expect a.without(b).numbers() == numbers_where(n => a.has(n) and not b.has(n))
 }
+
+test "an intersection has the numbers of both sets" (
+  first: List<(Small, Small)>,
+  second: List<(Small, Small)>,
+) {
+  (a, b) = (set_of(first), set_of(second))
+  expect a.intersection(b).numbers() == numbers_where(n => a.has(n) and b.has(n))
+}
