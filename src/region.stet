@@ -42,6 +42,17 @@ pub fn join_alike(take regions: List<Region>, axes: Size) -> List<Region> {
   regions
 }
 
+// Goes on until no two regions differ on just one axis, since one join can make way for another.
+pub fn join_fully(take regions: List<Region>, axes: Size) -> List<Region> {
+  loop {
+    decreases regions.size
+
+    size_before = regions.size
+    regions = join_alike(regions, axes)
+    if regions.size >= size_before { return regions }
+  }
+}
+
 fn join_on(regions: [Region], axis: Size) -> List<Region> {
   claim are_joined(result, regions, axis + 1)
 

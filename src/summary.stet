@@ -3,11 +3,13 @@
 part proofs/summary
 
 import ./grid { Grid, Group, Matches, has_no_repeats, times_held }
-import ./region { Cell, Region, key_on }
+import ./mix { Summary, mix }
+import ./region { Cell, Region, join_fully, key_on }
 import ./run_set { Run, RunSet, covers }
 
 // The order of the axes decides how many regions it takes. Three messages that each lack various
-// languages take three by message, and up to seven by language. So this tries each axis last.
+// languages take three by message, and up to seven by language. So this tries each axis last,
+// and mixes each of those summaries with the shortest one before it.
 pub fn summarize(grid: Grid) -> List<Region> {
   proved require grid.is_valid()
   claim is_summary(grid, result)
@@ -17,16 +19,23 @@ pub fn summarize(grid: Grid) -> List<Region> {
 
   axes = grid.shortest_axes_first()
   var best = summarize_in_order(grid, axes)
+  var mixed: List<Region>? = none
   for at in 0..axes.size - 1 {
-    if best.size <= 1 { break }
+    if best.regions.size <= 1 { break }
 
     var reordered = copy axes
     reordered.push(reordered.remove(at))
     other = summarize_in_order(grid, reordered)
-    if other.size < best.size { best = other }
+    limit = min((mixed else best.regions).size, min(best.regions.size, other.regions.size))
+    if mix(grid, best, other, limit) is some(shorter) { mixed = shorter }
+    if other.regions.size < best.regions.size { best = other }
   }
 
-  best
+  if mixed is some(regions) and regions.size < best.regions.size {
+    return join_fully(regions, axes.size)
+  }
+
+  best.regions
 }
 
 // Each missing combination is in exactly one region, and no other combination is in any.
@@ -38,10 +47,10 @@ pub spec fn is_summary(grid: Grid, regions: [Region]) -> Bool {
   }
 }
 
-fn summarize_in_order(grid: Grid, axes: [Size]) -> List<Region> {
+fn summarize_in_order(grid: Grid, axes: [Size]) -> Summary {
   proved require grid.is_valid() and grid.is_order(axes)
-  claim is_summary(grid, result)
-  claim every region in result { region.fits(grid.sizes) }
+  claim is_summary(grid, result.regions)
+  claim every region in result.regions { region.fits(grid.sizes) }
 
   matches = grid.everything()
   found = missing(grid, axes, matches)
@@ -54,7 +63,7 @@ fn summarize_in_order(grid: Grid, axes: [Size]) -> List<Region> {
     gap_on_all_axes(grid, axes, matches, cell)
   }
 
-  found
+  Summary { regions: found, last_axis: axes[axes.size - 1] }
 }
 
 // Covers the combinations of these axes that nothing in `matches` has. The sides for the other
