@@ -231,7 +231,7 @@ fn segment_of(cuts: [Size], key: Size) -> Int {
   cuts.partition_point(cut => cut <= key) - 1
 }
 
-fn indexes(size: Size) -> List<Size> { List.filled_by(size, index => Size(index)) }
+pub fn indexes(size: Size) -> List<Size> { List.filled_by(size, index => Size(index)) }
 
 // The definitions below are for claims.
 

@@ -5,46 +5,70 @@
 // which goes by store, and only the other stores' gaps from that one.
 
 import ./extremes { ExtremesTree }
-import ./grid { Grid }
+import ./grid { Grid, indexes }
 import ./region { Region }
 import ./run_set { RunSet }
 
 // Regions that cover a grid's gaps, and the axis that came last when they were found.
 pub data Summary { regions: List<Region>, last_axis: Size }
 
-// The keys of an axis that count as late, and how many regions a mix then takes.
-data Split { axis: Size, late: RunSet, size: Int }
+// The keys of an axis that count as late, how many regions a mix then takes, and the most runs that
+// cutting those keys out of the other keys' regions can add.
+data Split { late: RunSet, size: Int, added_runs: Int }
 
 // Returns none unless it finds fewer regions than the limit. Some of them may be fit to be joined.
 pub fn mix(grid: Grid, first: Summary, second: Summary, limit: Int) -> List<Region>? {
-  split = best_split(grid, second.last_axis, first.regions, second.regions)
-  if split.size >= limit { return none }
+  of_first = best_split(grid, second, first)
+  of_second = best_split(grid, first, second)
+  if min(of_first.size, of_second.size) >= limit { return none }
 
-  others = split.late.complement(grid.sizes[split.axis])
-  parts_with(first.regions, split.axis, split.late) + parts_with(second.regions, split.axis, others)
+  runs = first.run_count() + second.run_count()
+  if of_first.cost(limit, runs) < of_second.cost(limit, runs) {
+    cut(grid, second, first, of_first.late)
+  } else {
+    cut(grid, first, second, of_second.late)
+  }
+}
+
+// Where late stores cross late weeks, either the stores' regions or the weeks' can be cut, and both
+// keep to the bound on a summary's length. The shorter is better, unless it could take more memory
+// than the runs that are already there.
+fn Split.cost(self, limit: Int, runs: Int) -> (Bool, Int, Int) {
+  (@size >= limit, max(@added_runs, runs), @size)
+}
+
+fn Summary.run_count(self) -> Int {
+  @regions.sum(region => region.sides.sum(side => side.runs.size))
+}
+
+fn cut(grid: Grid, for_late: Summary, for_others: Summary, late: RunSet) -> List<Region> {
+  axis = for_others.last_axis
+  others = late.complement(grid.sizes[axis])
+  parts_with(for_late.regions, axis, late) + parts_with(for_others.regions, axis, others)
 }
 
 // A key is late if it has more gaps than a cutoff, and this tries each cutoff that matters. Keys
 // that are added to another axis give all of these keys the same number of gaps more, so they don't
 // change which are late.
-fn best_split(grid: Grid, axis: Size, for_late: [Region], for_others: [Region]) -> Split {
-  gaps = gaps_by_key(for_late, axis, grid.sizes[axis])
+fn best_split(grid: Grid, for_late: Summary, for_others: Summary) -> Split {
+  axis = for_others.last_axis
+  gaps = gaps_by_key(for_late.regions, axis, grid.sizes[axis])
   tree = ExtremesTree(gaps)
-  most = for_late.map(region => tree.among(region.sides[axis]).greatest).sorted()
-  fewest = for_others.map(region => tree.among(region.sides[axis]).least).sorted()
 
-  cutoff = most.min_by(each => regions_needed(most, fewest, each)) else panic("there are gaps")
-  late = List.filled_by(gaps.size, key => Size(key)).filter(key => gaps[key] > cutoff)
-  Split { axis, late: RunSet.of(late), size: regions_needed(most, fewest, cutoff) }
+  // A region for the late keys is needed if its key with the most gaps is late, and one for the
+  // others is needed if its key with the fewest isn't.
+  most = for_late.regions.map(region => tree.among(region.sides[axis]).greatest).sorted()
+  fewest = for_others.regions.map(region => tree.among(region.sides[axis]).least).sorted()
+  cutoff = most.min_by(each => count_up_to(fewest, each) - count_up_to(most, each))
+    else panic("a grid with no gaps isn't mixed")
+
+  late = RunSet.of(indexes(gaps.size).filter(key => gaps[key] > cutoff))
+  (late_regions, other_regions) =
+    (most.size - count_up_to(most, cutoff), count_up_to(fewest, cutoff))
+  Split { late, size: late_regions + other_regions, added_runs: other_regions * late.runs.size }
 }
 
-// A region for the late keys is needed if its key with the most gaps is late, and one for the
-// others is needed if its key with the fewest isn't.
-fn regions_needed(most: [Int], fewest: [Int], cutoff: Int) -> Int {
-  most.size
-    - most.partition_point(gaps => gaps <= cutoff)
-    + fewest.partition_point(gaps => gaps <= cutoff)
-}
+fn count_up_to(sorted: [Int], limit: Int) -> Int { sorted.partition_point(each => each <= limit) }
 
 fn gaps_by_key(regions: [Region], axis: Size, keys: Size) -> List<Int> {
   // At first, each number is how many more gaps that key has than the one before it.

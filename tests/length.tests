@@ -95,6 +95,19 @@ test "any number of new stores and weeks take two more blocks" {
   expect_summary(owed, 10_014_000_384, 14)
 }
 
+test "a late store that owes nothing for the new weeks still takes one block" {
+  var owed = six_and_six(each(["store", "week"], ["week", "store"]))
+  owed.exempt("closed", only("store", ["s64"]).except("week", named("w", 70)))
+  owed.add_keys("week", named("new ", 100))
+  expect_summary(owed, 384 + 69 * 100, 13)
+}
+
+test "a stray that lacks just one kind of report takes one more block" {
+  var owed = six_and_six(["store", "week", "kind"])
+  owed.remove(["s1", "w1", "k0"])
+  expect_summary(owed, 1153, 13)
+}
+
 test "stores that lack the same weeks still share a block" {
   owed = reports(["store", "week"], 70, 70, (store, week) => store % 2 == week % 2)
   expect_summary(owed, 2450, 2)
