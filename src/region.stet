@@ -44,24 +44,27 @@ pub fn join_alike(take regions: List<Region>, axes: Size) -> List<Region> {
 
 // Goes on until no two regions differ on just one axis, since one join can make way for another.
 pub fn join_fully(take regions: List<Region>, axes: Size) -> List<Region> {
-  loop {
-    decreases regions.size
-
+  // `settled` is how many axes in a row have nothing left to join.
+  var settled = 0, axis: Size = 0
+  while settled < axes {
     size_before = regions.size
-    regions = join_alike(regions, axes)
-    if regions.size >= size_before { return regions }
+    regions = join_on(regions, axis)
+    settled = if regions.size < size_before { 1 } else { settled + 1 }
+    axis = (axis + 1) % axes
   }
+
+  regions
 }
 
-fn join_on(regions: [Region], axis: Size) -> List<Region> {
-  claim are_joined(result, regions, axis + 1)
+fn join_on(take regions: List<Region>, axis: Size) -> List<Region> {
+  claim are_joined(result, old regions, axis + 1)
 
   var runs_by_rest = Map<Region, List<Run>>()
-  for at, region in regions {
+  for at, region in take regions {
     invariant every cell: Cell {
       if cell.size > axis {
         (any rest, runs in runs_by_rest { rest.holds_off(axis, cell) and covers(runs, cell[axis]) })
-          == any done in regions[..at] { done.holds(cell) }
+          == any done in (old regions)[..at] { done.holds(cell) }
       }
     }
 
@@ -69,17 +72,23 @@ fn join_on(regions: [Region], axis: Size) -> List<Region> {
       every other: Int {
         every key: Int {
           if rest.has_key(other, key) or (other == axis and covers(runs, key)) {
-            any done in regions[..at] { done.has_key(other, key) }
+            any done in (old regions)[..at] { done.has_key(other, key) }
           }
         }
       }
     }
 
-    rest = region.with_side(axis, RunSet([]))
-    runs_by_rest.get_or_insert(rest, []).extend(region.sides[axis].runs)
+    var rest = region
+    side = replace(edit rest.sides[axis], RunSet([]))
+    runs_by_rest.get_or_insert(rest, []).extend(side.runs)
   }
 
-  runs_by_rest.map((rest, runs) => rest.with_side(axis, RunSet(runs)))
+  var joined = List<Region>()
+  for (rest, runs) in take runs_by_rest.into_list() {
+    joined.push(rest.with_side(axis, RunSet(runs)))
+  }
+
+  joined
 }
 
 // The definitions below are for claims. They have a value for every axis, even one that isn't

@@ -116,18 +116,23 @@ pub fn RunSet.without(self, other: RunSet) -> RunSet {
   RunSet(@complement(last.end).runs + other.runs).complement(last.end)
 }
 
-// Only looks at those of the other set's runs that meet this one, so the other can be far larger.
+// Skips the other set's runs that are far from any of this one's, so the other can be far larger.
 pub fn RunSet.intersection(self, other: RunSet) -> RunSet {
   claim every number: Int {
     result.holds(number) == (@holds(number) and other.holds(number))
   }
 
-  var both = List<Run>()
+  var both = List<Run>(), next = 0
   for run in @runs {
-    first = other.runs.partition_point(each => each.end <= run.start)
-    for each in other.runs[first..] {
-      if each.start >= run.end { break }
+    // A search only pays if it skips several runs.
+    if other.runs.get(next + 4) is some(later) and later.end <= run.start {
+      next = other.runs.partition_point(each => each.end <= run.start)
+    }
+
+    while other.runs.get(next) is some(each) and each.start < run.end {
       both.push(Run { start: max(run.start, each.start), end: min(run.end, each.end) })
+      if each.end > run.end { break }
+      next += 1
     }
   }
 

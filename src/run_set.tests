@@ -38,3 +38,10 @@ test "an intersection has the numbers of both sets" (
   (a, b) = (set_of(first), set_of(second))
   expect a.intersection(b).numbers() == numbers_where(n => a.has(n) and b.has(n))
 }
+
+test "an intersection skips no run that it needs, however many it passes" {
+  evens = RunSet.of(List.filled_by(20, at => Size(2 * at)))
+  some_numbers: List<Size> = [each(0..12), each(12..40), 39]
+  expect RunSet.of(some_numbers).intersection(evens)
+    == RunSet.of(some_numbers.filter(n => n % 2 == 0))
+}
