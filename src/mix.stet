@@ -6,7 +6,7 @@
 
 import ./extremes { ExtremesTree }
 import ./grid { Grid, indexes }
-import ./region { Region }
+import ./region { Cell, Region, all_fit_in, times_in }
 import ./run_set { RunSet }
 
 // Regions that cover a grid's gaps, and the axis that came last when they were found.
@@ -18,6 +18,8 @@ data Split { late: RunSet, size: Int, added_runs: Int }
 
 // Returns none unless it finds fewer regions than the limit. Some of them may be fit to be joined.
 pub fn mix(grid: Grid, first: Summary, second: Summary, limit: Int) -> List<Region>? {
+  claim if result is some(regions) { is_mix(regions, grid, first, second) }
+
   of_first = best_split(grid, second, first)
   of_second = best_split(grid, first, second)
   if min(of_first.size, of_second.size) >= limit { return none }
@@ -42,6 +44,8 @@ fn Summary.run_count(self) -> Int {
 }
 
 fn cut(grid: Grid, for_late: Summary, for_others: Summary, late: RunSet) -> List<Region> {
+  claim is_mix(result, grid, for_late, for_others)
+
   axis = for_others.last_axis
   others = late.complement(grid.sizes[axis])
   parts_with(for_late.regions, axis, late) + parts_with(for_others.regions, axis, others)
@@ -88,11 +92,44 @@ fn gaps_by_key(regions: [Region], axis: Size, keys: Size) -> List<Int> {
 
 // Cuts the regions down to these keys, and leaves out those that have none of them.
 fn parts_with(regions: [Region], axis: Size, keys: RunSet) -> List<Region> {
+  claim every cell: Cell {
+    if axis < cell.size {
+      times_in(result, cell) == if keys.holds(cell[axis]) { times_in(regions, cell) } else { 0 }
+    }
+  }
+
+  claim every sizes: List<Size> {
+    if all_fit_in(regions, sizes) { all_fit_in(result, sizes) }
+  }
+
   var parts = List<Region>()
-  for region in regions {
+  for at, region in regions {
+    invariant every cell: Cell {
+      if axis < cell.size {
+        times_in(parts, cell)
+          == if keys.holds(cell[axis]) { times_in(regions[..at], cell) } else { 0 }
+      }
+    }
+
+    invariant every sizes: List<Size> {
+      if all_fit_in(regions, sizes) { all_fit_in(parts, sizes) }
+    }
+
     side = region.sides[axis].intersection(keys)
     if not side.is_empty() { parts.push(region.with_side(axis, side)) }
   }
 
   parts
+}
+
+// Whether the regions have each cell as often as both summaries do, where those agree.
+pub spec fn is_mix(regions: [Region], grid: Grid, first: Summary, second: Summary) -> Bool {
+  if all_fit_in(first.regions, grid.sizes) and all_fit_in(second.regions, grid.sizes) {
+    all_fit_in(regions, grid.sizes) and every cell: Cell {
+      if cell.size == grid.sizes.size
+          and times_in(first.regions, cell) == times_in(second.regions, cell) {
+        times_in(regions, cell) == times_in(first.regions, cell)
+      }
+    }
+  }
 }

@@ -44,9 +44,20 @@ pub fn join_alike(take regions: List<Region>, axes: Size) -> List<Region> {
 
 // Goes on until no two regions differ on just one axis, since one join can make way for another.
 pub fn join_fully(take regions: List<Region>, axes: Size) -> List<Region> {
+  claim are_joined(result, old regions, axes) and adds_no_overlap(result, old regions, axes)
+  claim every sizes: List<Size> {
+    if all_fit_in(old regions, sizes) { all_fit_in(result, sizes) }
+  }
+
   // `settled` is how many axes in a row have nothing left to join.
   var settled = 0, axis: Size = 0
   while settled < axes {
+    invariant axes == 0 or axis < axes
+    invariant are_joined(regions, old regions, axes) and adds_no_overlap(regions, old regions, axes)
+    invariant every sizes: List<Size> {
+      if all_fit_in(old regions, sizes) { all_fit_in(regions, sizes) }
+    }
+
     size_before = regions.size
     regions = join_on(regions, axis)
     settled = if regions.size < size_before { 1 } else { settled + 1 }
@@ -57,7 +68,10 @@ pub fn join_fully(take regions: List<Region>, axes: Size) -> List<Region> {
 }
 
 fn join_on(take regions: List<Region>, axis: Size) -> List<Region> {
-  claim are_joined(result, old regions, axis + 1)
+  claim are_joined(result, old regions, axis + 1) and adds_no_overlap(result, old regions, axis + 1)
+  claim every sizes: List<Size> {
+    if all_fit_in(old regions, sizes) { all_fit_in(result, sizes) }
+  }
 
   var runs_by_rest = Map<Region, List<Run>>()
   for at, region in take regions {
@@ -78,13 +92,32 @@ fn join_on(take regions: List<Region>, axis: Size) -> List<Region> {
       }
     }
 
+    invariant every cell: Cell {
+      if cell.size > axis {
+        runs_by_rest.entry_list()
+            .count(entry => entry.key.holds_off(axis, cell) and covers(entry.value, cell[axis]))
+          <= times_in((old regions)[..at], cell)
+      }
+    }
+
+    invariant every rest, runs in runs_by_rest {
+      every sizes: List<Size> {
+        if all_fit_in(old regions, sizes) { rest.fits_with(axis, runs, sizes) }
+      }
+    }
+
     var rest = region
     side = replace(edit rest.sides[axis], RunSet([]))
     runs_by_rest.get_or_insert(rest, []).extend(side.runs)
   }
 
+  entries = runs_by_rest.into_list()
+  spec before = entries
   var joined = List<Region>()
-  for (rest, runs) in take runs_by_rest.into_list() {
+  for at, (rest, runs) in take entries {
+    invariant joined.size == at
+      and every done, region in joined { region.is_made_with(axis, before[done].0, before[done].1) }
+
     joined.push(rest.with_side(axis, RunSet(runs)))
   }
 
@@ -135,6 +168,23 @@ pub spec fn are_joined(joined: [Region], given: [Region], axes: Int) -> Bool {
     }
 }
 
+pub spec fn times_in(regions: [Region], cell: [Size]) -> Int {
+  regions.count(region => region.holds(cell))
+}
+
+pub spec fn adds_no_overlap(joined: [Region], given: [Region], axes: Int) -> Bool {
+  every cell: Cell {
+    if cell.size >= axes { times_in(joined, cell) <= times_in(given, cell) }
+  }
+}
+
+// Whether the region is `rest`, with these runs as its side on one axis.
+spec fn Region.is_made_with(self, axis: Int, rest: Region, runs: [Run]) -> Bool {
+  @sides.size == rest.sides.size
+    and (every other: Int { other == axis or @runs_on(other) == rest.runs_on(other) })
+    and every key: Int { @has_key(axis, key) == covers(runs, key) }
+}
+
 pub spec fn volume_of(sides: [RunSet]) -> Int {
   claim if every side in sides { side.runs.size > 0 } { result > 0 }
 
@@ -152,4 +202,24 @@ pub spec fn Region.fits_on(self, axis: Int, end: Int) -> Bool {
 // Whether the region has a cell, and all of its cells are within these sizes.
 pub spec fn Region.fits(self, sizes: [Size]) -> Bool {
   @sides.size == sizes.size and every axis, size in sizes { @fits_on(axis, size) }
+}
+
+pub spec fn all_fit_in(regions: [Region], sizes: [Size]) -> Bool {
+  every region in regions { region.fits(sizes) }
+}
+
+// Whether the region would fit if these runs were its side on one axis.
+spec fn Region.fits_with(self, axis: Int, runs: [Run], sizes: [Size]) -> Bool {
+  @sides.size == sizes.size
+    and runs.size > 0
+    and covers(runs, runs[0].start)
+    and every other, size in sizes {
+      if other == axis {
+        every key: Int {
+          if covers(runs, key) { key < size }
+        }
+      } else {
+        @fits_on(other, size)
+      }
+    }
 }

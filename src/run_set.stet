@@ -123,13 +123,30 @@ pub fn RunSet.intersection(self, other: RunSet) -> RunSet {
   }
 
   var both = List<Run>(), next = 0
-  for run in @runs {
+  for at, run in @runs {
+    invariant 0 <= next <= other.runs.size
+    invariant every number: Int {
+      covers(both, number) == (covers(@runs[..at], number) and other.holds(number))
+    }
+
+    invariant every passed in other.runs[..next] {
+      every later in @runs[at..] { passed.end <= later.start }
+    }
+
     // A search only pays if it skips several runs.
     if other.runs.get(next + 4) is some(later) and later.end <= run.start {
       next = other.runs.partition_point(each => each.end <= run.start)
     }
 
     while other.runs.get(next) is some(each) and each.start < run.end {
+      invariant 0 <= next <= other.runs.size
+      invariant every passed in other.runs[..next] { passed.end <= run.end }
+      invariant every number: Int {
+        covers(both, number)
+          == ((covers(@runs[..at], number) and other.holds(number))
+            or (run.start <= number < run.end and covers(other.runs[..next], number)))
+      }
+
       both.push(Run { start: max(run.start, each.start), end: min(run.end, each.end) })
       if each.end > run.end { break }
       next += 1

@@ -4,7 +4,7 @@ part proofs/summary
 
 import ./grid { Grid, Group, Matches, has_no_repeats, times_held }
 import ./mix { Summary, mix }
-import ./region { Cell, Region, join_fully, key_on }
+import ./region { Cell, Region, all_fit_in, join_fully, key_on }
 import ./run_set { Run, RunSet, covers }
 
 // The order of the axes decides how many regions it takes. Three messages that each lack various
@@ -21,6 +21,11 @@ pub fn summarize(grid: Grid) -> List<Region> {
   var best = summarize_in_order(grid, axes)
   var mixed: List<Region>? = none
   for at in 0..axes.size - 1 {
+    invariant is_summary(grid, best.regions) and all_fit_in(best.regions, grid.sizes)
+    invariant if mixed is some(regions) {
+      is_summary(grid, regions) and all_fit_in(regions, grid.sizes)
+    }
+
     if best.regions.size <= 1 { break }
 
     var reordered = copy axes
