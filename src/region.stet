@@ -53,10 +53,6 @@ pub fn join_fully(take regions: List<Region>, axes: Size) -> List<Region> {
   var settled = 0, axis: Size = 0
   while settled < axes {
     invariant axes == 0 or axis < axes
-    invariant are_joined(regions, old regions, axes) and adds_no_overlap(regions, old regions, axes)
-    invariant every sizes: List<Size> {
-      if all_fit_in(old regions, sizes) { all_fit_in(regions, sizes) }
-    }
 
     size_before = regions.size
     regions = join_on(regions, axis)

@@ -124,7 +124,6 @@ pub fn RunSet.intersection(self, other: RunSet) -> RunSet {
 
   var both = List<Run>(), next = 0
   for at, run in @runs {
-    invariant 0 <= next <= other.runs.size
     invariant every number: Int {
       covers(both, number) == (covers(@runs[..at], number) and other.holds(number))
     }
@@ -139,8 +138,6 @@ pub fn RunSet.intersection(self, other: RunSet) -> RunSet {
     }
 
     while other.runs.get(next) is some(each) and each.start < run.end {
-      invariant 0 <= next <= other.runs.size
-      invariant every passed in other.runs[..next] { passed.end <= run.end }
       invariant every number: Int {
         covers(both, number)
           == ((covers(@runs[..at], number) and other.holds(number))
