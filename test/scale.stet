@@ -111,6 +111,22 @@ fn closures() {
   )
 }
 
+// Six stores and six weeks are behind, and then 100,000 of each are added.
+fn backlog() {
+  var owed = table_of([("store", 100_070), ("week", 100_070)])
+  for store in 0..70 {
+    for week in 0..70 {
+      (early, late) = (min(store, week), max(store, week))
+      is_gap = early < 64 <= late and ((early >> (late - 64)) & 1) == 1
+      if not is_gap { owed.put(["{store}", "{week}"], 1) }
+    }
+  }
+
+  start = Clock.monotonic()
+  measure("a backlog", owed, Counts { filled: 4516, missing: 10_014_000_384, exempt: 0 }, 14)
+  check(Clock.monotonic() - start < 1s, "a backlog: over a second")
+}
+
 fn main() {
   translations()
   reports()
@@ -118,4 +134,5 @@ fn main() {
   vast()
   checkered()
   closures()
+  backlog()
 }
