@@ -108,6 +108,21 @@ test "a stray that lacks just one kind of report takes one more block" {
   expect_summary(owed, 1153, 13)
 }
 
+test "late keys share a block if they only differ where they cross others" {
+  var owed = six_and_six()
+  owed.add_keys("store", ["s70"])
+  owed.add_keys("week", ["w70"])
+
+  // s70 and w70 are like s64 and w64, but they also lack each other.
+  for key in 0..70 {
+    if key < 64 and key % 2 == 1 { continue }
+    owed.put(["s70", "w{key}"], 1)
+    owed.put(["s{key}", "w70"], 1)
+  }
+
+  expect_summary(owed, 449, 13)
+}
+
 test "stores that lack the same weeks still share a block" {
   owed = reports(["store", "week"], 70, 70, (store, week) => store % 2 == week % 2)
   expect_summary(owed, 2450, 2)

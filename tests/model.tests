@@ -333,9 +333,20 @@ test "a table with late keys on every list agrees with the model" (seed: u32) {
   shapes: List<List<Int>> = [[9, 9], [14, 8], [8, 2, 8], [5, 6, 5], [5, 2, 5, 2]]
   var model = model_of(shapes[rng.below(shapes.size)])
   late = model.lists.map(keys => keys.map(key => key.name).filter(_ => rng.below(4) == 0))
+
+  // Late keys may have the same gaps, except where they cross others, so their blocks can be
+  // joined.
+  var is_gap_at = Map<(Int, Int, List<Text>), Bool>()
+  patterns = 1 + rng.below(3)
   for combination in model.combinations(Selection {}) {
-    is_late = any list, key in combination { late[list].has(key) }
-    if rng.below(if is_late { 2 } else { 50 }) > 0 { model.values.put(combination, 1) }
+    var is_gap = rng.below(50) == 0
+    for list, key in combination {
+      at = late[list].find(key) else continue
+      place = (list, at % patterns, combination[..list] + combination[list + 1..])
+      is_gap = is_gap != is_gap_at.get_or_insert(place, rng.below(2) == 0)
+    }
+
+    if not is_gap { model.values.put(combination, 1) }
   }
 
   var real = shuffled(model, edit rng)
