@@ -24,6 +24,7 @@ None.
 - Exemptions outlast the retirement of their keys.
 - Several conditions on one list all have to hold. `only` with no keys selects nothing.
 - Blocks of one size are in the order of their first combinations, so a summary doesn't depend on the order in which values were put.
+- A summary only mixes blocks that go by different lists if that makes it shorter. Which block gets a gap where a late store crosses a late week isn't promised, but the same table always gives the same summary.
 - A block is a snapshot. Its `selection()` names its keys, and so doesn't cover later ones.
 - A description says "all" or "all but" only if the query selected that whole list.
 - A description writes a name or a key as a JSON string if it could be misread: if it's empty, has a space at either end, has `,`, `;`, `"`, `: ` or a character that's unsafe to print, or if its first word is "all" or it ends in " more". A refusal always writes them that way.

@@ -57,13 +57,23 @@ The selection can be left out of `counts`, `counts_by` and `gaps`, to ask about 
 
 A call fails with a `Problem`, and changes nothing, if it names a list or a key that doesn't exist, or if it tries to add, write to or get the status of a retired key. `get` returns none instead. A query fails if its slice has more than 2^63 - 1 combinations.
 
-## Speed
-Each query reads all the keys, values and exemptions once, so prefer one `counts_by` to many calls of `counts`. With a million values, `counts` takes 40 to 200 ms and `gaps` about 200 ms. With 10,000 values among 8 × 10^17 combinations, they take 2 ms and 0.2 s. With 150,000 exemptions of one key each, on three lists, each takes 0.1 s. test/scale.stet has these cases.
+## How long a summary is
+One summary can have some blocks that go by store and others that go by week. The keys of one list that have more gaps than some cutoff go by that list, and the rest of the gaps go by another. That's only done if it takes fewer blocks than going by any one list, so a summary is never longer than that.
 
-Some tables cost more:
+Take any slice of a table with two lists, such as stores and weeks. Suppose that its gaps all lie in S stores and W weeks, apart from X strays, and that each of those stores and weeks has more than S + W + X gaps.
+- **Its summary has at most S + W + X blocks.** A gap where such a store crosses such a week is in the block of just one of them.
+- **Further lists cost no more blocks if they make no difference,** as when a late store lacks every kind of report for that week. They can be declared in any order.
+- **New stores and weeks raise the bound by two,** however many there are, so long as they have no values and nothing of theirs is exempt.
+
+The promise ends there. A summary needn't be the smallest, and may be far from it if the late keys are only a little behind, or if keys of three or more lists are behind. It's never cut short, so scattered gaps take as many blocks as they need.
+
+## Speed
+Each query reads all the keys, values and exemptions once, so prefer one `counts_by` to many calls of `counts`. With a million values, `counts` takes 40 to 200 ms and `gaps` about 200 ms. With 10,000 values among 8 × 10^17 combinations, they take 2 ms and 0.3 s. With 150,000 exemptions of one key each, on three lists, each takes 0.1 to 0.2 s. With six late stores, six late weeks and 100,000 new keys of each, `gaps` takes 20 ms. test/scale.stet has these cases.
+
+Some tables cost far more, and a slow query is never refused. So take care if strangers can declare lists or exemptions.
 - **Thousands of keys that each have different gaps, where another long list has scattered exemptions.** The work grows with the product of the two. With 10,000 keys on each list, `gaps` takes 1 to 5 s and up to 3 GB, and `counts` up to 0.2 s.
-- **Dozens of lists, with exemptions that each name several.** Each such exemption can double the time. With 48 lists that are exempted in pairs, `counts` takes 10 s.
-- **Hundreds of lists.** The time for `gaps` grows with the cube of their number, and is 1 s for 300.
+- **A dozen lists or more, with exemptions that each name several.** Each such exemption can double the time. Take lists of 5 keys, and 60 exemptions that each name one key of each of two lists, drawn at random. With 12 lists, `gaps` took 22 to 37 s and `counts` up to 1 s. With 14 lists `gaps` took 1 to 5 minutes, and with 16 it hadn't finished after 6. With 48 lists that are exempted in pairs, `counts` takes 10 to 20 s.
+- **Hundreds of lists.** The time for `gaps` grows with the cube of their number, and with the number of blocks. For 300 lists, it's 1 s with 2 blocks and 30 s with 30.
 
 ## What's proved and what's tested
 These are proved for calls that return. The proofs are checked for tables of Int, and the laws about several calls are in proved.stet. To rely on a claim for your own type, put one on your own function, as test/importer.sh does.
@@ -80,7 +90,8 @@ The rest is only tested, mostly against a model that lists every combination (te
 - a block's description, how counts and problems are worded and names are quoted, and which `Problem` a refusal gives
 - the order in which one `add_keys` adds its keys
 - the order of blocks of one size, of a block's `keys` and of `retired_keys`, and that a summary doesn't depend on the order in which values were put
-- that no two blocks of a summary could be joined into one, and that it has no more blocks than there are rows with a gap, whichever list the rows run along. It can still be far from the smallest.
+- that no two blocks of a summary could be joined into one, and that it has no more blocks than there are rows with a gap, whichever list the rows run along
+- all that "How long a summary is" promises. tests/length.tests draws tables with late stores and weeks, and the model works out the summaries that go by one list.
 - that `entries` and `set_aside` list no value twice
 - that no query goes through the missing combinations one by one. The tests ask about slices of up to 2^63 - 1, and tests/work.tests limits the work for many exemptions, values and conditions.
 - that a call returns, and doesn't panic. Indexes and arithmetic are checked at run time where they aren't proved.

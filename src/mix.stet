@@ -16,7 +16,7 @@ pub data Summary { regions: List<Region>, last_axis: Size }
 // cutting those keys out of the other keys' regions can add.
 data Split { late: RunSet, size: Int, added_runs: Int }
 
-// Returns none unless it finds fewer regions than the limit. Some of them may be fit to be joined.
+// Returns none unless it finds fewer regions than the limit. They haven't been joined yet.
 pub fn mix(grid: Grid, first: Summary, second: Summary, limit: Int) -> List<Region>? {
   claim if result is some(regions) { is_mix(regions, grid, first, second) }
 
@@ -51,9 +51,8 @@ fn cut(grid: Grid, for_late: Summary, for_others: Summary, late: RunSet) -> List
   parts_with(for_late.regions, axis, late) + parts_with(for_others.regions, axis, others)
 }
 
-// A key is late if it has more gaps than a cutoff, and this tries each cutoff that matters. Keys
-// that are added to another axis give all of these keys the same number of gaps more, so they don't
-// change which are late.
+// A key is late if it has more gaps than a cutoff, and this tries each cutoff that matters. Stores
+// are only compared with stores, so new weeks, which they all lack, don't change which are late.
 fn best_split(grid: Grid, for_late: Summary, for_others: Summary) -> Split {
   axis = for_others.last_axis
   gaps = gaps_by_key(for_late.regions, axis, grid.sizes[axis])
