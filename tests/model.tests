@@ -330,14 +330,14 @@ test "a busy table agrees with the model" {
 test "a table with late keys on every list agrees with the model" (seed: u32) {
   set_time_limit(120s)
   var rng = random.new(seed)
-  shapes: List<List<Int>> = [[9, 9], [14, 8], [8, 2, 8], [5, 6, 5], [5, 2, 5, 2]]
+  shapes: List<List<Int>> = [[14, 14], [20, 12], [12, 2, 12], [6, 7, 6], [8, 2, 8, 2]]
   var model = model_of(shapes[rng.below(shapes.size)])
-  late = model.lists.map(keys => keys.map(key => key.name).filter(_ => rng.below(4) == 0))
+  late = model.lists.map(keys => keys.map(key => key.name).filter(_ => rng.below(3) == 0))
 
   // Late keys may have the same gaps, except where they cross others, so their blocks can be
   // joined.
   var is_gap_at = Map<(Int, Int, List<Text>), Bool>()
-  patterns = 1 + rng.below(3)
+  patterns = 2 + rng.below(3)
   for combination in model.combinations(Selection {}) {
     var is_gap = rng.below(50) == 0
     for list, key in combination {
