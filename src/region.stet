@@ -14,6 +14,10 @@ pub fn Region.has(self, cell: [Size]) -> Bool {
   every axis, side in @sides { side.has(cell[axis]) }
 }
 
+pub fn Region.overlaps(self, other: Region) -> Bool {
+  every axis, side in @sides { side.overlaps(other.sides[axis]) }
+}
+
 pub fn Region.empty(axes: Size) -> Region { Region { sides: List.filled(axes, RunSet([])) } }
 
 pub fn Region.with_side(take self, axis: Size, take side: RunSet) -> Region {
@@ -63,7 +67,7 @@ pub fn join_fully(take regions: List<Region>, axes: Size) -> List<Region> {
   regions
 }
 
-fn join_on(take regions: List<Region>, axis: Size) -> List<Region> {
+pub fn join_on(take regions: List<Region>, axis: Size) -> List<Region> {
   claim are_joined(result, old regions, axis + 1) and adds_no_overlap(result, old regions, axis + 1)
   claim every sizes: List<Size> {
     if all_fit_in(old regions, sizes) { all_fit_in(result, sizes) }

@@ -153,6 +153,20 @@ pub fn RunSet.intersection(self, other: RunSet) -> RunSet {
   RunSet(both)
 }
 
+// The work follows the set with fewer runs.
+pub fn RunSet.overlaps(self, other: RunSet) -> Bool {
+  if @runs.size <= other.runs.size {
+    @runs.any(run => other.has_any_of(run))
+  } else {
+    other.runs.any(run => @has_any_of(run))
+  }
+}
+
+fn RunSet.has_any_of(self, wanted: Run) -> Bool {
+  at = @runs.partition_point(run => run.end <= wanted.start)
+  at < @runs.size and @runs[at].start < wanted.end
+}
+
 pub fn RunSet.numbers(self) -> List<Size> {
   claim result.size == length_of(@runs)
   claim every number: Size { result.has(number) == @holds(number) }

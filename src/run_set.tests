@@ -39,6 +39,14 @@ test "an intersection has the numbers of both sets" (
   expect a.intersection(b).numbers() == numbers_where(n => a.has(n) and b.has(n))
 }
 
+test "two sets overlap if they share a number" (
+  first: List<(Small, Small)>,
+  second: List<(Small, Small)>,
+) {
+  (a, b) = (set_of(first), set_of(second))
+  expect a.overlaps(b) == a.numbers().any(n => b.has(n))
+}
+
 test "an intersection skips no run that it needs, however many it passes" {
   evens = RunSet.of(List.filled_by(20, at => Size(2 * at)))
   some_numbers: List<Size> = [each(0..12), each(12..40), 39]
