@@ -8,7 +8,7 @@ pub module
 
 part src/proofs/gaps
 
-import ./src/block { SliceKeys, blocks_of, has_keys, is_made_of }
+import ./src/block { SliceKeys, blocks_in_order, blocks_of, has_keys, is_made_of }
 import ./src/counts { are_counts_of, count, count_by }
 import ./src/grid { Grid }
 import ./src/key_list { KeyList, are_extended, are_ids_in, axis_of, have_different_names }
@@ -16,6 +16,8 @@ import ./src/listing {
   all_cells, are_different, cells_at, combination_is_listed_once, combinations_of, filter_of_keys,
   keys_of, volume_is_count,
 }
+import ./src/overview { overview_of }
+import ./src/pick { pick_blocks }
 import ./src/problem
 import ./src/region { Cell, Region, join_alike, key_on }
 import ./src/selection {
@@ -26,6 +28,8 @@ import ./src/summary { is_summary, summarize }
 
 pub type Block = block.Block
 pub type Counts = counts.Counts
+pub type Limit = pick.Limit
+pub type Overview = overview.Overview
 pub type Problem = problem.Problem
 pub type ListKey = problem.ListKey
 pub type KeyCount = problem.KeyCount
@@ -385,6 +389,19 @@ pub fn Table.gaps(self, selected: Selection = Selection {}) -> List<Block> fails
 
   proof sizes_add_up(self, selected, blocks)
   blocks
+}
+
+// Returns at most `limit` large blocks of the selected combinations that are missing, largest
+// first, and counts the gaps that they leave out.
+pub fn Table.overview(self, limit: Limit, selected: Selection = Selection {}) -> Overview
+    fails Problem {
+  slice = TableSlice(@lists, selected)
+  lists = List.filled_by(@lists.size, axis => SliceKeys(@lists[axis], slice.ids(axis)))
+  grid = @grid_of(slice)
+  picked = pick_blocks(grid, limit)
+  blocks = blocks_in_order(lists, picked.regions)
+  left_out = count(grid).missing - blocks.sum(found => found.size)
+  overview_of(blocks, left_out, @list_names(), picked.keys_left_out.map(keys => keys.size()))
 }
 
 fn Table.grid_of(self, slice: TableSlice) -> Grid {

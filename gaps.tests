@@ -323,6 +323,8 @@ test "a slice of exactly the largest Int is answered" {
 
   expect vast.counts() == Counts { filled: 0, missing: Int.max_value(), exempt: 0 }
   expect vast.gaps().map(found => found.size) == [Int.max_value()]
+  expect vast.overview(1).blocks.map(found => found.size) == [Int.max_value()]
+  expect vast.overview(0).left_out == Int.max_value()
 }
 
 test "a vast slice is broken down without being listed" {
@@ -343,9 +345,18 @@ test "a vast slice is summarized without being listed" {
   expect blocks.size == 7 and blocks.sum(each => each.size) == (511 << 54) - 1
 }
 
+test "a vast slice gets an overview without being listed" {
+  var vast = vast_table()
+  vast.put(["1", "1", "1", "1", "1", "1", "1"], 1)
+  expect vast.overview(0) fails :too_many_combinations
+  found = vast.overview(100, except("list 0", ["0"]))
+  expect found.left_out == 0 and found.blocks.sum(each => each.size) == (511 << 54) - 1
+}
+
 test "an empty list leaves nothing to count, however large the others are" {
   var vast = Table<Int>.new(List.filled_by(71, axis => "{axis}"))
   for axis in 0..70 { vast.add_keys("{axis}", ["yes", "no"]) }
   expect vast.counts().total() == 0 and vast.gaps().is_empty()
+  expect "{vast.overview(3)}" == "nothing missing"
   expect vast.counts_by("70").is_empty() and vast.counts_by("0")["yes"].total() == 0
 }

@@ -1,4 +1,4 @@
-// A block of a gap summary, in the caller's own keys.
+// A block of a gap summary or an overview, in the caller's own keys.
 
 import ./key_list { KeyList }
 import ./listing { are_different }
@@ -44,13 +44,18 @@ pub fn blocks_of(take lists: List<SliceKeys>, take regions: List<Region>) -> Lis
       == (old regions).count(region => has_keys(region, old lists, combination))
   }
 
-  shared_lists = Frozen.of(lists)
-  var blocks = regions.map(region => Block { lists: shared_lists, region, size: region.size() })
+  var blocks = blocks_in_order(lists, regions)
 
   // The second sort is stable, so blocks of one size keep the order of the first.
   blocks.sort_by(block => block.region.first_cell())
   blocks.sort_by_int(block => -block.size)
   blocks
+}
+
+// Returns a block for each region, in the same order.
+pub fn blocks_in_order(take lists: List<SliceKeys>, regions: [Region]) -> List<Block> {
+  shared_lists = Frozen.of(lists)
+  regions.map(region => Block { lists: shared_lists, region, size: region.size() })
 }
 
 // Returns the block's keys of one list, in that list's order.

@@ -5,6 +5,7 @@ part proofs/summary
 import ./grid { Grid, Group, Matches, has_no_repeats, times_held }
 import ./mix { Summary, mix }
 import ./region { Cell, Region, all_fit_in, join_fully, key_on }
+import ./rows { Rows }
 import ./run_set { Run, RunSet, covers }
 
 // The order of the axes decides how many regions it takes. Three messages that each lack various
@@ -41,6 +42,21 @@ pub fn summarize(grid: Grid) -> List<Region> {
   }
 
   best.regions
+}
+
+// Returns the gaps once for each axis, as rows along that axis.
+pub fn rows_by_axis(grid: Grid) -> List<Rows> {
+  proved require grid.is_valid()
+
+  axes = grid.shortest_axes_first()
+  first = if grid.sizes.has(0) { [] } else { summarize_in_order(grid, axes).regions }
+  List.filled_by(axes.size, axis => {
+    // A lone region splits no row, whichever way the rows run.
+    if first.size <= 1 or axis == axes.last() { return Rows { axis, regions: first } }
+
+    reordered = axes.filter(other => other != axis) + [Size(axis)]
+    Rows { axis, regions: summarize_in_order(grid, reordered).regions }
+  })
 }
 
 // Each missing combination is in exactly one region, and no other combination is in any.

@@ -1,0 +1,144 @@
+// The owner's examples of overviews, and their edges.
+
+import gaps { ListKey, Overview, Table, except, only }
+
+fn named(prefix: Str, start: Size, end: Size) -> List<Text> {
+  List.filled_by(end - start, at => "{prefix}{start + at}")
+}
+
+// No store has reported w103, s7 has been silent since w60, and each store has one stray gap. A
+// list named "kind" has three keys, which make no difference.
+fn reports(lists: [Text] = ["store", "week"]) -> Table<Int> {
+  var made = Table<Int>.new(lists)
+  made.add_keys("store", named("s", 0, 400))
+  made.add_keys("week", named("w", 0, 104))
+  if lists.has("kind") { made.add_keys("kind", named("k", 0, 3)) }
+
+  for store in 0..400 {
+    for week in 0..103 {
+      if (store == 7 and week >= 60) or week == store % 100 { continue }
+
+      for kind in 0..if lists.has("kind") { 3 } else { 1 } {
+        combination = lists.map(list => match list {
+          "store" => "s{store}"
+          "week" => "w{week}"
+          else => "k{kind}"
+        })
+
+        made.put(combination, 1)
+      }
+    }
+  }
+
+  made
+}
+
+fn sizes(found: Overview) -> List<Int> { found.blocks.map(block => block.size) }
+
+fn last_line(found: Overview) -> Text { copy "{found}".lines().last() else panic("no text") }
+
+test "a late week and a silent store come first, and the strays are counted" {
+  owed = reports()
+  expect owed.counts().missing == 843 and owed.gaps().size == 101
+  expect "{owed.overview(2)}" == """
+    store: all 400; week: w103 (400 missing)
+    store: s7; week: w7, w60, w61, w62, w63 and 39 more (44 missing)
+    399 not shown (store: 399 keys; week: 100 keys)
+    """
+
+  three = owed.overview(3)
+  expect three.blocks[2].keys("store") == ["s0", "s100", "s200", "s300"]
+  expect three.blocks[2].keys("week") == ["w0"]
+  expect last_line(three) == "395 not shown (store: 395 keys; week: 99 keys)"
+  expect "{owed.overview(0)}" == "843 not shown (store: 400 keys; week: 104 keys)"
+}
+
+test "an overview is of the selected slice, with any limit" {
+  owed = reports()
+  s7 = only("store", ["s7"])
+  all = owed.overview(each(1_000_000_000, Int.max_value()), s7)
+  expect "{all}" == "store: s7; week: w7, w60, w61, w62, w63 and 40 more (45 missing)"
+  expect all.left_out == 0 and all.left_out_key_count("week") == 0
+  expect "{owed.overview(0, s7)}" == "45 not shown (store: 1 key; week: 45 keys)"
+  expect "{owed.overview(each(0, 5), only("store", ["s0"]).only("week", ["w1"]))}"
+    == "nothing missing"
+
+  expect owed.overview(0, only("store", ["s400"])) fails :unknown_key(ListKey {
+    list: "store",
+    key: "s400",
+  })
+
+  expect all.left_out_key_count("shop") fails :unknown_list("shop")
+}
+
+test "what's exempt or retired is in no block and no count, and an earlier overview stays as it was" {
+  var owed = reports()
+  earlier = owed.overview(2)
+  text = "{earlier}"
+  owed.exempt("too soon", earlier.blocks[0].selection())
+  expect "{owed.overview(1)}" == text.lines()[1..].join("\n")
+
+  owed.retire("store", "s7")
+  expect sizes(owed.overview(1)) == [4]
+  expect last_line(owed.overview(1)) == "395 not shown (store: 395 keys; week: 99 keys)"
+  expect "{earlier}" == text and earlier.blocks[1].has(["s7", "w60"])
+}
+
+test "a list that makes no difference is taken whole, wherever it's declared" {
+  var lists: List<Text> = each(["store", "week"], ["week", "store"])
+  lists.insert(each(0..3), "kind")
+  found = reports(lists).overview(2)
+  expect sizes(found) == [1200, 132] and found.left_out == 1197
+
+  counts = Map<Text, Int>.of_pairs([("store", 399), ("week", 100), ("kind", 3)])
+  for list in lists { expect found.left_out_key_count(list) == counts[list] }
+  expect last_line(found)
+    == "1,197 not shown ({lists.map(list => "{list}: {counts[list]} keys").join("; ")})"
+}
+
+test "100,000 new stores and weeks take two blocks" {
+  var owed = reports()
+  owed.add_keys("store", named("s", 400, 100_400))
+  owed.add_keys("week", named("w", 104, 100_104))
+  expect owed.counts().missing == 10_050_400_843
+
+  found = owed.overview(3)
+  expect sizes(found) == [10_040_100_400, 10_300_000, 44] and found.left_out == 399
+  expect found.blocks[0].keys("week") == named("w", 103, 100_104)
+  expect found.blocks[1].keys("store") == named("s", 400, 100_400)
+  expect "{owed.overview(0)}"
+    == "10,050,400,843 not shown (store: 100,400 keys; week: 100,104 keys)"
+}
+
+test "a table with no values is one block" {
+  var owed = reports()
+  for entry in owed.entries() { owed.remove(entry.combination) }
+  expect "{owed.overview(5)}" == "store: all 400; week: all 104 (41,600 missing)"
+}
+
+test "a release that twenty languages lack comes before the language that has nothing" {
+  var texts = Table<Int>.new(["message", "language"])
+  texts.add_keys("message", named("m", 0, 3000))
+  texts.add_keys("language", named("l", 0, 30))
+  for message in 0..3000 {
+    for language in 0..29 {
+      is_gap = message == language or (1 <= language <= 20 and message >= 2700)
+      if not is_gap { texts.put(["m{message}", "l{language}"], 1) }
+    }
+  }
+
+  expect texts.counts().missing == 9029 and texts.gaps().size == 30
+  expect "{texts.overview(2)}" == """
+    message: m2700, m2701, m2702, m2703, m2704 and 295 more; language: all but l0, l21, l22, l23, l24 and 4 more (6,300 missing)
+    message: all but m2700, m2701, m2702, m2703, m2704 and 295 more; language: l29 (2,700 missing)
+    29 not shown (message: 29 keys; language: 29 keys)
+    """
+}
+
+test "the last line quotes a name that could be misread" {
+  var odd = Table<Int>.new(["a; b", "all", "line\nbreak"])
+  expect "{odd.overview(1)}" == "nothing missing"
+
+  for list in odd.list_names() { odd.add_keys(list, ["x"]) }
+  expect "{odd.overview(0)}" == `1 not shown ("a; b": 1 key; "all": 1 key; "line\nbreak": 1 key)`
+}
