@@ -256,6 +256,65 @@ fn lists_that_differ(real: Table<Int>, a: Block, b: Block) -> Int {
   real.list_names().count(list => a.keys(list) != b.keys(list))
 }
 
+// Goes through the blocks in turn, keeping a plain set of the gaps that are still open.
+fn expect_true_overview(real: Table<Int>, model: Model, selected: Selection, limit: Int) {
+  found = real.overview(limit, selected)
+  all = model.combinations(selected)
+  var open = Set.of(all.filter(combination => model.status(combination) == :missing))
+  expect found.blocks.size == limit or (found.blocks.size < limit and found.left_out == 0)
+  expect found.blocks.is_sorted_by(block => -block.size)
+
+  for block in found.blocks {
+    inside = all.filter(combination => block.has(combination))
+    expect block.size == inside.size and block.size > 0
+    expect inside.all(combination => open.has(combination))
+    expect block.size >= largest_row(open, model.lists.size)
+    expect_true_description(model, selected, block)
+    for list in 0..model.lists.size {
+      for key in model.keys(list) {
+        can_be_in = inside.all(each => open.has(each[..list] + [key] + each[list + 1..]))
+        expect block.keys("{list}").has(key) == can_be_in
+      }
+    }
+
+    open.retain(combination => not block.has(combination))
+  }
+
+  expect found.left_out == open.size
+  expect found.blocks.all(block => block.size >= largest_row(open, model.lists.size))
+
+  var lines = found.blocks.map(block => "{block}"), counts = List<Text>()
+  for list in 0..model.lists.size {
+    keys = Set.of(open.keys().map(combination => copy combination[list])).size
+    expect found.left_out_key_count("{list}") == keys
+    counts.push(if keys == 1 { "{list}: 1 key" } else { "{list}: {keys.with_commas()} keys" })
+  }
+
+  if open.size > 0 {
+    lines.push("{open.size.with_commas()} not shown ({counts.join("; ")})")
+  }
+
+  expect "{found}" == if lines.is_empty() { "nothing missing" } else { lines.join("\n") }
+}
+
+// With two lists, keys that have the same gaps count together as one row.
+fn largest_row(gaps: Set<List<Text>>, lists: Int) -> Int {
+  var most = 0
+  for list in 0..lists {
+    var by_gaps = Map<List<Text>, Int>()
+    for _, row in gaps.keys().group_by(each => each[..list] + each[list + 1..]) {
+      most = max(most, row.size)
+      by_gaps.get_or_insert(row.map(each => copy each[list]).sorted(), 0) += row.size
+    }
+
+    if lists == 2 {
+      for _, size in by_gaps { most = max(most, size) }
+    }
+  }
+
+  most
+}
+
 // A table with the same contents, whose values and exemptions arrived in another order.
 fn shuffled(model: Model, edit rng: random.Rng) -> Table<Int> {
   var made = Table<Int>.new(List.filled_by(model.lists.size, list => "{list}"))
@@ -288,7 +347,9 @@ fn run(sizes: [Int], steps: [Step], edit rng: random.Rng) {
 
   for step in steps {
     take_step(edit real, edit model, edit rng, step)
-    expect_same_answers(real, model, model.some_selection(edit rng, rng.below(3)))
+    selected = model.some_selection(edit rng, rng.below(3))
+    expect_same_answers(real, model, selected)
+    expect_true_overview(real, model, selected, model.values.size % 4)
   }
 
   expect_same_table(real, model, edit rng)
@@ -297,8 +358,16 @@ fn run(sizes: [Int], steps: [Step], edit rng: random.Rng) {
 fn expect_same_table(real: Table<Int>, model: Model, edit rng: random.Rng) {
   expect_same_contents(real, model)
   expect_same_answers(real, model, Selection {})
-  expect shuffled(model, edit rng).gaps().map(block => block.selection())
-    == real.gaps().map(block => block.selection())
+  other = shuffled(model, edit rng)
+  expect other.gaps().map(block => block.selection()) == real.gaps().map(block => block.selection())
+
+  for limit in [2, Int.max_value()] { expect_same_overview(real, other, model, limit) }
+}
+
+fn expect_same_overview(real: Table<Int>, other: Table<Int>, model: Model, limit: Int) {
+  expect_true_overview(real, model, Selection {}, limit)
+  expect other.overview(limit).blocks.map(block => block.selection())
+    == real.overview(limit).blocks.map(block => block.selection())
 }
 
 type ListSize = Int where 0 <= it <= 4
@@ -356,4 +425,33 @@ test "a table with late keys on every list agrees with the model" (seed: u32) {
   }
 
   expect_same_answers(real, model, model.some_selection(edit rng, rng.below(2)))
+}
+
+// Scattered gaps are where a later block outgrows an earlier one, and where there are many ties.
+test "an overview of scattered gaps agrees with the model" (seed: u32) {
+  set_time_limit(120s)
+  var rng = random.new(seed)
+  shapes: List<List<Int>> = [[9], [6, 6], [12, 9], [4, 20], [7, 1, 7], [4, 5, 4], [3, 3, 2, 3]]
+  var model = model_of(shapes[rng.below(shapes.size)])
+  percent = rng.below(100)
+  for combination in model.combinations(Selection {}) {
+    if rng.below(100) < percent { model.values.put(combination, 1) }
+  }
+
+  (real, other) = (shuffled(model, edit rng), shuffled(model, edit rng))
+  for limit in [1, 2 + rng.below(8), Int.max_value()] {
+    expect_same_overview(real, other, model, limit)
+  }
+}
+
+test "every overview of three keys by four agrees with the model" {
+  set_time_limit(120s)
+  var rng = random.new(0), model = model_of([3, 4])
+  filled = each(0..1 << 12)
+  for at, combination in model.combinations(Selection {}) {
+    if ((filled >> at) & 1) == 1 { model.values.put(combination, 1) }
+  }
+
+  real = shuffled(model, edit rng)
+  for limit in [1, 2, 12] { expect_true_overview(real, model, Selection {}, limit) }
 }

@@ -135,6 +135,17 @@ test "a release that twenty languages lack comes before the language that has no
     """
 }
 
+test "a block that only shows once another is taken goes first if it's larger" {
+  var owed = Table<Int>.new(["store", "week"])
+  owed.add_keys("store", named("s", 0, 4))
+  owed.add_keys("week", named("w", 0, 4))
+  for key in 0..4 { owed.put(["s{key}", "w{key}"], 1) }
+
+  // Every row has three gaps. Taking w1's and w2's leaves s1 and s2 with the same two.
+  expect sizes(owed.overview(1)) == [3]
+  expect "{owed.overview(2).blocks[0]}" == "store: s1, s2; week: w0, w3 (4 missing)"
+}
+
 test "the last line quotes a name that could be misread" {
   var odd = Table<Int>.new(["a; b", "all", "line\nbreak"])
   expect "{odd.overview(1)}" == "nothing missing"
