@@ -1,5 +1,6 @@
 // Gaps, as rows along one axis. A row is the cells that differ on just that axis.
 
+import ./key_order { Move }
 import ./region { Region, join_on }
 import ./run_set { Run, RunSet }
 
@@ -15,6 +16,12 @@ pub fn Rows.shared_keys(self, block: Region, end: Size) -> RunSet {
   }
 
   RunSet(unshared).complement(end)
+}
+
+// Returns the same gaps, once an axis has been reordered.
+pub fn Rows.after(self, moved: Size, move: Move) -> Rows {
+  regions = @regions.map(region => region.with_side(moved, move.apply(region.sides[moved])))
+  Rows { axis: @axis, regions }
 }
 
 // Returns the gaps that are outside a block.

@@ -129,3 +129,17 @@ test "the work for a selection's conditions adds up, whatever they are and where
   made.exempt("left out", selected)
   expect made.counts().exempt == size
 }
+
+// The keys that have no values make a scattered block, which crosses every other key's row.
+test "an overview doesn't go through a scattered block again for each row that it crosses" {
+  var rng = random.new(0)
+  lists = each(2, 3)
+  var made = table_of(List.filled(lists, 30_000))
+  for _ in 0..10_000 {
+    made.put(List.filled_by(lists, _ => "{rng.below(30_000)}"), 1)
+  }
+
+  found = made.overview(2)
+  expect found.blocks.size == 2
+  for block in found.blocks { expect made.counts(block.selection()).missing == block.size }
+}
