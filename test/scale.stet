@@ -1,6 +1,6 @@
 // Runs large tables through the package, checks the answers and prints how long each call took.
 
-import gaps { Counts, Table, only }
+import gaps { Counts, Limit, Overview, Table, only }
 import random
 
 data WrongAnswer { what: Text }
@@ -33,6 +33,32 @@ fn measure(name: Str, large: Table<Int>, expected: Counts, max_blocks: Int) {
   Console.print("  gaps {(summarized - broken_down).ms()} ms")
 }
 
+fn measure_overview(
+  name: Str,
+  large: Table<Int>,
+  limit: Limit,
+  allowed: Duration? = none,
+) -> ignorable Overview {
+  start = Clock.monotonic()
+  found = large.overview(limit)
+  taken = Clock.monotonic() - start
+  Console.print(
+    "{name}: an overview in {found.blocks.size.with_noun("block", "blocks")}, {taken.ms()} ms"
+  )
+  if allowed is some(most) { check(taken < most, "{name}: an overview took over {most}") }
+
+  check(found.blocks.size == limit or found.left_out == 0, "{name}: too few blocks")
+  check(found.blocks.is_sorted_by(block => -block.size), "{name}: blocks out of order")
+  for block in found.blocks.first_items(2) {
+    check(
+      large.counts(block.selection()).missing == block.size,
+      "{name}: a block of more than gaps",
+    )
+  }
+
+  found
+}
+
 fn translations() {
   var texts = table_of([("message", 20_000), ("language", 50)])
   var rng = random.new(1), filled = 0
@@ -45,6 +71,7 @@ fn translations() {
   }
 
   measure("scattered gaps", texts, Counts { filled, missing: 1_000_000 - filled, exempt: 0 }, 50)
+  measure_overview("scattered gaps", texts, 10)
 }
 
 // Each store opens in some week, and reports until week 400. Every tenth week is a holiday.
@@ -66,6 +93,7 @@ fn reports() {
 
   exempt = 5000 * 520 - filled - missing
   measure("5,001 exemptions", owed, Counts { filled, missing, exempt }, 1)
+  measure_overview("5,001 exemptions", owed, 10)
 }
 
 // No two keys have the same gaps, so this is as bad as a summary gets.
@@ -74,6 +102,7 @@ fn diagonal() {
   for key in numbered(100_000) { pairs.put([key, key], 1) }
   expected = Counts { filled: 100_000, missing: 100_000 * 99_999, exempt: 0 }
   measure("a diagonal", pairs, expected, 100_000)
+  measure_overview("a diagonal", pairs, 10)
 }
 
 fn vast() {
@@ -83,6 +112,7 @@ fn vast() {
   required = 15_000.pow(4)
   expected = Counts { filled: 10_000, missing: required - 10_000, exempt: 15 * required }
   measure("four long lists", sparse, expected, 30_001)
+  measure_overview("four long lists", sparse, 10)
 }
 
 // Every other key of each list is exempt, so no run of keys is longer than one.
@@ -93,6 +123,7 @@ fn checkered() {
   for at in 0..10_000 { sparse.put(["{2 * at}", "0"], 1) }
   expected = Counts { filled: 10_000, missing: 10_000 * 9_999, exempt: 300_000_000 }
   measure("checkered exemptions", sparse, expected, 1)
+  measure_overview("checkered exemptions", sparse, 10)
 }
 
 // Half of each list's keys have an exemption of their own.
@@ -109,6 +140,8 @@ fn closures() {
     Counts { filled: 0, missing: required, exempt: 7 * required },
     1,
   )
+
+  measure_overview("150,000 exemptions", sparse, 10)
 }
 
 // Six stores and six weeks are behind, and then 100,000 of each are added.
@@ -127,6 +160,49 @@ fn backlog() {
   check(Clock.monotonic() - start < 1s, "a backlog: over a second")
 }
 
+// A late week, a silent store and a stray for each store, and then 100,000 of each are added.
+fn new_keys() {
+  var owed = table_of([("store", 100_400), ("week", 100_104)])
+  for store in 0..400 {
+    for week in 0..103 {
+      is_gap = (store == 7 and week >= 60) or week == store % 100
+      if not is_gap { owed.put(["{store}", "{week}"], 1) }
+    }
+  }
+
+  found = measure_overview("new keys", owed, 3, 1s)
+  check(
+    found.blocks.map(block => block.size) == [10_040_100_400, 10_300_000, 44],
+    "new keys: sizes",
+  )
+  check(found.left_out == 399, "new keys: left out")
+}
+
+fn strays() {
+  var owed = table_of([("store", 1000), ("week", 1000)])
+  var rng = random.new(1)
+  keys = numbered(1000)
+  for store in keys {
+    for week in keys {
+      if rng.below(100) > 0 { owed.put([store, week], 1) }
+    }
+  }
+
+  check(measure_overview("strays", owed, 10, 3s).blocks.size == 10, "strays: blocks")
+  check(measure_overview("strays", owed, Int.max_value()).left_out == 0, "strays: left out")
+}
+
+// The keys that have no values are scattered among those that do.
+fn scattered_values() {
+  var sparse = table_of([("store", 100_000), ("product", 100_000)])
+  var rng = random.new(1)
+  for _ in 0..100_000 {
+    sparse.put(["{rng.below(100_000)}", "{rng.below(100_000)}"], 1)
+  }
+
+  measure_overview("scattered values", sparse, 10)
+}
+
 fn main() {
   translations()
   reports()
@@ -135,4 +211,7 @@ fn main() {
   checkered()
   closures()
   backlog()
+  new_keys()
+  strays()
+  scattered_values()
 }
