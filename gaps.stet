@@ -6,20 +6,21 @@
 
 pub module
 
-part src/proofs/gaps
+part src/proofs/gaps, src/proofs/overview
 
 import ./src/block { SliceKeys, blocks_in_order, blocks_of, has_keys, is_made_of }
 import ./src/counts { are_counts_of, count, count_by }
 import ./src/grid { Grid }
 import ./src/key_list { KeyList, are_extended, are_ids_in, axis_of, have_different_names }
 import ./src/listing {
-  all_cells, are_different, cells_at, combination_is_listed_once, combinations_of, filter_of_keys,
-  keys_of, volume_is_count,
+  all_cells, are_different, cells_at, combination_is_listed_once, combinations_of, count_splits,
+  filter_of_keys, keys_of, volume_is_count,
 }
 import ./src/overview { overview_of }
-import ./src/pick { pick_blocks }
+import ./src/pick { Picked, pick_blocks }
 import ./src/problem
-import ./src/region { Cell, Region, join_alike, key_on }
+import ./src/region { Cell, Region, join_alike, key_on, times_in, with_key }
+import ./src/run_set { covers, length_of, size_is_count }
 import ./src/selection {
   are_known, is_allowed, is_region_of, region_of, selected_keys, selected_keys_are_exact,
 }
@@ -395,13 +396,68 @@ pub fn Table.gaps(self, selected: Selection = Selection {}) -> List<Block> fails
 // first, and counts the gaps that they leave out.
 pub fn Table.overview(self, limit: Limit, selected: Selection = Selection {}) -> Overview
     fails Problem {
+  claim succeeds == @can_answer(selected)
+
+  // The blocks have only gaps, and none twice.
+  claim if succeeds {
+    every combination: List<Text> {
+      result.blocks.count(found => found.holds(combination))
+        <= Int(@selects(selected, combination) and @is_missing(combination))
+    }
+  }
+
+  claim if succeeds {
+    every found in result.blocks {
+      @has_keys_of(found)
+        and found.size > 0
+        and found.size == @combinations(selected).count(combination => found.holds(combination))
+    }
+  }
+
+  // No gap is lost.
+  claim if succeeds {
+    result.left_out
+        == @combinations(selected).count(each => @is_left_out(selected, result.blocks, each))
+      and result.blocks.sum(found => found.size) + result.left_out
+        == @combinations(selected).count(combination => @is_missing(combination))
+  }
+
+  claim if succeeds {
+    result.list_names() == @lists.map(list => list.name) and every axis in 0..@lists.size {
+      result.key_count_on(axis) == @keys_left_out(selected, result.blocks, axis)
+    }
+  }
+
+  claim if succeeds {
+    result.blocks.size == limit or (result.blocks.size < limit and result.left_out == 0)
+  }
+
+  claim if succeeds {
+    every j in 0..result.blocks.size {
+      every i in 0..j { result.blocks[i].size >= result.blocks[j].size }
+    }
+  }
+
+  // Nothing large is left out.
+  claim if succeeds {
+    every found in result.blocks { @leaves_no_row_over(selected, result.blocks, found.size) }
+  }
+
   slice = TableSlice(@lists, selected)
   lists = List.filled_by(@lists.size, axis => SliceKeys(@lists[axis], slice.ids(axis)))
   grid = @grid_of(slice)
   picked = pick_blocks(grid, limit)
+  spec keys = lists
   blocks = blocks_in_order(lists, picked.regions)
-  left_out = count(grid).missing - blocks.sum(found => found.size)
-  overview_of(blocks, left_out, @list_names(), picked.keys_left_out.map(keys => keys.size()))
+  counted = count(grid)
+  left_out = counted.missing - blocks.sum(found => found.size)
+  key_counts = picked.keys_left_out.map(left => left.size())
+
+  proof counts_in_keys(self, selected, slice, grid, grid.cells(), counted)
+  proof picked_in_keys(self, selected, slice, keys, grid, picked, blocks)
+  proof left_out_adds_up(self, selected, blocks)
+  proof left_out_in_keys(self, selected, slice, keys, grid, picked, blocks)
+  overview_of(blocks, left_out, @list_names(), key_counts)
 }
 
 fn Table.grid_of(self, slice: TableSlice) -> Grid {
@@ -705,6 +761,57 @@ pub spec fn Table.has_counts(self, combinations: [List<Text>], found: Counts) ->
     and found.missing == combinations.count(combination => @is_missing(combination))
     and found.exempt == combinations.count(combination => @is_exempt(combination))
     and found.filled + found.missing + found.exempt == combinations.size
+}
+
+// Whether a combination is a gap of the slice that's in none of the blocks.
+pub spec fn Table.is_left_out(
+  self,
+  selected: Selection,
+  blocks: [Block],
+  combination: [Text],
+) -> Bool {
+  @selects(selected, combination)
+    and @is_missing(combination)
+    and every found in blocks { not found.holds(combination) }
+}
+
+// How many keys of one list have a gap that's left out.
+pub spec fn Table.keys_left_out(self, selected: Selection, blocks: [Block], axis: Int) -> Int {
+  (selected_keys(selected, @lists).get(axis) else []).count(
+    key => @leaves_out_key(selected, blocks, axis, key)
+  )
+}
+
+pub spec fn Table.leaves_out_key(
+  self,
+  selected: Selection,
+  blocks: [Block],
+  axis: Int,
+  key: Str,
+) -> Bool {
+  any combination: List<Text> {
+    @is_left_out(selected, blocks, combination) and combination.get(axis) == key
+  }
+}
+
+// A row is the combinations that differ in just one list.
+pub spec fn Table.leaves_no_row_over(
+  self,
+  selected: Selection,
+  blocks: [Block],
+  most: Int,
+) -> Bool {
+  every axis, keys in selected_keys(selected, @lists) {
+    every row: List<Text> {
+      if row.size == @lists.size {
+        keys.count(key => @is_left_out(selected, blocks, in_row(row, axis, key))) <= most
+      }
+    }
+  }
+}
+
+pub spec fn in_row(row: [Text], axis: Int, key: Text) -> [Text] {
+  if 0 <= axis < row.size { row.with_item_at(axis, key) } else { [] }
 }
 
 spec fn Table.exempts(self, cell: [Size]) -> Bool {

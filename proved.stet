@@ -1,6 +1,8 @@
 // Laws about several calls. This file is only here for its proofs, and users can't import it.
 
-import ./gaps { Block, Entry, Selection, Table, combinations_are_exact, everything, except, only }
+import ./gaps {
+  Block, Entry, Limit, Selection, Table, combinations_are_exact, everything, except, only,
+}
 
 pub type Change =
   | add_keys(Text, List<Text>)
@@ -52,6 +54,14 @@ pub proof fn counts_agree_with_gaps(values: Table<Int>, selected: Selection) {
   claim if values.counts(selected) returns counted and values.gaps(selected) returns blocks {
     counted.missing == blocks.sum(found => found.size)
       and counted.is_complete() == blocks.is_empty()
+  }
+}
+
+// An overview accounts for every gap that `counts` finds.
+pub proof fn counts_agree_with_overview(values: Table<Int>, limit: Limit, selected: Selection) {
+  claim if values.counts(selected) returns counted
+      and values.overview(limit, selected) returns found {
+    counted.missing == found.blocks.sum(block => block.size) + found.left_out
   }
 }
 

@@ -54,6 +54,9 @@ pub fn blocks_of(take lists: List<SliceKeys>, take regions: List<Region>) -> Lis
 
 // Returns a block for each region, in the same order.
 pub fn blocks_in_order(take lists: List<SliceKeys>, regions: [Region]) -> List<Block> {
+  claim result.size == regions.size
+    and every at, block in result { is_made_of(block, old lists, regions[at]) }
+
   shared_lists = Frozen.of(lists)
   regions.map(region => Block { lists: shared_lists, region, size: region.size() })
 }

@@ -1,10 +1,13 @@
 // The gaps of a grid that no block of an overview has taken yet.
 
+part proofs/open_gaps
+
 import ./grid { Grid, indexes }
-import ./key_order { KeyOrder, Move }
-import ./region { Region }
-import ./rows { Rows }
-import ./run_set { RunSet }
+import ./key_order { KeyOrder, Move, is_seen_through, order_keeps_count }
+import ./listing { is_within }
+import ./region { Cell, Region, key_on, volume_of, with_key }
+import ./rows { Rows, growing_is_safe }
+import ./run_set { RunSet, length_of, size_is_count }
 import ./summary { rows_by_axis }
 
 // `by_axis` has the same gaps once for each axis. Its numbers are places in `orders`, which only
@@ -12,7 +15,9 @@ import ./summary { rows_by_axis }
 pub type OpenGaps { orders: List<KeyOrder>, by_axis: List<Rows> }
 
 pub fn OpenGaps.new(grid: Grid) -> OpenGaps {
-  proved require grid.is_valid()
+  proved require grid.is_valid() and grid.sizes.size > 0
+  claim result.is_valid() and result.sizes() == grid.sizes
+  claim every cell: Cell { result.has(cell) == grid.is_missing(cell) }
 
   OpenGaps { orders: grid.sizes.map(size => KeyOrder(size)), by_axis: rows_by_axis(grid) }
 }
@@ -20,9 +25,46 @@ pub fn OpenGaps.new(grid: Grid) -> OpenGaps {
 // Returns the largest group of rows that have the same gaps, or the earliest of several. No row has
 // more gaps than that.
 pub fn OpenGaps.largest(self) -> Region? {
+  claim if @is_valid() {
+    if result is some(region) {
+      @has_all(region) and @has_no_row_over(volume_of(region.sides))
+    } else {
+      every cell: Cell { not @has(cell) }
+    }
+  }
+
+  best = try @largest_in_places()
+  found = @in_keys(best)
+  prove if @is_valid() { @has_no_row_over(volume_of(found.sides)) } by {
+    no_row_is_larger(self, volume_of(best.sides))
+  }
+
+  found
+}
+
+fn OpenGaps.largest_in_places(self) -> Region? {
+  claim if result is some(region) {
+    (any rows in @by_axis { rows.regions.has(region) })
+      and @has_no_region_over(volume_of(region.sides))
+  } else {
+    @has_no_region_over(0)
+  }
+
   var best: Region? = none, most = 0
-  for rows in @by_axis {
-    for region in rows.regions {
+  for axis, rows in @by_axis {
+    invariant @is_of_size(best, most)
+    invariant every done in @by_axis[..axis] {
+      every region in done.regions { volume_of(region.sides) <= most }
+    }
+
+    for at, region in rows.regions {
+      invariant @is_of_size(best, most)
+      invariant every done in @by_axis[..axis] {
+        every each in done.regions { volume_of(each.sides) <= most }
+      }
+
+      invariant every done in rows.regions[..at] { volume_of(done.sides) <= most }
+
       size = region.size()
       if size > most or (size == most and best is some(other) and @is_earlier(region, other)) {
         best = region
@@ -31,7 +73,7 @@ pub fn OpenGaps.largest(self) -> Region? {
     }
   }
 
-  @in_keys(try best)
+  best
 }
 
 // Compares the regions' first combinations.
@@ -47,8 +89,21 @@ fn OpenGaps.is_earlier(self, region: Region, other: Region) -> Bool {
 
 // Grows a region of open gaps until it's whole, and takes that block out.
 pub fn OpenGaps.take_block(edit self, seed: Region) -> Region {
+  claim if (old self).is_valid() and (old self).has_all(seed) {
+    @is_valid()
+      and @sizes() == (old self).sizes()
+      and (old self).has_all(result)
+      and every cell: Cell {
+        @has(cell) == ((old self).has(cell) and not result.holds(cell))
+      }
+  }
+
   block = @in_keys(@grow(@in_places(seed)))
-  for axis in @scattered_axes(@in_places(block)) { @bring_together(axis, block.sides[axis]) }
+  for axis in @scattered_axes(@in_places(block)) {
+    invariant @has_same_gaps_as(old self)
+
+    @bring_together(axis, block.sides[axis])
+  }
 
   @remove(@in_places(block))
   block
@@ -57,8 +112,16 @@ pub fn OpenGaps.take_block(edit self, seed: Region) -> Region {
 // One round of the axes is enough, since a key that can't be added to a block can't be added to a
 // larger one.
 fn OpenGaps.grow(self, take block: Region) -> Region {
+  claim if @is_valid() and @has_all_places(old block) { @has_all_places(result) }
+
   for axis, rows in @by_axis {
+    invariant if @is_valid() and @has_all_places(old block) { @has_all_places(block) }
+
+    spec before = block
     block.sides[axis] = rows.shared_keys(block, @orders[axis].size())
+    prove if @is_valid() and @has_all_places(before) { @has_all_places(block) } by {
+      growing_is_safe(rows, @sizes(), before, block.sides[axis], block)
+    }
   }
 
   block
@@ -75,26 +138,144 @@ fn OpenGaps.scattered_axes(self, block: Region) -> List<Size> {
 
 // Reorders an axis so that these keys take one run.
 fn OpenGaps.bring_together(edit self, axis: Size, keys: RunSet) {
+  claim @has_same_gaps_as(old self)
+
   move = Move(@orders[axis].places_of(keys), @orders[axis].size())
   @orders[axis] = @orders[axis].after(move)
   @by_axis = @by_axis.map(rows => rows.after(axis, move))
+  prove @sizes() == (old self).sizes()
+  prove every rows in @by_axis {
+    every cell: Cell {
+      if (old self).is_valid() and cell.size == @orders.size and rows.holds(cell) {
+        is_within(cell, @sizes())
+      }
+    }
+  }
+
+  prove every rows in @by_axis {
+    every cell: Cell {
+      if (old self).is_valid() and is_within(cell, @sizes()) {
+        rows.holds(cell) == (old self).has_place(move.source_of(cell, axis))
+      }
+    }
+  }
+
+  prove every cell: Cell {
+    if is_within(cell, @sizes()) {
+      (old self).places_of(cell) == move.source_of(@places_of(cell), axis)
+    }
+  }
 }
 
 fn OpenGaps.remove(edit self, block: Region) {
+  claim identical(@orders, old @orders)
+  claim if (old self).is_valid() and block.fits(@sizes()) {
+    @is_valid() and every cell: Cell {
+      @has_place(cell) == ((old self).has_place(cell) and not block.holds(cell))
+    }
+  }
+
   var left = List<Rows>()
-  for rows in take replace(edit @by_axis, []) { left.push(rows.without(block)) }
+  for axis, rows in take replace(edit @by_axis, []) {
+    invariant left.size == axis
+    invariant if (old self).is_valid() and block.fits(@sizes()) {
+      every at, done in left {
+        done.axis == at and done.is_valid(@sizes()) and every cell: Cell {
+          if cell.size == @orders.size {
+            done.holds(cell) == ((old self).has_place(cell) and not block.holds(cell))
+          }
+        }
+      }
+    }
+
+    left.push(rows.without(block))
+  }
+
   @by_axis = left
 }
 
 // Returns the keys of an axis that have an open gap.
 pub fn OpenGaps.keys_on(self, axis: Size) -> RunSet {
-  @orders[axis].keys_at(RunSet(@by_axis[axis].regions.flat_map(region => region.sides[axis].runs)))
+  claim if @is_valid() {
+    every key: Int {
+      result.holds(key) == any cell: Cell { @has(cell) and key_on(cell, axis) == key }
+    }
+  }
+
+  regions = @by_axis[axis].regions
+  places = RunSet(regions.flat_map(region => region.sides[axis].runs))
+  prove every place: Int {
+    places.holds(place) == any region in regions { region.has_key(axis, place) }
+  }
+
+  keys = @orders[axis].keys_at(places)
+  prove every key: Int {
+    if @is_valid() and keys.holds(key) {
+      any cell: Cell { @has(cell) and key_on(cell, axis) == key }
+    }
+  } by {
+    place = @orders[axis].places[key]
+    if regions.first_where(each => each.has_key(axis, place)) is some(region) {
+      gap_at(self, region, axis, place)
+    }
+  }
+
+  keys
 }
 
 fn OpenGaps.in_keys(self, places: Region) -> Region {
-  Region { sides: List.filled_by(@orders.size, axis => @orders[axis].keys_at(places.sides[axis])) }
+  claim if @has_all_places(places) {
+    @has_all(result) and volume_of(result.sides) == volume_of(places.sides)
+  }
+
+  sides = List.filled_by(@orders.size, axis => @orders[axis].keys_at(places.sides[axis]))
+  prove if places.fits(@sizes()) {
+    (every side in sides { side.runs.size > 0 }) and volume_of(sides) == volume_of(places.sides)
+  } by {
+    prove every axis, side in sides {
+      length_of(side.runs) == length_of(places.sides[axis].runs)
+    } by {
+      prove every place: Int {
+        places.sides[axis].holds(place) == places.has_key(axis, place)
+      }
+
+      order_keeps_count(@orders[axis], places.sides[axis])
+      size_is_count(side, @orders[axis].keys.size)
+    }
+
+    same_volume(sides, places.sides)
+  }
+
+  Region { sides }
 }
 
 fn OpenGaps.in_places(self, keys: Region) -> Region {
-  Region { sides: List.filled_by(@orders.size, axis => @orders[axis].places_of(keys.sides[axis])) }
+  claim if keys.fits(@sizes()) {
+    result.fits(@sizes()) and every cell: Cell {
+      if is_within(cell, @sizes()) { result.holds(@places_of(cell)) == keys.holds(cell) }
+    }
+  }
+
+  claim if @has_all(keys) { @has_all_places(result) }
+
+  places = Region {
+    sides: List.filled_by(@orders.size, axis => @orders[axis].places_of(keys.sides[axis])),
+  }
+
+  prove if keys.fits(@sizes()) { places.fits(@sizes()) } by {
+    prove every axis, side in places.sides { side.runs.size > 0 } by {
+      first = keys.sides[axis].runs[0].start
+      prove keys.has_key(axis, first)
+      prove side.holds(@orders[axis].places[first])
+    }
+  }
+
+  prove every cell: Cell {
+    if @has_all(keys) and cell.size == @orders.size and places.holds(cell) { @has_place(cell) }
+  } by {
+    prove is_within(cell, @sizes())
+    prove keys.holds(@keys_at(cell))
+  }
+
+  places
 }

@@ -19,11 +19,20 @@ pub fn overview_of(
   take lists: List<Text>,
   take key_counts: List<Int>,
 ) -> Overview {
+  claim identical(result.blocks, old blocks) and result.left_out == left_out
+  claim result.list_names() == old lists
+  claim every axis, number in old key_counts { result.key_count_on(axis) == number }
+
   Overview { blocks, left_out, lists, key_counts }
 }
 
 // Returns how many of a list's keys have a gap that's left out.
 pub fn Overview.left_out_key_count(self, list: Str) -> Int fails Problem {
+  claim succeeds == @list_names().has(list)
+  claim if succeeds {
+    @list_names().find_where(name => name == list) is some(axis) and result == @key_count_on(axis)
+  }
+
   @key_counts[@lists.find_where(name => name == list) else fail :unknown_list(list)]
 }
 
@@ -42,3 +51,10 @@ pub Overview is Shown {
     if lines.is_empty() { "nothing missing" } else { lines.join("\n") }
   }
 }
+
+// The definitions below are for claims.
+
+pub spec fn Overview.list_names(self) -> [Text] { @lists }
+
+// What `left_out_key_count` means.
+pub spec fn Overview.key_count_on(self, axis: Int) -> Int? { @key_counts.get(axis) }

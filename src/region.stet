@@ -15,6 +15,8 @@ pub fn Region.has(self, cell: [Size]) -> Bool {
 }
 
 pub fn Region.overlaps(self, other: Region) -> Bool {
+  claim result == @meets(other)
+
   every axis, side in @sides { side.overlaps(other.sides[axis]) }
 }
 
@@ -73,8 +75,24 @@ pub fn join_on(take regions: List<Region>, axis: Size) -> List<Region> {
     if all_fit_in(old regions, sizes) { all_fit_in(result, sizes) }
   }
 
+  claim every along: Int {
+    every cell: Cell {
+      if along != axis and cell.size > axis and keep_in_row(old regions, along, cell) {
+        keep_in_row(result, along, cell)
+      }
+    }
+  }
+
   var runs_by_rest = Map<Region, List<Run>>()
   for at, region in take regions {
+    invariant every rest, runs in runs_by_rest {
+      every key: Int {
+        if covers(runs, key) {
+          any done in (old regions)[..at] { done.has_key(axis, key) and done.is_like(rest, axis) }
+        }
+      }
+    }
+
     invariant every cell: Cell {
       if cell.size > axis {
         (any rest, runs in runs_by_rest { rest.holds_off(axis, cell) and covers(runs, cell[axis]) })
@@ -131,6 +149,14 @@ pub spec fn key_on(cell: [Size], axis: Int) -> Int {
   if 0 <= axis < cell.size { cell[axis] } else { -1 }
 }
 
+pub spec fn with_key(cell: [Size], axis: Int, key: Int) -> [Size] {
+  if 0 <= axis < cell.size and Size.of(key) is some(valid) {
+    cell.with_item_at(axis, valid)
+  } else {
+    []
+  }
+}
+
 pub spec fn Region.runs_on(self, axis: Int) -> [Run] {
   if 0 <= axis < @sides.size { @sides[axis].runs } else { [] }
 }
@@ -146,7 +172,27 @@ pub spec fn Region.holds(self, cell: [Size]) -> Bool {
   every axis, key in cell { @has_key(axis, key) }
 }
 
-spec fn Region.holds_off(self, left_out: Int, cell: [Size]) -> Bool {
+// What `overlaps` means.
+pub spec fn Region.meets(self, other: Region) -> Bool {
+  every axis in 0..@sides.size {
+    any key: Int { @has_key(axis, key) and other.has_key(axis, key) }
+  }
+}
+
+pub spec fn any_holds(regions: [Region], cell: [Size]) -> Bool {
+  any region in regions { region.holds(cell) }
+}
+
+// Whether each region that reaches a cell's row along this axis has that cell.
+pub spec fn keep_in_row(regions: [Region], axis: Int, cell: [Size]) -> Bool {
+  every region in regions { region.keeps_in_row(axis, cell) }
+}
+
+pub spec fn Region.keeps_in_row(self, axis: Int, cell: [Size]) -> Bool {
+  if @holds_off(axis, cell) { @has_key(axis, key_on(cell, axis)) }
+}
+
+pub spec fn Region.holds_off(self, left_out: Int, cell: [Size]) -> Bool {
   every axis, key in cell { axis == left_out or @has_key(axis, key) }
 }
 
@@ -176,6 +222,10 @@ pub spec fn adds_no_overlap(joined: [Region], given: [Region], axes: Int) -> Boo
   every cell: Cell {
     if cell.size >= axes { times_in(joined, cell) <= times_in(given, cell) }
   }
+}
+
+spec fn Region.is_like(self, rest: Region, left_out: Int) -> Bool {
+  every axis: Int { axis == left_out or @runs_on(axis) == rest.runs_on(axis) }
 }
 
 // Whether the region is `rest`, with these runs as its side on one axis.

@@ -155,6 +155,8 @@ pub fn RunSet.intersection(self, other: RunSet) -> RunSet {
 
 // The work follows the set with fewer runs.
 pub fn RunSet.overlaps(self, other: RunSet) -> Bool {
+  claim result == any number: Int { @holds(number) and other.holds(number) }
+
   if @runs.size <= other.runs.size {
     @runs.any(run => other.has_any_of(run))
   } else {
@@ -163,7 +165,12 @@ pub fn RunSet.overlaps(self, other: RunSet) -> Bool {
 }
 
 fn RunSet.has_any_of(self, wanted: Run) -> Bool {
+  claim if wanted.start < wanted.end {
+    result == any number in wanted.start..wanted.end { @holds(number) }
+  }
+
   at = @runs.partition_point(run => run.end <= wanted.start)
+  prove if at < @runs.size { @holds(max(@runs[at].start, wanted.start)) }
   at < @runs.size and @runs[at].start < wanted.end
 }
 

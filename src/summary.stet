@@ -4,7 +4,7 @@ part proofs/summary
 
 import ./grid { Grid, Group, Matches, has_no_repeats, times_held }
 import ./mix { Summary, mix }
-import ./region { Cell, Region, all_fit_in, join_fully, key_on }
+import ./region { Cell, Region, all_fit_in, any_holds, join_fully, keep_in_row, key_on }
 import ./rows { Rows }
 import ./run_set { Run, RunSet, covers }
 
@@ -47,16 +47,39 @@ pub fn summarize(grid: Grid) -> List<Region> {
 // Returns the gaps once for each axis, as rows along that axis.
 pub fn rows_by_axis(grid: Grid) -> List<Rows> {
   proved require grid.is_valid()
+  claim result.size == grid.sizes.size
+  claim every axis, rows in result { are_rows_of(rows, grid, axis) }
 
   axes = grid.shortest_axes_first()
-  first = if grid.sizes.has(0) { [] } else { summarize_in_order(grid, axes).regions }
+  first = if grid.sizes.has(0) { [] } else { rows_in_order(grid, axes).regions }
   List.filled_by(axes.size, axis => {
     // A lone region splits no row, whichever way the rows run.
     if first.size <= 1 or axis == axes.last() { return Rows { axis, regions: first } }
 
-    reordered = axes.filter(other => other != axis) + [Size(axis)]
-    Rows { axis, regions: summarize_in_order(grid, reordered).regions }
+    rows_in_order(grid, with_last(grid, axes, axis))
   })
+}
+
+fn with_last(grid: Grid, axes: [Size], last: Size) -> List<Size> {
+  claim if grid.is_order(axes) { grid.is_order(result) and result[result.size - 1] == last }
+
+  var reordered = copy axes
+  reordered.push(reordered.remove(axes.find(last) else panic("an order has every axis")))
+  reordered
+}
+
+fn rows_in_order(grid: Grid, axes: [Size]) -> Rows {
+  proved require grid.is_valid() and grid.is_order(axes)
+  claim are_rows_of(result, grid, axes[axes.size - 1])
+
+  found = summarize_in_order(grid, axes)
+  Rows { axis: found.last_axis, regions: found.regions }
+}
+
+pub spec fn are_rows_of(rows: Rows, grid: Grid, axis: Int) -> Bool {
+  rows.axis == axis and rows.is_valid(grid.sizes) and every cell: Cell {
+    if cell.size == grid.sizes.size { rows.holds(cell) == grid.is_missing(cell) }
+  }
 }
 
 // Each missing combination is in exactly one region, and no other combination is in any.
@@ -72,6 +95,10 @@ fn summarize_in_order(grid: Grid, axes: [Size]) -> Summary {
   proved require grid.is_valid() and grid.is_order(axes)
   claim is_summary(grid, result.regions)
   claim every region in result.regions { region.fits(grid.sizes) }
+  claim axes.size > 0 and result.last_axis == axes[axes.size - 1]
+  claim every cell: Cell {
+    if grid.is_missing(cell) { keep_in_row(result.regions, result.last_axis, cell) }
+  }
 
   matches = grid.everything()
   found = missing(grid, axes, matches)
@@ -96,6 +123,14 @@ fn missing(grid: Grid, axes: [Size], matches: Matches) -> List<Region> {
   }
 
   claim every region in result { fits_on(grid, axes, region) }
+
+  // No row along the last axis is split between regions.
+  claim every cell: Cell {
+    if is_gap(grid, axes, matches, cell) {
+      every region in result { keeps_on_last(region, axes, cell) }
+    }
+  }
+
   decreases axes.size
 
   if grid.is_covered(axes, matches.regions) { return [] }
@@ -117,6 +152,9 @@ fn missing(grid: Grid, axes: [Size], matches: Matches) -> List<Region> {
     }
 
     invariant all_fit(grid, axes, keys_by_rest)
+    invariant every cell: Cell {
+      if is_gap(grid, axes, matches, cell) { all_keep_on_last(keys_by_rest, axes, cell) }
+    }
 
     // allow(deep-input): It goes one level deeper for each list, however many keys there are.
     rests = missing(grid, axes[1..], part.matches)
@@ -124,6 +162,7 @@ fn missing(grid: Grid, axes: [Size], matches: Matches) -> List<Region> {
       if part.keys.holds(key_on(cell, axis)) {
         times_covered(rests, axes[1..], cell) == Int(is_gap(grid, axes, matches, cell))
           and times_held(found[..at], key_on(cell, axis)) == 0
+          and is_gap(grid, axes, matches, cell) == is_gap(grid, axes[1..], part.matches, cell)
       }
     } by {
       gap_in_part(grid, axes, matches, part.matches, cell)
@@ -157,7 +196,23 @@ fn add_keys(edit keys_by_rest: KeysByRest, axes: [Size], rests: [Region], keys: 
     }
   }
 
+  claim every cell: Cell {
+    if all_keep_on_last(old keys_by_rest, axes, cell)
+        and (not keys.holds(key_on(cell, axes[0]))
+          or every each in rests { keeps_on_last(each, axes[1..], cell) }) {
+      all_keep_on_last(keys_by_rest, axes, cell)
+    }
+  }
+
   for at, rest in rests {
+    invariant every cell: Cell {
+      if all_keep_on_last(old keys_by_rest, axes, cell)
+          and (not keys.holds(key_on(cell, axes[0]))
+            or every each in rests { keeps_on_last(each, axes[1..], cell) }) {
+        all_keep_on_last(keys_by_rest, axes, cell)
+      }
+    }
+
     invariant every grid: Grid {
       if all_fit(grid, axes, old keys_by_rest)
           and are_keys_of(grid, axes[0], keys.runs)
@@ -194,6 +249,12 @@ fn join(keys_by_rest: KeysByRest, axes: [Size]) -> List<Region> {
     }
   }
 
+  claim every cell: Cell {
+    if axes.size > 1 and all_keep_on_last(keys_by_rest, axes, cell) {
+      every region in result { keeps_on_last(region, axes, cell) }
+    }
+  }
+
   keys_by_rest.map((rest, keys) => rest.with_side(axes[0], RunSet(keys)))
 }
 
@@ -203,7 +264,7 @@ fn missing_on_last_axis(grid: Grid, axes: [Size], matches: Matches) -> List<Regi
     times_covered(result, axes, cell) == Int(is_gap(grid, axes, matches, cell))
   }
 
-  claim every region in result { fits_on(grid, axes, region) }
+  claim result.size <= 1 and every region in result { fits_on(grid, axes, region) }
 
   axis = axes[0]
   filled = RunSet.of(matches.cells.map(cell => grid.filled[cell][axis]))

@@ -31,10 +31,11 @@ fn main() {
   texts.put(["hello", "en"], "Hello")
   Console.print("{texts.counts_by("language")["fr"]} of {texts.counts().total()}")
   Console.print("{block_count(texts, ["hello", "fr"])} block")
+  Console.print("{texts.overview(0)}")
 }
 END
 
-printf '0 filled, 1 missing, 1 exempt of 4\n1 block\n' > "$work/expected"
+printf '0 filled, 1 missing, 1 exempt of 4\n1 block\n1 not shown (message: 1 key; language: 1 key)\n' > "$work/expected"
 stet run src/main.stet > "$work/printed"
 diff "$work/expected" "$work/printed"
 stet prove --thorough

@@ -70,6 +70,22 @@ spec fn times_listed(keys_by_rest: KeysByRest, axes: [Size], cell: [Size]) -> In
   })
 }
 
+// Whether a region has a cell, if it reaches the cell's row along the last of these axes.
+spec fn keeps_on_last(region: Region, axes: [Size], cell: [Size]) -> Bool {
+  if axes.size > 0
+      and every at in 0..axes.size - 1 { region.has_key(axes[at], key_on(cell, axes[at])) } {
+    region.has_key(axes[axes.size - 1], key_on(cell, axes[axes.size - 1]))
+  }
+}
+
+spec fn all_keep_on_last(keys_by_rest: KeysByRest, axes: [Size], cell: [Size]) -> Bool {
+  require axes.size > 0
+
+  every rest, runs in keys_by_rest {
+    if covers(runs, key_on(cell, axes[0])) { keeps_on_last(rest, axes[1..], cell) }
+  }
+}
+
 spec fn fits_on(grid: Grid, axes: [Size], region: Region) -> Bool {
   region.sides.size == grid.sizes.size
     and every axis in axes { region.fits_on(axis, grid.size_of(axis)) }
