@@ -3,7 +3,6 @@
 
 import ./extremes { ExtremesTree }
 import ./grid { has_no_repeats, indexes }
-import ./listing { count_splits }
 import ./run_set { Run, RunSet, covers, is_rising, length_of, size_is_count }
 
 // Brings some places to the front. They keep their order, and so do the others.
@@ -18,12 +17,6 @@ pub fn Move.new(to_front: RunSet, end: Size) -> Move {
   prove length_of(to_front.runs) + length_of(others.runs) == end by {
     size_is_count(to_front, end)
     size_is_count(others, end)
-    count_splits(
-      range_list(0, end),
-      _ => true,
-      key => to_front.holds(key),
-      key => others.holds(key),
-    )
   }
 
   Move { front: to_front.numbers(), back: others.numbers() }
@@ -87,11 +80,7 @@ fn order_of(take keys: List<Size>) -> KeyOrder {
   claim result.keys == old keys
 
   var places = List.filled(keys.size, Size(0))
-  for place, key in keys {
-    invariant every done in 0..place { places[keys[done]] == done }
-
-    places[key] = place
-  }
+  for place, key in keys { places[key] = place }
 
   proof pigeonhole_in_range(keys, key => key, 0, keys.size)
   tree = ExtremesTree(keys.map(key => Int(key)))
@@ -172,7 +161,6 @@ pub proof fn order_keeps_count(order: KeyOrder, places: RunSet) {
   size_is_count(places, order.keys.size)
   keys = all.filter(key => 0 <= key < order.places.size and places.holds(order.places[key]))
   held = all.filter(place => places.holds(place))
-  prove keys.all_distinct(key => key)
   prove held.all_distinct(place => place)
   prove every key in keys { 0 <= key < order.places.size and held.has(order.places[key]) } by {
     prove all[order.places[key]] == order.places[key]

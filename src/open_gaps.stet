@@ -52,18 +52,12 @@ fn OpenGaps.largest_in_places(self) -> Region? {
 
   var best: Region? = none, most = 0
   for axis, rows in @by_axis {
-    invariant @is_of_size(best, most)
     invariant every done in @by_axis[..axis] {
       every region in done.regions { volume_of(region.sides) <= most }
     }
 
-    for at, region in rows.regions {
+    for region in rows.regions {
       invariant @is_of_size(best, most)
-      invariant every done in @by_axis[..axis] {
-        every each in done.regions { volume_of(each.sides) <= most }
-      }
-
-      invariant every done in rows.regions[..at] { volume_of(done.sides) <= most }
 
       size = region.size()
       if size > most or (size == most and best is some(other) and @is_earlier(region, other)) {
@@ -115,8 +109,6 @@ fn OpenGaps.grow(self, take block: Region) -> Region {
   claim if @is_valid() and @has_all_places(old block) { @has_all_places(result) }
 
   for axis, rows in @by_axis {
-    invariant if @is_valid() and @has_all_places(old block) { @has_all_places(block) }
-
     spec before = block
     block.sides[axis] = rows.shared_keys(block, @orders[axis].size())
     prove if @is_valid() and @has_all_places(before) { @has_all_places(block) } by {

@@ -32,7 +32,6 @@ pub fn pick_blocks(grid: Grid, limit: Limit) -> Picked {
     // What would come next counts too, so that nothing large is left out.
     on_offer = regions
     if open.largest() is some(next) { on_offer.push(next) }
-    prove on_offer[..regions.size] == regions
     prove open.has_no_row_over(
       if on_offer.size > regions.size { volume_of(on_offer[regions.size].sides) } else { 0 }
     )
@@ -44,7 +43,6 @@ pub fn pick_blocks(grid: Grid, limit: Limit) -> Picked {
         picked.leaves_no_row_over(grid, volume_of(region.sides))
       } by {
         prove open.has_no_row_over(volume_of(on_offer[at].sides))
-        rows_left_out(picked, grid, open, volume_of(region.sides))
       }
 
       return picked
@@ -148,25 +146,4 @@ spec fn are_taken(blocks: [Region], before: OpenGaps, after: OpenGaps) -> Bool {
         times_in(blocks, cell) + Int(after.has(cell)) == Int(before.has(cell))
       }
     }
-}
-
-proof fn rows_left_out(picked: Picked, grid: Grid, open: OpenGaps, most: Int) {
-  require open.sizes() == grid.sizes and open.has_no_row_over(most)
-  require every cell: Cell { open.has(cell) == picked.leaves_out(grid, cell) }
-  claim picked.leaves_no_row_over(grid, most)
-
-  prove every axis, size in grid.sizes {
-    every cell: Cell {
-      if cell.size == grid.sizes.size {
-        range_list(0, size).count(key => picked.leaves_out(grid, with_key(cell, axis, key))) <= most
-      }
-    }
-  } by {
-    prove open.gaps_in_row(axis, size, cell) <= most
-    count_same(
-      range_list(0, size),
-      key => picked.leaves_out(grid, with_key(cell, axis, key)),
-      key => open.has(with_key(cell, axis, key)),
-    )
-  }
 }

@@ -105,17 +105,10 @@ proof fn same_in_keys<V: Owned>(
   claim blocks.count(found => found.holds(combination)) == times_in(picked.regions, cell)
   claim whole.is_left_out(selected, blocks, combination) == picked.leaves_out(grid, cell)
 
-  keys_are_numbered(whole, selected, slice, lists, grid)
   ids: Cell = List.filled_by(lists.size, axis => slice.ids_on(axis).get(cell[axis]) else 0)
   prove slice.stands_for(cell, ids) and whole.is_cell_of(ids, combination)
   cell_has_same_status(whole, ids, combination)
   prove every at, found in blocks { found.holds(combination) == picked.regions[at].holds(cell) }
-  counts_match(
-    blocks,
-    picked.regions,
-    found => found.holds(combination),
-    region => region.holds(cell),
-  )
 }
 
 proof fn counts_match<A: Exact, B: Exact>(
@@ -311,7 +304,6 @@ proof fn key_count_in_keys<V: Owned>(
   } by {
     cell: Cell = cell_in(lists, combination)
     same_in_keys(whole, selected, slice, lists, grid, picked, blocks, combination, cell)
-    prove key_on(cell, axis) == at
   }
 
   runs = left.runs

@@ -87,9 +87,6 @@ pub proof fn growing_is_safe(
   } by {
     inside = cell.with_item_at(axis, first)
     prove block.holds(inside)
-    if rows.regions.first_where(region => region.holds(inside)) is some(region) {
-      prove region.meets(block) and region.holds(cell)
-    }
   }
 }
 
