@@ -13,7 +13,7 @@ None.
 7. Counts, summaries and overviews never go through the missing combinations one by one.
 8. A few stores and a few weeks that are far behind take no more blocks than there are such stores and weeks, plus one for each stray. README.md says how far behind that is.
 9. An overview loses no gap and invents none. Its blocks have only missing combinations, none twice, and their sizes plus the number left out equal the slice's missing count.
-10. If an overview has blocks, no row has more gaps left out than the smallest of them has. README.md says what a row is.
+10. If an overview has blocks, no row has more gaps left out than the smallest of them has. In a table of two lists, keys with exactly the same gaps left out count together as one row.
 
 ## Other rules
 - An exempt combination counts as exempt, even if it has a value. The value is kept and can be read, and it counts as filled once no exemption covers it.
@@ -30,8 +30,6 @@ None.
 - A block is a snapshot. Its `selection()` names its keys, and so doesn't cover later ones.
 - A description says "all" or "all but" only if the query selected that whole list.
 - A description writes a name or a key as a JSON string if it could be misread: if it's empty, has a space at either end, has `,`, `;`, `"`, `: ` or a character that's unsafe to print, or if its first word is "all" or it ends in " more". A refusal always writes them that way.
-- Where an overview has a choice, a block starts from the largest group of rows that have the same open gaps, or the earliest of several, and takes all the keys that it can from each list in the declared order. If a later block turns out larger, the overview is chosen again with that block ahead of the smaller ones.
-- So an overview with a higher limit may begin with other, larger blocks.
-- In a table of two lists, keys that have exactly the same gaps left out count together as one row in rule 10 too.
+- Where an overview has a choice, a block starts from the largest group of rows that have the same open gaps, or of several, the one whose first combination is earliest. It then takes all the keys that it can from each list in the declared order. If a later block turns out larger, the overview is chosen again with that block ahead of the smaller ones.
 - An overview's limit can't be negative. That's the caller's mistake, which its type rules out, and not a `Problem`.
 - An overview's last line names every list, and quotes the names as a description does.

@@ -50,10 +50,11 @@ A *selection* names a block of combinations. Start from `everything()`, `only(li
 | `counts(selection)` | Returns `filled`, `missing` and `exempt`, with `total()`, `required()` and `is_complete()`. |
 | `counts_by(list, selection)` | Returns those counts for each key of a list. |
 | `gaps(selection)` | Returns the missing combinations as blocks, largest first. |
+| `overview(limit, selection)` | Returns at most `limit` large blocks of missing combinations, and counts the gaps that they leave out. |
 | `retire(list, key)`, `restore(list, key)` | Takes a key out of all counts and gaps and sets its values aside, or brings it back. |
 | `retired_keys(list)`, `set_aside()` | Returns the retired keys, and the values that have one. |
 
-The selection can be left out of `counts`, `counts_by` and `gaps`, to ask about the whole table. A block has `size`, `keys(list)`, `has(combination)`, `describe(max_keys)` and `selection()`, which you can pass to `exempt` or to a query.
+The selection can be left out of `counts`, `counts_by`, `gaps` and `overview`, to ask about the whole table. A block has `size`, `keys(list)`, `has(combination)`, `describe(max_keys)` and `selection()`, which you can pass to `exempt` or to a query.
 
 A call fails with a `Problem`, and changes nothing, if it names a list or a key that doesn't exist, or if it tries to add, write to or get the status of a retired key. `get` returns none instead. A query fails if its slice has more than 2^63 - 1 combinations.
 
@@ -67,19 +68,47 @@ Take any slice of a table with two lists, such as stores and weeks. Suppose that
 
 The promise ends there. A summary needn't be the smallest, and may be far from it if the late keys are only a little behind, or if keys of three or more lists are behind. It's never cut short, so scattered gaps take as many blocks as they need.
 
+## An overview
+Use `gaps` when you need every gap in few blocks. Prefer an overview when a person has to see whom to chase, since stray gaps can spread a silent store over dozens of a summary's blocks.
+
+Take 400 stores and 104 weeks. No store has reported w103, s7 has been silent since w60, and each store has one stray gap. That summary has 101 blocks, but `Console.print("{reports.overview(2)}")` prints:
+```
+store: all 400; week: w103 (400 missing)
+store: s7; week: w7, w60, w61, w62, w63 and 39 more (44 missing)
+399 not shown (store: 399 keys; week: 100 keys)
+```
+The last line is only there if something is left out, and a slice with no gaps gives `nothing missing`. An `Overview` is a snapshot. It has `blocks`, which are like a summary's, the number of gaps `left_out`, and `left_out_key_count(list)`, which is how many of a list's keys have such a gap. The limit is any Int from 0 up.
+
+A gap is *open* for a block if it's in the slice and no earlier block has it. A *row* is the combinations that differ in just one list, such as one store's weeks.
+- **A block has only open gaps,** and is never empty.
+- **Each block is whole.** No key could be added to it without taking in something that isn't an open gap.
+- **Nothing large is passed over.** Each block is at least as large as the open gaps of any one row, and as the gaps that any row has left out. In a table of two lists, keys with exactly the same such gaps count together as one row.
+- **No block is larger than the one before it,** and there are fewer than the limit only if nothing is left out.
+
+A block needn't be the largest possible, and showing everything may take more blocks than a summary does. The same table and question always give the same overview, but a higher limit may begin with other, larger blocks.
+
 ## Speed
 Each query reads all the keys, values and exemptions once, so prefer one `counts_by` to many calls of `counts`. With a million values, `counts` takes 40 to 200 ms and `gaps` about 200 ms. With 10,000 values among 8 × 10^17 combinations, they take 2 ms and 0.3 s. With 150,000 exemptions of one key each, on three lists, each takes 0.1 to 0.2 s. With six late stores, six late weeks and 100,000 new keys of each, `gaps` takes 20 ms. test/scale.stet has these cases.
+
+An overview first does about the work of `gaps`, and then goes through a summary along each list once for every block. With a million values and 1% missing at random, it takes 80 ms for 10 blocks, and 0.2 s for all 1,095. With 100,000 new stores and as many new weeks, 3 blocks take 10 ms. test/scale.stet has these too.
 
 Some tables cost far more, and a slow query is never refused. So take care if strangers can declare lists or exemptions.
 - **Thousands of keys that each have different gaps, where another long list has scattered exemptions.** The work grows with the product of the two. With 10,000 keys on each list, `gaps` takes 1 to 5 s and up to 3 GB, and `counts` up to 0.2 s.
 - **A dozen lists or more, with exemptions that each name several.** Each such exemption can double the time. Take lists of 5 keys, and 60 exemptions that each name one key of each of two lists, drawn at random. With 12 lists, `gaps` took 22 to 37 s and `counts` up to 1 s. With 14 lists `gaps` took 1 to 5 minutes, and with 16 it hadn't finished after 6. With 48 lists that are exempted in pairs, `counts` takes 10 to 20 s.
 - **Hundreds of lists.** The time for `gaps` grows with the cube of their number, and with the number of blocks. For 300 lists, it's 1 s with 2 blocks and 30 s with 30.
 
+An overview is slow on all of those too. With a limit of 10 it took 1.3 to 6 times as long as `gaps` on tables of 8 to 300 lists. It's also slow on these, where `gaps` isn't.
+- **Thousands of keys that each have different gaps, in a table that's nearly empty.** Each block crosses most of the rows. A limit of 10 takes 1 s with 100,000 values scattered over two lists of 100,000, and 5 s if they're on the diagonal. With 10,000 values in four lists of 30,000 it takes 4 to 15 s. These took up to 300 MB.
+- **A high limit on a nearly empty table.** Later blocks often turn out larger than earlier ones there, and then the blocks are chosen again, perhaps hundreds of times. With 30,000 values scattered over two lists of 10,000, a limit of 10 takes 0.1 s, 50 takes 7 s and 100 takes 22 s. With 10,000 values in 1,000 × 1,000, a limit of 100 takes 0.2 s, but showing everything takes 3 minutes.
+- **Thousands of blocks.** The time grows with the square of their number. With three lists of 100 keys and 1% missing at random, all 5,000 blocks take 4 s.
+
 ## What's proved and what's tested
 These are proved for calls that return. The proofs are checked for tables of Int, and the laws about several calls are in proved.stet. To rely on a claim for your own type, put one on your own function, as test/importer.sh does.
 - **The counts are exact, however exemptions overlap.** `counts` gives what asking for the `status` of each selected combination would, and filled, missing and exempt add up to the whole. `counts_by` does the same for each selected key that's in use. A slice `is_complete()` just when it has no gaps.
 - **A gap summary is exact.** Each selected combination whose `status` is `:missing` is in exactly one block, and no other combination is in any. No block is empty, and the largest comes first.
 - **A block says what it has.** Its `keys`, `selection()` and `has` all name the same combinations, and its `size` is their number. The sizes add up to the missing count. Exempting a block's selection closes its gaps and no others.
+- **An overview loses no gap and invents none.** Its blocks have only selected combinations that are `:missing`, and none twice. `left_out` is the number of the other gaps, so it and the sizes add up to the missing count. `left_out_key_count` is the number of a list's keys that have one of those.
+- **An overview leaves out no large row.** No single row has more gaps left out than its smallest block has. No block is empty or larger than the one before it. There are no more than the limit, and fewer only if nothing is left out.
 - **An exemption covers just what it selects,** including keys that are added later, until it's lifted. `exemptions()` returns them as they were given. A combination that isn't exempt is `:filled` just when `get` has a value for it.
 - **A new key is owed its values at once,** apart from those that are exempt.
 - **Retiring loses nothing.** It hides just the combinations that have that key, and `set_aside` has their values. No call changes or loses a value that's set aside, and `get` returns it once its keys are all in use again.
@@ -92,6 +121,8 @@ The rest is only tested, mostly against a model that lists every combination (te
 - the order of blocks of one size, of a block's `keys` and of `retired_keys`, and that a summary doesn't depend on the order in which values were put
 - that no two blocks of a summary could be joined into one, and that it has no more blocks than there are rows with a gap, whichever list the rows run along
 - all that "How long a summary is" promises. tests/length.tests draws tables with late stores and weeks, and the model works out the summaries that go by one list.
+- that an overview's blocks are whole, that each is as large as any row's open gaps at its turn, and all that's said of keys that count together as one row. The model checks these on drawn tables, and on every table of 3 × 4.
+- an overview's text, which blocks it chooses, and that it doesn't depend on the order in which values were put
 - that `entries` and `set_aside` list no value twice
 - that no query goes through the missing combinations one by one. The tests ask about slices of up to 2^63 - 1, and tests/work.tests limits the work for many exemptions, values and conditions.
 - that a call returns, and doesn't panic. Indexes and arithmetic are checked at run time where they aren't proved.
