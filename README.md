@@ -106,7 +106,7 @@ An overview is slow on all of those too. With a limit of 10 it took 1.3 to 6 tim
 These are proved for calls that return. The proofs are checked for tables of Int, and the laws about several calls are in proved.stet. To rely on a claim for your own type, put one on your own function, as test/importer.sh does.
 - **The counts are exact, however exemptions overlap.** `counts` gives what asking for the `status` of each selected combination would, and filled, missing and exempt add up to the whole. `counts_by` does the same for each selected key that's in use. A slice `is_complete()` just when it has no gaps.
 - **A gap summary is exact.** Each selected combination whose `status` is `:missing` is in exactly one block, and no other combination is in any. No block is empty, and the largest comes first.
-- **A block says what it has.** Its `keys`, `selection()` and `has` all name the same combinations, and its `size` is their number. The sizes add up to the missing count. Exempting a block's selection closes its gaps and no others.
+- **A block says what it has.** Its `keys`, `selection()` and `has` all name the same combinations, and its `size` is their number. A summary's sizes add up to the missing count, and exempting one of its blocks closes its gaps and no others.
 - **An overview loses no gap and invents none.** Its blocks have only selected combinations that are `:missing`, and none twice. `left_out` is the number of the other gaps, so it and the sizes add up to the missing count. `left_out_key_count` is the number of a list's keys that have one of those.
 - **An overview leaves out no large row.** No single row has more gaps left out than its smallest block has. No block is empty or larger than the one before it. There are no more than the limit, and fewer only if nothing is left out.
 - **An exemption covers just what it selects,** including keys that are added later, until it's lifted. `exemptions()` returns them as they were given. A combination that isn't exempt is `:filled` just when `get` has a value for it.
