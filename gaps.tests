@@ -296,6 +296,25 @@ test "a key that could be misread is quoted, so that a description is one true l
   expect "{Problem.unknown_list("a\"\n\u{1b}[2J")}" == `there is no list named "a\"\n\u001b[2J"`
 }
 
+test "a key or a list's name is quoted if one of its words is to" {
+  (name, is_quoted) = each(
+    ("to", true),
+    ("to do", true),
+    ("go to", true),
+    ("back  to top", true),
+    ("total", false),
+    ("go into it", false),
+    ("To", false),
+    ("up-to-date", false),
+  )
+
+  var texts = Table<Text>.new([name])
+  texts.add_keys(name, [name])
+  written = if is_quoted { "\"{name}\"" } else { "{name}" }
+  expect "{texts.gaps()[0]}" == "{written}: {written} (1 missing)"
+  expect "{texts.overview(0)}" == "1 not shown ({written}: 1 key)"
+}
+
 // Seven lists of 512 keys have 2^63 combinations, which is one too many for an Int.
 fn vast_table() -> Table<Int> {
   names = List.filled_by(7, axis => "list {axis}")

@@ -8,6 +8,7 @@ pub fn quote_if_unclear(name: Str) -> Text {
     or name.chars.last()?.is_space() == true
     or name.contains(": ")
     or name.words().first() == "all"
+    or name.words().has("to")
     or name.ends_with(" more")
 
   if is_unclear { quote(name) } else { name }
