@@ -74,7 +74,7 @@ Use `gaps` when you need every gap in few blocks. Prefer an overview when a pers
 Take 400 stores and 104 weeks. No store has reported w103, s7 has been silent since w60, and each store has one stray gap. That summary has 101 blocks, but `Console.print("{reports.overview(2)}")` prints:
 ```
 store: all 400; week: w103 (400 missing)
-store: s7; week: w7, w60, w61, w62, w63 and 39 more (44 missing)
+store: s7; week: w7, w60 to w102 (44 missing)
 399 not shown (store: 399 keys; week: 100 keys)
 ```
 The last line is only there if something is left out, and a slice with no gaps gives `nothing missing`. An `Overview` is a snapshot. It has `blocks`, which are like a summary's, the number of gaps `left_out`, and `left_out_key_count(list)`, which is how many of a list's keys have such a gap. The limit is any Int from 0 up.

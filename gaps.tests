@@ -277,7 +277,11 @@ test "a description names keys unless all but a few is shorter, and at most five
   weeks.add_keys("week", List.filled_by(1200, at => "W{at + 4}"))
   expect "{weeks.gaps()[0]}" == "store: York; week: all but W2 (1,202 missing)"
   expect "{weeks.gaps(except("week", ["W1"]))[0]}"
-    == "store: York; week: W3, W4, W5, W6, W7 and 1,196 more (1,201 missing)"
+    == "store: York; week: W3 to W1203 (1,201 missing)"
+
+  weeks.exempt("closed", only("week", ["W4", "W6", "W8", "W10", "W12"]))
+  expect "{weeks.gaps(except("week", ["W1"]))[0]}"
+    == "store: York; week: W3, W5, W7, W9, W11 and 1,191 more (1,196 missing)"
 }
 
 test "a key that could be misread is quoted, so that a description is one true line" {

@@ -5,11 +5,12 @@ import ./listing { are_different }
 import ./problem { Problem }
 import ./region { Region, volume_of }
 import ./selection { Condition, Selection }
-import ./run_set { RunSet, length_of }
+import ./run_set { Run, RunSet, length_of }
 import ./wording { quote_if_unclear }
 
 // The keys of one list that a summary is about. A region's numbers are positions in `keys`.
-pub data SliceKeys { list: Text, keys: Set<Text>, is_whole_list: Bool }
+// `breaks` has the positions just before which the slice skips a key that's in use.
+pub data SliceKeys { list: Text, keys: Set<Text>, is_whole_list: Bool, breaks: RunSet }
 
 pub fn SliceKeys.new(list: KeyList, ids: [Size]) -> SliceKeys {
   proved require every j in 0..ids.size {
@@ -22,7 +23,17 @@ pub fn SliceKeys.new(list: KeyList, ids: [Size]) -> SliceKeys {
     list: list.name,
     keys: list.keys_at(ids),
     is_whole_list: ids.size == list.in_use_count(),
+    breaks: breaks_in(list, ids),
   }
+}
+
+fn breaks_in(list: KeyList, ids: [Size]) -> RunSet {
+  var breaks = List<Size>()
+  for at in 1..ids.size {
+    if any id in ids[at - 1] + 1..ids[at] { list.is_in_use(id) } { breaks.push(at) }
+  }
+
+  RunSet.of(breaks)
 }
 
 // Every combination of some keys from each list. It's a snapshot, which later changes to the table
@@ -101,9 +112,9 @@ fn Block.keys_at(self, axis: Size) -> List<Text> {
   @region.sides[axis].numbers().map(at => copy @lists[axis].keys.key_at(at))
 }
 
-// Returns one line, such as "message: all but logo; language: de, fr (58 missing)". It names at
-// most `max_keys` keys of each list, and says how many more there are. A key that could be misread
-// is quoted.
+// Returns one line, such as "message: all but logo; language: de, fr (58 missing)". If a list has
+// more than `max_keys` keys to name, it writes at most that many single keys and runs, such as "w60
+// to w102", and says how many keys remain. A key that could be misread is quoted.
 pub fn Block.describe(self, max_keys: Size = 5) -> Text {
   sides = List.filled_by(@lists.size, axis => {
     list = @lists[axis]
@@ -131,9 +142,37 @@ fn describe_side(list: SliceKeys, side: RunSet, max_keys: Size) -> Text {
 fn name_keys(list: SliceKeys, side: RunSet, max_keys: Size) -> Text {
   if max_keys == 0 { return side.size().with_noun("key", "keys") }
 
-  names = side.first_numbers(max_keys).map(at => quote_if_unclear(list.keys.key_at(at))).join(", ")
-  more = side.size() - max_keys
+  spans = first_spans(side, list.breaks, max_keys)
+  names = spans.map(span => name_span(list, span)).join(", ")
+  more = side.size() - spans.sum(span => span.end - span.start)
   if more > 0 { "{names} and {more.with_commas()} more" } else { names }
+}
+
+fn name_span(list: SliceKeys, span: Run) -> Text {
+  first = quote_if_unclear(list.keys.key_at(span.start))
+  if span.end - span.start == 1 { return first }
+  "{first} to {quote_if_unclear(list.keys.key_at(span.end - 1))}"
+}
+
+const shortest_run = 3
+
+// Returns what a description has room for. Each span is a single key, or a run of keys.
+fn first_spans(side: RunSet, breaks: RunSet, room: Size) -> List<Run> {
+  all_fit = side.size() <= room
+  var spans = List<Run>()
+  for run in side.runs {
+    var start = run.start
+    while start < run.end {
+      if spans.size == room { return spans }
+
+      longest = Run { start, end: min(run.end, breaks.first_after(start) else run.end) }
+      span = if all_fit or longest.end - start < shortest_run { Run.of(start) } else { longest }
+      spans.push(span)
+      start = span.end
+    }
+  }
+
+  spans
 }
 
 // The definitions below are for claims.

@@ -78,6 +78,12 @@ pub fn RunSet.has(self, number: Int) -> Bool {
   at < @runs.size and @runs[at].start <= number
 }
 
+// Returns the set's smallest number that's above this one.
+pub fn RunSet.first_after(self, number: Size) -> Size? {
+  run = try @runs.get(@runs.partition_point(each => each.end <= number + 1))
+  max(run.start, number + 1)
+}
+
 pub fn RunSet.has_all_below(self, end: Size) -> Bool {
   claim if result {
     every number in 0..end { @holds(number) }

@@ -21,6 +21,11 @@ test "a set has the numbers of its runs, in one form" (pairs: List<(Small, Small
   expect set == RunSet.of(expected)
 }
 
+test "a set finds its next number" (pairs: List<(Small, Small)>, after: Small) {
+  set = set_of(pairs)
+  expect set.first_after(after) == numbers_where(n => n > after and set.has(n)).first()
+}
+
 test "a complement has the other numbers" (pairs: List<(Small, Small)>, end: Small) {
   set = set_of(pairs)
   expect set.complement(end).numbers() == numbers_where(n => n < end and not set.has(n))

@@ -42,7 +42,7 @@ test "a late week and a silent store come first, and the strays are counted" {
   expect owed.counts().missing == 843 and owed.gaps().size == 101
   expect "{owed.overview(2)}" == """
     store: all 400; week: w103 (400 missing)
-    store: s7; week: w7, w60, w61, w62, w63 and 39 more (44 missing)
+    store: s7; week: w7, w60 to w102 (44 missing)
     399 not shown (store: 399 keys; week: 100 keys)
     """
 
@@ -57,7 +57,8 @@ test "an overview is of the selected slice, with any limit" {
   owed = reports()
   s7 = only("store", ["s7"])
   all = owed.overview(each(1_000_000_000, Int.max_value()), s7)
-  expect "{all}" == "store: s7; week: w7, w60, w61, w62, w63 and 40 more (45 missing)"
+  expect "{all}" == "store: s7; week: w7, w60 to w103 (45 missing)"
+  expect owed.gaps(s7).map(block => "{block}") == ["{all}"]
   expect all.left_out == 0 and all.left_out_key_count("week") == 0
   expect "{owed.overview(0, s7)}" == "45 not shown (store: 1 key; week: 45 keys)"
   expect "{owed.overview(each(0, 5), only("store", ["s0"]).only("week", ["w1"]))}"
@@ -106,6 +107,13 @@ test "100,000 new stores and weeks take two blocks" {
   expect sizes(found) == [10_040_100_400, 10_300_000, 44] and found.left_out == 399
   expect found.blocks[0].keys("week") == named("w", 103, 100_104)
   expect found.blocks[1].keys("store") == named("s", 400, 100_400)
+  expect "{found}" == """
+    store: all 100,400; week: all but w0 to w102 (10,040,100,400 missing)
+    store: all but s0 to s399; week: w0 to w102 (10,300,000 missing)
+    store: s7; week: w7, w60 to w102 (44 missing)
+    399 not shown (store: 399 keys; week: 100 keys)
+    """
+
   expect "{owed.overview(0)}"
     == "10,050,400,843 not shown (store: 100,400 keys; week: 100,104 keys)"
 }
@@ -129,8 +137,8 @@ test "a release that twenty languages lack comes before the language that has no
 
   expect texts.counts().missing == 9029 and texts.gaps().size == 30
   expect "{texts.overview(2)}" == """
-    message: m2700, m2701, m2702, m2703, m2704 and 295 more; language: all but l0, l21, l22, l23, l24 and 4 more (6,300 missing)
-    message: all but m2700, m2701, m2702, m2703, m2704 and 295 more; language: l29 (2,700 missing)
+    message: m2700 to m2999; language: all but l0, l21 to l28 (6,300 missing)
+    message: all but m2700 to m2999; language: l29 (2,700 missing)
     29 not shown (message: 29 keys; language: 29 keys)
     """
 }

@@ -15,6 +15,8 @@ const pieces: List<Text> = [
   "all",
   "all but ",
   " and 2 more",
+  "to",
+  " to ",
   " (1 missing)",
   "\"",
   "\\",
@@ -64,15 +66,21 @@ fn Reading.name(self, word: Str) -> Text {
   word
 }
 
-// Expects words such as "a, b and 2 more" to stand for these keys.
-fn Reading.expect_keys(self, words: Str, keys: [Text]) {
+// Expects words such as "a, c to f and 2 more" to stand for these keys, out of all the list's.
+fn Reading.expect_keys(self, words: Str, keys: [Text], all: [Text]) {
   (names, more) = if words.ends_with(" more") {
     words.cut_last_text(" and ")
   } else {
     (words, none)
   }
 
-  named = names.split_text(", ").map(word => @name(word))
+  var named = List<Text>()
+  for span in names.split_text(", ") {
+    ends = span.split_text(" to ").map(word => all.find(@name(word)) else panic("it's a key"))
+    expect ends.size == 1 or (ends.size == 2 and ends[1] - ends[0] >= 2)
+    named.extend(all[ends[0]..ends[ends.size - 1] + 1])
+  }
+
   expect named == keys.first_items(named.size)
   expect more == if named.size < keys.size { "{keys.size - named.size} more" } else { none }
 }
@@ -89,6 +97,7 @@ test "a description reads back as the block's own keys" (
     if is_filled { made.put([spelled(key)], 1) }
   }
 
+  all = made.keys(list_name)
   for block in made.gaps() {
     reading = Reading(block.describe(max_keys))
     side = reading.line.strip_suffix(" ({block.size} missing)") else panic("it ends with its size")
@@ -96,11 +105,11 @@ test "a description reads back as the block's own keys" (
     expect reading.name(name) == list_name and not side.contains("; ")
 
     if words.strip_prefix("all but ") is some(others) {
-      reading.expect_keys(others, made.keys(list_name).filter(key => not block.has([key])))
+      reading.expect_keys(others, all.filter(key => not block.has([key])), all)
     } else if words == "all" or words.starts_with("all ") {
-      expect words == "all {block.size}" and block.keys(list_name) == made.keys(list_name)
+      expect words == "all {block.size}" and block.keys(list_name) == all
     } else {
-      reading.expect_keys(words, block.keys(list_name))
+      reading.expect_keys(words, block.keys(list_name), all)
     }
   }
 }
