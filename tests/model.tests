@@ -250,6 +250,47 @@ fn expect_true_description(model: Model, selected: Selection, block: Block) {
 
     expect meant == block.keys("{list}")
   }
+
+  expect block.describe(2) == model.description(selected, block, 2)
+}
+
+fn Model.description(self, selected: Selection, block: Block, room: Size) -> Text {
+  sides = List.filled_by(@lists.size, list => {
+    (all, keys) = (@keys(list), block.keys("{list}"))
+    others = all.filter(key => not keys.has(key))
+    can_say_all = @selected_keys(list, selected) == all and keys.size > 1
+    if can_say_all and others.is_empty() { return "{list}: all {keys.size}" }
+    if can_say_all and 2 * others.size < keys.size {
+      return "{list}: all but {written(others, all, room)}"
+    }
+
+    "{list}: {written(keys, all, room)}"
+  })
+
+  "{sides.join("; ")} ({block.size.with_commas()} missing)"
+}
+
+// Writes some of the keys that a list has in use.
+fn written(keys: [Text], all: [Text], room: Size) -> Text {
+  if room == 0 {
+    return if keys.size == 1 { "1 key" } else { "{keys.size} keys" }
+  }
+
+  if keys.size <= room { return keys.join(", ") }
+
+  // Each has its words, and how many keys they stand for.
+  var items = List<(Text, Int)>()
+  for together in all.split_where(key => not keys.has(key)) {
+    if together.size >= 3 {
+      items.push(("{together[0]} to {together[together.size - 1]}", together.size))
+    } else {
+      for key in together { items.push((key, 1)) }
+    }
+  }
+
+  shown = items.first_items(room).map(((words, _)) => copy words).join(", ")
+  if items.size <= room { return shown }
+  "{shown} and {items[room..].sum(((_, count)) => count)} more"
 }
 
 fn lists_that_differ(real: Table<Int>, a: Block, b: Block) -> Int {
@@ -454,4 +495,42 @@ test "every overview of three keys by four agrees with the model" {
 
   real = shuffled(model, edit rng)
   for limit in [1, 2, 12] { expect_true_overview(real, model, Selection {}, limit) }
+}
+
+type KeyRole = missing | filled | retired | unselected
+
+fn expect_same_descriptions(roles: [KeyRole]) {
+  var rng = random.new(0), model = model_of([roles.size]), selected = Selection {}
+  for at, role in roles {
+    match role {
+      :missing => {}
+      :filled => model.values[["key {at}"]] = 1
+      :retired => model.lists[0][at].is_retired = true
+      :unselected => selected = selected.except("0", ["key {at}"])
+    }
+  }
+
+  real = shuffled(model, edit rng)
+  for block in real.gaps(selected) + real.overview(1, selected).blocks {
+    for room in 0..=roles.size {
+      expect block.describe(room) == model.description(selected, block, room)
+    }
+  }
+}
+
+test "every description of a list of six keys agrees with the model" {
+  set_time_limit(120s)
+  expect_same_descriptions(List.filled_by(6, _ => each(KeyRole.all)))
+}
+
+// Keys come in stretches, so that there are long runs, and blocks that have all but a few.
+test "a description of a long list agrees with the model" (seed: u32) {
+  var rng = random.new(seed), roles = List<KeyRole>()
+  kinds = 2 + rng.below(3)
+  for _ in 0..rng.below(12) {
+    roles.grow_by(rng.below(9), :missing)
+    roles.grow_by(1 + rng.below(4), KeyRole.all[rng.below(kinds)])
+  }
+
+  expect_same_descriptions(roles)
 }
