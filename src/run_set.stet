@@ -185,15 +185,6 @@ pub fn RunSet.numbers(self) -> List<Size> {
   claim every number: Size { result.has(number) == @holds(number) }
   claim is_rising(result)
 
-  @first_numbers(@size())
-}
-
-pub fn RunSet.first_numbers(self, limit: Int) -> List<Size> {
-  claim is_rising(result)
-  claim if limit >= length_of(@runs) {
-    result.size == length_of(@runs) and every number: Size { result.has(number) == @holds(number) }
-  }
-
   var numbers = List<Size>()
   for at, run in @runs {
     invariant is_rising(numbers) and numbers.size == length_of(@runs[..at])
@@ -204,7 +195,6 @@ pub fn RunSet.first_numbers(self, limit: Int) -> List<Size> {
         numbers.has(other) == (covers(@runs[..at], other) or run.start <= other < number)
       }
 
-      if numbers.size >= limit { return numbers }
       numbers.push(number)
     }
   }
