@@ -5,7 +5,7 @@ import ./listing { are_different }
 import ./problem { Problem }
 import ./region { Region, volume_of }
 import ./selection { Condition, Selection }
-import ./run_set { Run, RunSet, length_of }
+import ./run_set { Run, RunSet, covers, length_of }
 import ./wording { quote_if_unclear }
 
 // The keys of one list that a summary is about. A region's numbers are positions in `keys`.
@@ -18,6 +18,7 @@ pub fn SliceKeys.new(list: KeyList, ids: [Size]) -> SliceKeys {
   }
 
   claim result.list == list.name and list.are_keys_of(result.keys, ids)
+  claim every at: Int { result.breaks.holds(at) == skips_key_before(list, ids, at) }
 
   SliceKeys {
     list: list.name,
@@ -28,8 +29,14 @@ pub fn SliceKeys.new(list: KeyList, ids: [Size]) -> SliceKeys {
 }
 
 fn breaks_in(list: KeyList, ids: [Size]) -> RunSet {
+  claim every at: Int { result.holds(at) == skips_key_before(list, ids, at) }
+
   var breaks = List<Size>()
   for at in 1..ids.size {
+    invariant every done: Int {
+      (any each in breaks { each == done }) == (done < at and skips_key_before(list, ids, done))
+    }
+
     if any id in ids[at - 1] + 1..ids[at] { list.is_in_use(id) } { breaks.push(at) }
   }
 
@@ -158,11 +165,39 @@ const shortest_run = 3
 
 // Returns what a description has room for. Each span is a single key, or a run of keys.
 fn first_spans(side: RunSet, breaks: RunSet, room: Size) -> List<Run> {
+  claim result.size <= room
+  claim every span in result {
+    span.end - span.start == 1 or (span.end - span.start >= 3 and length_of(side.runs) > room)
+  }
+
+  // A run takes in no key that isn't meant, whether or not the slice has that key.
+  claim every span in result {
+    (every at in span.start..span.end { side.holds(at) })
+      and every at in span.start + 1..span.end { not breaks.holds(at) }
+  }
+
+  // The spans are in order, and a key is only left unnamed once they've used up the room.
+  claim every j in 0..result.size {
+    every i in 0..j { result[i].end <= result[j].start }
+  }
+
+  claim every at: Int {
+    if side.holds(at) and not covers(result, at) {
+      result.size == room and every span in result { span.end <= at }
+    }
+  }
+
   all_fit = side.size() <= room
   var spans = List<Run>()
-  for run in side.runs {
+  for index, run in side.runs {
+    invariant every at: Int { covers(spans, at) == covers(side.runs[..index], at) }
+    invariant every span in spans { index > 0 and span.end <= side.runs[index - 1].end }
+
     var start = run.start
     while start < run.end {
+      invariant run.start <= start <= run.end and every span in spans { span.end <= start }
+      invariant every at: Int { covers(spans, at) == (side.holds(at) and at < start) }
+
       if spans.size == room { return spans }
 
       longest = Run { start, end: min(run.end, breaks.first_after(start) else run.end) }
@@ -176,6 +211,12 @@ fn first_spans(side: RunSet, breaks: RunSet, room: Size) -> List<Run> {
 }
 
 // The definitions below are for claims.
+
+// Whether the list has a key in use between the one at this position and the one before it.
+spec fn skips_key_before(list: KeyList, ids: [Size], at: Int) -> Bool {
+  1 <= at < ids.size
+    and any id, key in list.all_keys() { ids[at - 1] < id < ids[at] and list.uses(key) }
+}
 
 pub spec fn Block.list_names(self) -> [Text] { @lists.map(each => each.list) }
 

@@ -80,6 +80,11 @@ pub fn RunSet.has(self, number: Int) -> Bool {
 
 // Returns the set's smallest number that's above this one.
 pub fn RunSet.first_after(self, number: Size) -> Size? {
+  claim if result is some(next) { next > number and @holds(next) }
+  claim every other: Int {
+    if other > number and @holds(other) { result is some(next) and next <= other }
+  }
+
   run = try @runs.get(@runs.partition_point(each => each.end <= number + 1))
   max(run.start, number + 1)
 }
