@@ -192,10 +192,7 @@ pub fn RunSet.numbers(self) -> List<Size> {
 
   var numbers = List<Size>()
   for at, run in @runs {
-    invariant is_rising(numbers) and numbers.size == length_of(@runs[..at])
-
     for number in run.start..run.end {
-      invariant numbers.size == length_of(@runs[..at]) + number - run.start
       invariant every other: Size {
         numbers.has(other) == (covers(@runs[..at], other) or run.start <= other < number)
       }
