@@ -1,6 +1,6 @@
 // Runs large tables through the package, checks the answers and prints how long each call took.
 
-import gaps { Counts, Limit, Overview, Table, only }
+import gaps { Counts, Limit, Overview, Table, except, only }
 import random
 
 data WrongAnswer { what: Text }
@@ -170,12 +170,35 @@ fn new_keys() {
     }
   }
 
+  start = Clock.monotonic()
+  check(
+    "{owed.overview(3)}".lines()[1]
+      == "store: all but 0 to 399; week: 0 to 102 (10,300,000 missing)",
+    "new keys: text",
+  )
+  check(Clock.monotonic() - start < 1s, "new keys: the text took over a second")
+
   found = measure_overview("new keys", owed, 3, 1s)
   check(
     found.blocks.map(block => block.size) == [10_040_100_400, 10_300_000, 44],
     "new keys: sizes",
   )
   check(found.left_out == 399, "new keys: left out")
+}
+
+// Each of 100,000 blocks has nearly 100,000 keys, in a slice that leaves out one in a thousand.
+fn long_runs() {
+  var pairs = table_of([("from", 100_000), ("to", 100_000)])
+  for key in numbered(100_000) { pairs.put([key, key], 1) }
+  skipped = List.filled_by(100, at => "{1000 * at + 999}")
+  blocks = pairs.gaps(except("from", skipped).except("to", skipped))
+
+  start = Clock.monotonic()
+  lines = blocks.map(block => block.describe(2))
+  taken = Clock.monotonic() - start
+  Console.print("long runs: {lines.size.with_noun("description", "descriptions")}, {taken.ms()} ms")
+  check(lines[0].contains("1 to 998, 1000 to 1998 and 97,902 more"), "long runs: {lines[0]}")
+  check(taken < 5s, "long runs: over five seconds")
 }
 
 fn strays() {
@@ -212,6 +235,7 @@ fn main() {
   closures()
   backlog()
   new_keys()
+  long_runs()
   strays()
   scattered_values()
 }
