@@ -58,6 +58,20 @@ The selection can be left out of `counts`, `counts_by`, `gaps` and `overview`, t
 
 A call fails with a `Problem`, and changes nothing, if it names a list or a key that doesn't exist, or if it tries to add, write to or get the status of a retired key. `get` returns none instead. A query fails if its slice has more than 2^63 - 1 combinations.
 
+## How a block is described
+A block of a summary or an overview prints as one line. It has room for five keys of each list, or for `max_keys` with `describe(max_keys)`. If the keys all fit, it names each one. If they don't, it uses *runs*. A run is three or more keys that come one after another, in the order that they were added and whatever their spelling. It's as long as it can be, and takes the room of one key. Keys that still don't fit are counted.
+
+| Room | A block of 14 weeks |
+|-|-|
+| 14 | `week: w0, w1, w2, w4, w5, w7, w9, w10, w11, w12, w14, w15, w16, w20 (14 missing)` |
+| 7 | `week: w0 to w2, w4, w5, w7, w9 to w12, w14 to w16, w20 (14 missing)` |
+| 5 | `week: w0 to w2, w4, w5, w7, w9 to w12 and 4 more (14 missing)` |
+| 0 | `week: 14 keys (14 missing)` |
+
+- **The keys after "all but" are written the same way,** as in `language: all but l0, l21 to l28`.
+- **A run stands for every key in use from its first to its last.** So if your selection leaves out w5, you get `w1 to w4, w6 to w9`. If w5 is retired, you get `w1 to w9`.
+- **A key or a list's name is quoted if it could be misread,** as when one of its words is `to`: `message: "back to top" to "go to"`.
+
 ## How long a summary is
 One summary can have some blocks that go by store and others that go by week. The keys of one list that have more gaps than some cutoff go by that list, and the rest of the gaps go by another. That's only done if it takes fewer blocks than going by any one list, so a summary is never longer than that.
 
@@ -109,6 +123,7 @@ These are proved for calls that return. The proofs are checked for tables of Int
 - **A block says what it has.** Its `keys`, `selection()` and `has` all name the same combinations, and its `size` is their number. A summary's sizes add up to the missing count, and exempting one of its blocks closes its gaps and no others.
 - **An overview loses no gap and invents none.** Its blocks have only selected combinations that are `:missing`, and none twice. `left_out` is the number of the other gaps, so it and the sizes add up to the missing count. `left_out_key_count` is the number of a list's keys that have one of those.
 - **An overview leaves out no large row.** No single row has more gaps left out than its smallest block has. No block is empty or larger than the one before it. There are no more than the limit, and fewer only if nothing is left out.
+- **The runs and single keys that are chosen for a description fit its room.** They're in order, and a key is only left over once the room is used up. There are only runs if the keys don't all fit. Each has three keys or more, all of them meant, and passes over no key in use that the selection left out. Turning those into the line of text is only tested.
 - **An exemption covers just what it selects,** including keys that are added later, until it's lifted. `exemptions()` returns them as they were given. A combination that isn't exempt is `:filled` just when `get` has a value for it.
 - **A new key is owed its values at once,** apart from those that are exempt.
 - **Retiring loses nothing.** It hides just the combinations that have that key, and `set_aside` has their values. No call changes or loses a value that's set aside, and `get` returns it once its keys are all in use again.
@@ -116,7 +131,8 @@ These are proved for calls that return. The proofs are checked for tables of Int
 - **A call is refused only for cause,** and then it changes nothing. The causes are those under "The calls", a combination with the wrong number of keys, and a new table with no lists or two of one name.
 
 The rest is only tested, mostly against a model that lists every combination (tests/model.tests):
-- a block's description, how counts and problems are worded and names are quoted, and which `Problem` a refusal gives
+- the text of a block's description, when it says "all" or "all but", and that each run is as long as it can be
+- how counts and problems are worded and names are quoted, and which `Problem` a refusal gives
 - the order in which one `add_keys` adds its keys
 - the order of blocks of one size, of a block's `keys` and of `retired_keys`, and that a summary doesn't depend on the order in which values were put
 - that no two blocks of a summary could be joined into one, and that it has no more blocks than there are rows with a gap, whichever list the rows run along
