@@ -123,7 +123,7 @@ These are proved for calls that return. The proofs are checked for tables of Int
 - **A block says what it has.** Its `keys`, `selection()` and `has` all name the same combinations, and its `size` is their number. A summary's sizes add up to the missing count, and exempting one of its blocks closes its gaps and no others.
 - **An overview loses no gap and invents none.** Its blocks have only selected combinations that are `:missing`, and none twice. `left_out` is the number of the other gaps, so it and the sizes add up to the missing count. `left_out_key_count` is the number of a list's keys that have one of those.
 - **An overview leaves out no large row.** No single row has more gaps left out than its smallest block has. No block is empty or larger than the one before it. There are no more than the limit, and fewer only if nothing is left out.
-- **The runs and single keys that are chosen for a description fit its room.** They're in order, and a key is only left over once the room is used up. There are only runs if the keys don't all fit. Each has three keys or more, all of them meant, and passes over no key in use that the selection left out. Turning those into the line of text is only tested.
+- **A description keeps to its room, and a run takes in no other key.** That's proved only of the step that picks the runs and single keys. It picks them in order, and leaves keys over only once the room is used up. It makes runs only if the keys don't all fit, and each has three keys or more. The rest of `describe` is only tested: giving that step the right room and keys, telling it which keys your selection left out, and writing the line.
 - **An exemption covers just what it selects,** including keys that are added later, until it's lifted. `exemptions()` returns them as they were given. A combination that isn't exempt is `:filled` just when `get` has a value for it.
 - **A new key is owed its values at once,** apart from those that are exempt.
 - **Retiring loses nothing.** It hides just the combinations that have that key, and `set_aside` has their values. No call changes or loses a value that's set aside, and `get` returns it once its keys are all in use again.
@@ -131,7 +131,7 @@ These are proved for calls that return. The proofs are checked for tables of Int
 - **A call is refused only for cause,** and then it changes nothing. The causes are those under "The calls", a combination with the wrong number of keys, and a new table with no lists or two of one name.
 
 The rest is only tested, mostly against a model that lists every combination (tests/model.tests):
-- the text of a block's description, when it says "all" or "all but", and that each run is as long as it can be
+- the text of a block's description, when it says "all" or "all but", and that it makes every run that it can, each as long as it can be
 - how counts and problems are worded and names are quoted, and which `Problem` a refusal gives
 - the order in which one `add_keys` adds its keys
 - the order of blocks of one size, of a block's `keys` and of `retired_keys`, and that a summary doesn't depend on the order in which values were put
