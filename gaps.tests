@@ -319,6 +319,25 @@ test "a key or a list's name is quoted if one of its words is to" {
   expect "{texts.overview(0)}" == "1 not shown ({written}: 1 key)"
 }
 
+test "a key is quoted for its words, whatever kind of space is between them" {
+  space = each("\u{a0}", "\u{202f}", "\u{2009}", "\u{3000}")
+  (words, is_quoted) = each(
+    ("a_to_b", true),
+    ("all_but_a", true),
+    ("a_and_3_more", true),
+    ("a:_b", true),
+    ("10_km", false),
+  )
+
+  key = words.replace("_", space)
+  var owed = Table<Int>.new(["week"])
+  owed.add_keys("week", ["a", "b", key])
+  for filled in ["a", "b"] { owed.put([filled], 1) }
+
+  written = if is_quoted { "\"{key}\"" } else { key }
+  expect "{owed.gaps()[0]}" == "week: {written} (1 missing)"
+}
+
 // Seven lists of 512 keys have 2^63 combinations, which is one too many for an Int.
 fn vast_table() -> Table<Int> {
   names = List.filled_by(7, axis => "list {axis}")
