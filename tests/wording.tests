@@ -2,6 +2,7 @@
 
 import gaps { Problem, Table }
 import json
+import random
 
 const pieces: List<Text> = [
   "a",
@@ -112,6 +113,34 @@ test "a description reads back as the block's own keys" (
       reading.expect_keys(words, block.keys(list_name), all)
     }
   }
+}
+
+// All that Unicode calls white space.
+const spaces = "\t\n\u{b}\u{c}\r \u{85}\u{a0}\u{1680}\u{2000}\u{2001}\u{2002}\u{2003}\u{2004}"
+  + "\u{2005}\u{2006}\u{2007}\u{2008}\u{2009}\u{200a}\u{2028}\u{2029}\u{202f}\u{205f}\u{3000}"
+
+// Gives a list and its one key this name, and returns what a block and an overview then quote.
+fn where_quoted(name: Str) -> List<List<Text>> {
+  var made = Table<Int>.new([name])
+  made.add_keys(name, [name])
+  ["{made.gaps()[0]}", "{made.overview(0)}"].map(line => Reading(line).quoted)
+}
+
+// The test above shows that a name with plain spaces can't be misread.
+test "a name is quoted just when it would be with plain spaces, or is unsafe to print" (
+  name: Name,
+  seed: u32,
+) {
+  var rng = random.new(seed), plain = "", spaced = ""
+  for c in spelled(name).chars {
+    is_space = spaces.char_list().has(c)
+    plain.push_char(if is_space { ' ' } else { c })
+    spaced.push_char(if is_space { spaces.char_list()[rng.below(25)] } else { c })
+  }
+
+  is_unclear =
+    not where_quoted(plain)[0].is_empty() or spaced.chars.any(c => c.is_unsafe_to_print())
+  expect where_quoted(spaced) == if is_unclear { [[spaced, spaced], [spaced]] } else { [[], []] }
 }
 
 test "a refusal reads back as the names that were given" (list: Name, key: Name) {
