@@ -70,7 +70,7 @@ A block of a summary or an overview prints as one line. It has room for five key
 
 - **The keys after "all but" are written the same way,** as in `language: all but l0, l21 to l28`.
 - **A run stands for every key in use from its first to its last.** So if your selection leaves out w5, you get `w1 to w4, w6 to w9`. If w5 is retired, you get `w1 to w9`.
-- **A key or a list's name is quoted if it could be misread,** as when one of its words is `to`: `message: "back to top" to "go to"`.
+- **A key or a list's name is quoted if it could be misread,** as when one of its words is `to`: `message: "back to top" to "go to"`. Any of Unicode's white space counts as a space there, such as a no-break space.
 
 ## How long a summary is
 One summary can have some blocks that go by store and others that go by week. The keys of one list that have more gaps than some cutoff go by that list, and the rest of the gaps go by another. That's only done if it takes fewer blocks than going by any one list, so a summary is never longer than that.

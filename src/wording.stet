@@ -2,16 +2,27 @@
 
 // Leaves a name as it is, unless it could pass for a description's own words or punctuation.
 pub fn quote_if_unclear(name: Str) -> Text {
+  seen = with_plain_spaces(name)
   is_unclear = name.is_empty()
     or name.chars.any(c => c is ',' | ';' | '"' or c.is_unsafe_to_print())
-    or name.chars.first()?.is_space() == true
-    or name.chars.last()?.is_space() == true
-    or name.contains(": ")
-    or name.words().first() == "all"
-    or name.words().has("to")
-    or name.ends_with(" more")
+    or seen.starts_with(" ")
+    or seen.ends_with(" ")
+    or seen.contains(": ")
+    or seen.words().first() == "all"
+    or seen.words().has("to")
+    or seen.ends_with(" more")
 
   if is_unclear { quote(name) } else { name }
+}
+
+// A reader can't tell a no-break space, or any other kind, from a plain one.
+fn with_plain_spaces(name: Str) -> Text {
+  var plain = ""
+  for c in name.chars {
+    plain.push_char(if c.is_space() { ' ' } else { c })
+  }
+
+  plain
 }
 
 // Returns a JSON string. It escapes all that's unsafe to print, which is more than `json.quote`
