@@ -1,7 +1,7 @@
 // Asks about tables that are quick to build and have short answers. A query that does far more work
 // than that runs into the test's limit.
 
-import gaps { Counts, Table, everything, only }
+import gaps { Counts, Selection, Table, everything, only }
 import random
 
 fn numbered(size: Size) -> List<Text> { List.filled_by(size, key => "{key}") }
@@ -142,4 +142,46 @@ test "an overview doesn't go through a scattered block again for each row that i
   found = made.overview(2)
   expect found.blocks.size == 2
   for block in found.blocks { expect made.counts(block.selection()).missing == block.size }
+}
+
+// How the exemption of one key goes on to name the keys of another list.
+type Naming = nothing | only_the_first | only_its_own | except_its_own
+
+fn Naming.narrow(self, take selected: Selection, list: Str, own: [Text]) -> Selection {
+  match self {
+    :nothing => selected
+    :only_the_first => selected.only(list, ["0"])
+    :only_its_own => selected.only(list, own)
+    :except_its_own => selected.except(list, own)
+  }
+}
+
+fn Naming.covers(self, key: Str, own: [Text]) -> Bool {
+  match self {
+    :nothing => true
+    :only_the_first => key == "0"
+    :only_its_own => own.has(key)
+    :except_its_own => not own.has(key)
+  }
+}
+
+test "a status doesn't go through the exemptions of other keys, whatever else they name" {
+  var rng = random.new(0)
+  (owner, other) = each((0, 1), (1, 0))
+  naming = each(Naming.all)
+  keys = numbered(50_000)
+  var made = table_of([keys.size, keys.size])
+  own = keys.map(_ => List.filled_by(1 + rng.below(3), _ => "{rng.below(5)}"))
+  for at, key in keys {
+    selected = naming.narrow(everything(), "{other}", own[at]).only("{owner}", [key])
+    made.exempt("{at % 2}", selected)
+  }
+
+  made.lift_exemptions("0")
+  for at, key in keys {
+    for other_key in keys[..4] {
+      status = made.status(if owner == 0 { [key, other_key] } else { [other_key, key] })
+      expect (status == :exempt) == (at % 2 == 1 and naming.covers(other_key, own[at]))
+    }
+  }
 }
