@@ -17,6 +17,7 @@
 11. A description never has more runs and single keys for a list than I gave it room for.
 12. A run stands for every key in use from its first to its last, and so never passes over one that isn't meant.
 13. No key can pass for a description's own words, whatever kind of space it has.
+14. An exemption for each student, store or product doesn't make each status go through them all.
 
 ## Other rules
 - An exempt combination counts as exempt, even if it has a value. The value is kept and can be read, and it counts as filled once no exemption covers it.

@@ -20,6 +20,7 @@ import ./src/overview { overview_of }
 import ./src/pick { Picked, pick_blocks }
 import ./src/problem
 import ./src/region { Cell, Region, join_alike, key_on, times_in, with_key }
+import ./src/region_index { RegionIndex }
 import ./src/run_set { covers, length_of, size_is_count }
 import ./src/selection {
   are_known, is_allowed, is_region_of, region_of, selected_keys, selected_keys_are_exact,
@@ -39,7 +40,12 @@ pub type Condition = selection.Condition
 pub type ConditionKind = selection.ConditionKind
 
 // Values and exemptions refer to keys by id, and stay where they are when a key is retired.
-pub type Table<V: Owned> { lists: List<KeyList>, values: Map<Cell, V>, exempted: List<Exempted> }
+pub type Table<V: Owned> {
+  lists: List<KeyList>,
+  values: Map<Cell, V>,
+  exempted: List<Exempted>,
+  index: RegionIndex,
+}
   claim @lists.size > 0 and have_different_names(@lists)
   claim every cell, _ in @values { are_ids_in(@lists, cell) }
   // An exemption's region is just what its selection says, of today's keys and of later ones.
@@ -57,7 +63,8 @@ pub type Table<V: Owned> { lists: List<KeyList>, values: Map<Cell, V>, exempted:
   claim every pub method except [put, remove] { @has_same_values_as(old self) }
   claim every pub method except [exempt, lift_exemptions] { identical(@exempted, old @exempted) }
 
-type Exempted { exemption: Exemption, region: Region }
+// The index knows an exemption by its number, which stays the same when earlier ones are lifted.
+type Exempted { exemption: Exemption, region: Region, number: Size }
 
 pub data Exemption { reason: Text, selection: Selection }
 
@@ -96,7 +103,12 @@ pub fn Table.new(list_names: [Text]) -> Table<V> fails Problem {
     if not seen.add(name) { fail :repeated_list(name) }
   }
 
-  Table { lists: list_names.map(name => KeyList.new(name)), values: Map(), exempted: [] }
+  Table {
+    lists: list_names.map(name => KeyList.new(name)),
+    values: Map(),
+    exempted: [],
+    index: RegionIndex(),
+  }
 }
 
 pub fn Table.list_names(self) -> List<Text> { @lists.map(list => list.name) }
@@ -243,7 +255,9 @@ pub fn Table.exempt(edit self, reason: Str, take selected: Selection) fails Prob
   }
 
   region = region_of(selected, @lists)
-  @exempted.push(Exempted { exemption: Exemption { reason, selection: selected }, region })
+  number: Size = if @exempted.last() is some(last) { last.number + 1 } else { 0 }
+  @index.add(number, region)
+  @exempted.push(Exempted { exemption: Exemption { reason, selection: selected }, region, number })
 }
 
 // Removes the exemptions that have this reason, and returns how many there were.
@@ -257,6 +271,12 @@ pub fn Table.lift_exemptions(edit self, reason: Str) -> ignorable Int {
     }
   }
 
+  var lifted = Map<Size, Region>()
+  for each in @exempted {
+    if each.exemption.reason == reason { lifted[each.number] = each.region }
+  }
+
+  @index.remove(lifted)
   size_before = @exempted.size
   @exempted.retain(each => each.exemption.reason != reason)
   size_before - @exempted.size
@@ -277,7 +297,7 @@ pub fn Table.status(self, combination: [Text]) -> Status fails Problem {
 
   cell = @cell_of(combination)
   proof cell_has_same_status(self, cell, combination)
-  if @exempted.any(each => each.region.has(cell)) { return :exempt }
+  if @index.any_at(cell, number => @numbered(number).region.has(cell)) { return :exempt }
   if @values.has(cell) { :filled } else { :missing }
 }
 
@@ -458,6 +478,10 @@ pub fn Table.overview(self, limit: Limit, selected: Selection = Selection {}) ->
   proof left_out_adds_up(self, selected, blocks)
   proof left_out_in_keys(self, selected, slice, keys, grid, picked, blocks)
   overview_of(blocks, left_out, @list_names(), key_counts)
+}
+
+fn Table.numbered(self, number: Size) -> read Exempted {
+  @exempted[@exempted.partition_point(each => each.number < number)]
 }
 
 fn Table.grid_of(self, slice: TableSlice) -> Grid {
