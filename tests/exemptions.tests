@@ -1,7 +1,7 @@
 // Asks about tables in which each key has an exemption of its own. A call that goes through them
 // all for each key or each value runs into the test's limit.
 
-import gaps { only }
+import gaps { Counts, only }
 import ./tables { Layout }
 
 test "the status of a grade doesn't go through every student's exemption" {
@@ -23,4 +23,21 @@ test "a status follows new keys, new exemptions and lifted ones" {
 
   expect grades.lift_exemptions("not enrolled") == 1000
   expect grades.status(["s7", "c0"]) == :missing and grades.status(["s7", "c8"]) == :exempt
+}
+
+test "counting grades doesn't go through every course for every student" {
+  lists: List<Text> = each(["student", "course"], ["course", "student"])
+  grades = Layout { lists }.grades(100_000, 10_000)
+  expect grades.counts() == Counts { filled: 499_999, missing: 1, exempt: 999_500_000 }
+  expect grades.counts_by("course")["c7"] == Counts { filled: 49, missing: 1, exempt: 99_950 }
+  expect grades.counts_by("student")["s7"] == Counts { filled: 4, missing: 1, exempt: 9995 }
+}
+
+test "counting spans of weeks doesn't go through every product for every store and week" {
+  sales = Layout { lists: ["store", "product", "week"] }.spans(2000, 10_000)
+  expect sales.counts() == Counts { filled: 0, missing: 657_950_436, exempt: 9_742_049_564 }
+
+  by_week = sales.counts_by("week")
+  expect by_week["w0"].missing == 80 and by_week["w260"].missing == 1_685_472
+  expect sales.counts_by("store")["s0"].missing == 6704
 }

@@ -37,6 +37,33 @@ pub fn Layout.grades(self, students: Size, courses: Size) -> Table<Int> {
   made
 }
 
+// Each store stocks its own fifth of the products, and closes for two of 104 weeks.
+pub fn Layout.ranges(self, stores: Size, products: Size) -> Table<Int> {
+  var made = @table([("store", stores), ("product", products), ("week", 104)])
+  for at, store in keys_of("store", stores) {
+    stocked = List.filled_by(products / 5, j => "p{(at + j * (10 * at + 3)) % products}")
+    made.exempt("not stocked", only("store", [store]).except("product", stocked))
+    made.exempt("closed", only("store", [store]).only("week", ["w{at % 52}", "w{52 + at / 20 % 52}"]))
+  }
+
+  made
+}
+
+// Each store and each product trades for its own span of 520 weeks.
+pub fn Layout.spans(self, stores: Size, products: Size) -> Table<Int> {
+  var made = @table([("store", stores), ("product", products), ("week", 520)])
+  weeks = keys_of("week", 520)
+  for (list, size) in [("store", stores), ("product", products)] {
+    for at, key in keys_of(list, size) {
+      first = 37 * at % 520
+      span = weeks[first..min(520, first + 26 + at % 251)]
+      made.exempt("not trading", only(list, [key]).except("week", span))
+    }
+  }
+
+  made
+}
+
 // Each store is exempt for the weeks before it opens.
 pub fn Layout.openings(self, stores: Size, weeks: Size) -> Table<Int> {
   var made = @table([("store", stores), ("week", weeks)])
