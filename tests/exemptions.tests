@@ -1,8 +1,8 @@
 // Asks about tables in which each key has an exemption of its own. A call that goes through them
 // all for each key or each value runs into the test's limit.
 
-import gaps { Counts, only }
-import ./tables { Layout }
+import gaps { Counts, Table, only }
+import ./tables { Layout, layouts_of }
 
 test "the status of a grade doesn't go through every student's exemption" {
   grades = Layout { lists: ["student", "course"] }.grades(40_000, 4000)
@@ -40,4 +40,30 @@ test "counting spans of weeks doesn't go through every product for every store a
   by_week = sales.counts_by("week")
   expect by_week["w0"].missing == 80 and by_week["w260"].missing == 1_685_472
   expect sales.counts_by("store")["s0"].missing == 6704
+}
+
+// Asking about one key at a time leaves few exemptions, if they go by that list.
+fn expect_counts_of_each_key(large: Table<Int>, list: Str) {
+  counted = large.counts()
+  for other in large.list_names() {
+    by_key = large.counts_by(other)
+    expect by_key.values().sum(found => found.missing) == counted.missing
+    expect by_key.values().sum(found => found.filled) == counted.filled
+    if other != list { continue }
+
+    for key in by_key.keys().first_items(3) {
+      expect by_key[key] == large.counts(only(list, [key]))
+    }
+  }
+}
+
+test "grades are quick to count, whichever list is longer or comes first" {
+  layout = layouts_of(["student", "course"])[each(0..4)]
+  expect_counts_of_each_key(layout.grades(30_000, each(10_000, 40_000)), "course")
+}
+
+test "ranges and spans are quick to count, whatever the order of the lists and the keys" {
+  layout = layouts_of(["store", "product", "week"])[each(0..12)]
+  expect_counts_of_each_key(layout.ranges(200, 1000), "store")
+  expect_counts_of_each_key(layout.spans(each(100, 600), 2000), "week")
 }

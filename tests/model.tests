@@ -468,6 +468,70 @@ test "a table with late keys on every list agrees with the model" (seed: u32) {
   expect_same_answers(real, model, model.some_selection(edit rng, rng.below(2)))
 }
 
+// Each key of one or two lists has an exemption of its own, which leaves it a span or a scattering
+// of another list's keys. That's too many to go through for each key, so a query takes another way.
+fn crowded_model(edit rng: random.Rng) -> Model {
+  shapes: List<List<Int>> = [[130, 70], [70, 1, 90], [60, 6, 50], [30, 40, 12], [70, 3, 2, 40]]
+  var sizes = copy shapes[rng.below(shapes.size)]
+  rng.shuffle(edit sizes)
+  var model = model_of(sizes)
+  for owner, size in sizes {
+    if size < 30 { continue }
+
+    other = (owner + 1 + rng.below(sizes.size - 1)) % sizes.size
+    (keys, is_span) = (model.keys(other), rng.below(2) == 0)
+    for key in model.keys(owner) {
+      first = rng.below(keys.size)
+      left = if is_span {
+        copy keys[first..].first_items(1 + rng.below(20))
+      } else {
+        keys.filter(_ => rng.below(keys.size) < 4)
+      }
+
+      model.exemptions.push(("own", Selection {}.only("{owner}", [key]).except("{other}", left)))
+    }
+  }
+
+  for _ in 0..rng.below(3) {
+    model.exemptions.push(("other", model.some_selection(edit rng, 3)))
+  }
+
+  for _ in 0..rng.below(300) {
+    if model.some_combination(edit rng) is some(combination) { model.values.put(combination, 1) }
+  }
+
+  model
+}
+
+// This goes through the combinations just once, as a larger table needs.
+fn Model.counts_by(self, list: Int, statuses: Map<List<Text>, Status>) -> Map<Text, Counts> {
+  var by_key = Map.of(@keys(list), key => (key, Counts { filled: 0, missing: 0, exempt: 0 }))
+  for combination, status in statuses {
+    edit counts = by_key[combination[list]]
+    match status {
+      :filled => counts.filled += 1
+      :missing => counts.missing += 1
+      :exempt => counts.exempt += 1
+    }
+  }
+
+  by_key
+}
+
+test "a table with an exemption for each key agrees with the model" {
+  set_time_limit(120s)
+  var rng = random.new(each(0..20))
+  model = crowded_model(edit rng)
+  real = shuffled(model, edit rng)
+  statuses = Map.of(model.combinations(Selection {}), each => (each, model.status(each)))
+  for combination, status in statuses { expect real.status(combination) == status }
+
+  expect real.counts() == model.counts(Selection {})
+  for list in 0..model.lists.size {
+    expect real.counts_by("{list}") == model.counts_by(list, statuses)
+  }
+}
+
 // Scattered gaps are where a later block outgrows an earlier one, and where there are many ties.
 test "an overview of scattered gaps agrees with the model" (seed: u32) {
   set_time_limit(120s)

@@ -7,6 +7,18 @@ import random
 // The lists in the order that they're declared, and whether their keys are added out of order.
 pub data Layout { lists: List<Text>, is_shuffled: Bool = false }
 
+// Returns every order of these lists, with the keys in order and out of order.
+pub fn layouts_of(lists: [Text]) -> List<Layout> {
+  var orders: List<List<Text>> = [[]]
+  for _ in lists {
+    orders = orders.flat_map(
+      order => lists.filter(list => not order.has(list)).map(list => order + [list])
+    )
+  }
+
+  orders.flat_map(order => [false, true].map(is_shuffled => Layout { lists: order, is_shuffled }))
+}
+
 pub fn keys_of(list: Str, size: Size) -> List<Text> {
   List.filled_by(size, number => "{list[..1]}{number}")
 }
@@ -43,7 +55,8 @@ pub fn Layout.ranges(self, stores: Size, products: Size) -> Table<Int> {
   for at, store in keys_of("store", stores) {
     stocked = List.filled_by(products / 5, j => "p{(at + j * (10 * at + 3)) % products}")
     made.exempt("not stocked", only("store", [store]).except("product", stocked))
-    made.exempt("closed", only("store", [store]).only("week", ["w{at % 52}", "w{52 + at / 20 % 52}"]))
+    made.exempt("closed", only("store", [store])
+      .only("week", ["w{at % 52}", "w{52 + at / 20 % 52}"]))
   }
 
   made
