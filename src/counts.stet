@@ -2,6 +2,8 @@
 
 part proofs/counts, proofs/listed_counts
 
+import ./bands { Bands }
+import ./crowding { cheapest_first, is_crowded }
 import ./grid { Grid, Group, Matches, has_no_repeats, times_held }
 import ./listing { cells_at, count_splits, listed_once }
 import ./region { Cell, key_on }
@@ -46,6 +48,9 @@ pub fn count(grid: Grid) -> Counts {
   if grid.sizes.has(0) { return Counts { filled: 0, missing: 0, exempt: 0 } }
 
   axes = grid.shortest_axes_first()
+  cheapest = cheapest_first(grid, axes)[0]
+  if is_crowded(grid, axes, cheapest) { return added_up(count_by(grid, cheapest)) }
+
   matches = grid.everything()
   found = required(grid, axes, matches)
   proof required_on_all_axes(grid, axes, matches)
@@ -60,41 +65,58 @@ pub fn count_by(grid: Grid, axis: Size) -> List<Counts> {
     are_counts_of(found, grid, cells_at(grid.cells(), axis, key))
   }
 
-  var counts = List.filled(grid.sizes[axis], Counts { filled: 0, missing: 0, exempt: 0 })
-  if grid.sizes.has(0) { return counts }
-
-  others = grid.shortest_axes_first().filter(other => other != axis)
-  total = combinations(grid, others)
-  var filled = List.filled(grid.sizes[axis], 0)
-  prove grid.is_order([axis] + others)
-  groups = grid.groups(axis, grid.everything())
-  for at, group in groups {
-    invariant every key in 0..grid.sizes[axis] {
-      if times_held(groups[..at], key) > 0 {
-        are_counts_of(counts[key], grid, cells_at(grid.cells(), axis, key))
-      } else {
-        filled[key] == 0
-      }
-    }
-
-    found = required(grid, others, group.matches)
-    tally(edit filled, grid, axis, found.cells)
-    proof group_is_listed(grid, axis, others, group, found.cells)
-    prove every key in 0..grid.sizes[axis] {
-      if group.keys.holds(key) {
-        times_held(groups[..at], key) == 0
-          and add_up_to(total, found.size, filled[key], grid, cells_at(grid.cells(), axis, key))
-      }
-    }
-
-    set_counts(edit counts, group.keys, total, found.size, filled)
+  var tally = Tally {
+    required: List.filled(grid.sizes[axis], 0),
+    filled: List.filled(grid.sizes[axis], 0),
   }
 
-  counts
+  if grid.sizes.has(0) { return List.filled(grid.sizes[axis], counts_of(0, 0, 0)) }
+
+  axes = grid.shortest_axes_first()
+  others = axes.filter(other => other != axis)
+  tally.add(grid, axis, others, cheapest_first(grid, axes.filter(each => grid.sizes[each] > 1)))
+
+  total = combinations(grid, others)
+  List.filled_by(grid.sizes[axis], key => counts_of(total, tally.required[key], tally.filled[key]))
+}
+
+fn added_up(parts: [Counts]) -> Counts {
+  Counts {
+    filled: parts.sum(part => part.filled),
+    missing: parts.sum(part => part.missing),
+    exempt: parts.sum(part => part.exempt),
+  }
+}
+
+// For each key of an axis, how many combinations are required, and how many of those are filled.
+type Tally { required: List<Int>, filled: List<Int> }
+
+// A crowded grid is cut into bands along the first of `to_cut`, and those along the next.
+fn Tally.add(edit self, grid: Grid, axis: Size, others: [Size], to_cut: [Size]) {
+  decreases to_cut.size
+
+  if to_cut.size <= 1 or not is_crowded(grid, [axis] + others, to_cut[0]) {
+    return @add_groups(grid, axis, others)
+  }
+
+  var bands = Bands(grid, to_cut[0])
+  while bands.next(grid) is some(band) {
+    // allow(deep-input): It goes one level deeper for each list, however many keys there are.
+    @add(band, axis, others, to_cut[1..])
+  }
+}
+
+fn Tally.add_groups(edit self, grid: Grid, axis: Size, others: [Size]) {
+  for group in grid.groups(axis, grid.everything()) {
+    found = required(grid, others, group.matches)
+    proof group_is_listed(grid, axis, others, group, found.cells)
+    add_cells(edit @filled, grid, axis, found.cells)
+    add_to_each(edit @required, group.keys, found.size)
+  }
 }
 
 // Adds each cell to the number for its key.
-fn tally(edit by_key: [Int], grid: Grid, axis: Size, cells: [Size]) {
+fn add_cells(edit by_key: [Int], grid: Grid, axis: Size, cells: [Size]) {
   claim every key, number in by_key {
     number == (old by_key)[key] + grid.cells_with(cells, axis, key).size
   }
@@ -102,19 +124,13 @@ fn tally(edit by_key: [Int], grid: Grid, axis: Size, cells: [Size]) {
   for cell in cells { by_key[grid.filled[cell][axis]] += 1 }
 }
 
-fn set_counts(edit counts: [Counts], keys: RunSet, total: Int, required_size: Int, filled: [Int]) {
-  proved require filled.size == counts.size
-  claim every key, found in counts {
-    if keys.holds(key) {
-      found.filled == filled[key]
-        and found.missing == required_size - filled[key]
-        and found.exempt == total - required_size
-    } else {
-      found == (old counts)[key]
-    }
-  }
+fn add_to_each(edit by_key: [Int], keys: RunSet, amount: Int) {
+  // Nearly all of an axis can be outside a band.
+  if amount == 0 { return }
 
-  for key in keys.numbers() { counts[key] = counts_of(total, required_size, filled[key]) }
+  for run in keys.runs {
+    for key in run.start..run.end { by_key[key] += amount }
+  }
 }
 
 // Whether these are the counts that looking at each of the cells gives.

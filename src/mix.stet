@@ -39,9 +39,7 @@ fn Split.cost(self, limit: Int, runs: Int) -> (Bool, Int, Int) {
   (@size >= limit, max(@added_runs, runs), @size)
 }
 
-fn Summary.run_count(self) -> Int {
-  @regions.sum(region => region.sides.sum(side => side.runs.size))
-}
+fn Summary.run_count(self) -> Int { @regions.sum(region => region.run_count()) }
 
 fn cut(grid: Grid, for_late: Summary, for_others: Summary, late: RunSet) -> List<Region> {
   claim is_mix(result, grid, for_late, for_others)

@@ -35,6 +35,18 @@ pub fn Region.size(self) -> Int {
   product
 }
 
+pub fn Region.is_empty(self) -> Bool { @sides.any(side => side.is_empty()) }
+
+pub fn Region.run_count(self) -> Int { @sides.sum(side => side.runs.size) }
+
+// Covers the cells within these sizes that the region doesn't have, with regions that may overlap.
+pub fn Region.outside(self, sizes: [Size]) -> List<Region> {
+  whole = Region { sides: sizes.map(size => RunSet.below(size)) }
+  List
+    .filled_by(sizes.size, axis => whole.with_side(axis, @sides[axis].complement(sizes[axis])))
+    .filter(region => not region.is_empty())
+}
+
 // The region can't be empty.
 pub fn Region.first_cell(self) -> Cell { @sides.map(side => side.runs[0].start) }
 

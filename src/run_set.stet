@@ -58,6 +58,8 @@ pub fn RunSet.of(numbers: [Size]) -> RunSet {
   RunSet(numbers.map(number => Run.of(number)))
 }
 
+pub fn RunSet.below(end: Size) -> RunSet { RunSet([Run { start: 0, end }]) }
+
 pub fn RunSet.is_empty(self) -> Bool {
   claim result == every number: Int { not @holds(number) }
 
@@ -87,6 +89,16 @@ pub fn RunSet.first_after(self, number: Size) -> Size? {
 
   run = try @runs.get(@runs.partition_point(each => each.end <= number + 1))
   max(run.start, number + 1)
+}
+
+// Returns the shortest run that has all the numbers. The set can't be empty.
+pub fn RunSet.span(self) -> Run {
+  Run { start: @runs[0].start, end: @runs[@runs.size - 1].end }
+}
+
+pub fn RunSet.has_all_of(self, wanted: Run) -> Bool {
+  at = @runs.partition_point(run => run.end <= wanted.start)
+  at < @runs.size and @runs[at].start <= wanted.start and wanted.end <= @runs[at].end
 }
 
 pub fn RunSet.has_all_below(self, end: Size) -> Bool {
@@ -175,7 +187,7 @@ pub fn RunSet.overlaps(self, other: RunSet) -> Bool {
   }
 }
 
-fn RunSet.has_any_of(self, wanted: Run) -> Bool {
+pub fn RunSet.has_any_of(self, wanted: Run) -> Bool {
   claim if wanted.start < wanted.end {
     result == any number in wanted.start..wanted.end { @holds(number) }
   }

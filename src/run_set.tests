@@ -58,3 +58,16 @@ test "an intersection skips no run that it needs, however many it passes" {
   expect RunSet.of(some_numbers).intersection(evens)
     == RunSet.of(some_numbers.filter(n => n % 2 == 0))
 }
+
+test "a set says how much of a run it has" (
+  pairs: List<(Small, Small)>,
+  start: Small,
+  more: Small,
+) {
+  (set, wanted) = (set_of(pairs), Run { start, end: start + more + 1 })
+  expect set.has_all_of(wanted) == RunSet([wanted]).numbers().all(n => set.has(n))
+  expect set.has_any_of(wanted) == RunSet([wanted]).numbers().any(n => set.has(n))
+  if not set.is_empty() {
+    expect set.span().start == set.numbers().first() and set.span().end - 1 == set.numbers().last()
+  }
+}
