@@ -67,3 +67,23 @@ test "ranges and spans are quick to count, whatever the order of the lists and t
   expect_counts_of_each_key(layout.ranges(200, 1000), "store")
   expect_counts_of_each_key(layout.spans(each(100, 600), 2000), "week")
 }
+
+test "a summary of grades doesn't go through every course for every student" {
+  (lists, text) = each(
+    (["student", "course"], "student: s7; course: c7 (1 missing)"),
+    (["course", "student"], "course: c7; student: s7 (1 missing)"),
+  )
+
+  grades = Layout { lists: lists.map(list => copy list) }.grades(100_000, 10_000)
+  expect grades.gaps().map(block => "{block}") == [text]
+}
+
+test "a summary of ranges doesn't list the stores of every product in every week" {
+  blocks = Layout { lists: ["store", "product", "week"] }.ranges(1000, 10_000).gaps()
+  expect blocks.size <= 1000 and blocks.sum(block => block.size) == 204_000_000
+}
+
+test "a summary of spans doesn't list the weeks of every product in every store" {
+  blocks = Layout { lists: ["store", "product", "week"] }.spans(2000, 10_000).gaps()
+  expect blocks.size <= 520 and blocks.sum(block => block.size) == 657_950_436
+}
