@@ -1,7 +1,7 @@
 // Asks about tables in which each key has an exemption of its own. A call that goes through them
 // all for each key or each value runs into the test's limit.
 
-import gaps { Counts, Table, only }
+import gaps { Block, Counts, Table, only }
 import ./tables { Layout, layouts_of }
 
 test "the status of a grade doesn't go through every student's exemption" {
@@ -86,4 +86,30 @@ test "a summary of ranges doesn't list the stores of every product in every week
 test "a summary of spans doesn't list the weeks of every product in every store" {
   blocks = Layout { lists: ["store", "product", "week"] }.spans(2000, 10_000).gaps()
   expect blocks.size <= 520 and blocks.sum(block => block.size) == 657_950_436
+}
+
+fn expect_only_gaps(large: Table<Int>, blocks: [Block]) {
+  for block in blocks.first_items(2) {
+    expect large.counts(block.selection()).missing == block.size
+  }
+}
+
+fn expect_short_summary(large: Table<Int>, most: Int) {
+  blocks = large.gaps()
+  expect blocks.size <= most and blocks.sum(block => block.size) == large.counts().missing
+  expect_only_gaps(large, blocks)
+}
+
+test "grades are quick to summarize, whichever list is longer or comes first" {
+  layout = layouts_of(["student", "course"])[each(0..4)]
+  var grades = layout.grades(30_000, each(10_000, 40_000))
+  for entry in grades.entries()[..1000] { grades.remove(entry.combination) }
+  expect_short_summary(grades, 201)
+}
+
+test "ranges and spans are quick to summarize, whatever the order of the lists and the keys" {
+  layout = layouts_of(["store", "product", "week"])[each(0..12)]
+  (stores, products) = each((300, 1000), (1000, 300))
+  expect_short_summary(layout.ranges(stores, products), stores)
+  expect_short_summary(layout.spans(2 * stores, 2 * products), 520)
 }

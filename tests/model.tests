@@ -518,6 +518,16 @@ fn Model.counts_by(self, list: Int, statuses: Map<List<Text>, Status>) -> Map<Te
   by_key
 }
 
+fn combinations_in(real: Table<Int>, block: Block) -> List<List<Text>> {
+  var all: List<List<Text>> = [[]]
+  for list in real.list_names() {
+    keys = block.keys(list)
+    all = all.flat_map(start => keys.map(key => start + [key]))
+  }
+
+  all
+}
+
 test "a table with an exemption for each key agrees with the model" {
   set_time_limit(120s)
   var rng = random.new(each(0..20))
@@ -530,6 +540,11 @@ test "a table with an exemption for each key agrees with the model" {
   for list in 0..model.lists.size {
     expect real.counts_by("{list}") == model.counts_by(list, statuses)
   }
+
+  blocks = real.gaps()
+  inside = blocks.flat_map(block => combinations_in(real, block))
+  expect inside.sorted() == statuses.filter((_, status) => status == :missing).keys().sorted()
+  expect_few_blocks(model, Selection {}, blocks)
 }
 
 // Scattered gaps are where a later block outgrows an earlier one, and where there are many ties.
