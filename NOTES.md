@@ -30,7 +30,7 @@
 - Exemptions outlast the retirement of their keys.
 - Several conditions on one list all have to hold. `only` with no keys selects nothing.
 - Blocks of one size are in the order of their first combinations, so a summary doesn't depend on the order in which values were put.
-- A summary only mixes blocks that go by different lists if that makes it shorter. Which block gets a gap where a late store crosses a late week isn't promised, but the same table always gives the same summary.
+- A summary only mixes blocks that go by different lists if that makes it shorter. Where three or more lists make a difference, it doesn't mix in those of a list that would take both more blocks than another and tens of megabytes. Which block gets a gap where a late store crosses a late week isn't promised, but the same table always gives the same summary.
 - A block is a snapshot. Its `selection()` names its keys, and so doesn't cover later ones.
 - A description says "all" or "all but" only if the query selected that whole list.
 - Where a list's keys don't all fit in a description, three or more that come one after another are written as a run, which takes the room of one key. "and N more" counts keys.

@@ -23,14 +23,20 @@ pub fn is_crowded(grid: Grid, axes: [Size], cut_along: Size) -> Bool {
   groups = List.filled_by(grid.sizes.size, axis => GroupCounts(grid, axis))
   var work = 0.0
   for region in grid.exempt {
-    var visits = 1.0
-    for axis in earlier { visits *= F64(groups[axis].within(region.sides[axis])) }
-    work += visits * F64(region.sides[last].runs.size)
+    // Each step leaves fewer regions and so fewer groups, so a product of all would be far too
+    // high.
+    visits = earlier.map(axis => F64(groups[axis].within(region.sides[axis])))
+    work += product_of_largest_two(visits) * F64(region.sides[last].runs.size)
   }
 
   // Keys that are in the same regions are handled together, but only within a band.
   input = F64(grid.exempt.sum(region => region.run_count()) + grid.filled.size)
   work > groups[cut_along].segments_per_group() * max(little_work, passes_for_bands * input)
+}
+
+fn product_of_largest_two(take numbers: List<F64>) -> F64 {
+  numbers.sort_by(number => -number)
+  (numbers.get(0) else 1.0) * (numbers.get(1) else 1.0)
 }
 
 // Starts with the axis whose keys would go through the fewest runs, if they were taken one by one.

@@ -1,10 +1,13 @@
 // Covers a grid's missing combinations with a few regions that don't overlap.
 
-part proofs/summary
+part crowded_summary, proofs/summary
 
-import ./grid { Grid, Group, Matches, has_no_repeats, times_held }
+import ./bands { Bands }
+import ./budget { Budget, cost_of }
+import ./crowding { cheapest_first, is_crowded }
+import ./grid { Grid, Group, Matches, has_no_repeats, indexes, times_held }
 import ./mix { Summary, mix }
-import ./region { Cell, Region, all_fit_in, any_holds, join_fully, keep_in_row, key_on }
+import ./region { Cell, Region, all_fit_in, any_holds, join_fully, join_on, keep_in_row, key_on }
 import ./rows { Rows }
 import ./run_set { Run, RunSet, covers }
 
@@ -18,27 +21,22 @@ pub fn summarize(grid: Grid) -> List<Region> {
 
   if grid.sizes.has(0) { return [] }
 
-  axes = grid.shortest_axes_first()
-  var best = summarize_in_order(grid, axes)
+  var summaries = Summaries(grid)
+  var best = summaries.next(grid) else panic("the first summary is never left out")
   var mixed: List<Region>? = none
-  for at in 0..axes.size - 1 {
+  while best.regions.size > 1 and summaries.next(grid) is some(other) {
     invariant is_summary(grid, best.regions) and all_fit_in(best.regions, grid.sizes)
     invariant if mixed is some(regions) {
       is_summary(grid, regions) and all_fit_in(regions, grid.sizes)
     }
 
-    if best.regions.size <= 1 { break }
-
-    var reordered = copy axes
-    reordered.push(reordered.remove(at))
-    other = summarize_in_order(grid, reordered)
     limit = min((mixed else best.regions).size, min(best.regions.size, other.regions.size))
     if mix(grid, best, other, limit) is some(shorter) { mixed = shorter }
     if other.regions.size < best.regions.size { best = other }
   }
 
   if mixed is some(regions) and regions.size < best.regions.size {
-    return join_fully(regions, axes.size)
+    return join_fully(regions, grid.sizes.size)
   }
 
   best.regions
@@ -72,8 +70,7 @@ fn rows_in_order(grid: Grid, axes: [Size]) -> Rows {
   proved require grid.is_valid() and grid.is_order(axes)
   claim are_rows_of(result, grid, axes[axes.size - 1])
 
-  found = summarize_in_order(grid, axes)
-  Rows { axis: found.last_axis, regions: found.regions }
+  Rows { axis: axes[axes.size - 1], regions: all_missing(grid, axes) }
 }
 
 pub spec fn are_rows_of(rows: Rows, grid: Grid, axis: Int) -> Bool {
@@ -91,14 +88,16 @@ pub spec fn is_summary(grid: Grid, regions: [Region]) -> Bool {
   }
 }
 
-fn summarize_in_order(grid: Grid, axes: [Size]) -> Summary {
-  proved require grid.is_valid() and grid.is_order(axes)
-  claim is_summary(grid, result.regions)
-  claim every region in result.regions { region.fits(grid.sizes) }
-  claim axes.size > 0 and result.last_axis == axes[axes.size - 1]
-  claim every cell: Cell {
-    if grid.is_missing(cell) { keep_in_row(result.regions, result.last_axis, cell) }
+// Whether the regions are a summary that splits no row along this axis.
+spec fn are_in_rows(regions: [Region], grid: Grid, axis: Int) -> Bool {
+  is_summary(grid, regions) and all_fit_in(regions, grid.sizes) and every cell: Cell {
+    if grid.is_missing(cell) { keep_in_row(regions, axis, cell) }
   }
+}
+
+fn all_missing(grid: Grid, axes: [Size]) -> List<Region> {
+  proved require grid.is_valid() and grid.is_order(axes)
+  claim axes.size > 0 and are_in_rows(result, grid, axes[axes.size - 1])
 
   matches = grid.everything()
   found = missing(grid, axes, matches)
@@ -111,7 +110,7 @@ fn summarize_in_order(grid: Grid, axes: [Size]) -> Summary {
     gap_on_all_axes(grid, axes, matches, cell)
   }
 
-  Summary { regions: found, last_axis: axes[axes.size - 1] }
+  found
 }
 
 // Covers the combinations of these axes that nothing in `matches` has. The sides for the other
