@@ -113,3 +113,20 @@ test "ranges and spans are quick to summarize, whatever the order of the lists a
   expect_short_summary(layout.ranges(stores, products), stores)
   expect_short_summary(layout.spans(2 * stores, 2 * products), 520)
 }
+
+test "an overview of grades doesn't go through every course for every student" {
+  grades = Layout { lists: ["student", "course"] }.grades(100_000, 10_000)
+  expect "{grades.overview(1)}" == "student: s7; course: c7 (1 missing)"
+}
+
+test "an overview of ranges doesn't list the stores of every product in every week" {
+  found = Layout { lists: ["store", "product", "week"] }.ranges(1000, 10_000).overview(10)
+  expect found.blocks.map(block => block.size) == List.filled(10, 204_000)
+  expect found.left_out == 201_960_000
+}
+
+test "an overview of spans doesn't list the weeks of every product in every store" {
+  found = Layout { lists: ["store", "product", "week"] }.spans(2000, 10_000).overview(3)
+  expect found.blocks.map(block => block.size) == [1_689_546, 1_688_964, 1_688_964]
+  expect found.left_out == 652_882_962
+}
