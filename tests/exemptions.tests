@@ -130,3 +130,23 @@ test "an overview of spans doesn't list the weeks of every product in every stor
   expect found.blocks.map(block => block.size) == [1_689_546, 1_688_964, 1_688_964]
   expect found.left_out == 652_882_962
 }
+
+fn expect_full_overview(large: Table<Int>, limit: Int) {
+  found = large.overview(limit)
+  expect found.blocks.size == limit or found.left_out == 0
+  expect found.blocks.sum(block => block.size) + found.left_out == large.counts().missing
+  expect_only_gaps(large, found.blocks)
+}
+
+test "ranges and spans have a quick overview, whatever the order of the lists and the keys" {
+  layout = layouts_of(["store", "product", "week"])[each(0..12)]
+  expect_full_overview(layout.ranges(300, 2000), 10)
+  expect_full_overview(layout.spans(600, 2000), 3)
+}
+
+// The last blocks are smaller than a row could be, so those have to be looked at after all.
+test "an overview can show all of a table of ranges that has some values" {
+  var sales = Layout { lists: ["store", "product", "week"] }.ranges(300, 5000)
+  for at in 0..20 { sales.put(["s{at}", "p{at}", "w100"], 1) }
+  expect_full_overview(sales, Int.max_value())
+}
