@@ -17,7 +17,7 @@
 11. A description never has more runs and single keys for a list than I gave it room for.
 12. A run stands for every key in use from its first to its last, and so never passes over one that isn't meant.
 13. No key can pass for a description's own words, whatever kind of space it has.
-14. An exemption for each student, store or product doesn't make each status go through them all.
+14. An exemption for each student, store or product doesn't make each status go through them all, nor a query take memory for every combination.
 
 ## Other rules
 - An exempt combination counts as exempt, even if it has a value. The value is kept and can be read, and it counts as filled once no exemption covers it.
@@ -35,6 +35,6 @@
 - A description says "all" or "all but" only if the query selected that whole list.
 - Where a list's keys don't all fit in a description, three or more that come one after another are written as a run, which takes the room of one key. "and N more" counts keys.
 - A description writes a name or a key as a JSON string if it could be misread: if it's empty, has a space at either end, has `,`, `;`, `"`, `: ` or a character that's unsafe to print, if its first word is "all" or any word is "to", or if it ends in " more". Every character that Unicode calls white space counts as a space there. A refusal always writes them that way.
-- Where an overview has a choice, a block starts from the largest group of rows that have the same open gaps, or of several, the one whose first combination is earliest. It then takes all the keys that it can from each list in the declared order. If a later block turns out larger, the overview is chosen again with that block ahead of the smaller ones.
+- Where an overview has a choice, a block starts from the largest group of rows that have the same open gaps, or of several, the one whose first combination is earliest. With three lists or more, it passes over the groups along a list that would take both more blocks than another and tens of megabytes, for as long as no single row of theirs could be larger. It then takes all the keys that it can from each list in the declared order. If a later block turns out larger, the overview is chosen again with that block ahead of the smaller ones.
 - An overview's limit can't be negative. That's the caller's mistake, which its type rules out, and not a `Problem`.
 - An overview's last line names every list, and quotes the names as a description does.

@@ -19,8 +19,8 @@ pub type Bands { axis: Size, pending: List<Band> }
 type Band { keys: Region, regions: List<Size>, cells: List<Size> }
 
 pub fn Bands.new(grid: Grid, axis: Size) -> Bands {
-  keys = Region { sides: grid.sizes.map(size => RunSet.below(size)) }
-  whole = band_of(grid, keys, indexes(grid.exempt.size), indexes(grid.filled.size))
+  whole =
+    band_of(grid, Region.whole(grid.sizes), indexes(grid.exempt.size), indexes(grid.filled.size))
   Bands { axis, pending: if whole is some(band) { [band] } else { [] } }
 }
 

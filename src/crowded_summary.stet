@@ -121,7 +121,7 @@ fn regrouped(take found: List<Region>, sizes: [Size], axes: [Size]) -> List<Regi
     in_order = if rows.size == 1 {
       rows
     } else {
-      all_outside(all_outside(rows, sizes, axes), sizes, axes)
+      outside_in_order(outside_in_order(rows, sizes, axes), sizes, axes)
     }
 
     for each in take in_order { regions.push(each.with_side(last, gaps)) }
@@ -130,7 +130,7 @@ fn regrouped(take found: List<Region>, sizes: [Size], axes: [Size]) -> List<Regi
   regions
 }
 
-fn all_outside(take regions: List<Region>, sizes: [Size], axes: [Size]) -> List<Region> {
+fn outside_in_order(take regions: List<Region>, sizes: [Size], axes: [Size]) -> List<Region> {
   var budget = Budget.unlimited()
   missing_by_bands(Grid { sizes, exempt: regions, filled: [] }, axes, 0, edit budget)
     else panic("an unlimited budget isn't used up")

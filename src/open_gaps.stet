@@ -8,10 +8,11 @@ import ./listing { is_within }
 import ./region { Cell, Region, key_on, volume_of, with_key }
 import ./rows { Rows, growing_is_safe }
 import ./run_set { RunSet, length_of, size_is_count }
-import ./summary { rows_by_axis }
+import ./summary { cells_outside, rows_along, rows_by_axis }
 
-// `by_axis` has the same gaps once for each axis. Its numbers are places in `orders`, which only
-// matter for speed: the public methods take and return keys.
+// `by_axis` has the same gaps once for each axis, but may leave out an axis while some region is
+// too large for a row along it to matter. Its numbers are places in `orders`, which only matter for
+// speed: the public methods take and return keys.
 pub type OpenGaps { orders: List<KeyOrder>, by_axis: List<Rows> }
 
 pub fn OpenGaps.new(grid: Grid) -> OpenGaps {
@@ -19,8 +20,28 @@ pub fn OpenGaps.new(grid: Grid) -> OpenGaps {
   claim result.is_valid() and result.sizes() == grid.sizes
   claim every cell: Cell { result.has(cell) == grid.is_missing(cell) }
 
-  OpenGaps { orders: grid.sizes.map(size => KeyOrder(size)), by_axis: rows_by_axis(grid) }
+  orders = grid.sizes.map(size => KeyOrder(size))
+  var open = OpenGaps { orders, by_axis: rows_by_axis(grid) }
+  open.add_rows_that_matter()
+  open
 }
+
+// Once the large regions are gone, the gaps that are left are usually quick to go through again.
+fn OpenGaps.add_rows_that_matter(edit self) {
+  sizes = @axis_sizes()
+  left_out = indexes(sizes.size).filter(axis => @kept_rows(axis) is none)
+  longest = left_out.map(axis => sizes[axis]).max() else return
+  if @by_axis.any(rows => rows.regions.any(region => region.size() >= longest)) { return }
+
+  left = Grid { sizes, exempt: cells_outside(@by_axis[0].regions, sizes), filled: [] }
+  @by_axis = List.filled_by(sizes.size, axis => rows_along(left, axis))
+}
+
+fn OpenGaps.kept_rows(self, axis: Size) -> read Rows? {
+  @by_axis.first_where(rows => rows.axis == axis)
+}
+
+fn OpenGaps.axis_sizes(self) -> List<Size> { @orders.map(order => order.size()) }
 
 // Returns the largest group of rows that have the same gaps, or the earliest of several. No row has
 // more gaps than that.
@@ -100,6 +121,7 @@ pub fn OpenGaps.take_block(edit self, seed: Region) -> Region {
   }
 
   @remove(@in_places(block))
+  @add_rows_that_matter()
   block
 }
 
@@ -108,11 +130,15 @@ pub fn OpenGaps.take_block(edit self, seed: Region) -> Region {
 fn OpenGaps.grow(self, take block: Region) -> Region {
   claim if @is_valid() and @has_all_places(old block) { @has_all_places(result) }
 
-  for axis, rows in @by_axis {
+  for axis, order in @orders {
     spec before = block
-    block.sides[axis] = rows.shared_keys(block, @orders[axis].size())
-    prove if @is_valid() and @has_all_places(before) { @has_all_places(block) } by {
-      growing_is_safe(rows, @sizes(), before, block.sides[axis], block)
+    if @kept_rows(axis) is some(rows) {
+      block.sides[axis] = rows.shared_keys(block, order.size())
+      prove if @is_valid() and @has_all_places(before) { @has_all_places(block) } by {
+        growing_is_safe(rows, @sizes(), before, block.sides[axis], block)
+      }
+    } else {
+      block.sides[axis] = @by_axis[0].keys_across(block, axis, @axis_sizes())
     }
   }
 
@@ -194,7 +220,7 @@ pub fn OpenGaps.keys_on(self, axis: Size) -> RunSet {
     }
   }
 
-  regions = @by_axis[axis].regions
+  regions = @by_axis[0].regions
   places = RunSet(regions.flat_map(region => region.sides[axis].runs))
   prove every place: Int {
     places.holds(place) == any region in regions { region.has_key(axis, place) }

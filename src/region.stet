@@ -22,6 +22,10 @@ pub fn Region.overlaps(self, other: Region) -> Bool {
 
 pub fn Region.empty(axes: Size) -> Region { Region { sides: List.filled(axes, RunSet([])) } }
 
+pub fn Region.whole(sizes: [Size]) -> Region {
+  Region { sides: sizes.map(size => RunSet.below(size)) }
+}
+
 pub fn Region.with_side(take self, axis: Size, take side: RunSet) -> Region {
   @sides[axis] = side
   self
@@ -41,7 +45,7 @@ pub fn Region.run_count(self) -> Int { @sides.sum(side => side.runs.size) }
 
 // Covers the cells within these sizes that the region doesn't have, with regions that may overlap.
 pub fn Region.outside(self, sizes: [Size]) -> List<Region> {
-  whole = Region { sides: sizes.map(size => RunSet.below(size)) }
+  whole = Region.whole(sizes)
   List
     .filled_by(sizes.size, axis => whole.with_side(axis, @sides[axis].complement(sizes[axis])))
     .filter(region => not region.is_empty())

@@ -6,6 +6,7 @@ import ./key_order { Move, is_seen_through }
 import ./listing { is_within }
 import ./region { Cell, Region, all_fit_in, any_holds, join_on, keep_in_row }
 import ./run_set { Run, RunSet, covers }
+import ./summary { cells_outside }
 
 // All the gaps of a row are in one region, so a region is some rows that have the same gaps. With
 // two axes, it's all the rows that have them.
@@ -27,6 +28,19 @@ pub fn Rows.shared_keys(self, block: Region, end: Size) -> RunSet {
   }
 
   RunSet(unshared).complement(end)
+}
+
+// Returns the keys of another axis that a block could have, and still be all gaps.
+pub fn Rows.keys_across(self, block: Region, other: Size, sizes: [Size]) -> RunSet {
+  // These are the rows that would do, and the ones that the block wouldn't reach.
+  whole = Region.whole(sizes)
+  reach = block.with_side(other, whole.sides[other]).with_side(@axis, whole.sides[@axis])
+  wide_enough = @regions
+    .filter(region => region.overlaps(reach) and region.sides[@axis].includes(block.sides[@axis]))
+    .map(region => region.with_side(@axis, whole.sides[@axis]))
+
+  in_the_way = cells_outside(wide_enough + reach.outside(sizes), sizes)
+  RunSet(in_the_way.flat_map(region => region.sides[other].runs)).complement(sizes[other])
 }
 
 // Returns the same gaps, once an axis has been reordered.

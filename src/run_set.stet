@@ -101,6 +101,8 @@ pub fn RunSet.has_all_of(self, wanted: Run) -> Bool {
   at < @runs.size and @runs[at].start <= wanted.start and wanted.end <= @runs[at].end
 }
 
+pub fn RunSet.includes(self, other: RunSet) -> Bool { other.runs.all(run => @has_all_of(run)) }
+
 pub fn RunSet.has_all_below(self, end: Size) -> Bool {
   claim if result {
     every number in 0..end { @holds(number) }

@@ -22,7 +22,7 @@ pub fn summarize(grid: Grid) -> List<Region> {
   if grid.sizes.has(0) { return [] }
 
   var summaries = Summaries(grid)
-  var best = summaries.next(grid) else panic("the first summary is never left out")
+  var best = summaries.next(grid) else panic("the shortest summary is never left out")
   var mixed: List<Region>? = none
   while best.regions.size > 1 and summaries.next(grid) is some(other) {
     invariant is_summary(grid, best.regions) and all_fit_in(best.regions, grid.sizes)
@@ -42,20 +42,43 @@ pub fn summarize(grid: Grid) -> List<Region> {
   best.regions
 }
 
-// Returns the gaps once for each axis, as rows along that axis.
+// Returns the gaps once for each axis, as rows along that axis, but leaves out an axis whose rows
+// are costly and take more regions than another's.
 pub fn rows_by_axis(grid: Grid) -> List<Rows> {
-  proved require grid.is_valid()
-  claim result.size == grid.sizes.size
-  claim every axis, rows in result { are_rows_of(rows, grid, axis) }
+  proved require grid.is_valid() and grid.sizes.size > 0
+  claim result.size > 0 and every rows in result { are_rows_of(rows, grid) }
 
-  axes = grid.shortest_axes_first()
-  first = if grid.sizes.has(0) { [] } else { rows_in_order(grid, axes).regions }
-  List.filled_by(axes.size, axis => {
-    // A lone region splits no row, whichever way the rows run.
-    if first.size <= 1 or axis == axes.last() { return Rows { axis, regions: first } }
+  if grid.sizes.has(0) { return along_every_axis([], grid.sizes.size) }
 
-    rows_in_order(grid, with_last(grid, axes, axis))
-  })
+  var summaries = Summaries(grid), found = List<Rows>()
+  while summaries.next(grid) is some(summary) {
+    if summary.regions.size <= 1 { return along_every_axis(summary.regions, grid.sizes.size) }
+    found.push(Rows { axis: summary.last_axis, regions: summary.regions })
+  }
+
+  if found.is_empty() { panic("the shortest summary is never left out") }
+  found.sort_by_int(rows => rows.axis)
+  found
+}
+
+// A lone region splits no row, whichever way the rows run.
+fn along_every_axis(regions: [Region], axes: Size) -> List<Rows> {
+  List.filled_by(axes, axis => Rows { axis, regions })
+}
+
+// Returns the gaps as rows along one axis, whatever that costs.
+pub fn rows_along(grid: Grid, axis: Size) -> Rows {
+  var budget = Budget.unlimited()
+  regions = regions_in_order(grid, with_last(grid, grid.shortest_axes_first(), axis), edit budget)
+    else panic("an unlimited budget isn't used up")
+  Rows { axis, regions }
+}
+
+// Covers the cells within these sizes that none of the regions has.
+pub fn cells_outside(take regions: List<Region>, sizes: [Size]) -> List<Region> {
+  grid = Grid { sizes, exempt: regions, filled: [] }
+  var summaries = Summaries(grid)
+  (summaries.next(grid) else panic("the shortest summary is never left out")).regions
 }
 
 fn with_last(grid: Grid, axes: [Size], last: Size) -> List<Size> {
@@ -66,15 +89,8 @@ fn with_last(grid: Grid, axes: [Size], last: Size) -> List<Size> {
   reordered
 }
 
-fn rows_in_order(grid: Grid, axes: [Size]) -> Rows {
-  proved require grid.is_valid() and grid.is_order(axes)
-  claim are_rows_of(result, grid, axes[axes.size - 1])
-
-  Rows { axis: axes[axes.size - 1], regions: all_missing(grid, axes) }
-}
-
-pub spec fn are_rows_of(rows: Rows, grid: Grid, axis: Int) -> Bool {
-  rows.axis == axis and rows.is_valid(grid.sizes) and every cell: Cell {
+pub spec fn are_rows_of(rows: Rows, grid: Grid) -> Bool {
+  rows.is_valid(grid.sizes) and every cell: Cell {
     if cell.size == grid.sizes.size { rows.holds(cell) == grid.is_missing(cell) }
   }
 }

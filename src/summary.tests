@@ -43,7 +43,7 @@ fn crowded_grid(edit rng: random.Rng) -> Grid {
   ]
   var sizes = copy shapes[rng.below(shapes.size)], exempt = List<Region>()
   rng.shuffle(edit sizes)
-  whole = Region { sides: sizes.map(size => RunSet.below(size)) }
+  whole = Region.whole(sizes)
   for owner, keys in sizes {
     other = (owner + 1 + rng.below(sizes.size - 1)) % sizes.size
     patterns = List.filled_by(1 + rng.below(100), _ => {
