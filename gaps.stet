@@ -50,6 +50,11 @@ pub type Table<V: Owned> {
   claim every cell, _ in @values { are_ids_in(@lists, cell) }
   // An exemption's region is just what its selection says, of today's keys and of later ones.
   claim every each in @exempted { is_region_of(each.region, each.exemption.selection, @lists) }
+  // The index misses no exemption.
+  claim every each in @exempted { @index.finds(each.number, each.region) }
+  claim every j in 0..@exempted.size {
+    every i in 0..j { @exempted[i].number < @exempted[j].number }
+  }
   // A call that's refused changes nothing.
   claim every pub method {
     if fails { identical(self, old self) }
@@ -273,6 +278,10 @@ pub fn Table.lift_exemptions(edit self, reason: Str) -> ignorable Int {
 
   var lifted = Map<Size, Region>()
   for each in @exempted {
+    invariant every number, _ in lifted {
+      any other in @exempted { other.number == number and other.exemption.reason == reason }
+    }
+
     if each.exemption.reason == reason { lifted[each.number] = each.region }
   }
 
@@ -297,7 +306,7 @@ pub fn Table.status(self, combination: [Text]) -> Status fails Problem {
 
   cell = @cell_of(combination)
   proof cell_has_same_status(self, cell, combination)
-  if @index.any_at(cell, number => @numbered(number).region.has(cell)) { return :exempt }
+  if @has_exemption_for(cell) { return :exempt }
   if @values.has(cell) { :filled } else { :missing }
 }
 
@@ -480,7 +489,18 @@ pub fn Table.overview(self, limit: Limit, selected: Selection = Selection {}) ->
   overview_of(blocks, left_out, @list_names(), key_counts)
 }
 
+fn Table.has_exemption_for(self, cell: Cell) -> Bool {
+  claim if cell.size == @lists.size { result == @exempts(cell) }
+
+  @index.any_at(cell, number => @numbered(number).region.has(cell))
+}
+
 fn Table.numbered(self, number: Size) -> read Exempted {
+  claim @exempted.has(result)
+  claim every each in @exempted {
+    if each.number == number { each == result }
+  }
+
   @exempted[@exempted.partition_point(each => each.number < number)]
 }
 

@@ -1,13 +1,13 @@
 // Counts a grid's filled, missing and exempt combinations.
 
-part proofs/counts, proofs/listed_counts
+part proofs/counts, proofs/listed_counts, proofs/tally
 
-import ./bands { Bands }
+import ./bands { Bands, is_part_of }
 import ./crowding { cheapest_first, is_crowded }
 import ./grid { Grid, Group, Matches, has_no_repeats, times_held }
 import ./listing { cells_at, count_splits, listed_once }
 import ./region { Cell, key_on }
-import ./run_set { RunSet, length_of, size_is_count }
+import ./run_set { RunSet, covers, length_of, size_is_count }
 
 pub data Counts { filled: Int, missing: Int, exempt: Int }
 
@@ -49,7 +49,7 @@ pub fn count(grid: Grid) -> Counts {
 
   axes = grid.shortest_axes_first()
   cheapest = cheapest_first(grid, axes)[0]
-  if is_crowded(grid, axes, cheapest) { return added_up(count_by(grid, cheapest)) }
+  if is_crowded(grid, axes, cheapest) { return count_by_keys(grid, cheapest) }
 
   matches = grid.everything()
   found = required(grid, axes, matches)
@@ -65,26 +65,47 @@ pub fn count_by(grid: Grid, axis: Size) -> List<Counts> {
     are_counts_of(found, grid, cells_at(grid.cells(), axis, key))
   }
 
-  var tally = Tally {
-    required: List.filled(grid.sizes[axis], 0),
-    filled: List.filled(grid.sizes[axis], 0),
-  }
-
-  if grid.sizes.has(0) { return List.filled(grid.sizes[axis], counts_of(0, 0, 0)) }
+  keys = grid.sizes[axis]
+  if grid.sizes.has(0) { return List.filled(keys, counts_of(0, 0, 0)) }
 
   axes = grid.shortest_axes_first()
   others = axes.filter(other => other != axis)
+  prove grid.is_order([axis] + others)
+
+  var tally = Tally { required: List.filled(keys, 0), filled: List.filled(keys, 0) }
   tally.add(grid, axis, others, cheapest_first(grid, axes.filter(each => grid.sizes[each] > 1)))
 
   total = combinations(grid, others)
-  List.filled_by(grid.sizes[axis], key => counts_of(total, tally.required[key], tally.filled[key]))
+  prove every key in 0..keys {
+    add_up_to(
+      total,
+      tally.required[key],
+      tally.filled[key],
+      grid,
+      cells_at(grid.cells(), axis, key),
+    )
+  } by {
+    key_is_listed(grid, axis, others, key)
+  }
+
+  List.filled_by(keys, key => counts_of(total, tally.required[key], tally.filled[key]))
 }
 
-fn added_up(parts: [Counts]) -> Counts {
+// Adds up the counts for each key of an axis.
+fn count_by_keys(grid: Grid, axis: Size) -> Counts {
+  proved require grid.is_valid() and grid.has_no_cell_twice() and axis < grid.sizes.size
+  claim result.filled == grid.cells().count(cell => grid.is_filled(cell))
+  claim result.missing == grid.cells().count(cell => grid.is_missing(cell))
+  claim result.exempt == grid.cells().count(cell => grid.is_exempt(cell))
+
+  by_key = count_by(grid, axis)
+  proof keys_add_up(grid, axis, by_key, each => each.filled, cell => grid.is_filled(cell))
+  proof keys_add_up(grid, axis, by_key, each => each.missing, cell => grid.is_missing(cell))
+  proof keys_add_up(grid, axis, by_key, each => each.exempt, cell => grid.is_exempt(cell))
   Counts {
-    filled: parts.sum(part => part.filled),
-    missing: parts.sum(part => part.missing),
-    exempt: parts.sum(part => part.exempt),
+    filled: by_key.sum(each => each.filled),
+    missing: by_key.sum(each => each.missing),
+    exempt: by_key.sum(each => each.exempt),
   }
 }
 
@@ -93,6 +114,10 @@ type Tally { required: List<Int>, filled: List<Int> }
 
 // A crowded grid is cut into bands along the first of `to_cut`, and those along the next.
 fn Tally.add(edit self, grid: Grid, axis: Size, others: [Size], to_cut: [Size]) {
+  proved require grid.is_valid() and grid.has_no_cell_twice() and grid.is_order([axis] + others)
+  proved require @has_keys(grid.size_of(axis)) and every each in to_cut { each < grid.sizes.size }
+  claim @has_keys(grid.size_of(axis))
+  claim every key in 0..grid.size_of(axis) { @has_added(old self, grid, axis, key) }
   decreases to_cut.size
 
   if to_cut.size <= 1 or not is_crowded(grid, [axis] + others, to_cut[0]) {
@@ -100,16 +125,65 @@ fn Tally.add(edit self, grid: Grid, axis: Size, others: [Size], to_cut: [Size]) 
   }
 
   var bands = Bands(grid, to_cut[0])
-  while bands.next(grid) is some(band) {
+  prove every key: Int { are_all_to_come(bands, grid, axis, key) } by {
+    all_are_to_come(bands, grid, axis, key)
+  }
+
+  loop {
+    invariant @has_keys(grid.size_of(axis)) and bands.are_of(grid, to_cut[0])
+    invariant every cell: Cell {
+      if grid.requires(cell) { bands.times_in(cell) <= 1 }
+    }
+
+    invariant every key in 0..grid.size_of(axis) {
+      @filled[key] + filled_to_come(bands, grid, axis, key)
+          == (old self).filled[key] + filled_with(grid, axis, key)
+        and @missing_at(key) + missing_to_come(bands, grid, axis, key)
+          == (old self).missing_at(key) + missing_with(grid, axis, key)
+    }
+
+    spec before = bands
+    band = bands.next(grid) else {
+      prove every key: Int {
+        filled_to_come(before, grid, axis, key) == 0
+          and missing_to_come(before, grid, axis, key) == 0
+      }
+
+      return
+    }
+
+    prove every key: Int { is_next_band(before, bands, band, grid, axis, key) } by {
+      band_comes_next(before, bands, band, grid, axis, key)
+    }
+
     // allow(deep-input): It goes one level deeper for each list, however many keys there are.
     @add(band, axis, others, to_cut[1..])
   }
 }
 
 fn Tally.add_groups(edit self, grid: Grid, axis: Size, others: [Size]) {
-  for group in grid.groups(axis, grid.everything()) {
+  proved require grid.is_valid() and grid.has_no_cell_twice() and grid.is_order([axis] + others)
+  proved require @has_keys(grid.size_of(axis))
+  claim @has_keys(grid.size_of(axis))
+  claim every key in 0..grid.size_of(axis) { @has_added(old self, grid, axis, key) }
+
+  groups = grid.groups(axis, grid.everything())
+  for at, group in groups {
+    invariant @has_keys(grid.size_of(axis))
+    invariant every key in 0..grid.size_of(axis) {
+      if times_held(groups[..at], key) > 0 {
+        @has_added(old self, grid, axis, key)
+      } else {
+        @filled[key] == (old self).filled[key] and @required[key] == (old self).required[key]
+      }
+    }
+
     found = required(grid, others, group.matches)
     proof group_is_listed(grid, axis, others, group, found.cells)
+    prove every key in 0..grid.size_of(axis) {
+      if group.keys.holds(key) { times_held(groups[..at], key) == 0 }
+    }
+
     add_cells(edit @filled, grid, axis, found.cells)
     add_to_each(edit @required, group.keys, found.size)
   }
@@ -125,11 +199,27 @@ fn add_cells(edit by_key: [Int], grid: Grid, axis: Size, cells: [Size]) {
 }
 
 fn add_to_each(edit by_key: [Int], keys: RunSet, amount: Int) {
+  claim every key, number in by_key {
+    number == (old by_key)[key] + if keys.holds(key) { amount } else { 0 }
+  }
+
   // Nearly all of an axis can be outside a band.
   if amount == 0 { return }
 
-  for run in keys.runs {
-    for key in run.start..run.end { by_key[key] += amount }
+  for at, run in keys.runs {
+    invariant every key, number in by_key {
+      number == (old by_key)[key] + if covers(keys.runs[..at], key) { amount } else { 0 }
+    }
+
+    for next in run.start..run.end {
+      invariant every key, number in by_key {
+        number
+          == (old by_key)[key]
+            + if covers(keys.runs[..at], key) or run.start <= key < next { amount } else { 0 }
+      }
+
+      by_key[next] += amount
+    }
   }
 }
 

@@ -27,6 +27,11 @@ fn Summaries.new(grid: Grid) -> Summaries {
 }
 
 fn Summaries.next(edit self, grid: Grid) -> Summary? {
+  proved require grid.is_valid()
+  claim if result is some(found) {
+    found.last_axis < grid.sizes.size and are_in_rows(found.regions, grid, found.last_axis)
+  }
+
   while @waiting.pop_front() is some(attempt) {
     var budget = @budget_for(attempt) else continue
     axes = with_last(grid, grid.shortest_axes_first(), attempt.last_axis)
@@ -66,17 +71,25 @@ fn differ_on_two_axes_at_most(regions: [Region]) -> Bool {
 
 // Returns none if it uses up the budget.
 fn regions_in_order(grid: Grid, axes: [Size], edit budget: Budget) -> List<Region>? {
+  proved require grid.is_valid() and grid.is_order(axes)
+  claim axes.size > 0
+    and if result is some(regions) { are_in_rows(regions, grid, axes[axes.size - 1]) }
+
   // The rows are the same whatever the order of the earlier axes, and may be far quicker to find.
   quick = cheapest_first(grid, axes[..axes.size - 1]) + [axes[axes.size - 1]]
   if quick == axes or not is_crowded(grid, axes, quick[0]) {
     return missing_by_bands(grid, axes, 0, edit budget)
   }
 
-  regrouped(try missing_by_bands(grid, quick, 0, edit budget), grid.sizes, axes)
+  proof is_still_an_order(grid, axes, quick[..axes.size - 1])
+  regrouped(try missing_by_bands(grid, quick, 0, edit budget), grid, axes)
 }
 
 // The keys of each axis before `axes[at]` all have the same gaps, or none.
 fn missing_by_bands(grid: Grid, axes: [Size], at: Size, edit budget: Budget) -> List<Region>? {
+  proved require grid.is_valid() and grid.is_order(axes)
+  claim axes.size > 0
+    and if result is some(regions) { are_in_rows(regions, grid, axes[axes.size - 1]) }
   decreases axes.size - at
 
   more = axes[at..axes.size - 1].find_where(axis => grid.sizes[axis] > 1)
@@ -84,11 +97,22 @@ fn missing_by_bands(grid: Grid, axes: [Size], at: Size, edit budget: Budget) -> 
   axis = axes[at + more]
   if not is_crowded(grid, axes, axis) { return all_missing(grid, axes) }
 
+  last = axes[axes.size - 1]
   var bands = Bands(grid, axis), found = List<Region>(), joined_cost = 0, added_cost = 0
   while bands.next(grid) is some(band) {
+    invariant bands.are_of(grid, axis) and all_fit_in(found, grid.sizes)
+    invariant every cell: Cell {
+      if grid.is_missing(cell) {
+        times_in(found, cell) + bands.times_in(cell) == 1 and keep_in_row(found, last, cell)
+      } else if cell.size == grid.sizes.size {
+        times_in(found, cell) == 0
+      }
+    }
+
     // allow(deep-input): It goes one level deeper for each list, however many keys there are.
     added = try missing_by_bands(band, axes, at + more + 1, edit budget)
-    budget.spend(added, axes[axes.size - 1])
+    proof band_has_whole_rows(added, band, grid, axis, last)
+    budget.spend(added, last)
     if budget.is_used_up() { return none }
 
     added_cost += cost_of(added)
@@ -107,31 +131,84 @@ fn missing_by_bands(grid: Grid, axes: [Size], at: Size, edit budget: Budget) -> 
 
 // Takes regions that split no row along the last axis, and returns those that going through the
 // axes in this order would give. Only rows that have the same gaps can share a region.
-fn regrouped(take found: List<Region>, sizes: [Size], axes: [Size]) -> List<Region> {
-  last = axes[axes.size - 1]
-  var rows_by_gaps = Map<RunSet, List<Region>>()
-  for region in take found {
-    var rows = region
-    gaps = replace(edit rows.sides[last], RunSet.below(sizes[last]))
-    rows_by_gaps.get_or_insert(gaps, []).push(rows)
-  }
+fn regrouped(found: [Region], grid: Grid, axes: [Size]) -> List<Region> {
+  proved require grid.is_order(axes)
+    and axes.size > 0
+    and are_in_rows(found, grid, axes[axes.size - 1])
+  claim are_in_rows(result, grid, axes[axes.size - 1])
 
+  last = axes[axes.size - 1]
+  by_gaps = by_side(found, last).into_list()
   var regions = List<Region>()
-  for (gaps, rows) in take rows_by_gaps.into_list() {
-    in_order = if rows.size == 1 {
-      rows
-    } else {
-      outside_in_order(outside_in_order(rows, sizes, axes), sizes, axes)
+  for at, (gaps, alike) in by_gaps {
+    invariant all_fit_in(regions, grid.sizes) and every cell: Cell {
+      if cell.size == grid.sizes.size {
+        times_in(regions, cell) == Int(any done in by_gaps[..at] { any_holds(done.1, cell) })
+          and if grid.is_missing(cell) { keep_in_row(regions, last, cell) }
+      }
     }
 
-    for each in take in_order { regions.push(each.with_side(last, gaps)) }
+    prove every cell: Cell {
+      every done in by_gaps[..at] {
+        if cell.size == grid.sizes.size and any_holds(alike, cell) { not any_holds(done.1, cell) }
+      }
+    } by {
+      are_apart(found, done.1, alike, cell)
+    }
+
+    regions.append(in_order(alike, gaps, grid, axes))
   }
 
   regions
 }
 
-fn outside_in_order(take regions: List<Region>, sizes: [Size], axes: [Size]) -> List<Region> {
+fn by_side(regions: [Region], axis: Size) -> Map<RunSet, List<Region>> {
+  claim are_by_side(result, regions, axis)
+
+  var found = Map<RunSet, List<Region>>()
+  for at, region in regions {
+    invariant are_by_side(found, regions[..at], axis)
+
+    found.get_or_insert(region.sides[axis], []).push(region)
+  }
+
+  found
+}
+
+// Covers the same cells as some regions that all have these gaps on the last axis.
+fn in_order(alike: [Region], gaps: RunSet, grid: Grid, axes: [Size]) -> List<Region> {
+  proved require grid.is_order(axes) and axes.size > 0
+  proved require are_alike(alike, axes[axes.size - 1], gaps, grid.sizes)
+  claim can_replace(result, alike, axes[axes.size - 1], grid.sizes)
+
+  if alike.size == 1 { return copy alike }
+
+  // The gaps can take thousands of runs, so one run stands in for them.
+  last = axes[axes.size - 1]
+  rows = with_sides(alike, last, RunSet.below(grid.sizes[last]))
+  ordered = outside_in_order(outside_in_order(rows, grid, axes), grid, axes)
+  regions = with_sides(ordered, last, gaps)
+  proof rows_are_replaced(alike, rows, ordered, regions, last, gaps, grid.sizes)
+  regions
+}
+
+fn with_sides(regions: [Region], axis: Size, side: RunSet) -> List<Region> {
+  claim result.size == regions.size
+    and every at, region in result { region.is_made_with(axis, regions[at], side.runs) }
+
+  regions.map(region => region.with_side(axis, side))
+}
+
+fn outside_in_order(regions: [Region], grid: Grid, axes: [Size]) -> List<Region> {
+  proved require grid.is_order(axes) and all_within(regions, grid.sizes)
+  claim axes.size > 0 and are_outside(result, regions, grid.sizes)
+  claim every cell: Cell {
+    if is_within(cell, grid.sizes) and not any_holds(regions, cell) {
+      keep_in_row(result, axes[axes.size - 1], cell)
+    }
+  }
+
   var budget = Budget.unlimited()
-  missing_by_bands(Grid { sizes, exempt: regions, filled: [] }, axes, 0, edit budget)
+  missing_by_bands(Grid.exempting(regions, grid.sizes), axes, 0, edit budget)
     else panic("an unlimited budget isn't used up")
 }

@@ -6,8 +6,10 @@ import ./grid { Grid, indexes }
 import ./region { Region }
 import ./run_set { RunSet }
 
-// With no more regions than this, or less work, it isn't worth looking for a better way.
-const few_regions = 64
+// With no more regions than this, or less work, it isn't worth looking for a better way. A band
+// that wasn't halved mustn't be cut along a later axis, so this is above its 16 regions and one for
+// each axis with several keys, of which a slice has 62 at most.
+const few_regions = 80
 const little_work = 50_000.0
 
 // Finding bands costs about as much as going through the grid this many times.
@@ -41,6 +43,8 @@ fn product_of_largest_two(take numbers: List<F64>) -> F64 {
 
 // Starts with the axis whose keys would go through the fewest runs, if they were taken one by one.
 pub fn cheapest_first(grid: Grid, axes: [Size]) -> List<Size> {
+  claim is_permutation(result, axes)
+
   var costs = List.filled(grid.sizes.size, 0.0)
   for region in grid.exempt {
     runs = region.run_count()

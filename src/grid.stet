@@ -6,7 +6,7 @@
 part proofs/grid
 
 import ./listing { all_cells }
-import ./region { Cell, Region, key_on }
+import ./region { Cell, Region, all_within, key_on }
 import ./run_set { Run, RunSet, covers, is_rising }
 
 // The regions may overlap each other and the cells. No cell is listed twice.
@@ -18,6 +18,26 @@ pub data Matches { regions: Frozen<List<Size>>, cells: List<Size> }
 
 // Keys of one axis that are in just the same regions, and the cells that have one of those keys.
 pub data Group { keys: RunSet, matches: Matches }
+
+pub fn Grid.exempting(
+  take regions: List<Region>,
+  sizes: [Size],
+  take filled: List<Cell> = [],
+) -> Grid {
+  claim result.sizes == sizes and result.exempt == old regions and result.filled == old filled
+  claim if all_within(old regions, sizes)
+      and (every cell in old filled { result.has_room_for(cell) }) {
+    result.is_valid()
+  }
+
+  prove every region in regions {
+    every axis in 0..sizes.size {
+      every run in region.runs_on(axis) { region.has_key(axis, run.end - 1) }
+    }
+  }
+
+  Grid { sizes, exempt: regions, filled }
+}
 
 pub fn Grid.everything(self) -> Matches {
   claim result.regions.value == range_list(0, @exempt.size)
@@ -259,6 +279,10 @@ pub spec fn Grid.cells(self) -> [Cell] { all_cells(@sizes) }
 
 pub spec fn Grid.is_exempt(self, cell: [Size]) -> Bool {
   any region in @exempt { region.holds(cell) }
+}
+
+pub spec fn Grid.requires(self, cell: [Size]) -> Bool {
+  @has_room_for(cell) and not @is_exempt(cell)
 }
 
 pub spec fn Grid.is_filled(self, cell: [Size]) -> Bool {

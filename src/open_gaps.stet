@@ -28,12 +28,17 @@ pub fn OpenGaps.new(grid: Grid) -> OpenGaps {
 
 // Once the large regions are gone, the gaps that are left are usually quick to go through again.
 fn OpenGaps.add_rows_that_matter(edit self) {
+  proved require @is_consistent()
+  claim @is_valid() and identical(@orders, old @orders)
+  claim every cell: Cell { @has_place(cell) == (old self).has_place(cell) }
+
   sizes = @axis_sizes()
   left_out = indexes(sizes.size).filter(axis => @kept_rows(axis) is none)
   longest = left_out.map(axis => sizes[axis]).max() else return
   if @by_axis.any(rows => rows.regions.any(region => region.size() >= longest)) { return }
 
-  left = Grid { sizes, exempt: cells_outside(@by_axis[0].regions, sizes), filled: [] }
+  left = Grid.exempting(cells_outside(@by_axis[0].regions, sizes), sizes)
+  prove every cell: Cell { left.is_missing(cell) == @has_place(cell) }
   @by_axis = List.filled_by(sizes.size, axis => rows_along(left, axis))
 }
 
@@ -72,8 +77,8 @@ fn OpenGaps.largest_in_places(self) -> Region? {
   }
 
   var best: Region? = none, most = 0
-  for axis, rows in @by_axis {
-    invariant every done in @by_axis[..axis] {
+  for at, rows in @by_axis {
+    invariant every done in @by_axis[..at] {
       every region in done.regions { volume_of(region.sides) <= most }
     }
 
@@ -104,13 +109,10 @@ fn OpenGaps.is_earlier(self, region: Region, other: Region) -> Bool {
 
 // Grows a region of open gaps until it's whole, and takes that block out.
 pub fn OpenGaps.take_block(edit self, seed: Region) -> Region {
-  claim if (old self).is_valid() and (old self).has_all(seed) {
-    @is_valid()
-      and @sizes() == (old self).sizes()
-      and (old self).has_all(result)
-      and every cell: Cell {
-        @has(cell) == ((old self).has(cell) and not result.holds(cell))
-      }
+  proved require @is_valid() and @has_all(seed)
+  claim @is_valid() and @sizes() == (old self).sizes() and (old self).has_all(result)
+  claim every cell: Cell {
+    @has(cell) == ((old self).has(cell) and not result.holds(cell))
   }
 
   block = @in_keys(@grow(@in_places(seed)))
@@ -128,15 +130,16 @@ pub fn OpenGaps.take_block(edit self, seed: Region) -> Region {
 // One round of the axes is enough, since a key that can't be added to a block can't be added to a
 // larger one.
 fn OpenGaps.grow(self, take block: Region) -> Region {
-  claim if @is_valid() and @has_all_places(old block) { @has_all_places(result) }
+  proved require @is_consistent() and @has_all_places(block)
+  claim @has_all_places(result)
 
   for axis, order in @orders {
+    invariant @has_all_places(block)
+
     spec before = block
     if @kept_rows(axis) is some(rows) {
       block.sides[axis] = rows.shared_keys(block, order.size())
-      prove if @is_valid() and @has_all_places(before) { @has_all_places(block) } by {
-        growing_is_safe(rows, @sizes(), before, block.sides[axis], block)
-      }
+      proof growing_is_safe(rows, @sizes(), before, block.sides[axis], block)
     } else {
       block.sides[axis] = @by_axis[0].keys_across(block, axis, @axis_sizes())
     }
@@ -164,7 +167,7 @@ fn OpenGaps.bring_together(edit self, axis: Size, keys: RunSet) {
   prove @sizes() == (old self).sizes()
   prove every rows in @by_axis {
     every cell: Cell {
-      if (old self).is_valid() and cell.size == @orders.size and rows.holds(cell) {
+      if (old self).is_consistent() and cell.size == @orders.size and rows.holds(cell) {
         is_within(cell, @sizes())
       }
     }
@@ -172,7 +175,7 @@ fn OpenGaps.bring_together(edit self, axis: Size, keys: RunSet) {
 
   prove every rows in @by_axis {
     every cell: Cell {
-      if (old self).is_valid() and is_within(cell, @sizes()) {
+      if (old self).is_consistent() and is_within(cell, @sizes()) {
         rows.holds(cell) == (old self).has_place(move.source_of(cell, axis))
       }
     }
@@ -187,18 +190,18 @@ fn OpenGaps.bring_together(edit self, axis: Size, keys: RunSet) {
 
 fn OpenGaps.remove(edit self, block: Region) {
   claim identical(@orders, old @orders)
-  claim if (old self).is_valid() and block.fits(@sizes()) {
-    @is_valid() and every cell: Cell {
+  claim if (old self).is_consistent() and block.fits(@sizes()) {
+    @is_consistent() and every cell: Cell {
       @has_place(cell) == ((old self).has_place(cell) and not block.holds(cell))
     }
   }
 
   var left = List<Rows>()
-  for axis, rows in take replace(edit @by_axis, []) {
-    invariant left.size == axis
-    invariant if (old self).is_valid() and block.fits(@sizes()) {
-      every at, done in left {
-        done.axis == at and done.is_valid(@sizes()) and every cell: Cell {
+  for next, rows in take replace(edit @by_axis, []) {
+    invariant left.size == next
+    invariant if (old self).is_consistent() and block.fits(@sizes()) {
+      every done in left {
+        done.is_valid(@sizes()) and every cell: Cell {
           if cell.size == @orders.size {
             done.holds(cell) == ((old self).has_place(cell) and not block.holds(cell))
           }

@@ -60,18 +60,17 @@ fn is_largest_first(regions: [Region]) -> Bool {
 
 // The regions on offer are open gaps, largest first. One is used unless some rows are larger.
 fn take_blocks(edit open: OpenGaps, take on_offer: List<Region>, limit: Limit) -> List<Region> {
-  claim if can_take(old open, old on_offer) { are_taken(result, old open, open) }
+  proved require can_take(open, on_offer)
+  claim are_taken(result, old open, open)
   claim result.size <= limit
-  claim if can_take(old open, old on_offer) and result.size < limit {
+  claim if result.size < limit {
     every cell: Cell { not open.has(cell) }
   }
 
   var blocks = List<Region>()
   while blocks.size < limit and open.largest() is some(rows) {
     invariant blocks.size <= limit
-    invariant if can_take(old open, old on_offer) {
-      can_take(open, on_offer) and are_taken(blocks, old open, open)
-    }
+    invariant can_take(open, on_offer) and are_taken(blocks, old open, open)
 
     seed = if on_offer.first() is some(offer) and offer.size() >= rows.size() {
       offer

@@ -1,5 +1,6 @@
 // Blocks of combinations, as numbers. Each of a table's lists is an axis.
 
+import ./listing { is_within }
 import ./run_set { Run, RunSet, covers, length_of }
 
 // A combination, as one number for each axis.
@@ -23,6 +24,10 @@ pub fn Region.overlaps(self, other: Region) -> Bool {
 pub fn Region.empty(axes: Size) -> Region { Region { sides: List.filled(axes, RunSet([])) } }
 
 pub fn Region.whole(sizes: [Size]) -> Region {
+  claim result.sides.size == sizes.size and every axis, size in sizes {
+    every key: Int { result.has_key(axis, key) == (0 <= key < size) }
+  }
+
   Region { sides: sizes.map(size => RunSet.below(size)) }
 }
 
@@ -45,10 +50,21 @@ pub fn Region.run_count(self) -> Int { @sides.sum(side => side.runs.size) }
 
 // Covers the cells within these sizes that the region doesn't have, with regions that may overlap.
 pub fn Region.outside(self, sizes: [Size]) -> List<Region> {
+  claim all_within(result, sizes)
+  claim every cell: Cell {
+    if is_within(cell, sizes) { any_holds(result, cell) == not @holds(cell) }
+  }
+
   whole = Region.whole(sizes)
-  List
-    .filled_by(sizes.size, axis => whole.with_side(axis, @sides[axis].complement(sizes[axis])))
-    .filter(region => not region.is_empty())
+  beside =
+    List.filled_by(sizes.size, axis => whole.with_side(axis, @sides[axis].complement(sizes[axis])))
+  prove every cell: Cell {
+    every axis, key in cell {
+      if is_within(cell, sizes) { beside[axis].holds(cell) == not @has_key(axis, key) }
+    }
+  }
+
+  beside.filter(region => not region.is_empty())
 }
 
 // The region can't be empty.
@@ -245,7 +261,7 @@ spec fn Region.is_like(self, rest: Region, left_out: Int) -> Bool {
 }
 
 // Whether the region is `rest`, with these runs as its side on one axis.
-spec fn Region.is_made_with(self, axis: Int, rest: Region, runs: [Run]) -> Bool {
+pub spec fn Region.is_made_with(self, axis: Int, rest: Region, runs: [Run]) -> Bool {
   @sides.size == rest.sides.size
     and (every other: Int { other == axis or @runs_on(other) == rest.runs_on(other) })
     and every key: Int { @has_key(axis, key) == covers(runs, key) }
@@ -288,4 +304,25 @@ spec fn Region.fits_with(self, axis: Int, runs: [Run], sizes: [Size]) -> Bool {
         @fits_on(other, size)
       }
     }
+}
+
+// Whether the region has no key beyond these sizes. It may be empty.
+pub spec fn Region.is_within(self, sizes: [Size]) -> Bool {
+  every axis, size in sizes {
+    every key: Int {
+      if @has_key(axis, key) { key < size }
+    }
+  }
+}
+
+pub spec fn all_within(regions: [Region], sizes: [Size]) -> Bool {
+  every region in regions { region.is_within(sizes) }
+}
+
+pub spec fn Region.is_part_of(self, other: Region) -> Bool {
+  every axis: Int {
+    every key: Int {
+      if @has_key(axis, key) { other.has_key(axis, key) }
+    }
+  }
 }

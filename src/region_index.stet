@@ -17,8 +17,26 @@ const keys_worth_filing = 32
 pub fn RegionIndex.new() -> RegionIndex { RegionIndex { by_key: Map(), unfiled: [] } }
 
 pub fn RegionIndex.add(edit self, number: Size, region: Region) {
+  claim @finds(number, region)
+  claim every other: Size {
+    every cell: Cell {
+      if (old self).has_at(other, cell) { @has_at(other, cell) }
+    }
+  }
+
   axis = @least_crowded_axis(region) else return @unfiled.push(number)
-  for key in region.sides[axis].numbers() { @by_key.get_or_insert((axis, key), []).push(number) }
+  keys = region.sides[axis].numbers()
+  for at, key in keys {
+    invariant @unfiled == old @unfiled
+      and every done in keys[..at] { @is_filed(number, (axis, done)) }
+    invariant every other: Size {
+      every under: AxisKey {
+        if (old self).is_filed(other, under) { @is_filed(other, under) }
+      }
+    }
+
+    @by_key.get_or_insert((axis, key), []).push(number)
+  }
 }
 
 // If each student has an exemption for the same term, they belong under the students.
@@ -39,6 +57,12 @@ fn RegionIndex.least_crowded_axis(self, region: Region) -> Size? {
 
 // Forgets these regions, which are given by their numbers.
 pub fn RegionIndex.remove(edit self, regions: Map<Size, Region>) {
+  claim every other: Size {
+    every cell: Cell {
+      if (old self).has_at(other, cell) and not regions.has(other) { @has_at(other, cell) }
+    }
+  }
+
   var filed_under = Set<AxisKey>()
   for _, region in regions {
     for axis, side in region.sides {
@@ -50,13 +74,37 @@ pub fn RegionIndex.remove(edit self, regions: Map<Size, Region>) {
 
   @unfiled.retain(number => not regions.has(number))
   for key in filed_under {
+    invariant every other: Size {
+      every under: AxisKey {
+        if (old self).is_filed(other, under) and not regions.has(other) { @is_filed(other, under) }
+      }
+    }
+
     if edit @by_key.get(key) is some(numbers) { numbers.retain(number => not regions.has(number)) }
   }
 }
 
 // Whether one of the regions that could have this cell passes a test.
-pub fn RegionIndex.any_at(self, cell: [Size], passes: fn(Size) -> Bool) -> Bool {
+pub inline fn RegionIndex.any_at(self, cell: [Size], passes: fn(Size) -> Bool) -> Bool {
   @unfiled.any(passes) or any axis, key in cell {
     @by_key.get((axis, key)) is some(numbers) and numbers.any(passes)
   }
+}
+
+// The definitions below are for claims.
+
+// Whether the index gives this number for each of a region's cells.
+pub spec fn RegionIndex.finds(self, number: Size, region: Region) -> Bool {
+  every cell: Cell {
+    if cell.size == region.sides.size and region.holds(cell) { @has_at(number, cell) }
+  }
+}
+
+pub spec fn RegionIndex.has_at(self, number: Size, cell: [Size]) -> Bool {
+  @unfiled.has(number)
+    or any axis, key in cell { Size.of(axis) is some(at) and @is_filed(number, (at, key)) }
+}
+
+spec fn RegionIndex.is_filed(self, number: Size, under: AxisKey) -> Bool {
+  @by_key.get(under) is some(numbers) and numbers.has(number)
 }

@@ -58,7 +58,11 @@ pub fn RunSet.of(numbers: [Size]) -> RunSet {
   RunSet(numbers.map(number => Run.of(number)))
 }
 
-pub fn RunSet.below(end: Size) -> RunSet { RunSet([Run { start: 0, end }]) }
+pub fn RunSet.below(end: Size) -> RunSet {
+  claim every number: Int { result.holds(number) == (0 <= number < end) }
+
+  RunSet([Run { start: 0, end }])
+}
 
 pub fn RunSet.is_empty(self) -> Bool {
   claim result == every number: Int { not @holds(number) }
@@ -93,15 +97,34 @@ pub fn RunSet.first_after(self, number: Size) -> Size? {
 
 // Returns the shortest run that has all the numbers. The set can't be empty.
 pub fn RunSet.span(self) -> Run {
+  claim @holds(result.start) and @holds(result.end - 1)
+  claim every number: Int {
+    if @holds(number) { result.start <= number < result.end }
+  }
+
   Run { start: @runs[0].start, end: @runs[@runs.size - 1].end }
 }
 
 pub fn RunSet.has_all_of(self, wanted: Run) -> Bool {
+  claim if result {
+    every number: Int {
+      if wanted.start <= number < wanted.end { @holds(number) }
+    }
+  }
+
   at = @runs.partition_point(run => run.end <= wanted.start)
   at < @runs.size and @runs[at].start <= wanted.start and wanted.end <= @runs[at].end
 }
 
-pub fn RunSet.includes(self, other: RunSet) -> Bool { other.runs.all(run => @has_all_of(run)) }
+pub fn RunSet.includes(self, other: RunSet) -> Bool {
+  claim if result {
+    every number: Int {
+      if other.holds(number) { @holds(number) }
+    }
+  }
+
+  other.runs.all(run => @has_all_of(run))
+}
 
 pub fn RunSet.has_all_below(self, end: Size) -> Bool {
   claim if result {

@@ -1,13 +1,17 @@
 // Covers a grid's missing combinations with a few regions that don't overlap.
 
-part crowded_summary, proofs/summary
+part crowded_summary, proofs/crowded_summary, proofs/summary
 
-import ./bands { Bands }
+import ./bands { Bands, is_band_of }
 import ./budget { Budget, cost_of }
 import ./crowding { cheapest_first, is_crowded }
 import ./grid { Grid, Group, Matches, has_no_repeats, indexes, times_held }
+import ./listing { count_splits, is_within }
 import ./mix { Summary, mix }
-import ./region { Cell, Region, all_fit_in, any_holds, join_fully, join_on, keep_in_row, key_on }
+import ./region {
+  Cell, Region, all_fit_in, all_within, any_holds, join_fully, join_on, keep_in_row, key_on,
+  times_in,
+}
 import ./rows { Rows }
 import ./run_set { Run, RunSet, covers }
 
@@ -52,6 +56,8 @@ pub fn rows_by_axis(grid: Grid) -> List<Rows> {
 
   var summaries = Summaries(grid), found = List<Rows>()
   while summaries.next(grid) is some(summary) {
+    invariant every rows in found { are_rows_of(rows, grid) }
+
     if summary.regions.size <= 1 { return along_every_axis(summary.regions, grid.sizes.size) }
     found.push(Rows { axis: summary.last_axis, regions: summary.regions })
   }
@@ -68,6 +74,9 @@ fn along_every_axis(regions: [Region], axes: Size) -> List<Rows> {
 
 // Returns the gaps as rows along one axis, whatever that costs.
 pub fn rows_along(grid: Grid, axis: Size) -> Rows {
+  proved require grid.is_valid()
+  claim result.axis == axis and are_rows_of(result, grid)
+
   var budget = Budget.unlimited()
   regions = regions_in_order(grid, with_last(grid, grid.shortest_axes_first(), axis), edit budget)
     else panic("an unlimited budget isn't used up")
@@ -76,7 +85,10 @@ pub fn rows_along(grid: Grid, axis: Size) -> Rows {
 
 // Covers the cells within these sizes that none of the regions has.
 pub fn cells_outside(take regions: List<Region>, sizes: [Size]) -> List<Region> {
-  grid = Grid { sizes, exempt: regions, filled: [] }
+  proved require all_within(regions, sizes)
+  claim are_outside(result, old regions, sizes)
+
+  grid = Grid.exempting(regions, sizes)
   var summaries = Summaries(grid)
   (summaries.next(grid) else panic("the shortest summary is never left out")).regions
 }
@@ -112,8 +124,8 @@ spec fn are_in_rows(regions: [Region], grid: Grid, axis: Int) -> Bool {
 }
 
 fn all_missing(grid: Grid, axes: [Size]) -> List<Region> {
-  proved require grid.is_valid() and grid.is_order(axes)
-  claim axes.size > 0 and are_in_rows(result, grid, axes[axes.size - 1])
+  proved require grid.is_valid() and grid.is_order(axes) and axes.size > 0
+  claim are_in_rows(result, grid, axes[axes.size - 1])
 
   matches = grid.everything()
   found = missing(grid, axes, matches)

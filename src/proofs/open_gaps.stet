@@ -4,10 +4,18 @@ part of open_gaps
 
 pub spec fn OpenGaps.sizes(self) -> [Size] { @orders.map(order => order.keys.size) }
 
-// Whether the rows along each axis have the same gaps.
+// Whether it's consistent, and no row along an axis that's left out could be larger than every
+// region.
 pub spec fn OpenGaps.is_valid(self) -> Bool {
-  @orders.size > 0 and @by_axis.size == @orders.size and every axis, rows in @by_axis {
-    rows.axis == axis and rows.is_valid(@sizes()) and every cell: Cell {
+  @is_consistent() and every axis, order in @orders {
+    (any rows in @by_axis { rows.axis == axis }) or not @has_no_region_over(order.keys.size - 1)
+  }
+}
+
+// Whether the rows along each axis have the same gaps.
+spec fn OpenGaps.is_consistent(self) -> Bool {
+  @orders.size > 0 and @by_axis.size > 0 and every rows in @by_axis {
+    rows.is_valid(@sizes()) and every cell: Cell {
       if cell.size == @orders.size { rows.holds(cell) == @has_place(cell) }
     }
   }
@@ -68,8 +76,8 @@ spec fn OpenGaps.keys_at(self, cell: [Size]) -> [Size] {
 }
 
 spec fn OpenGaps.has_same_gaps_as(self, earlier: OpenGaps) -> Bool {
-  if earlier.is_valid() {
-    @is_valid()
+  if earlier.is_consistent() {
+    @is_consistent()
       and @sizes() == earlier.sizes()
       and every cell: Cell { @has(cell) == earlier.has(cell) }
   }
@@ -111,16 +119,17 @@ proof fn row_is_no_larger(open: OpenGaps, most: Int, axis: Int, cell: Cell) {
   claim open.gaps_in_row(axis, order.keys.size, cell) <= most
 
   all = range_list(0, order.keys.size)
+  rows = open.by_axis.first_where(each => each.axis == axis) else return
   first = all.first_where(key => open.has(with_key(cell, axis, key))) else return
   placed = open.places_of(with_key(cell, axis, first))
-  prove open.by_axis[axis].holds(placed)
-  region = open.by_axis[axis].regions.first_where(each => each.holds(placed)) else return
+  prove rows.holds(placed)
+  region = rows.regions.first_where(each => each.holds(placed)) else return
   side = region.sides[axis]
   prove every key in all {
     if open.has(with_key(cell, axis, key)) { side.holds(order.places[key]) }
   } by {
     other = open.places_of(with_key(cell, axis, key))
-    prove open.by_axis[axis].holds(other) and region.holds_off(axis, other)
+    prove rows.holds(other) and region.holds_off(axis, other)
   }
 
   order_keeps_count(order, side)
@@ -146,7 +155,7 @@ proof fn same_volume(sides: [RunSet], others: [RunSet]) {
 
 // Each place that a region has is that of some gap's key.
 proof fn gap_at(open: OpenGaps, region: Region, axis: Size, place: Size) {
-  require open.is_valid() and axis < open.orders.size and open.by_axis[axis].regions.has(region)
+  require open.is_valid() and axis < open.orders.size and open.by_axis[0].regions.has(region)
   require region.has_key(axis, place)
   claim any cell: Cell {
     open.has(cell) and open.orders[axis].keys.get(place) == key_on(cell, axis)
@@ -154,7 +163,7 @@ proof fn gap_at(open: OpenGaps, region: Region, axis: Size, place: Size) {
 
   placed: Cell = region.sides.map(side => side.runs.first()?.start else 0).with_item_at(axis, place)
   prove region.holds(placed)
-  prove is_within(placed, open.sizes()) and open.by_axis[axis].holds(placed)
+  prove is_within(placed, open.sizes()) and open.by_axis[0].holds(placed)
   cell: Cell = open.keys_at(placed)
   prove open.has(cell)
 }
