@@ -112,7 +112,7 @@ pub fn Table.new(list_names: [Text]) -> Table<V> fails Problem {
     lists: list_names.map(name => KeyList.new(name)),
     values: Map(),
     exempted: [],
-    index: RegionIndex(),
+    index: RegionIndex(list_names.size),
   }
 }
 
