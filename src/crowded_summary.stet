@@ -131,16 +131,17 @@ fn missing_by_bands(grid: Grid, axes: [Size], at: Size, edit budget: Budget) -> 
 
 // Takes regions that split no row along the last axis, and returns those that going through the
 // axes in this order would give. Only rows that have the same gaps can share a region.
-fn regrouped(found: [Region], grid: Grid, axes: [Size]) -> List<Region> {
+fn regrouped(take found: List<Region>, grid: Grid, axes: [Size]) -> List<Region> {
   proved require grid.is_order(axes)
     and axes.size > 0
     and are_in_rows(found, grid, axes[axes.size - 1])
   claim are_in_rows(result, grid, axes[axes.size - 1])
 
   last = axes[axes.size - 1]
-  by_gaps = by_side(found, last).into_list()
+  groups = by_side(found, last).into_list()
+  spec by_gaps = groups
   var regions = List<Region>()
-  for at, (gaps, alike) in by_gaps {
+  for at, (gaps, alike) in take groups {
     invariant all_fit_in(regions, grid.sizes) and every cell: Cell {
       if cell.size == grid.sizes.size {
         times_in(regions, cell) == Int(any done in by_gaps[..at] { any_holds(done.1, cell) })
@@ -153,7 +154,7 @@ fn regrouped(found: [Region], grid: Grid, axes: [Size]) -> List<Region> {
         if cell.size == grid.sizes.size and any_holds(alike, cell) { not any_holds(done.1, cell) }
       }
     } by {
-      are_apart(found, done.1, alike, cell)
+      are_apart(old found, done.1, alike, cell)
     }
 
     regions.append(in_order(alike, gaps, grid, axes))
@@ -162,12 +163,12 @@ fn regrouped(found: [Region], grid: Grid, axes: [Size]) -> List<Region> {
   regions
 }
 
-fn by_side(regions: [Region], axis: Size) -> Map<RunSet, List<Region>> {
-  claim are_by_side(result, regions, axis)
+fn by_side(take regions: List<Region>, axis: Size) -> Map<RunSet, List<Region>> {
+  claim are_by_side(result, old regions, axis)
 
   var found = Map<RunSet, List<Region>>()
-  for at, region in regions {
-    invariant are_by_side(found, regions[..at], axis)
+  for at, region in take regions {
+    invariant are_by_side(found, (old regions)[..at], axis)
 
     found.get_or_insert(region.sides[axis], []).push(region)
   }
