@@ -15,6 +15,10 @@ const little_work = 50_000.0
 // Finding bands costs about as much as going through the grid this many times.
 const passes_for_bands = 32.0
 
+// Without bands, the work takes memory too. Beyond this much, only a few passes are allowed.
+const much_work = 4_000_000.0
+const passes_in_memory = 4.0
+
 // Whether going through these axes in turn would come back to the same regions so often that it's
 // better to cut the grid into bands along one of them. A student's exemption for all but five
 // courses is looked at again for nearly every course, if the courses come first.
@@ -31,9 +35,11 @@ pub fn is_crowded(grid: Grid, axes: [Size], cut_along: Size) -> Bool {
     work += product_of_largest_two(visits) * F64(region.sides[last].runs.size)
   }
 
-  // Keys that are in the same regions are handled together, but only within a band.
   input = F64(grid.exempt.sum(region => region.run_count()) + grid.filled.size)
-  work > groups[cut_along].segments_per_group() * max(little_work, passes_for_bands * input)
+  allowed = max(little_work, min(passes_for_bands * input, much_work + passes_in_memory * input))
+
+  // Keys that are in the same regions are handled together, but only within a band.
+  work > groups[cut_along].segments_per_group() * allowed
 }
 
 fn product_of_largest_two(take numbers: List<F64>) -> F64 {
