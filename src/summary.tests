@@ -58,12 +58,18 @@ fn crowded_grid(edit rng: random.Rng) -> Grid {
     }
   }
 
+  // No region tells the keys of this axis apart, but the cells may.
+  if rng.below(2) == 0 {
+    sizes.push(3)
+    for edit region in exempt { region.sides.push(RunSet.below(3)) }
+  }
+
   cells = List.filled_by(rng.below(3) * 100, _ => sizes.map(size => Size(rng.below(size))))
   Grid { sizes, exempt, filled: Set<Cell>.of(cells).keys() }
 }
 
 test "a crowded grid gets the regions that going through it an axis at a time would give" {
-  var rng = random.new(each(0..30))
+  var rng = random.new(each(0..60))
   grid = crowded_grid(edit rng)
   var axes = indexes(grid.sizes.size), budget = Budget.unlimited()
   rng.shuffle(edit axes)
@@ -71,6 +77,9 @@ test "a crowded grid gets the regions that going through it an axis at a time wo
   found = regions_in_order(grid, axes, edit budget) else panic("it's unlimited")
   expect found.size == expected.size and Set.of(found) == Set.of(expected)
   expect budget.regions_needed() <= expected.size
+
+  in_this_order = missing_by_bands(grid, axes, 0, edit budget) else panic("it's unlimited")
+  expect Set.of(in_this_order) == Set.of(expected)
 }
 
 test "the shortest summary is never given up, however little room there is" {
@@ -86,4 +95,20 @@ test "the shortest summary is never given up, however little room there is" {
 
   expect sizes.min() == all.map(regions => regions.size).min()
   if grid.sizes.count(size => size > 1) == 2 { expect sizes.size == all.size }
+}
+
+test "no summary is given up if just two axes make a difference, since a mix may need it" {
+  // Each store lacks every kind of report for its own span of days.
+  sizes: List<Size> = [500, 3000, 3]
+  exempt = List.filled_by(500, store => {
+    first = store * 37 % 2900
+    owed = RunSet([Run { start: first, end: first + 1 + store % 97 }])
+    Region { sides: [RunSet.of([store]), owed.complement(3000), RunSet.below(3)] }
+  })
+
+  grid = Grid { sizes, exempt, filled: [] }
+  var summaries = Summaries(grid), last_axes = List<Size>()
+  for at in 0..summaries.waiting.size { summaries.waiting[at].room = 1 }
+  while summaries.next(grid) is some(found) { last_axes.push(found.last_axis) }
+  expect last_axes.sorted() == [0, 1, 2]
 }

@@ -468,24 +468,22 @@ test "a table with late keys on every list agrees with the model" (seed: u32) {
   expect_same_answers(real, model, model.some_selection(edit rng, rng.below(2)))
 }
 
-// Each key of one or two lists has an exemption of its own, which leaves it a span or a scattering
-// of another list's keys. That's too many to go through for each key, so a query takes another way.
-fn crowded_model(edit rng: random.Rng) -> Model {
-  shapes: List<List<Int>> = [[130, 70], [70, 1, 90], [60, 6, 50], [30, 40, 12], [70, 3, 2, 40]]
-  var sizes = copy shapes[rng.below(shapes.size)]
+// Each key of the shape's later lists has its own exemption, which leaves it a span or a scattering
+// of the first's keys. That's too many to go through for each key, so a query takes another way.
+fn crowded_model(edit rng: random.Rng, shape: [Int]) -> Model {
+  var sizes = copy shape
   rng.shuffle(edit sizes)
   var model = model_of(sizes)
+  other = sizes.find(shape[0]) else panic("they were only shuffled")
+  (keys, is_span) = (model.keys(other), rng.below(2) == 0)
   for owner, size in sizes {
-    if size < 30 { continue }
+    if owner == other or size == 1 { continue }
 
-    other = (owner + 1 + rng.below(sizes.size - 1)) % sizes.size
-    (keys, is_span) = (model.keys(other), rng.below(2) == 0)
     for key in model.keys(owner) {
-      first = rng.below(keys.size)
       left = if is_span {
-        copy keys[first..].first_items(1 + rng.below(20))
+        copy keys[rng.below(keys.size)..].first_items(1 + rng.below(20))
       } else {
-        keys.filter(_ => rng.below(keys.size) < 4)
+        keys.filter(_ => rng.below(keys.size) < 3)
       }
 
       model.exemptions.push(("own", Selection {}.only("{owner}", [key]).except("{other}", left)))
@@ -530,8 +528,9 @@ fn combinations_in(real: Table<Int>, block: Block) -> List<List<Text>> {
 
 test "a table with an exemption for each key agrees with the model" {
   set_time_limit(120s)
-  var rng = random.new(each(0..20))
-  model = crowded_model(edit rng)
+  shapes: List<List<Int>> = [[260, 300], [260, 300, 1], [20, 80, 80]]
+  var rng = random.new(each(0..3))
+  model = crowded_model(edit rng, shapes[each(0..3)])
   real = shuffled(model, edit rng)
   statuses = Map.of(model.combinations(Selection {}), each => (each, model.status(each)))
   for combination, status in statuses { expect real.status(combination) == status }
@@ -545,6 +544,7 @@ test "a table with an exemption for each key agrees with the model" {
   inside = blocks.flat_map(block => combinations_in(real, block))
   expect inside.sorted() == statuses.filter((_, status) => status == :missing).keys().sorted()
   expect_few_blocks(model, Selection {}, blocks)
+  expect_true_overview(real, model, Selection {}, 2)
 }
 
 // Scattered gaps are where a later block outgrows an earlier one, and where there are many ties.
