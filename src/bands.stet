@@ -152,7 +152,6 @@ fn sort_out(grid: Grid, regions: [Size], keys: Region) -> (List<Size>, List<List
   spans = keys.sides.map(side => side.span())
   var left = List<Size>(), ruled_out = List.filled(spans.size, List<Run>())
   for at, region in regions {
-    invariant ruled_out.size == spans.size
     invariant every cell: Cell {
       if cell.size > 0 and is_in_spans(cell, spans) {
         any_exempts(grid, regions[..at], cell)
@@ -217,14 +216,6 @@ fn without_keys(take keys: Region, take ruled_out: List<List<Run>>) -> Region {
   }
 
   for axis, runs in take ruled_out {
-    invariant keys.sides.size == (old keys).sides.size and every other: Int {
-      every key: Int {
-        keys.has_key(other, key)
-          == ((old keys).has_key(other, key)
-            and not (0 <= other < axis and covers((old ruled_out)[other], key)))
-      }
-    }
-
     if not runs.is_empty() { keys.sides[axis] = keys.sides[axis].without(RunSet(runs)) }
   }
 

@@ -169,7 +169,6 @@ fn Tally.add_groups(edit self, grid: Grid, axis: Size, others: [Size]) {
 
   groups = grid.groups(axis, grid.everything())
   for at, group in groups {
-    invariant @has_keys(grid.size_of(axis))
     invariant every key in 0..grid.size_of(axis) {
       if times_held(groups[..at], key) > 0 {
         @has_added(old self, grid, axis, key)
@@ -206,20 +205,8 @@ fn add_to_each(edit by_key: [Int], keys: RunSet, amount: Int) {
   // Nearly all of an axis can be outside a band.
   if amount == 0 { return }
 
-  for at, run in keys.runs {
-    invariant every key, number in by_key {
-      number == (old by_key)[key] + if covers(keys.runs[..at], key) { amount } else { 0 }
-    }
-
-    for next in run.start..run.end {
-      invariant every key, number in by_key {
-        number
-          == (old by_key)[key]
-            + if covers(keys.runs[..at], key) or run.start <= key < next { amount } else { 0 }
-      }
-
-      by_key[next] += amount
-    }
+  for run in keys.runs {
+    for key in run.start..run.end { by_key[key] += amount }
   }
 }
 

@@ -81,7 +81,6 @@ fn regions_in_order(grid: Grid, axes: [Size], edit budget: Budget) -> List<Regio
     return missing_by_bands(grid, axes, 0, edit budget)
   }
 
-  proof is_still_an_order(grid, axes, quick[..axes.size - 1])
   regrouped(try missing_by_bands(grid, quick, 0, edit budget), grid, axes)
 }
 

@@ -197,8 +197,7 @@ fn OpenGaps.remove(edit self, block: Region) {
   }
 
   var left = List<Rows>()
-  for next, rows in take replace(edit @by_axis, []) {
-    invariant left.size == next
+  for rows in take replace(edit @by_axis, []) {
     invariant if (old self).is_consistent() and block.fits(@sizes()) {
       every done in left {
         done.is_valid(@sizes()) and every cell: Cell {

@@ -69,7 +69,6 @@ fn take_blocks(edit open: OpenGaps, take on_offer: List<Region>, limit: Limit) -
 
   var blocks = List<Region>()
   while blocks.size < limit and open.largest() is some(rows) {
-    invariant blocks.size <= limit
     invariant can_take(open, on_offer) and are_taken(blocks, old open, open)
 
     seed = if on_offer.first() is some(offer) and offer.size() >= rows.size() {

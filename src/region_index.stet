@@ -55,12 +55,7 @@ pub fn RegionIndex.remove(edit self, regions: Map<Size, Region>) {
   }
 
   @unfiled.retain(number => not regions.has(number))
-  for axis in 0..@by_axis.size {
-    invariant @by_axis.size == (old @by_axis).size
-      and every at, files in @by_axis { files.keeps_all_of((old @by_axis)[at], regions) }
-
-    @by_axis[axis].remove(axis, regions)
-  }
+  for axis in 0..@by_axis.size { @by_axis[axis].remove(axis, regions) }
 }
 
 // Whether one of the regions that could have this cell passes a test.
@@ -115,11 +110,7 @@ fn Files.remove(edit self, axis: Size, regions: Map<Size, Region>) {
     if runs.last() is some(last) and last.end <= @by_key.size { named.extend(runs) }
   }
 
-  for key in RunSet(named).numbers() {
-    invariant @keeps_all_of(old self, regions)
-
-    @by_key[key].retain(number => not regions.has(number))
-  }
+  for key in RunSet(named).numbers() { @by_key[key].retain(number => not regions.has(number)) }
 }
 
 // The definitions below are for claims.

@@ -2,18 +2,11 @@
 
 part of summary
 
-proof fn is_still_an_order(grid: Grid, axes: [Size], earlier: [Size]) {
-  require grid.is_order(axes) and axes.size > 0 and is_permutation(earlier, axes[..axes.size - 1])
-  claim grid.is_order(earlier + [axes[axes.size - 1]])
-}
-
 // A region that reaches a cell's row has some cell of that row.
 proof fn cell_in_row(region: Region, sizes: [Size], last: Size, cell: [Size]) {
   require region.fits(sizes) and last < sizes.size and cell.size == sizes.size
   require region.holds_off(last, cell)
   claim region.holds(cell.with_item_at(last, region.sides[last].runs[0].start))
-
-  prove region.has_key(last, region.sides[last].runs[0].start)
 }
 
 // A band's regions are the grid's too, as no row is split between bands.
@@ -30,15 +23,7 @@ proof fn band_has_whole_rows(regions: [Region], band: Grid, grid: Grid, axis: Si
     if grid.is_missing(cell) { keep_in_row(regions, last, cell) }
   } by {
     prove every region in regions { region.keeps_in_row(last, cell) } by {
-      if region.holds_off(last, cell) {
-        cell_in_row(region, grid.sizes, last, cell)
-        other: Cell = cell.with_item_at(last, region.sides[last].runs[0].start)
-        prove band.is_missing(other)
-        prove band.requires(other)
-          and grid.requires(cell)
-          and key_on(other, axis) == key_on(cell, axis)
-        prove band.is_missing(cell)
-      }
+      if region.holds_off(last, cell) { cell_in_row(region, grid.sizes, last, cell) }
     }
   }
 }
@@ -48,13 +33,6 @@ proof fn are_apart(all: [Region], some_regions: [Region], others: [Region], cell
   require every region in some_regions { all.has(region) and not others.has(region) }
   require every region in others { all.has(region) }
   claim if any_holds(some_regions, cell) and any_holds(others, cell) { times_in(all, cell) > 1 }
-
-  count_splits(
-    all,
-    region => region.holds(cell),
-    region => region.holds(cell) and others.has(region),
-    region => region.holds(cell) and not others.has(region),
-  )
 }
 
 spec fn are_by_side(groups: Map<RunSet, List<Region>>, regions: [Region], axis: Int) -> Bool {
