@@ -20,7 +20,8 @@ fn Summaries.new(grid: Grid) -> Summaries {
   room = least_room + 2 * (cost_of(grid.exempt) + grid.filled.size)
   var waiting = Deque<Attempt>()
   for last_axis in axes.last_items(1) + axes[..axes.size - 1] {
-    waiting.push_back(Attempt { last_axis, room })
+    is_risky = axes.size > 2 and is_much_work(grid, with_last(grid, axes, last_axis))
+    waiting.push_back(Attempt { last_axis, room: if is_risky { room } else { Int.max_value() } })
   }
 
   Summaries { waiting, shortest: none, needs_all: axes.size <= 2 }

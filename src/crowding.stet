@@ -25,21 +25,30 @@ const passes_in_memory = 4.0
 pub fn is_crowded(grid: Grid, axes: [Size], cut_along: Size) -> Bool {
   if grid.exempt.size <= few_regions { return false }
 
-  (earlier, last) = (axes[..axes.size - 1], axes[axes.size - 1])
-  groups = List.filled_by(grid.sizes.size, axis => GroupCounts(grid, axis))
-  var work = 0.0
-  for region in grid.exempt {
-    // Each step leaves fewer regions and so fewer groups, so a product of all would be far too
-    // high.
-    visits = earlier.map(axis => F64(groups[axis].within(region.sides[axis])))
-    work += product_of_largest_two(visits) * F64(region.sides[last].runs.size)
-  }
-
+  groups = group_counts(grid)
   input = F64(grid.exempt.sum(region => region.run_count()) + grid.filled.size)
   allowed = max(little_work, min(passes_for_bands * input, much_work + passes_in_memory * input))
 
   // Keys that are in the same regions are handled together, but only within a band.
-  work > groups[cut_along].segments_per_group() * allowed
+  work_in_order(grid, groups, axes) > groups[cut_along].segments_per_group() * allowed
+}
+
+// Whether the exempt regions alone could give these axes a summary too large to keep.
+pub fn is_much_work(grid: Grid, axes: [Size]) -> Bool {
+  grid.exempt.size > few_regions and work_in_order(grid, group_counts(grid), axes) > much_work
+}
+
+// About how many runs it takes to go through these axes in turn.
+fn work_in_order(grid: Grid, groups: [GroupCounts], axes: [Size]) -> F64 {
+  (earlier, last) = (axes[..axes.size - 1], axes[axes.size - 1])
+  var work = 0.0
+  for region in grid.exempt {
+    // Each step leaves fewer regions and groups, so the product for all axes would be far too high.
+    visits = earlier.map(axis => F64(groups[axis].within(region.sides[axis])))
+    work += product_of_largest_two(visits) * F64(region.sides[last].runs.size)
+  }
+
+  work
 }
 
 fn product_of_largest_two(take numbers: List<F64>) -> F64 {
@@ -63,6 +72,10 @@ pub fn cheapest_first(grid: Grid, axes: [Size]) -> List<Size> {
 // Counts the groups that `Grid.groups` would make of an axis, without listing their regions.
 // before[key] is how many groups start before that key.
 type GroupCounts { before: List<Int>, segments: Int }
+
+fn group_counts(grid: Grid) -> List<GroupCounts> {
+  List.filled_by(grid.sizes.size, axis => GroupCounts(grid, axis))
+}
 
 fn GroupCounts.new(grid: Grid, axis: Size) -> GroupCounts {
   // A set of regions is known by the exclusive or of a random mark for each.

@@ -4,7 +4,7 @@ part crowded_summary, proofs/crowded_summary, proofs/summary
 
 import ./bands { Bands, is_band_of }
 import ./budget { Budget, cost_of }
-import ./crowding { cheapest_first, is_crowded }
+import ./crowding { cheapest_first, is_crowded, is_much_work }
 import ./grid { Grid, Group, Matches, has_no_repeats, indexes, times_held }
 import ./listing { count_splits, is_within }
 import ./mix { Summary, mix }
