@@ -1,7 +1,7 @@
 # Notes
 
 ## Open questions about the spec
-- Do keys "come one after another" if the list has another key between them that the query didn't select, or that's retired? I took it that a key in use always ends a run, since "w0 to w9" would claim a gap in a week that wasn't looked at, and that a retired key doesn't, as it doesn't count for "all" either.
+None.
 
 ## Rules that must always hold
 1. Filled, missing and exempt add up to the whole of any slice. Each combination is counted once, however many exemptions cover it.
@@ -34,6 +34,7 @@
 - A block is a snapshot. Its `selection()` names its keys, and so doesn't cover later ones.
 - A description says "all" or "all but" only if the query selected that whole list.
 - Where a list's keys don't all fit in a description, three or more that come one after another are written as a run, which takes the room of one key. "and N more" counts keys.
+- A key in use that the selection left out ends a run, and a retired key doesn't.
 - A description writes a name or a key as a JSON string if it could be misread: if it's empty, has a space at either end, has `,`, `;`, `"`, `: ` or a character that's unsafe to print, if its first word is "all" or any word is "to", or if it ends in " more". Every character that Unicode calls white space counts as a space there. A refusal always writes them that way.
 - Where an overview has a choice, a block starts from the largest group of rows that have the same open gaps, or of several, the one whose first combination is earliest. With three lists or more, it passes over the groups along a list that would take both more blocks than another and tens of megabytes, for as long as no single row of theirs could be larger. It then takes all the keys that it can from each list in the declared order. If a later block turns out larger, the overview is chosen again with that block ahead of the smaller ones.
 - An overview's limit can't be negative. That's the caller's mistake, which its type rules out, and not a `Problem`.

@@ -99,21 +99,33 @@ A gap is *open* for a block if it's in the slice and no earlier block has it. A 
 - **Nothing large is passed over.** Each block is at least as large as the open gaps of any one row, and as the gaps that any row has left out. In a table of two lists, keys with exactly the same such gaps count together as one row.
 - **No block is larger than the one before it,** and there are fewer than the limit only if nothing is left out.
 
-A block needn't be the largest possible, and showing everything may take more blocks than a summary does. The same table and question always give the same overview, but a higher limit may begin with other, larger blocks.
+A block needn't be the largest possible. It may be far from it if three or more lists have tens of thousands of scattered exemptions, as an overview then doesn't look along every list. Showing everything may take more blocks than a summary does. The same table and question always give the same overview, but a higher limit may begin with other, larger blocks.
 
 ## Speed
 Each query reads all the keys, values and exemptions once, so prefer one `counts_by` to many calls of `counts`. With a million values, `counts` takes 40 to 200 ms and `gaps` about 200 ms. With 10,000 values among 8 × 10^17 combinations, they take 2 ms and 0.3 s. With 150,000 exemptions of one key each, on three lists, each takes 0.1 to 0.2 s. With six late stores, six late weeks and 100,000 new keys of each, `gaps` takes 20 ms. test/scale.stet has these cases.
 
+`status` only tries the exemptions that are filed under its own keys, and those that have no `only` or name a great many keys with it. Half a million calls take 0.1 to 0.2 s among 100,000 exemptions.
+
+It's fine for each student, store or product to have an exemption of its own. The lists can be declared in any order, and the higher times here are for keys that were added out of order. No table here takes over 350 MB, and test/exemptions.stet has them.
+
+| Table | `counts` or `counts_by` | `gaps` | `overview(10)` |
+|-|-|-|-|
+| 100,000 students, who each take 5 of 10,000 courses | 0.1 to 0.4 s | 0.2 to 1 s | 0.3 to 1.1 s |
+| 1,000 stores, which each stock 2,000 of 10,000 products and close for 2 of 104 weeks | 0.05 to 0.4 s | 0.6 s | 0.6 to 0.9 s |
+| 2,000 stores and 10,000 products, which each trade for a span of 520 weeks | 0.03 to 0.5 s | 0.8 to 3 s | 0.8 to 3.5 s |
+
 An overview first does about the work of `gaps`, and then goes through a summary along each list once for every block. With a million values and 1% missing at random, it takes 80 ms for 10 blocks, and 0.2 s for all 1,095. With 100,000 new stores and as many new weeks, 3 blocks take 10 ms. test/scale.stet has these too.
 
 Some tables cost far more, and a slow query is never refused. So take care if strangers can declare lists or exemptions.
-- **Thousands of keys that each have different gaps, where another long list has scattered exemptions.** The work grows with the product of the two. With 10,000 keys on each list, `gaps` takes 1 to 5 s and up to 3 GB, and `counts` up to 0.2 s.
+- **Thousands of keys that each have different gaps, where another long list has scattered exemptions.** The work grows with the product of the two. With 10,000 keys on each list, `gaps` takes 1 to 5 s and up to 3 GB, and `counts` up to 0.2 s. `overview(10)` took 55 s and 1.1 GB on one such table. Values can make the tables above like this. With 200,000 scattered values, the stores' ranges take 6 s and 1.8 GB for `gaps` and 9 s and 3.5 GB for `overview(10)`, and the spans of weeks take 6 s and 0.5 GB for either.
+- **Tens of thousands of scattered exemptions on three lists.** Take 1,000 stores, 10,000 products and 520 weeks, and 30,000 exemptions that each name one key of each of two lists. `counts` takes 1 s and `counts_by` up to 2 s. `gaps` takes 8 s and 0.7 GB for 510,000 blocks, and `overview(10)` 11 s and 1.2 GB. Fewer can be worse for an overview, which takes 33 s and 1.5 GB with 3,000 of them.
+- **An exemption for each key, and a further list whose keys have different values.** A summary does the work again for each of those keys. If the 100,000 students above have each grade in one of eight terms, `gaps` takes 19 s and `overview(10)` 24 s, in 0.8 GB.
 - **A dozen lists or more, with exemptions that each name several.** Each such exemption can double the time. Take lists of 5 keys, and 60 exemptions that each name one key of each of two lists, drawn at random. With 12 lists, `gaps` took 22 to 37 s and `counts` up to 1 s. With 14 lists `gaps` took 1 to 5 minutes, and with 16 it hadn't finished after 6. With 48 lists that are exempted in pairs, `counts` takes 10 to 20 s.
 - **Hundreds of lists.** The time for `gaps` grows with the cube of their number, and with the number of blocks. For 300 lists, it's 1 s with 2 blocks and 30 s with 30.
 
 An overview is slow on all of those too. With a limit of 10 it took 1.3 to 6 times as long as `gaps` on tables of 8 to 300 lists. It's also slow on these, where `gaps` isn't.
-- **Thousands of keys that each have different gaps, in a table that's nearly empty.** Each block crosses most of the rows. A limit of 10 takes 1 s with 100,000 values scattered over two lists of 100,000, and 5 s if they're on the diagonal. With 10,000 values in four lists of 30,000 it takes 4 to 15 s. These took up to 300 MB.
-- **A high limit on a nearly empty table.** Later blocks often turn out larger than earlier ones there, and then the blocks are chosen again, perhaps hundreds of times. With 30,000 values scattered over two lists of 10,000, a limit of 10 takes 0.1 s, 50 takes 7 s and 100 takes 22 s. With 10,000 values in 1,000 × 1,000, a limit of 100 takes 0.2 s, but showing everything takes 3 minutes.
+- **Thousands of keys that each have different gaps, in a table that's nearly empty.** Each block crosses most of the rows. A limit of 10 takes 1 s with 100,000 values scattered over two lists of 100,000, and 5 s if they're on the diagonal. With 10,000 values in four lists of 30,000 it takes 4 to 15 s. These took up to 300 MB. With 20,000 stores, 3,650 days, exempt weekends and 100,000 scattered values, a limit of 10 takes 5 s, and 20 takes 21 s and 0.8 GB.
+- **A high limit on a nearly empty table.** Later blocks often turn out larger than earlier ones there, and then the blocks are chosen again, perhaps hundreds of times. With 30,000 values scattered over two lists of 10,000, a limit of 10 takes 0.1 s, 50 takes 7 s and 100 takes 22 s. With 10,000 values in 1,000 × 1,000, a limit of 100 takes 0.2 s, but showing everything takes 2 to 3 minutes. With no values, 5,000 stores and 3,650 days, and each store exempt for a span of up to 300 days, a limit of 50 takes 3 s and 100 takes 8 s.
 - **Thousands of blocks.** The time grows with the square of their number. With three lists of 100 keys and 1% missing at random, all 5,000 blocks take 4 s.
 
 ## What's proved and what's tested
@@ -136,9 +148,10 @@ The rest is only tested, mostly against a model that lists every combination (te
 - the order in which one `add_keys` adds its keys
 - the order of blocks of one size, of a block's `keys` and of `retired_keys`, and that a summary doesn't depend on the order in which values were put
 - that no two blocks of a summary could be joined into one, and that it has no more blocks than there are rows with a gap, whichever list the rows run along
-- all that "How long a summary is" promises. tests/length.tests draws tables with late stores and weeks, and the model works out the summaries that go by one list.
+- all that "How long a summary is" promises. tests/length.tests draws tables with late stores and weeks, and the model works out the summaries that go by one list. src/summary.tests checks that the shortest of those is never given up to save time.
 - that an overview's blocks are whole, that each is as large as any row's open gaps at its turn, and all that's said of keys that count together as one row. The model checks these on drawn tables, and on every table of 3 × 4.
 - an overview's text, which blocks it chooses, and that it doesn't depend on the order in which values were put
 - that `entries` and `set_aside` list no value twice
 - that no query goes through the missing combinations one by one. The tests ask about slices of up to 2^63 - 1, and tests/work.tests limits the work for many exemptions, values and conditions.
+- that an exemption for each key doesn't make a query take memory for every combination, or a status go through them all. tests/exemptions.tests limits the work, in every order of the lists. Memory was measured by hand.
 - that a call returns, and doesn't panic. Indexes and arithmetic are checked at run time where they aren't proved.
