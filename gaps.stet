@@ -23,7 +23,8 @@ import ./src/region { Cell, Region, join_alike, key_on, times_in, with_key }
 import ./src/region_index { RegionIndex }
 import ./src/run_set { covers, length_of, size_is_count }
 import ./src/selection {
-  are_known, is_allowed, is_region_of, region_of, selected_keys, selected_keys_are_exact,
+  are_known, is_allowed, is_region_of, region_of, region_outlasts_new_keys, selected_keys,
+  selected_keys_are_exact,
 }
 import ./src/slice { TableSlice }
 import ./src/summary { is_summary, summarize }
@@ -139,6 +140,9 @@ pub fn Table.add_keys(edit self, list: Str, keys: [Text]) fails Problem {
 
   axis = axis_of(@lists, list)
   @lists[axis].add(keys)
+  prove every each in @exempted { is_region_of(each.region, each.exemption.selection, @lists) } by {
+    region_outlasts_new_keys(each.region, each.exemption.selection, @lists, old @lists)
+  }
 }
 
 // Takes a key out of use, and sets its values aside. They can't be read by `get` or changed until

@@ -160,6 +160,10 @@ fn regrouped(take found: List<Region>, grid: Grid, axes: [Size]) -> List<Region>
     regions.append(in_order(alike, gaps, grid, axes))
   }
 
+  prove every cell: Cell {
+    (any group in by_gaps { any_holds(group.1, cell) }) == any_holds(old found, cell)
+  }
+
   regions
 }
 

@@ -5,7 +5,7 @@ part proofs/open_gaps
 import ./grid { Grid, indexes }
 import ./key_order { KeyOrder, Move, is_seen_through, order_keeps_count }
 import ./listing { is_within }
-import ./region { Cell, Region, key_on, volume_of, with_key }
+import ./region { Cell, Region, keep_in_row, key_on, volume_of, with_key }
 import ./rows { Rows, growing_is_safe }
 import ./run_set { RunSet, length_of, size_is_count }
 import ./summary { cells_outside, rows_along, rows_by_axis }

@@ -1,6 +1,6 @@
 // How a caller names a block of combinations, to exempt it or to ask about it.
 
-import ./key_list { KeyList, axis_of }
+import ./key_list { KeyList, are_extended, axis_of }
 import ./listing { are_different }
 import ./problem { Problem }
 import ./region { Region }
@@ -150,4 +150,62 @@ pub spec fn is_region_of(region: Region, selection: Selection, lists: [KeyList])
   are_known(selection.conditions, lists)
     and are_allowed_ids(region.sides, selection.conditions, lists)
     and are_allowed_later(region.sides, selection.conditions, lists)
+}
+
+// A new key is one that no condition names, and its id was covered as a later one.
+pub proof fn region_outlasts_new_keys(
+  region: Region,
+  selection: Selection,
+  lists: [KeyList],
+  earlier: [KeyList],
+) {
+  require is_region_of(region, selection, earlier) and are_extended(lists, earlier)
+  claim is_region_of(region, selection, lists)
+
+  conditions = selection.conditions
+  prove every condition in conditions {
+    lists.find_where(list => list.name == condition.list)
+      == earlier.find_where(list => list.name == condition.list)
+  }
+
+  prove every axis, list in lists {
+    every id: Size {
+      every key: Text {
+        if list.is_id_of(id, key) {
+          region.sides[axis].holds(id) == is_allowed(conditions, lists, axis, key)
+        }
+      }
+    }
+  } by {
+    prove is_allowed(conditions, lists, axis, key) == is_allowed(conditions, earlier, axis, key)
+    if list.is_id_of(id, key) {
+      if id < earlier[axis].id_count() {
+        prove earlier[axis].is_id_of(id, key)
+      } else {
+        new_key_is_later(conditions, earlier, list, axis, id, key)
+      }
+    }
+  }
+}
+
+proof fn new_key_is_later(
+  conditions: [Condition],
+  earlier: [KeyList],
+  list: KeyList,
+  axis: Int,
+  id: Size,
+  key: Str,
+) {
+  require are_known(conditions, earlier)
+    and 0 <= axis < earlier.size
+    and list.extends(earlier[axis])
+  require list.is_id_of(id, key) and id >= earlier[axis].id_count()
+  claim is_allowed(conditions, earlier, axis, key) == allows_later_keys(conditions, earlier, axis)
+
+  prove not earlier[axis].has_key(key)
+  prove every condition in conditions {
+    if earlier.find_where(each => each.name == condition.list) == axis {
+      not condition.keys.has(key)
+    }
+  }
 }

@@ -128,8 +128,14 @@ proof fn row_is_no_larger(open: OpenGaps, most: Int, axis: Int, cell: Cell) {
   prove every key in all {
     if open.has(with_key(cell, axis, key)) { side.holds(order.places[key]) }
   } by {
-    other = open.places_of(with_key(cell, axis, key))
-    prove rows.holds(other) and region.holds_off(axis, other)
+    if open.has(with_key(cell, axis, key)) {
+      other: Cell = open.places_of(with_key(cell, axis, key))
+      prove rows.holds(other) and other[axis] == order.places[key]
+      prove every at, place in other { at == axis or place == placed[at] }
+      prove region.holds_off(axis, other)
+      prove keep_in_row(rows.regions, axis, other)
+      prove region.keeps_in_row(axis, other)
+    }
   }
 
   order_keeps_count(order, side)
