@@ -177,13 +177,8 @@ pub proof fn region_outlasts_new_keys(
       }
     }
   } by {
-    prove is_allowed(conditions, lists, axis, key) == is_allowed(conditions, earlier, axis, key)
-    if list.is_id_of(id, key) {
-      if id < earlier[axis].id_count() {
-        prove earlier[axis].is_id_of(id, key)
-      } else {
-        new_key_is_later(conditions, earlier, list, axis, id, key)
-      }
+    if list.is_id_of(id, key) and id >= earlier[axis].id_count() {
+      new_key_is_later(conditions, earlier, list, axis, id, key)
     }
   }
 }
@@ -202,6 +197,7 @@ proof fn new_key_is_later(
   require list.is_id_of(id, key) and id >= earlier[axis].id_count()
   claim is_allowed(conditions, earlier, axis, key) == allows_later_keys(conditions, earlier, axis)
 
+  // A condition can only name a key that was already there.
   prove not earlier[axis].has_key(key)
   prove every condition in conditions {
     if earlier.find_where(each => each.name == condition.list) == axis {
