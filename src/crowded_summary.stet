@@ -12,16 +12,17 @@ const least_room = 1 << 20
 // only so much room at first. One that outgrows it waits until the others have had their turn.
 type Summaries { waiting: Deque<Attempt>, shortest: Int?, needs_all: Bool }
 
-// `at_least` is how many regions the earlier attempts have shown that it takes.
-data Attempt { last_axis: Size, room: Int, at_least: Int = 0 }
+// `at_least` is how many regions the earlier attempts have shown that it takes. An order that isn't
+// much work has no `room`, and is quickest without bands.
+data Attempt { last_axis: Size, room: Int?, at_least: Int = 0 }
 
 fn Summaries.new(grid: Grid) -> Summaries {
   axes = grid.shortest_axes_first()
   room = least_room + 2 * (cost_of(grid.exempt) + grid.filled.size)
   var waiting = Deque<Attempt>()
   for last_axis in axes.last_items(1) + axes[..axes.size - 1] {
-    is_risky = axes.size > 2 and is_much_work(grid, with_last(grid, axes, last_axis))
-    waiting.push_back(Attempt { last_axis, room: if is_risky { room } else { Int.max_value() } })
+    is_easy = axes.size > 2 and not is_much_work(grid, with_last(grid, axes, last_axis))
+    waiting.push_back(Attempt { last_axis, room: if is_easy { none } else { room } })
   }
 
   Summaries { waiting, shortest: none, needs_all: axes.size <= 2 }
@@ -34,31 +35,32 @@ fn Summaries.next(edit self, grid: Grid) -> Summary? {
   }
 
   while @waiting.pop_front() is some(attempt) {
-    var budget = @budget_for(attempt) else continue
     axes = with_last(grid, grid.shortest_axes_first(), attempt.last_axis)
+    room = attempt.room else return @note(all_missing(grid, axes), attempt.last_axis)
+    var budget = @budget_for(room, attempt.at_least) else continue
     if regions_in_order(grid, axes, edit budget) is some(regions) {
-      @shortest = min(regions.size, @shortest else regions.size)
-      @needs_all = @needs_all or differ_on_two_axes_at_most(regions)
-      return Summary { regions, last_axis: attempt.last_axis }
+      return @note(regions, attempt.last_axis)
     }
 
-    @waiting.push_back(Attempt {
-      ..attempt,
-      room: 4 * attempt.room,
-      at_least: budget.regions_needed(),
-    })
+    @waiting.push_back(Attempt { ..attempt, room: 4 * room, at_least: budget.regions_needed() })
   }
 
   none
 }
 
-// Returns none if the summary can be left out.
-fn Summaries.budget_for(self, attempt: Attempt) -> Budget? {
-  if @needs_all { return Budget.unlimited() }
-  if attempt.at_least == 0 { return Budget(attempt.room, 0) }
+fn Summaries.note(edit self, take regions: List<Region>, last_axis: Size) -> Summary {
+  @shortest = min(regions.size, @shortest else regions.size)
+  @needs_all = @needs_all or differ_on_two_axes_at_most(regions)
+  Summary { regions, last_axis }
+}
 
-  shortest = @shortest else return Budget(attempt.room, 0)
-  if attempt.at_least > shortest { none } else { Budget(0, shortest) }
+// Returns none if the summary can be left out.
+fn Summaries.budget_for(self, room: Int, at_least: Int) -> Budget? {
+  if @needs_all { return Budget.unlimited() }
+  if at_least == 0 { return Budget(room, 0) }
+
+  shortest = @shortest else return Budget(room, 0)
+  if at_least > shortest { none } else { Budget(0, shortest) }
 }
 
 // What's promised of two lists takes both of their summaries, however long they are. That holds
