@@ -46,7 +46,7 @@ A *selection* names a block of combinations. Start from `everything()`, `only(li
 | `get(combination)`, `entries()` | Returns a value or none, or all the values whose keys are in use. |
 | `exempt(reason, selection)`, `exemptions()` | Stops expecting values for a block, and lists the exemptions. They may overlap. |
 | `lift_exemptions(reason)` | Removes every exemption with that reason. |
-| `status(combination)` | Returns `:filled`, `:missing` or `:exempt`. Exempt comes first, even if there's a value. |
+| `status(combination)` | Returns `:filled`, `:missing` or `:exempt`. |
 | `counts(selection)` | Returns `filled`, `missing` and `exempt`, with `total()`, `required()` and `is_complete()`. |
 | `counts_by(list, selection)` | Returns those counts for each key of a list. |
 | `gaps(selection)` | Returns the missing combinations as blocks, largest first. |
@@ -54,7 +54,9 @@ A *selection* names a block of combinations. Start from `everything()`, `only(li
 | `retire(list, key)`, `restore(list, key)` | Takes a key out of all counts and gaps and sets its values aside, or brings it back. |
 | `retired_keys(list)`, `set_aside()` | Returns the retired keys, and the values that have one. |
 
-The selection can be left out of `counts`, `counts_by`, `gaps` and `overview`, to ask about the whole table. A block has `size`, `keys(list)`, `has(combination)`, `describe(max_keys)` and `selection()`, which you can pass to `exempt` or to a query.
+The selection can be left out of `counts`, `counts_by`, `gaps` and `overview`, to ask about the whole table. A block has `size`, `keys(list)`, `has(combination)`, `describe(max_keys)` and `selection()`, which you can pass to `exempt` or to a query. A block is a snapshot, so its `selection()` doesn't cover keys that are added later.
+
+An exempt combination counts as exempt even if it has a value. The value is kept and can be read, and it counts as filled once no exemption covers it.
 
 A call fails with a `Problem`, and changes nothing, if it names a list or a key that doesn't exist, or if it tries to add, write to or get the status of a retired key. `get` returns none instead. A query fails if its slice has more than 2^63 - 1 combinations.
 
@@ -68,7 +70,7 @@ A block of a summary or an overview prints as one line. It has room for five key
 | 5 | `week: w0 to w2, w4, w5, w7, w9 to w12 and 4 more (14 missing)` |
 | 0 | `week: 14 keys (14 missing)` |
 
-- **The keys after "all but" are written the same way,** as in `language: all but l0, l21 to l28`.
+- **It says "all" or "all but" only if your query selected that whole list.** The keys after "all but" are written like any others, as in `language: all but l0, l21 to l28`.
 - **A run stands for every key in use from its first to its last.** So if your selection leaves out w5, you get `w1 to w4, w6 to w9`. If w5 is retired, you get `w1 to w9`.
 - **A key or a list's name is quoted if it could be misread,** as when one of its words is `to`: `message: "back to top" to "go to"`. Any of Unicode's white space counts as a space there, such as a no-break space.
 
@@ -91,7 +93,7 @@ store: all 400; week: w103 (400 missing)
 store: s7; week: w7, w60 to w102 (44 missing)
 399 not shown (store: 399 keys; week: 100 keys)
 ```
-The last line is only there if something is left out, and a slice with no gaps gives `nothing missing`. An `Overview` is a snapshot. It has `blocks`, which are like a summary's, the number of gaps `left_out`, and `left_out_key_count(list)`, which is how many of a list's keys have such a gap. The limit is any Int from 0 up.
+The last line is only there if something is left out, and a slice with no gaps gives `nothing missing`. An `Overview` is a snapshot. It has `blocks`, which are like a summary's, the number of gaps `left_out`, and `left_out_key_count(list)`, which is how many of a list's keys have such a gap. The limit is any Int from 0 up. A negative one is ruled out by its type, and isn't a `Problem`.
 
 A gap is *open* for a block if it's in the slice and no earlier block has it. A *row* is the combinations that differ in just one list, such as one store's weeks.
 - **A block has only open gaps,** and is never empty.
