@@ -21,13 +21,14 @@ import ./src/pick { Picked, pick_blocks }
 import ./src/problem
 import ./src/region { Cell, Region, join_alike, key_on, times_in, with_key }
 import ./src/region_index { RegionIndex }
+import ./src/rows { is_summary }
 import ./src/run_set { covers, length_of, size_is_count }
 import ./src/selection {
   are_known, is_allowed, is_region_of, region_of, region_outlasts_new_keys, selected_keys,
   selected_keys_are_exact,
 }
 import ./src/slice { TableSlice }
-import ./src/summary { is_summary, summarize }
+import ./src/summary { summarize }
 
 pub type Block = block.Block
 pub type Counts = counts.Counts

@@ -1,6 +1,7 @@
 // Says when to give up on a summary that's turning out far too long.
 
 import ./region { Region }
+import ./rows { Rows }
 import ./run_set { RunSet }
 
 // It's used up once the regions that were found cost more than `room`, and show that the summary
@@ -11,10 +12,9 @@ pub fn Budget.new(room: Int, regions: Int) -> Budget { Budget { room, regions, r
 
 pub fn Budget.unlimited() -> Budget { Budget(Int.max_value(), 0) }
 
-// The regions mustn't split any row along this axis.
-pub fn Budget.spend(edit self, found: [Region], axis: Size) {
-  @room -= cost_of(found)
-  for region in found { @rows.add(fingerprint(region.sides[axis])) }
+pub fn Budget.spend(edit self, found: Rows) {
+  @room -= cost_of(found.regions)
+  for region in found.regions { @rows.add(fingerprint(region.sides[found.axis])) }
 }
 
 pub fn Budget.is_used_up(self) -> Bool { @room < 0 and @regions_needed() > @regions }

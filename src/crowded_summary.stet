@@ -28,19 +28,15 @@ fn Summaries.new(grid: Grid) -> Summaries {
   Summaries { waiting, shortest: none, needs_all: axes.size <= 2 }
 }
 
-fn Summaries.next(edit self, grid: Grid) -> Summary? {
+fn Summaries.next(edit self, grid: Grid) -> Rows? {
   proved require grid.is_valid()
-  claim if result is some(found) {
-    found.last_axis < grid.sizes.size and are_in_rows(found.regions, grid, found.last_axis)
-  }
+  claim if result is some(found) { are_rows_of(found, grid) }
 
   while @waiting.pop_front() is some(attempt) {
     axes = with_last(grid, grid.shortest_axes_first(), attempt.last_axis)
-    room = attempt.room else return @note(all_missing(grid, axes), attempt.last_axis)
+    room = attempt.room else return @note(all_missing(grid, axes))
     var budget = @budget_for(room, attempt.at_least) else continue
-    if regions_in_order(grid, axes, edit budget) is some(regions) {
-      return @note(regions, attempt.last_axis)
-    }
+    if rows_in_order(grid, axes, edit budget) is some(rows) { return @note(rows) }
 
     @waiting.push_back(Attempt { ..attempt, room: 4 * room, at_least: budget.regions_needed() })
   }
@@ -48,10 +44,10 @@ fn Summaries.next(edit self, grid: Grid) -> Summary? {
   none
 }
 
-fn Summaries.note(edit self, take regions: List<Region>, last_axis: Size) -> Summary {
-  @shortest = min(regions.size, @shortest else regions.size)
-  @needs_all = @needs_all or differ_on_two_axes_at_most(regions)
-  Summary { regions, last_axis }
+fn Summaries.note(edit self, take rows: Rows) -> Rows {
+  @shortest = min(rows.regions.size, @shortest else rows.regions.size)
+  @needs_all = @needs_all or differ_on_two_axes_at_most(rows.regions)
+  rows
 }
 
 // Returns none if the summary can be left out.
@@ -73,10 +69,9 @@ fn differ_on_two_axes_at_most(regions: [Region]) -> Bool {
 }
 
 // Returns none if it uses up the budget.
-fn regions_in_order(grid: Grid, axes: [Size], edit budget: Budget) -> List<Region>? {
+fn rows_in_order(grid: Grid, axes: [Size], edit budget: Budget) -> Rows? {
   proved require grid.is_valid() and grid.is_order(axes)
-  claim axes.size > 0
-    and if result is some(regions) { are_in_rows(regions, grid, axes[axes.size - 1]) }
+  claim if result is some(rows) { rows.axis == axes.last() and are_rows_of(rows, grid) }
 
   // The rows are the same whatever the order of the earlier axes, and may be far quicker to find.
   quick = cheapest_first(grid, axes[..axes.size - 1]) + [axes[axes.size - 1]]
@@ -88,10 +83,9 @@ fn regions_in_order(grid: Grid, axes: [Size], edit budget: Budget) -> List<Regio
 }
 
 // The keys of each axis before `axes[at]` all have the same gaps, or none.
-fn missing_by_bands(grid: Grid, axes: [Size], at: Size, edit budget: Budget) -> List<Region>? {
+fn missing_by_bands(grid: Grid, axes: [Size], at: Size, edit budget: Budget) -> Rows? {
   proved require grid.is_valid() and grid.is_order(axes)
-  claim axes.size > 0
-    and if result is some(regions) { are_in_rows(regions, grid, axes[axes.size - 1]) }
+  claim if result is some(rows) { rows.axis == axes.last() and are_rows_of(rows, grid) }
   decreases axes.size - at
 
   more = axes[at..axes.size - 1].find_where(axis => grid.sizes[axis] > 1)
@@ -113,12 +107,12 @@ fn missing_by_bands(grid: Grid, axes: [Size], at: Size, edit budget: Budget) -> 
 
     // allow(deep-input): It goes one level deeper for each list, however many keys there are.
     added = try missing_by_bands(band, axes, at + more + 1, edit budget)
-    proof band_has_whole_rows(added, band, grid, axis, last)
-    budget.spend(added, last)
+    proof band_has_whole_rows(added, band, grid, axis)
+    budget.spend(added)
     if budget.is_used_up() { return none }
 
-    added_cost += cost_of(added)
-    found.append(added)
+    added_cost += cost_of(added.regions)
+    found.append(take added.regions)
 
     // Joining takes as long as all that's been found, so it waits for that to double.
     if added_cost > joined_cost {
@@ -128,19 +122,17 @@ fn missing_by_bands(grid: Grid, axes: [Size], at: Size, edit budget: Budget) -> 
     }
   }
 
-  join_on(found, axis)
+  Rows { axis: last, regions: join_on(found, axis) }
 }
 
-// Takes regions that split no row along the last axis, and returns those that going through the
-// axes in this order would give. Only rows that have the same gaps can share a region.
-fn regrouped(take found: List<Region>, grid: Grid, axes: [Size]) -> List<Region> {
-  proved require grid.is_order(axes)
-    and axes.size > 0
-    and are_in_rows(found, grid, axes[axes.size - 1])
-  claim are_in_rows(result, grid, axes[axes.size - 1])
+// Returns the regions that going through the axes in this order would give. Only rows that have the
+// same gaps can share a region.
+fn regrouped(take found: Rows, grid: Grid, axes: [Size]) -> Rows {
+  proved require grid.is_order(axes) and found.axis == axes.last() and are_rows_of(found, grid)
+  claim result.axis == axes.last() and are_rows_of(result, grid)
 
-  last = axes[axes.size - 1]
-  groups = by_side(found, last).into_list()
+  last = found.axis
+  groups = by_side(take found.regions, last).into_list()
   spec by_gaps = groups
   var regions = List<Region>()
   for at, (gaps, alike) in take groups {
@@ -156,17 +148,17 @@ fn regrouped(take found: List<Region>, grid: Grid, axes: [Size]) -> List<Region>
         if cell.size == grid.sizes.size and any_holds(alike, cell) { not any_holds(done.1, cell) }
       }
     } by {
-      are_apart(old found, done.1, alike, cell)
+      are_apart((old found).regions, done.1, alike, cell)
     }
 
     regions.append(in_order(alike, gaps, grid, axes))
   }
 
   prove every cell: Cell {
-    (any group in by_gaps { any_holds(group.1, cell) }) == any_holds(old found, cell)
+    (any group in by_gaps { any_holds(group.1, cell) }) == any_holds((old found).regions, cell)
   }
 
-  regions
+  Rows { axis: last, regions }
 }
 
 fn by_side(take regions: List<Region>, axis: Size) -> Map<RunSet, List<Region>> {
@@ -216,6 +208,7 @@ fn outside_in_order(regions: [Region], grid: Grid, axes: [Size]) -> List<Region>
   }
 
   var budget = Budget.unlimited()
-  missing_by_bands(Grid.exempting(regions, grid.sizes), axes, 0, edit budget)
+  rows = missing_by_bands(Grid.exempting(regions, grid.sizes), axes, 0, edit budget)
     else panic("an unlimited budget isn't used up")
+  rows.regions
 }

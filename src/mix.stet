@@ -1,23 +1,21 @@
 // Makes a shorter summary out of two, where keys of more than one axis are far behind.
 //
-// A summary that has the stores last goes by week. It takes one region for a late week, but a late
-// store can give it one for every week. So the late stores' gaps are taken from another summary,
-// which goes by store, and only the other stores' gaps from that one.
+// A summary whose rows run along the stores goes by week. It takes one region for a late week, but
+// a late store can give it one for every week. So the late stores' gaps are taken from another
+// summary, which goes by store, and only the other stores' gaps from that one.
 
 import ./extremes { ExtremesTree }
 import ./grid { Grid, indexes }
 import ./region { Cell, Region, all_fit_in, times_in }
+import ./rows { Rows }
 import ./run_set { RunSet }
-
-// Regions that cover a grid's gaps, and the axis that came last when they were found.
-pub data Summary { regions: List<Region>, last_axis: Size }
 
 // The keys of an axis that count as late, how many regions a mix then takes, and the most runs that
 // cutting those keys out of the other keys' regions can add.
 data Split { late: RunSet, size: Int, added_runs: Int }
 
 // Returns none unless it finds fewer regions than the limit. They haven't been joined yet.
-pub fn mix(grid: Grid, first: Summary, second: Summary, limit: Int) -> List<Region>? {
+pub fn mix(grid: Grid, first: Rows, second: Rows, limit: Int) -> List<Region>? {
   claim if result is some(regions) { is_mix(regions, grid, first, second) }
 
   of_first = best_split(grid, second, first)
@@ -39,20 +37,18 @@ fn Split.cost(self, limit: Int, runs: Int) -> (Bool, Int, Int) {
   (@size >= limit, max(@added_runs, runs), @size)
 }
 
-fn Summary.run_count(self) -> Int { @regions.sum(region => region.run_count()) }
-
-fn cut(grid: Grid, for_late: Summary, for_others: Summary, late: RunSet) -> List<Region> {
+fn cut(grid: Grid, for_late: Rows, for_others: Rows, late: RunSet) -> List<Region> {
   claim is_mix(result, grid, for_late, for_others)
 
-  axis = for_others.last_axis
+  axis = for_others.axis
   others = late.complement(grid.sizes[axis])
   parts_with(for_late.regions, axis, late) + parts_with(for_others.regions, axis, others)
 }
 
 // A key is late if it has more gaps than a cutoff, and this tries each cutoff that matters. Stores
 // are only compared with stores, so new weeks, which they all lack, don't change which are late.
-fn best_split(grid: Grid, for_late: Summary, for_others: Summary) -> Split {
-  axis = for_others.last_axis
+fn best_split(grid: Grid, for_late: Rows, for_others: Rows) -> Split {
+  axis = for_others.axis
   gaps = gaps_by_key(for_late.regions, axis, grid.sizes[axis])
   tree = ExtremesTree(gaps)
 
@@ -120,7 +116,7 @@ fn parts_with(regions: [Region], axis: Size, keys: RunSet) -> List<Region> {
 }
 
 // Whether the regions have each cell as often as both summaries do, where those agree.
-pub spec fn is_mix(regions: [Region], grid: Grid, first: Summary, second: Summary) -> Bool {
+pub spec fn is_mix(regions: [Region], grid: Grid, first: Rows, second: Rows) -> Bool {
   if all_fit_in(first.regions, grid.sizes) and all_fit_in(second.regions, grid.sizes) {
     all_fit_in(regions, grid.sizes) and every cell: Cell {
       if cell.size == grid.sizes.size

@@ -153,7 +153,7 @@ fn OpenGaps.grow(self, take block: Region) -> Region {
 // returns the axes where it could add more runs than there are.
 fn OpenGaps.scattered_axes(self, block: Region) -> List<Size> {
   overlapped = @by_axis.sum(rows => rows.regions.count(region => region.overlaps(block)))
-  runs = @by_axis.sum(rows => rows.regions.sum(region => region.run_count()))
+  runs = @by_axis.sum(rows => rows.run_count())
   indexes(@orders.size).filter(axis => overlapped * block.sides[axis].runs.size > runs)
 }
 

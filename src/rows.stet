@@ -2,6 +2,7 @@
 
 part proofs/rows
 
+import ./grid { Grid }
 import ./key_order { Move, is_seen_through }
 import ./listing { is_within }
 import ./region { Cell, Region, all_fit_in, any_holds, join_on, keep_in_row }
@@ -11,6 +12,8 @@ import ./summary { cells_outside }
 // All the gaps of a row are in one region, so a region is some rows that have the same gaps. With
 // two axes, it's all the rows that have them.
 pub data Rows { axis: Size, regions: List<Region> }
+
+pub fn Rows.run_count(self) -> Int { @regions.sum(region => region.run_count()) }
 
 // Returns the keys below `end` that are gaps in each of a block's rows. The block must be all gaps.
 pub fn Rows.shared_keys(self, block: Region, end: Size) -> RunSet {

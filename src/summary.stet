@@ -7,12 +7,12 @@ import ./budget { Budget, cost_of }
 import ./crowding { cheapest_first, is_crowded, is_much_work }
 import ./grid { Grid, Group, Matches, has_no_repeats, indexes, times_held }
 import ./listing { count_splits, is_within }
-import ./mix { Summary, mix }
+import ./mix { mix }
 import ./region {
   Cell, Region, all_fit_in, all_within, any_holds, join_fully, join_on, keep_in_row, key_on,
   times_in,
 }
-import ./rows { Rows }
+import ./rows { Rows, are_rows_of, is_summary }
 import ./run_set { Run, RunSet, covers }
 
 // The order of the axes decides how many regions it takes. Three messages that each lack various
@@ -55,11 +55,11 @@ pub fn rows_by_axis(grid: Grid) -> List<Rows> {
   if grid.sizes.has(0) { return along_every_axis([], grid.sizes.size) }
 
   var summaries = Summaries(grid), found = List<Rows>()
-  while summaries.next(grid) is some(summary) {
-    invariant every rows in found { are_rows_of(rows, grid) }
+  while summaries.next(grid) is some(rows) {
+    invariant every each in found { are_rows_of(each, grid) }
 
-    if summary.regions.size <= 1 { return along_every_axis(summary.regions, grid.sizes.size) }
-    found.push(Rows { axis: summary.last_axis, regions: summary.regions })
+    if rows.regions.size <= 1 { return along_every_axis(rows.regions, grid.sizes.size) }
+    found.push(rows)
   }
 
   if found.is_empty() { panic("the shortest summary is never left out") }
@@ -78,9 +78,8 @@ pub fn rows_along(grid: Grid, axis: Size) -> Rows {
   claim result.axis == axis and are_rows_of(result, grid)
 
   var budget = Budget.unlimited()
-  regions = regions_in_order(grid, with_last(grid, grid.shortest_axes_first(), axis), edit budget)
+  rows_in_order(grid, with_last(grid, grid.shortest_axes_first(), axis), edit budget)
     else panic("an unlimited budget isn't used up")
-  Rows { axis, regions }
 }
 
 // Covers the cells within these sizes that none of the regions has.
@@ -101,31 +100,9 @@ fn with_last(grid: Grid, axes: [Size], last: Size) -> List<Size> {
   reordered
 }
 
-pub spec fn are_rows_of(rows: Rows, grid: Grid) -> Bool {
-  rows.is_valid(grid.sizes) and every cell: Cell {
-    if cell.size == grid.sizes.size { rows.holds(cell) == grid.is_missing(cell) }
-  }
-}
-
-// Each missing combination is in exactly one region, and no other combination is in any.
-pub spec fn is_summary(grid: Grid, regions: [Region]) -> Bool {
-  every cell: Cell {
-    if cell.size == grid.sizes.size {
-      regions.count(region => region.holds(cell)) == Int(grid.is_missing(cell))
-    }
-  }
-}
-
-// Whether the regions are a summary that splits no row along this axis.
-spec fn are_in_rows(regions: [Region], grid: Grid, axis: Int) -> Bool {
-  is_summary(grid, regions) and all_fit_in(regions, grid.sizes) and every cell: Cell {
-    if grid.is_missing(cell) { keep_in_row(regions, axis, cell) }
-  }
-}
-
-fn all_missing(grid: Grid, axes: [Size]) -> List<Region> {
+fn all_missing(grid: Grid, axes: [Size]) -> Rows {
   proved require grid.is_valid() and grid.is_order(axes) and axes.size > 0
-  claim are_in_rows(result, grid, axes[axes.size - 1])
+  claim result.axis == axes.last() and are_rows_of(result, grid)
 
   matches = grid.everything()
   found = missing(grid, axes, matches)
@@ -138,7 +115,7 @@ fn all_missing(grid: Grid, axes: [Size]) -> List<Region> {
     gap_on_all_axes(grid, axes, matches, cell)
   }
 
-  found
+  Rows { axis: axes[axes.size - 1], regions: found }
 }
 
 // Covers the combinations of these axes that nothing in `matches` has. The sides for the other

@@ -73,13 +73,13 @@ test "a crowded grid gets the regions that going through it an axis at a time wo
   grid = crowded_grid(edit rng)
   var axes = indexes(grid.sizes.size), budget = Budget.unlimited()
   rng.shuffle(edit axes)
-  expected = all_missing(grid, axes)
-  found = regions_in_order(grid, axes, edit budget) else panic("it's unlimited")
-  expect found.size == expected.size and Set.of(found) == Set.of(expected)
+  expected = all_missing(grid, axes).regions
+  found = rows_in_order(grid, axes, edit budget) else panic("it's unlimited")
+  expect found.regions.size == expected.size and Set.of(found.regions) == Set.of(expected)
   expect budget.regions_needed() <= expected.size
 
   in_this_order = missing_by_bands(grid, axes, 0, edit budget) else panic("it's unlimited")
-  expect Set.of(in_this_order) == Set.of(expected)
+  expect Set.of(in_this_order.regions) == Set.of(expected)
 }
 
 test "the shortest summary is never given up, however little room there is" {
@@ -93,7 +93,7 @@ test "the shortest summary is never given up, however little room there is" {
     all_missing(grid, with_last(grid, grid.shortest_axes_first(), last))
   })
 
-  expect sizes.min() == all.map(regions => regions.size).min()
+  expect sizes.min() == all.map(rows => rows.regions.size).min()
   if grid.sizes.count(size => size > 1) == 2 { expect sizes.size == all.size }
 }
 
@@ -109,6 +109,6 @@ test "no summary is given up if just two axes make a difference, since a mix may
   grid = Grid { sizes, exempt, filled: [] }
   var summaries = Summaries(grid), last_axes = List<Size>()
   for at in 0..summaries.waiting.size { summaries.waiting[at].room = 1 }
-  while summaries.next(grid) is some(found) { last_axes.push(found.last_axis) }
+  while summaries.next(grid) is some(found) { last_axes.push(found.axis) }
   expect last_axes.sorted() == [0, 1, 2]
 }

@@ -10,9 +10,11 @@ proof fn cell_in_row(region: Region, sizes: [Size], last: Size, cell: [Size]) {
 }
 
 // A band's regions are the grid's too, as no row is split between bands.
-proof fn band_has_whole_rows(regions: [Region], band: Grid, grid: Grid, axis: Size, last: Size) {
-  require is_band_of(band, grid, axis) and are_in_rows(regions, band, last)
-  require axis != last and last < grid.sizes.size
+proof fn band_has_whole_rows(rows: Rows, band: Grid, grid: Grid, axis: Size) {
+  require is_band_of(band, grid, axis) and are_rows_of(rows, band) and axis != rows.axis
+
+  spec regions = rows.regions
+  spec last = rows.axis
   claim every cell: Cell {
     if cell.size == grid.sizes.size {
       times_in(regions, cell) == Int(grid.is_missing(cell) and band.requires(cell))

@@ -11,6 +11,25 @@ pub spec fn Rows.is_valid(self, sizes: [Size]) -> Bool {
   }
 }
 
+// Each missing combination is in exactly one region, and no other combination is in any.
+pub spec fn is_summary(grid: Grid, regions: [Region]) -> Bool {
+  every cell: Cell {
+    if cell.size == grid.sizes.size {
+      regions.count(region => region.holds(cell)) == Int(grid.is_missing(cell))
+    }
+  }
+}
+
+// Whether the rows are a summary of the grid, and none is split between regions.
+pub spec fn are_rows_of(rows: Rows, grid: Grid) -> Bool {
+  rows.axis < grid.sizes.size
+    and is_summary(grid, rows.regions)
+    and all_fit_in(rows.regions, grid.sizes)
+    and every cell: Cell {
+      if grid.is_missing(cell) { keep_in_row(rows.regions, rows.axis, cell) }
+    }
+}
+
 pub spec fn Rows.are_shared_keys(self, keys: RunSet, block: Region, end: Int) -> Bool {
   every key: Int {
     keys.holds(key)
