@@ -150,7 +150,7 @@ The rest is only tested, mostly against a model that lists every combination (te
 - the order in which one `add_keys` adds its keys
 - the order of blocks of one size, of a block's `keys` and of `retired_keys`, and that a summary doesn't depend on the order in which values were put
 - that no two blocks of a summary could be joined into one, and that it has no more blocks than there are rows with a gap, whichever list the rows run along
-- all that "How long a summary is" promises. tests/length.tests draws tables with late stores and weeks, and the model works out the summaries that go by one list. src/summary.tests checks that the shortest of those is never given up to save time.
+- all that "How long a summary is" promises. tests/length.tests draws tables with late stores and weeks, and the model works out the summaries that go by one list. src/row_search.tests checks that the shortest of those is never given up to save time.
 - that an overview's blocks are whole, that each is as large as any row's open gaps at its turn, and all that's said of keys that count together as one row. The model checks these on drawn tables, and on every table of 3 × 4.
 - an overview's text, which blocks it chooses, and that it doesn't depend on the order in which values were put
 - that `entries` and `set_aside` list no value twice

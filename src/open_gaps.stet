@@ -6,9 +6,10 @@ import ./grid { Grid, indexes }
 import ./key_order { KeyOrder, Move, is_seen_through, order_keeps_count }
 import ./listing { is_within }
 import ./region { Cell, Region, keep_in_row, key_on, volume_of, with_key }
+import ./row_search { cells_outside, rows_along }
 import ./rows { Rows, growing_is_safe }
 import ./run_set { RunSet, length_of, size_is_count }
-import ./summary { cells_outside, rows_along, rows_by_axis }
+import ./views { keys_across, rows_by_axis }
 
 // `by_axis` has the same gaps once for each axis, but may leave out an axis while some region is
 // too large for a row along it to matter. Its numbers are places in `orders`, which only matter for
@@ -141,7 +142,7 @@ fn OpenGaps.grow(self, take block: Region) -> Region {
       block.sides[axis] = rows.shared_keys(block, order.size())
       proof growing_is_safe(rows, @sizes(), before, block.sides[axis], block)
     } else {
-      block.sides[axis] = @by_axis[0].keys_across(block, axis, @axis_sizes())
+      block.sides[axis] = keys_across(@by_axis[0], block, axis, @axis_sizes())
     }
   }
 

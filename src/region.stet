@@ -250,6 +250,15 @@ pub spec fn times_in(regions: [Region], cell: [Size]) -> Int {
   regions.count(region => region.holds(cell))
 }
 
+// Whether the regions have each cell within these sizes once, apart from those of the others.
+pub spec fn are_outside(regions: [Region], others: [Region], sizes: [Size]) -> Bool {
+  all_fit_in(regions, sizes) and every cell: Cell {
+    if cell.size == sizes.size {
+      times_in(regions, cell) == Int(is_within(cell, sizes) and not any_holds(others, cell))
+    }
+  }
+}
+
 pub spec fn adds_no_overlap(joined: [Region], given: [Region], axes: Int) -> Bool {
   every cell: Cell {
     if cell.size >= axes { times_in(joined, cell) <= times_in(given, cell) }

@@ -7,7 +7,6 @@ import ./key_order { Move, is_seen_through }
 import ./listing { is_within }
 import ./region { Cell, Region, all_fit_in, any_holds, join_on, keep_in_row }
 import ./run_set { Run, RunSet, covers }
-import ./summary { cells_outside }
 
 // All the gaps of a row are in one region, so a region is some rows that have the same gaps. With
 // two axes, it's all the rows that have them.
@@ -31,68 +30,6 @@ pub fn Rows.shared_keys(self, block: Region, end: Size) -> RunSet {
   }
 
   RunSet(unshared).complement(end)
-}
-
-// Returns the keys of another axis that a block could have, and still be all gaps.
-pub fn Rows.keys_across(self, block: Region, other: Size, sizes: [Size]) -> RunSet {
-  proved require all_fit_in(@regions, sizes)
-    and @axis < sizes.size
-    and other < sizes.size
-    and other != @axis
-  proved require block.fits(sizes)
-  claim result.runs.size > 0 and every key: Int {
-    if result.holds(key) { key < sizes[other] }
-  }
-
-  claim every cell: Cell {
-    if cell.size == sizes.size and block.holds_off(other, cell) and result.holds(cell[other]) {
-      @holds(cell)
-    }
-  }
-
-  // These are the rows that would do, and the ones that the block wouldn't reach.
-  whole = Region.whole(sizes)
-  reach = block.with_side(other, whole.sides[other]).with_side(@axis, whole.sides[@axis])
-  wide_enough = @rows_with(block.sides[@axis], reach, whole.sides[@axis])
-  spec rows = wide_enough
-  in_the_way = cells_outside(wide_enough + reach.outside(sizes), sizes)
-  blocked = RunSet(in_the_way.flat_map(region => region.sides[other].runs))
-  prove every key: Int {
-    blocked.holds(key) == any region in in_the_way { region.has_key(other, key) }
-  }
-
-  keys = blocked.complement(sizes[other])
-  if keys.is_empty() { panic("nothing is in the way of a block's own keys") }
-  prove every cell: Cell {
-    if cell.size == sizes.size and block.holds_off(other, cell) and keys.holds(cell[other]) {
-      @holds(cell)
-    }
-  } by {
-    if cell.size == sizes.size and block.holds_off(other, cell) and keys.holds(cell[other]) {
-      prove is_within(cell, sizes) and reach.holds(cell)
-      prove not any_holds(in_the_way, cell)
-      prove any_holds(rows, cell)
-      prove block.sides[@axis].holds(cell[@axis])
-    }
-  }
-
-  keys
-}
-
-// Returns the rows within reach that lack all of these keys, with another side in place of their
-// gaps.
-fn Rows.rows_with(self, keys: RunSet, reach: Region, side: RunSet) -> List<Region> {
-  claim every found in result {
-    any region in @regions {
-      found.is_made_with(@axis, region, side.runs) and every key: Int {
-        if keys.holds(key) { region.has_key(@axis, key) }
-      }
-    }
-  }
-
-  @regions
-    .filter(region => region.overlaps(reach) and region.sides[@axis].includes(keys))
-    .map(region => region.with_side(@axis, side))
 }
 
 // Returns the same gaps, once an axis has been reordered.

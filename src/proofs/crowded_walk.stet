@@ -1,6 +1,6 @@
-// Definitions and lemmas for the proof that a crowded grid's summary is exact.
+// Definitions and lemmas for the proof that a walk of a crowded grid finds each gap once.
 
-part of summary
+part of crowded_walk
 
 // A region that reaches a cell's row has some cell of that row.
 proof fn cell_in_row(region: Region, sizes: [Size], last: Size, cell: [Size]) {
@@ -59,15 +59,6 @@ spec fn can_replace(regions: [Region], given: [Region], last: Int, sizes: [Size]
     if cell.size == sizes.size {
       times_in(regions, cell) == Int(any_holds(given, cell))
         and if keep_in_row(given, last, cell) { keep_in_row(regions, last, cell) }
-    }
-  }
-}
-
-// Whether the regions have each cell within these sizes once, apart from those of the others.
-pub spec fn are_outside(regions: [Region], others: [Region], sizes: [Size]) -> Bool {
-  all_fit_in(regions, sizes) and every cell: Cell {
-    if cell.size == sizes.size {
-      times_in(regions, cell) == Int(is_within(cell, sizes) and not any_holds(others, cell))
     }
   }
 }

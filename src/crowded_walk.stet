@@ -1,75 +1,22 @@
-// Finds a summary for each order of the axes, even if the grid is too crowded for `missing` alone.
+// Finds the same regions as `walk`, in a grid that has too many exempt regions to go through for
+// each key. It cuts such a grid into bands, and walks those.
 
-part of summary
+part proofs/crowded_walk
 
-// No summary is given up before it costs this much.
-const least_room = 1 << 20
-
-// Gives a summary with each axis last, apart from those that are both costly and longer than
-// another.
-//
-// One can take a thousand times the memory of the next, and there's no telling which. So each gets
-// only so much room at first. One that outgrows it waits until the others have had their turn.
-type Summaries { waiting: Deque<Attempt>, shortest: Int?, needs_all: Bool }
-
-// `at_least` is how many regions the earlier attempts have shown that it takes. An order that isn't
-// much work has no `room`, and is quickest without bands.
-data Attempt { last_axis: Size, room: Int?, at_least: Int = 0 }
-
-fn Summaries.new(grid: Grid) -> Summaries {
-  axes = grid.shortest_axes_first()
-  room = least_room + 2 * (cost_of(grid.exempt) + grid.filled.size)
-  var waiting = Deque<Attempt>()
-  for last_axis in axes.last_items(1) + axes[..axes.size - 1] {
-    is_easy = axes.size > 2 and not is_much_work(grid, with_last(grid, axes, last_axis))
-    waiting.push_back(Attempt { last_axis, room: if is_easy { none } else { room } })
-  }
-
-  Summaries { waiting, shortest: none, needs_all: axes.size <= 2 }
+import ./bands { Bands, is_band_of }
+import ./budget { Budget, cost_of }
+import ./crowding { cheapest_first, is_crowded }
+import ./grid { Grid }
+import ./listing { is_within }
+import ./region {
+  Cell, Region, all_fit_in, all_within, any_holds, are_outside, join_on, keep_in_row, times_in,
 }
-
-fn Summaries.next(edit self, grid: Grid) -> Rows? {
-  proved require grid.is_valid()
-  claim if result is some(found) { are_rows_of(found, grid) }
-
-  while @waiting.pop_front() is some(attempt) {
-    axes = with_last(grid, grid.shortest_axes_first(), attempt.last_axis)
-    room = attempt.room else return @note(all_missing(grid, axes))
-    var budget = @budget_for(room, attempt.at_least) else continue
-    if rows_in_order(grid, axes, edit budget) is some(rows) { return @note(rows) }
-
-    @waiting.push_back(Attempt { ..attempt, room: 4 * room, at_least: budget.regions_needed() })
-  }
-
-  none
-}
-
-fn Summaries.note(edit self, take rows: Rows) -> Rows {
-  @shortest = min(rows.regions.size, @shortest else rows.regions.size)
-  @needs_all = @needs_all or differ_on_two_axes_at_most(rows.regions)
-  rows
-}
-
-// Returns none if the summary can be left out.
-fn Summaries.budget_for(self, room: Int, at_least: Int) -> Budget? {
-  if @needs_all { return Budget.unlimited() }
-  if at_least == 0 { return Budget(room, 0) }
-
-  shortest = @shortest else return Budget(room, 0)
-  if at_least > shortest { none } else { Budget(0, shortest) }
-}
-
-// What's promised of two lists takes both of their summaries, however long they are. That holds
-// with further lists too, if they make no difference.
-fn differ_on_two_axes_at_most(regions: [Region]) -> Bool {
-  first = regions.first() else return true
-  indexes(first.sides.size)
-      .count(axis => regions.any(each => each.sides[axis] != first.sides[axis]))
-    <= 2
-}
+import ./rows { Rows, are_rows_of }
+import ./run_set { RunSet }
+import ./walk { walk }
 
 // Returns none if it uses up the budget.
-fn rows_in_order(grid: Grid, axes: [Size], edit budget: Budget) -> Rows? {
+pub fn crowded_walk(grid: Grid, axes: [Size], edit budget: Budget) -> Rows? {
   proved require grid.is_valid() and grid.is_order(axes)
   claim if result is some(rows) { rows.axis == axes.last() and are_rows_of(rows, grid) }
 
@@ -88,10 +35,10 @@ fn missing_by_bands(grid: Grid, axes: [Size], at: Size, edit budget: Budget) -> 
   claim if result is some(rows) { rows.axis == axes.last() and are_rows_of(rows, grid) }
   decreases axes.size - at
 
-  more = axes[at..axes.size - 1].find_where(axis => grid.sizes[axis] > 1)
-    else return all_missing(grid, axes)
+  more =
+    axes[at..axes.size - 1].find_where(axis => grid.sizes[axis] > 1) else return walk(grid, axes)
   axis = axes[at + more]
-  if not is_crowded(grid, axes, axis) { return all_missing(grid, axes) }
+  if not is_crowded(grid, axes, axis) { return walk(grid, axes) }
 
   last = axes[axes.size - 1]
   var bands = Bands(grid, axis), found = List<Region>(), joined_cost = 0, added_cost = 0

@@ -1,6 +1,6 @@
-// Definitions and lemmas for the proof that a summary is exact.
+// Definitions and lemmas for the proof that a walk finds each gap once.
 
-part of summary
+part of walk
 
 // Whether a cell is missing, going by these axes and these regions and cells alone.
 spec fn is_gap(grid: Grid, axes: [Size], matches: Matches, cell: [Size]) -> Bool {
