@@ -4,20 +4,28 @@ import ./region { Region }
 import ./rows { Rows }
 import ./run_set { RunSet }
 
-// It's used up once the regions that were found cost more than `room`, and show that the summary
-// needs more than `regions`. `rows` has a fingerprint of each different set of gaps in a row.
-pub type Budget { room: Int, regions: Int, rows: Set<Int> }
+// With `room`, a walk stops once the regions that it has found cost more than that. With `regions`,
+// it stops once they show that the whole summary needs more regions than that.
+pub type Allowance = room(Int) | regions(Int)
 
-pub fn Budget.new(room: Int, regions: Int) -> Budget { Budget { room, regions, rows: Set() } }
+// `rows` has a fingerprint of each different set of gaps in a row.
+pub type Budget { allowance: Allowance, cost: Int, rows: Set<Int> }
 
-pub fn Budget.unlimited() -> Budget { Budget(Int.max_value(), 0) }
+pub data UsedUp {}
 
-pub fn Budget.spend(edit self, found: Rows) {
-  @room -= cost_of(found.regions)
+pub fn Budget.new(allowance: Allowance) -> Budget { Budget { allowance, cost: 0, rows: Set() } }
+
+pub fn Budget.spend(edit self, found: Rows) fails UsedUp {
+  @cost += cost_of(found.regions)
   for region in found.regions { @rows.add(fingerprint(region.sides[found.axis])) }
-}
 
-pub fn Budget.is_used_up(self) -> Bool { @room < 0 and @regions_needed() > @regions }
+  is_used_up = match @allowance {
+    :room(most) => @cost > most
+    :regions(most) => @regions_needed() > most
+  }
+
+  if is_used_up { fail UsedUp {} }
+}
 
 // Rows with different gaps can't share a region, whatever the order of the other axes. Two rows
 // with one fingerprint can only make this too low.

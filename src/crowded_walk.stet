@@ -4,7 +4,7 @@
 part proofs/crowded_walk
 
 import ./bands { Bands, is_band_of }
-import ./budget { Budget, cost_of }
+import ./budget { cost_of }
 import ./crowding { cheapest_first, is_crowded }
 import ./grid { Grid }
 import ./listing { is_within }
@@ -15,24 +15,25 @@ import ./rows { Rows, are_rows_of }
 import ./run_set { RunSet }
 import ./walk { walk }
 
-// Returns none if it uses up the budget.
-pub fn crowded_walk(grid: Grid, axes: [Size], edit budget: Budget) -> Rows? {
+// Returns the gaps as rows along the last of these axes. It shows each band's rows to `watch`,
+// which can stop the walk by failing.
+pub fn crowded_walk<E>(grid: Grid, axes: [Size], watch: fn(Rows) fails E) -> Rows {
   proved require grid.is_valid() and grid.is_order(axes)
-  claim if result is some(rows) { rows.axis == axes.last() and are_rows_of(rows, grid) }
+  claim if succeeds { result.axis == axes.last() and are_rows_of(result, grid) }
 
   // The rows are the same whatever the order of the earlier axes, and may be far quicker to find.
   quick = cheapest_first(grid, axes[..axes.size - 1]) + [axes[axes.size - 1]]
   if quick == axes or not is_crowded(grid, axes, quick[0]) {
-    return missing_by_bands(grid, axes, 0, edit budget)
+    return walk_bands(grid, axes, 0, watch)
   }
 
-  regrouped(try missing_by_bands(grid, quick, 0, edit budget), grid, axes)
+  regrouped(walk_bands(grid, quick, 0, watch), grid, axes)
 }
 
 // The keys of each axis before `axes[at]` all have the same gaps, or none.
-fn missing_by_bands(grid: Grid, axes: [Size], at: Size, edit budget: Budget) -> Rows? {
+fn walk_bands<E>(grid: Grid, axes: [Size], at: Size, watch: fn(Rows) fails E) -> Rows {
   proved require grid.is_valid() and grid.is_order(axes)
-  claim if result is some(rows) { rows.axis == axes.last() and are_rows_of(rows, grid) }
+  claim if succeeds { result.axis == axes.last() and are_rows_of(result, grid) }
   decreases axes.size - at
 
   more =
@@ -53,10 +54,9 @@ fn missing_by_bands(grid: Grid, axes: [Size], at: Size, edit budget: Budget) -> 
     }
 
     // allow(deep-input): It goes one level deeper for each list, however many keys there are.
-    added = try missing_by_bands(band, axes, at + more + 1, edit budget)
+    added = walk_bands(band, axes, at + more + 1, watch)
     proof band_has_whole_rows(added, band, grid, axis)
-    budget.spend(added)
-    if budget.is_used_up() { return none }
+    watch(added)
 
     added_cost += cost_of(added.regions)
     found.append(take added.regions)
@@ -132,7 +132,12 @@ fn in_order(alike: [Region], gaps: RunSet, grid: Grid, axes: [Size]) -> List<Reg
   // The gaps can take thousands of runs, so one run stands in for them.
   last = axes[axes.size - 1]
   rows = with_sides(alike, last, RunSet.below(grid.sizes[last]))
-  ordered = outside_in_order(outside_in_order(rows, grid, axes), grid, axes)
+
+  // A walk gives the regions for this order, but only of the cells that aren't covered. So the
+  // first finds what's outside the rows, and the second what's outside that, which is the rows
+  // again.
+  others = outside_in_order(rows, grid, axes)
+  ordered = outside_in_order(others, grid, axes)
   regions = with_sides(ordered, last, gaps)
   proof rows_are_replaced(alike, rows, ordered, regions, last, gaps, grid.sizes)
   regions
@@ -145,6 +150,7 @@ fn with_sides(regions: [Region], axis: Size, side: RunSet) -> List<Region> {
   regions.map(region => region.with_side(axis, side))
 }
 
+// Covers the cells that none of the regions has, as a walk in this order does.
 fn outside_in_order(regions: [Region], grid: Grid, axes: [Size]) -> List<Region> {
   proved require grid.is_order(axes) and all_within(regions, grid.sizes)
   claim axes.size > 0 and are_outside(result, regions, grid.sizes)
@@ -154,8 +160,5 @@ fn outside_in_order(regions: [Region], grid: Grid, axes: [Size]) -> List<Region>
     }
   }
 
-  var budget = Budget.unlimited()
-  rows = missing_by_bands(Grid.exempting(regions, grid.sizes), axes, 0, edit budget)
-    else panic("an unlimited budget isn't used up")
-  rows.regions
+  walk_bands(Grid.exempting(regions, grid.sizes), axes, 0, _ => {}).regions
 }

@@ -1,17 +1,18 @@
 import random
+import ./budget { Budget }
 import ./grid { indexes }
 import ./sample_grids { crowded_grid }
 
 test "a crowded grid gets the regions that going through it an axis at a time would give" {
   var rng = random.new(each(0..60))
   grid = crowded_grid(edit rng)
-  var axes = indexes(grid.sizes.size), budget = Budget.unlimited()
+  var axes = indexes(grid.sizes.size), budget = Budget(:room(Int.max_value()))
   rng.shuffle(edit axes)
   expected = walk(grid, axes).regions
-  found = crowded_walk(grid, axes, edit budget) else panic("it's unlimited")
+  found = crowded_walk(grid, axes, rows => budget.spend(rows))
   expect found.regions.size == expected.size and Set.of(found.regions) == Set.of(expected)
   expect budget.regions_needed() <= expected.size
 
-  in_this_order = missing_by_bands(grid, axes, 0, edit budget) else panic("it's unlimited")
+  in_this_order = walk_bands(grid, axes, 0, _ => {})
   expect Set.of(in_this_order.regions) == Set.of(expected)
 }

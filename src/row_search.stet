@@ -1,6 +1,6 @@
 // Finds a grid's gaps as rows along each axis in turn, and decides how much work each is worth.
 
-import ./budget { Budget, cost_of }
+import ./budget { Allowance, Budget, cost_of }
 import ./crowded_walk { crowded_walk }
 import ./crowding { is_much_work }
 import ./grid { Grid, indexes }
@@ -16,22 +16,34 @@ const least_room = 1 << 20
 //
 // One can take a thousand times the memory of the next, and there's no telling which. So each gets
 // only so much room at first. One that outgrows it waits until the others have had their turn.
+//
+// `shortest` is the fewest regions of any summary so far, and `needs_all` says that none may be
+// left out.
 pub type RowSearch { waiting: Deque<Attempt>, shortest: Int?, needs_all: Bool }
 
-// `at_least` is how many regions the earlier attempts have shown that it takes. An order that isn't
-// much work has no `room`, and is quickest without bands.
-data Attempt { last_axis: Size, room: Int?, at_least: Int = 0 }
+// Once an attempt has been given up, `at_least` is how many regions it was shown to need.
+data Attempt { last_axis: Size, is_easy: Bool, room: Int, at_least: Int? = none }
+
+type Plan = plain_walk | unlimited | limited(Allowance) | leave_out
 
 pub fn RowSearch.new(grid: Grid) -> RowSearch {
   axes = grid.shortest_axes_first()
   room = least_room + 2 * (cost_of(grid.exempt) + grid.filled.size)
   var waiting = Deque<Attempt>()
   for last_axis in axes.last_items(1) + axes[..axes.size - 1] {
-    is_easy = axes.size > 2 and not is_much_work(grid, with_last(grid, axes, last_axis))
-    waiting.push_back(Attempt { last_axis, room: if is_easy { none } else { room } })
+    is_easy = axes.size > 2 and not is_much_work(grid, order_ending_with(grid, last_axis))
+    waiting.push_back(Attempt { last_axis, is_easy, room })
   }
 
   RowSearch { waiting, shortest: none, needs_all: axes.size <= 2 }
+}
+
+// Does what `next` does, for a new search.
+pub fn RowSearch.first(edit self, grid: Grid) -> Rows {
+  proved require grid.is_valid()
+  claim are_rows_of(result, grid)
+
+  @next(grid) else panic("a summary is only left out once a shorter one is found")
 }
 
 pub fn RowSearch.next(edit self, grid: Grid) -> Rows? {
@@ -39,30 +51,45 @@ pub fn RowSearch.next(edit self, grid: Grid) -> Rows? {
   claim if result is some(found) { are_rows_of(found, grid) }
 
   while @waiting.pop_front() is some(attempt) {
-    axes = with_last(grid, grid.shortest_axes_first(), attempt.last_axis)
-    room = attempt.room else return @note(walk(grid, axes))
-    var budget = @budget_for(room, attempt.at_least) else continue
-    if crowded_walk(grid, axes, edit budget) is some(rows) { return @note(rows) }
+    axes = order_ending_with(grid, attempt.last_axis)
+    match @plan_for(attempt) {
+      :plain_walk => return @note(walk(grid, axes))
+      :unlimited => return @note(crowded_walk(grid, axes, _ => {}))
+      :limited(allowance) => {
+        var budget = Budget(allowance)
+        rows = crowded_walk(grid, axes, found => budget.spend(found)) catch _ {
+          at_least = budget.regions_needed()
+          @waiting.push_back(Attempt { ..attempt, room: 4 * attempt.room, at_least })
+          continue
+        }
 
-    @waiting.push_back(Attempt { ..attempt, room: 4 * room, at_least: budget.regions_needed() })
+        return @note(rows)
+      }
+      :leave_out => {}
+    }
   }
 
   none
+}
+
+// Decides how much work an attempt is worth.
+fn RowSearch.plan_for(self, attempt: Attempt) -> Plan {
+  // An order that isn't much work is quickest without bands.
+  if attempt.is_easy { return :plain_walk }
+  if @needs_all { return :unlimited }
+
+  // One that's known to be costly only goes on while it could be as short as the shortest.
+  if attempt.at_least is some(at_least) and @shortest is some(shortest) {
+    return if at_least > shortest { :leave_out } else { :limited(:regions(shortest)) }
+  }
+
+  :limited(:room(attempt.room))
 }
 
 fn RowSearch.note(edit self, take rows: Rows) -> Rows {
   @shortest = min(rows.regions.size, @shortest else rows.regions.size)
   @needs_all = @needs_all or differ_on_two_axes_at_most(rows.regions)
   rows
-}
-
-// Returns none if the summary can be left out.
-fn RowSearch.budget_for(self, room: Int, at_least: Int) -> Budget? {
-  if @needs_all { return Budget.unlimited() }
-  if at_least == 0 { return Budget(room, 0) }
-
-  shortest = @shortest else return Budget(room, 0)
-  if at_least > shortest { none } else { Budget(0, shortest) }
 }
 
 // What's promised of two lists takes both of their summaries, however long they are. That holds
@@ -79,9 +106,7 @@ pub fn rows_along(grid: Grid, axis: Size) -> Rows {
   proved require grid.is_valid()
   claim result.axis == axis and are_rows_of(result, grid)
 
-  var budget = Budget.unlimited()
-  crowded_walk(grid, with_last(grid, grid.shortest_axes_first(), axis), edit budget)
-    else panic("an unlimited budget isn't used up")
+  crowded_walk(grid, order_ending_with(grid, axis), _ => {})
 }
 
 // Covers the cells within these sizes that none of the regions has.
@@ -91,13 +116,14 @@ pub fn cells_outside(take regions: List<Region>, sizes: [Size]) -> List<Region> 
 
   grid = Grid.exempting(regions, sizes)
   var search = RowSearch(grid)
-  (search.next(grid) else panic("the shortest summary is never left out")).regions
+  search.first(grid).regions
 }
 
-fn with_last(grid: Grid, axes: [Size], last: Size) -> List<Size> {
-  claim if grid.is_order(axes) { grid.is_order(result) and result[result.size - 1] == last }
+// The other axes come shortest first.
+fn order_ending_with(grid: Grid, last: Size) -> List<Size> {
+  claim grid.is_order(result) and result.last() == last
 
-  var reordered = copy axes
-  reordered.push(reordered.remove(axes.find(last) else panic("an order has every axis")))
-  reordered
+  var axes = grid.shortest_axes_first()
+  axes.push(axes.remove(axes.find(last) else panic("an order has every axis")))
+  axes
 }

@@ -21,7 +21,7 @@ pub fn summarize(grid: Grid) -> List<Region> {
   if grid.sizes.has(0) { return [] }
 
   var search = RowSearch(grid)
-  var best = search.next(grid) else panic("the shortest summary is never left out")
+  var best = search.first(grid)
   var mixed: List<Region>? = none
   while best.regions.size > 1 and search.next(grid) is some(other) {
     invariant is_summary(grid, best.regions) and all_fit_in(best.regions, grid.sizes)

@@ -15,15 +15,16 @@ pub fn rows_by_axis(grid: Grid) -> List<Rows> {
 
   if grid.sizes.has(0) { return along_every_axis([], grid.sizes.size) }
 
-  var search = RowSearch(grid), found = List<Rows>()
-  while search.next(grid) is some(rows) {
-    invariant every each in found { are_rows_of(each, grid) }
+  var search = RowSearch(grid)
+  var found: List<Rows> = [search.first(grid)]
+  loop {
+    invariant found.size > 0 and every each in found { are_rows_of(each, grid) }
 
-    if rows.regions.size <= 1 { return along_every_axis(rows.regions, grid.sizes.size) }
-    found.push(rows)
+    latest = found[found.size - 1].regions
+    if latest.size <= 1 { return along_every_axis(latest, grid.sizes.size) }
+    found.push(search.next(grid) else break)
   }
 
-  if found.is_empty() { panic("the shortest summary is never left out") }
   found.sort_by_int(rows => rows.axis)
   found
 }
