@@ -3,51 +3,23 @@
 part proofs/open_gaps
 
 import ./grid { Grid, indexes }
-import ./key_order { KeyOrder, Move, is_seen_through, order_keeps_count }
+import ./key_order { KeyOrder, Move, order_keeps_count }
 import ./listing { is_within }
 import ./region { Cell, Region, keep_in_row, key_on, volume_of, with_key }
-import ./row_search { cells_outside, rows_along }
-import ./rows { Rows, growing_is_safe }
 import ./run_set { RunSet, length_of, size_is_count }
-import ./views { keys_across, rows_by_axis }
+import ./views { Views }
 
-// `by_axis` has the same gaps once for each axis, but may leave out an axis while some region is
-// too large for a row along it to matter. Its numbers are places in `orders`, which only matter for
-// speed: the public methods take and return keys.
-pub type OpenGaps { orders: List<KeyOrder>, by_axis: List<Rows> }
+// The numbers in `views` are places in `orders`, which only matter for speed: the public methods
+// take and return keys.
+pub type OpenGaps { orders: List<KeyOrder>, views: Views }
 
 pub fn OpenGaps.new(grid: Grid) -> OpenGaps {
   proved require grid.is_valid() and grid.sizes.size > 0
   claim result.is_valid() and result.sizes() == grid.sizes
   claim every cell: Cell { result.has(cell) == grid.is_missing(cell) }
 
-  orders = grid.sizes.map(size => KeyOrder(size))
-  var open = OpenGaps { orders, by_axis: rows_by_axis(grid) }
-  open.add_rows_that_matter()
-  open
+  OpenGaps { orders: grid.sizes.map(size => KeyOrder(size)), views: Views(grid) }
 }
-
-// Once the large regions are gone, the gaps that are left are usually quick to go through again.
-fn OpenGaps.add_rows_that_matter(edit self) {
-  proved require @is_consistent()
-  claim @is_valid() and identical(@orders, old @orders)
-  claim every cell: Cell { @has_place(cell) == (old self).has_place(cell) }
-
-  sizes = @axis_sizes()
-  left_out = indexes(sizes.size).filter(axis => @kept_rows(axis) is none)
-  longest = left_out.map(axis => sizes[axis]).max() else return
-  if @by_axis.any(rows => rows.regions.any(region => region.size() >= longest)) { return }
-
-  left = Grid.exempting(cells_outside(@by_axis[0].regions, sizes), sizes)
-  prove every cell: Cell { left.is_missing(cell) == @has_place(cell) }
-  @by_axis = List.filled_by(sizes.size, axis => rows_along(left, axis))
-}
-
-fn OpenGaps.kept_rows(self, axis: Size) -> read Rows? {
-  @by_axis.first_where(rows => rows.axis == axis)
-}
-
-fn OpenGaps.axis_sizes(self) -> List<Size> { @orders.map(order => order.size()) }
 
 // Returns the largest group of rows that have the same gaps, or the earliest of several. No row has
 // more gaps than that.
@@ -71,15 +43,15 @@ pub fn OpenGaps.largest(self) -> Region? {
 
 fn OpenGaps.largest_in_places(self) -> Region? {
   claim if result is some(region) {
-    (any rows in @by_axis { rows.regions.has(region) })
-      and @has_no_region_over(volume_of(region.sides))
+    (any rows in @views.all { rows.regions.has(region) })
+      and @views.has_no_region_over(volume_of(region.sides))
   } else {
-    @has_no_region_over(0)
+    @views.has_no_region_over(0)
   }
 
   var best: Region? = none, most = 0
-  for at, rows in @by_axis {
-    invariant every done in @by_axis[..at] {
+  for at, rows in @views.all {
+    invariant every done in @views.all[..at] {
       every region in done.regions { volume_of(region.sides) <= most }
     }
 
@@ -116,36 +88,14 @@ pub fn OpenGaps.take_block(edit self, seed: Region) -> Region {
     @has(cell) == ((old self).has(cell) and not result.holds(cell))
   }
 
-  block = @in_keys(@grow(@in_places(seed)))
+  block = @in_keys(@views.grow(@in_places(seed)))
   for axis in @scattered_axes(@in_places(block)) {
     invariant @has_same_gaps_as(old self)
 
     @bring_together(axis, block.sides[axis])
   }
 
-  @remove(@in_places(block))
-  @add_rows_that_matter()
-  block
-}
-
-// One round of the axes is enough, since a key that can't be added to a block can't be added to a
-// larger one.
-fn OpenGaps.grow(self, take block: Region) -> Region {
-  proved require @is_consistent() and @has_all_places(block)
-  claim @has_all_places(result)
-
-  for axis, order in @orders {
-    invariant @has_all_places(block)
-
-    spec before = block
-    if @kept_rows(axis) is some(rows) {
-      block.sides[axis] = rows.shared_keys(block, order.size())
-      proof growing_is_safe(rows, @sizes(), before, block.sides[axis], block)
-    } else {
-      block.sides[axis] = keys_across(@by_axis[0], block, axis, @axis_sizes())
-    }
-  }
-
+  @views.remove(@in_places(block))
   block
 }
 
@@ -153,8 +103,8 @@ fn OpenGaps.grow(self, take block: Region) -> Region {
 // stores cross 10,000 weeks with different gaps, that's a run for every combination. So this
 // returns the axes where it could add more runs than there are.
 fn OpenGaps.scattered_axes(self, block: Region) -> List<Size> {
-  overlapped = @by_axis.sum(rows => rows.regions.count(region => region.overlaps(block)))
-  runs = @by_axis.sum(rows => rows.run_count())
+  overlapped = @views.all.sum(rows => rows.regions.count(region => region.overlaps(block)))
+  runs = @views.all.sum(rows => rows.run_count())
   indexes(@orders.size).filter(axis => overlapped * block.sides[axis].runs.size > runs)
 }
 
@@ -164,55 +114,13 @@ fn OpenGaps.bring_together(edit self, axis: Size, keys: RunSet) {
 
   move = Move(@orders[axis].places_of(keys), @orders[axis].size())
   @orders[axis] = @orders[axis].after(move)
-  @by_axis = @by_axis.map(rows => rows.after(axis, move))
+  @views.reorder(axis, move)
   prove @sizes() == (old self).sizes()
-  prove every rows in @by_axis {
-    every cell: Cell {
-      if (old self).is_consistent() and cell.size == @orders.size and rows.holds(cell) {
-        is_within(cell, @sizes())
-      }
-    }
-  }
-
-  prove every rows in @by_axis {
-    every cell: Cell {
-      if (old self).is_consistent() and is_within(cell, @sizes()) {
-        rows.holds(cell) == (old self).has_place(move.source_of(cell, axis))
-      }
-    }
-  }
-
   prove every cell: Cell {
     if is_within(cell, @sizes()) {
       (old self).places_of(cell) == move.source_of(@places_of(cell), axis)
     }
   }
-}
-
-fn OpenGaps.remove(edit self, block: Region) {
-  claim identical(@orders, old @orders)
-  claim if (old self).is_consistent() and block.fits(@sizes()) {
-    @is_consistent() and every cell: Cell {
-      @has_place(cell) == ((old self).has_place(cell) and not block.holds(cell))
-    }
-  }
-
-  var left = List<Rows>()
-  for rows in take replace(edit @by_axis, []) {
-    invariant if (old self).is_consistent() and block.fits(@sizes()) {
-      every done in left {
-        done.is_valid(@sizes()) and every cell: Cell {
-          if cell.size == @orders.size {
-            done.holds(cell) == ((old self).has_place(cell) and not block.holds(cell))
-          }
-        }
-      }
-    }
-
-    left.push(rows.without(block))
-  }
-
-  @by_axis = left
 }
 
 // Returns the keys of an axis that have an open gap.
@@ -223,7 +131,7 @@ pub fn OpenGaps.keys_on(self, axis: Size) -> RunSet {
     }
   }
 
-  regions = @by_axis[0].regions
+  regions = @views.any_one().regions
   places = RunSet(regions.flat_map(region => region.sides[axis].runs))
   prove every place: Int {
     places.holds(place) == any region in regions { region.has_key(axis, place) }
@@ -245,7 +153,7 @@ pub fn OpenGaps.keys_on(self, axis: Size) -> RunSet {
 }
 
 fn OpenGaps.in_keys(self, places: Region) -> Region {
-  claim if @has_all_places(places) {
+  claim if @is_consistent() and @views.has_all(places) {
     @has_all(result) and volume_of(result.sides) == volume_of(places.sides)
   }
 
@@ -277,7 +185,7 @@ fn OpenGaps.in_places(self, keys: Region) -> Region {
     }
   }
 
-  claim if @has_all(keys) { @has_all_places(result) }
+  claim if @is_consistent() and @has_all(keys) { @views.has_all(result) }
 
   places = Region {
     sides: List.filled_by(@orders.size, axis => @orders[axis].places_of(keys.sides[axis])),
@@ -292,7 +200,7 @@ fn OpenGaps.in_places(self, keys: Region) -> Region {
   }
 
   prove every cell: Cell {
-    if @has_all(keys) and cell.size == @orders.size and places.holds(cell) { @has_place(cell) }
+    if @has_all(keys) and cell.size == @orders.size and places.holds(cell) { @views.holds(cell) }
   } by {
     prove is_within(cell, @sizes())
     prove keys.holds(@keys_at(cell))

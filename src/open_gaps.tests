@@ -33,14 +33,14 @@ test "the rows along one axis are enough to make a block whole, and to find the 
   var partial = copy plain
 
   while plain.largest() is some(rows) {
-    partial.by_axis = [partial.by_axis[rng.below(partial.by_axis.size)]]
+    partial.views.all = [partial.views.all[rng.below(partial.views.all.size)]]
     axis = rng.below(sizes.size)
     expect partial.keys_on(axis) == plain.keys_on(axis)
 
     seed_cell = Region { sides: rows.first_cell().map(key => RunSet.of([key])) }
     expect partial.take_block(seed_cell) == plain.take_block(seed_cell)
 
-    longest_row = plain.by_axis
+    longest_row = plain.views.all
       .flat_map(along => along.regions.map(region => region.sides[along.axis].size()))
       .max()
     expect (partial.largest()?.size() else 0) >= (longest_row else 0)

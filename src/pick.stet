@@ -42,7 +42,8 @@ pub fn pick_blocks(grid: Grid, limit: Limit) -> Picked {
       prove every at, region in picked.regions {
         picked.leaves_no_row_over(grid, volume_of(region.sides))
       } by {
-        prove open.has_no_row_over(volume_of(on_offer[at].sides))
+        prove open.sizes() == grid.sizes and on_offer[at] == region
+        prove open.has_no_row_over(volume_of(region.sides))
       }
 
       return picked

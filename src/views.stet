@@ -1,15 +1,34 @@
-// A grid's gaps as rows along several axes, which is how an overview needs them.
+// A grid's gaps as an overview needs them. A *view* has all of the gaps, as rows along one axis.
+//
+// An overview looks for large rows along every axis, so it usually has a view for each. But one
+// view can be far more costly than another. An axis may do without its view for as long as some
+// region is as large as a whole row along that axis, since no such row could then be larger.
 
-import ./grid { Grid }
+part proofs/views
+
+import ./grid { Grid, indexes }
+import ./key_order { Move }
 import ./listing { is_within }
-import ./region { Cell, Region, all_fit_in, any_holds }
-import ./row_search { RowSearch, cells_outside }
-import ./rows { Rows, are_rows_of }
+import ./region { Cell, Region, all_fit_in, any_holds, volume_of }
+import ./row_search { RowSearch, cells_outside, rows_along }
+import ./rows { Rows, are_rows_of, growing_is_safe }
 import ./run_set { RunSet }
 
-// Returns the gaps once for each axis, as rows along that axis, but leaves out an axis whose rows
-// are costly and take more regions than another's.
-pub fn rows_by_axis(grid: Grid) -> List<Rows> {
+// There's always at least one view.
+pub data Views { sizes: List<Size>, all: List<Rows> }
+
+pub fn Views.new(grid: Grid) -> Views {
+  proved require grid.is_valid() and grid.sizes.size > 0
+  claim result.agree() and result.miss_no_large_row() and result.sizes == grid.sizes
+  claim every cell: Cell { result.holds(cell) == grid.is_missing(cell) }
+
+  var views = Views { sizes: grid.sizes, all: affordable_views(grid) }
+  views.complete_if_needed()
+  views
+}
+
+// Returns a view for each axis, apart from those that are both costly and longer than another.
+fn affordable_views(grid: Grid) -> List<Rows> {
   proved require grid.is_valid() and grid.sizes.size > 0
   claim result.size > 0 and every rows in result { are_rows_of(rows, grid) }
 
@@ -34,8 +53,95 @@ fn along_every_axis(regions: [Region], axes: Size) -> List<Rows> {
   List.filled_by(axes, axis => Rows { axis, regions })
 }
 
-// Returns the keys of another axis that a block could have, and still be all gaps.
-pub fn keys_across(rows: Rows, block: Region, other: Size, sizes: [Size]) -> RunSet {
+// For work that any view can do, as they all have the same gaps.
+pub fn Views.any_one(self) -> read Rows { @all[0] }
+
+fn Views.along(self, axis: Size) -> read Rows? { @all.first_where(rows => rows.axis == axis) }
+
+// Works out a view for every axis, if a row along one that has none could be larger than every
+// region. The large regions are gone by then, so the gaps are usually quick to go through again.
+fn Views.complete_if_needed(edit self) {
+  proved require @agree()
+  claim @agree() and @miss_no_large_row() and @sizes == old @sizes
+  claim every cell: Cell { @holds(cell) == (old self).holds(cell) }
+
+  axes_without_view = indexes(@sizes.size).filter(axis => @along(axis) is none)
+  longest_row = axes_without_view.map(axis => @sizes[axis]).max() else return
+  if @all.any(rows => rows.regions.any(region => region.size() >= longest_row)) { return }
+
+  grid = Grid.exempting(cells_outside(@any_one().regions, @sizes), @sizes)
+  prove every cell: Cell { grid.is_missing(cell) == @holds(cell) }
+  @all = List.filled_by(@sizes.size, axis => rows_along(grid, axis))
+  prove every axis, rows in @all { rows.axis == axis and rows.is_valid(@sizes) }
+  prove every rows in @all {
+    every cell: Cell {
+      if cell.size == @sizes.size { rows.holds(cell) == grid.is_missing(cell) }
+    }
+  }
+}
+
+// Takes a block's gaps out.
+pub fn Views.remove(edit self, block: Region) {
+  proved require @agree() and block.fits(@sizes)
+  claim @agree() and @miss_no_large_row() and @sizes == old @sizes
+  claim every cell: Cell {
+    @holds(cell) == ((old self).holds(cell) and not block.holds(cell))
+  }
+
+  var remaining = List<Rows>()
+  for rows in take replace(edit @all, []) {
+    invariant every done in remaining {
+      done.is_valid(@sizes) and every cell: Cell {
+        if cell.size == @sizes.size {
+          done.holds(cell) == ((old self).holds(cell) and not block.holds(cell))
+        }
+      }
+    }
+
+    remaining.push(rows.without(block))
+  }
+
+  @all = remaining
+  @complete_if_needed()
+}
+
+// Keeps the same gaps, as the keys of an axis are moved.
+pub fn Views.reorder(edit self, axis: Size, move: Move) {
+  claim @sizes == old @sizes
+  claim if (old self).agree() and axis < @sizes.size and @sizes[axis] == move.sources().size {
+    @agree() and every cell: Cell {
+      if is_within(cell, @sizes) { @holds(cell) == (old self).holds(move.source_of(cell, axis)) }
+    }
+  }
+
+  @all = @all.map(rows => rows.after(axis, move))
+}
+
+// Gives a block of gaps all the keys that it can have, an axis at a time. One round is enough,
+// since a key that can't be added to a block can't be added to a larger one.
+pub fn Views.grow(self, take block: Region) -> Region {
+  proved require @agree() and @has_all(block)
+  claim @has_all(result)
+
+  for axis, size in @sizes {
+    invariant @has_all(block)
+
+    // Both ways give the same keys. The axis's own view has them as its regions' sides, which is
+    // quick. Without that view, it takes a walk to get them out of another.
+    spec before = block
+    if @along(axis) is some(rows) {
+      block.sides[axis] = rows.shared_keys(block, size)
+      proof growing_is_safe(rows, @sizes, before, block.sides[axis], block)
+    } else {
+      block.sides[axis] = keys_across(@any_one(), block, axis, @sizes)
+    }
+  }
+
+  block
+}
+
+// Returns the keys that a block could have and still be all gaps, on an axis that isn't the rows'.
+fn keys_across(rows: Rows, block: Region, other: Size, sizes: [Size]) -> RunSet {
   proved require all_fit_in(rows.regions, sizes)
     and rows.axis < sizes.size
     and other < sizes.size

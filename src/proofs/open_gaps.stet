@@ -4,26 +4,13 @@ part of open_gaps
 
 pub spec fn OpenGaps.sizes(self) -> [Size] { @orders.map(order => order.keys.size) }
 
-// Whether it's consistent, and no row along an axis that's left out could be larger than every
-// region.
-pub spec fn OpenGaps.is_valid(self) -> Bool {
-  @is_consistent() and every axis, order in @orders {
-    (any rows in @by_axis { rows.axis == axis }) or not @has_no_region_over(order.keys.size - 1)
-  }
-}
+pub spec fn OpenGaps.is_valid(self) -> Bool { @is_consistent() and @views.miss_no_large_row() }
 
-// Whether the rows along each axis have the same gaps.
-spec fn OpenGaps.is_consistent(self) -> Bool {
-  @orders.size > 0 and @by_axis.size > 0 and every rows in @by_axis {
-    rows.is_valid(@sizes()) and every cell: Cell {
-      if cell.size == @orders.size { rows.holds(cell) == @has_place(cell) }
-    }
-  }
-}
+spec fn OpenGaps.is_consistent(self) -> Bool { @views.agree() and @views.sizes == @sizes() }
 
 // Whether a cell of keys is an open gap.
 pub spec fn OpenGaps.has(self, cell: [Size]) -> Bool {
-  is_within(cell, @sizes()) and @has_place(@places_of(cell))
+  is_within(cell, @sizes()) and @views.holds(@places_of(cell))
 }
 
 pub spec fn OpenGaps.has_all(self, region: Region) -> Bool {
@@ -42,16 +29,6 @@ pub spec fn OpenGaps.has_no_row_over(self, most: Int) -> Bool {
 
 pub spec fn OpenGaps.gaps_in_row(self, axis: Int, size: Int, cell: [Size]) -> Int {
   range_list(0, size).count(key => @has(with_key(cell, axis, key)))
-}
-
-spec fn OpenGaps.has_place(self, cell: [Size]) -> Bool {
-  cell.size == @orders.size and @by_axis.size > 0 and @by_axis[0].holds(cell)
-}
-
-spec fn OpenGaps.has_all_places(self, region: Region) -> Bool {
-  region.fits(@sizes()) and every cell: Cell {
-    if cell.size == @orders.size and region.holds(cell) { @has_place(cell) }
-  }
 }
 
 spec fn OpenGaps.places_of(self, cell: [Size]) -> [Size] {
@@ -83,15 +60,9 @@ spec fn OpenGaps.has_same_gaps_as(self, earlier: OpenGaps) -> Bool {
   }
 }
 
-spec fn OpenGaps.has_no_region_over(self, most: Int) -> Bool {
-  every rows in @by_axis {
-    every region in rows.regions { volume_of(region.sides) <= most }
-  }
-}
-
 spec fn OpenGaps.is_of_size(self, found: Region?, size: Int) -> Bool {
   if found is some(region) {
-    volume_of(region.sides) == size and any rows in @by_axis { rows.regions.has(region) }
+    volume_of(region.sides) == size and any rows in @views.all { rows.regions.has(region) }
   } else {
     size == 0
   }
@@ -99,7 +70,7 @@ spec fn OpenGaps.is_of_size(self, found: Region?, size: Int) -> Bool {
 
 // A row's gaps are all in one region, which is at least as large as its side along the row.
 proof fn no_row_is_larger(open: OpenGaps, most: Int) {
-  require open.is_valid() and open.has_no_region_over(most) and most >= 0
+  require open.is_valid() and open.views.has_no_region_over(most) and most >= 0
   claim open.has_no_row_over(most)
 
   prove every axis, size in open.sizes() {
@@ -112,14 +83,14 @@ proof fn no_row_is_larger(open: OpenGaps, most: Int) {
 }
 
 proof fn row_is_no_larger(open: OpenGaps, most: Int, axis: Int, cell: Cell) {
-  require open.is_valid() and open.has_no_region_over(most) and most >= 0
+  require open.is_valid() and open.views.has_no_region_over(most) and most >= 0
   require 0 <= axis < cell.size and cell.size == open.orders.size
 
   spec order = open.orders[axis]
   claim open.gaps_in_row(axis, order.keys.size, cell) <= most
 
   all = range_list(0, order.keys.size)
-  rows = open.by_axis.first_where(each => each.axis == axis) else return
+  rows = open.views.all.first_where(each => each.axis == axis) else return
   first = all.first_where(key => open.has(with_key(cell, axis, key))) else return
   placed = open.places_of(with_key(cell, axis, first))
   prove rows.holds(placed)
@@ -161,7 +132,7 @@ proof fn same_volume(sides: [RunSet], others: [RunSet]) {
 
 // Each place that a region has is that of some gap's key.
 proof fn gap_at(open: OpenGaps, region: Region, axis: Size, place: Size) {
-  require open.is_valid() and axis < open.orders.size and open.by_axis[0].regions.has(region)
+  require open.is_valid() and axis < open.orders.size and open.views.any_one().regions.has(region)
   require region.has_key(axis, place)
   claim any cell: Cell {
     open.has(cell) and open.orders[axis].keys.get(place) == key_on(cell, axis)
@@ -169,7 +140,7 @@ proof fn gap_at(open: OpenGaps, region: Region, axis: Size, place: Size) {
 
   placed: Cell = region.sides.map(side => side.runs.first()?.start else 0).with_item_at(axis, place)
   prove region.holds(placed)
-  prove is_within(placed, open.sizes()) and open.by_axis[0].holds(placed)
+  prove is_within(placed, open.sizes()) and open.views.any_one().holds(placed)
   cell: Cell = open.keys_at(placed)
   prove open.has(cell)
 }
