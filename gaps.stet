@@ -10,6 +10,7 @@ part src/definitions, src/proofs/gaps, src/proofs/overview
 
 import ./src/block { SliceKeys, blocks_in_order, blocks_of, has_keys, is_made_of }
 import ./src/counts { are_counts_of, count, count_by }
+import ./src/exemptions { Exemptions }
 import ./src/grid { Grid }
 import ./src/key_list { KeyList, are_extended, are_ids_in, axis_of, have_different_names }
 import ./src/listing {
@@ -19,8 +20,7 @@ import ./src/listing {
 import ./src/overview { overview_of }
 import ./src/pick { Picked, pick_blocks }
 import ./src/problem
-import ./src/region { Cell, Region, join_alike, key_on, times_in, with_key }
-import ./src/region_index { RegionIndex }
+import ./src/region { Cell, Region, key_on, times_in, with_key }
 import ./src/rows { is_summary }
 import ./src/run_set { covers, length_of, size_is_count }
 import ./src/selection {
@@ -32,6 +32,7 @@ import ./src/summary { summarize }
 
 pub type Block = block.Block
 pub type Counts = counts.Counts
+pub type Exemption = exemptions.Exemption
 pub type Limit = pick.Limit
 pub type Overview = overview.Overview
 pub type Problem = problem.Problem
@@ -42,21 +43,11 @@ pub type Condition = selection.Condition
 pub type ConditionKind = selection.ConditionKind
 
 // Values and exemptions refer to keys by id, and stay where they are when a key is retired.
-pub type Table<V: Owned> {
-  lists: List<KeyList>,
-  values: Map<Cell, V>,
-  exempted: List<Exempted>,
-  index: RegionIndex,
-}
+pub type Table<V: Owned> { lists: List<KeyList>, values: Map<Cell, V>, exempted: Exemptions }
   claim @lists.size > 0 and have_different_names(@lists)
   claim every cell, _ in @values { are_ids_in(@lists, cell) }
   // An exemption's region is just what its selection says, of today's keys and of later ones.
-  claim every each in @exempted { is_region_of(each.region, each.exemption.selection, @lists) }
-  // The index misses no exemption.
-  claim every each in @exempted { @index.finds(each.number, each.region) }
-  claim every j in 0..@exempted.size {
-    every i in 0..j { @exempted[i].number < @exempted[j].number }
-  }
+  claim every each in @exempted.all { is_region_of(each.region, each.exemption.selection, @lists) }
   // A call that's refused changes nothing.
   claim every pub method {
     if fails { identical(self, old self) }
@@ -69,11 +60,6 @@ pub type Table<V: Owned> {
   claim every pub method except [add_keys, retire, restore] { identical(@lists, old @lists) }
   claim every pub method except [put, remove] { @has_same_values_as(old self) }
   claim every pub method except [exempt, lift_exemptions] { identical(@exempted, old @exempted) }
-
-// The index knows an exemption by its number, which stays the same when earlier ones are lifted.
-type Exempted { exemption: Exemption, region: Region, number: Size }
-
-pub data Exemption { reason: Text, selection: Selection }
 
 // A combination that's exempt isn't `filled`, even if it has a value.
 pub type Status = filled | missing | exempt
@@ -99,7 +85,7 @@ pub fn Table.new(list_names: [Text]) -> Table<V> fails Problem {
   claim if succeeds {
     result.list_names() == list_names
       and result.values.size == 0
-      and result.exempted.size == 0
+      and result.exempted.all.size == 0
       and every list in result.lists { list.all_keys().size == 0 }
   }
 
@@ -113,8 +99,7 @@ pub fn Table.new(list_names: [Text]) -> Table<V> fails Problem {
   Table {
     lists: list_names.map(name => KeyList.new(name)),
     values: Map(),
-    exempted: [],
-    index: RegionIndex(list_names.size),
+    exempted: Exemptions(list_names.size),
   }
 }
 
@@ -141,7 +126,9 @@ pub fn Table.add_keys(edit self, list: Str, keys: [Text]) fails Problem {
 
   axis = axis_of(@lists, list)
   @lists[axis].add(keys)
-  prove every each in @exempted { is_region_of(each.region, each.exemption.selection, @lists) } by {
+  prove every each in @exempted.all {
+    is_region_of(each.region, each.exemption.selection, @lists)
+  } by {
     region_outlasts_new_keys(each.region, each.exemption.selection, @lists, old @lists)
   }
 }
@@ -265,9 +252,7 @@ pub fn Table.exempt(edit self, reason: Str, take selected: Selection) fails Prob
   }
 
   region = region_of(selected, @lists)
-  number: Size = if @exempted.last() is some(last) { last.number + 1 } else { 0 }
-  @index.add(number, region)
-  @exempted.push(Exempted { exemption: Exemption { reason, selection: selected }, region, number })
+  @exempted.add(Exemption { reason, selection: selected }, region)
 }
 
 // Removes the exemptions that have this reason, and returns how many there were.
@@ -281,26 +266,14 @@ pub fn Table.lift_exemptions(edit self, reason: Str) -> ignorable Int {
     }
   }
 
-  var lifted = Map<Size, Region>()
-  for each in @exempted {
-    invariant every number, _ in lifted {
-      any other in @exempted { other.number == number and other.exemption.reason == reason }
-    }
-
-    if each.exemption.reason == reason { lifted[each.number] = each.region }
-  }
-
-  @index.remove(lifted)
-  size_before = @exempted.size
-  @exempted.retain(each => each.exemption.reason != reason)
-  size_before - @exempted.size
+  @exempted.lift(reason)
 }
 
 // Returns the exemptions, in the order that they were made.
 pub fn Table.exemptions(self) -> List<Exemption> {
   claim result == @exemption_list()
 
-  @exempted.map(each => each.exemption)
+  @exempted.all.map(each => each.exemption)
 }
 
 pub fn Table.status(self, combination: [Text]) -> Status fails Problem {
@@ -311,7 +284,7 @@ pub fn Table.status(self, combination: [Text]) -> Status fails Problem {
 
   cell = @cell_of(combination)
   proof cell_has_same_status(self, cell, combination)
-  if @has_exemption_for(cell) { return :exempt }
+  if @exempted.cover(cell) { return :exempt }
   if @values.has(cell) { :filled } else { :missing }
 }
 
@@ -494,62 +467,11 @@ pub fn Table.overview(self, limit: Limit, selected: Selection = Selection {}) ->
   overview_of(blocks, left_out, @list_names(), key_counts)
 }
 
-fn Table.has_exemption_for(self, cell: Cell) -> Bool {
-  claim if cell.size == @lists.size { result == @exempts(cell) }
-
-  @index.any_at(cell, number => @numbered(number).region.has(cell))
-}
-
-fn Table.numbered(self, number: Size) -> read Exempted {
-  claim @exempted.has(result)
-  claim every each in @exempted {
-    if each.number == number { each == result }
-  }
-
-  @exempted[@exempted.partition_point(each => each.number < number)]
-}
-
 fn Table.grid_of(self, slice: TableSlice) -> Grid {
   proved require slice.axis_count() == @lists.size
   claim result.is_valid() and result.has_no_cell_twice() and @is_grid_of(slice, result)
 
-  Grid { sizes: slice.sizes(), exempt: @regions_in(slice), filled: @cells_in(slice) }
-}
-
-fn Table.regions_in(self, slice: TableSlice) -> List<Region> {
-  proved require slice.axis_count() == @lists.size
-  claim every region in result { slice.has_room_for(region) }
-  claim every cell: Cell {
-    every ids: Cell {
-      if slice.stands_for(cell, ids) {
-        (any region in result { region.holds(cell) }) == @exempts(ids)
-      }
-    }
-  }
-
-  var regions = List<Region>()
-  for at, each in @exempted {
-    invariant every cell: Cell {
-      every ids: Cell {
-        if slice.stands_for(cell, ids) {
-          (any region in regions { region.holds(cell) })
-            == any done in @exempted[..at] { done.region.holds(ids) }
-        }
-      }
-    }
-
-    if slice.region(each.region) is some(region) { regions.push(region) }
-  }
-
-  // A query's work grows with the product of the regions on different lists, so there must be few.
-  joined = join_alike(regions, @lists.size)
-  prove every region in joined { slice.has_room_for(region) } by {
-    prove every axis in 0..@lists.size {
-      every run in region.runs_on(axis) { region.has_key(axis, run.end - 1) }
-    }
-  }
-
-  joined
+  Grid { sizes: slice.sizes(), exempt: @exempted.regions_in(slice), filled: @cells_in(slice) }
 }
 
 fn Table.cells_in(self, slice: TableSlice) -> List<Cell> {

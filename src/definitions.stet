@@ -137,11 +137,11 @@ pub spec fn Table.can_answer(self, selected: Selection) -> Bool {
 }
 
 // What `exemptions` returns.
-pub spec fn Table.exemption_list(self) -> [Exemption] { @exempted.map(each => each.exemption) }
+pub spec fn Table.exemption_list(self) -> [Exemption] { @exempted.all.map(each => each.exemption) }
 
 // This goes by the selections that the caller gave, and not by the regions that are made of them.
 pub spec fn Table.is_exempt(self, combination: [Text]) -> Bool {
-  any each in @exempted { @selects(each.exemption.selection, combination) }
+  any each in @exempted.all { @selects(each.exemption.selection, combination) }
 }
 
 pub spec fn Table.has_value(self, combination: [Text]) -> Bool {
@@ -214,8 +214,4 @@ pub spec fn Table.leaves_no_row_over(
 
 pub spec fn in_row(row: [Text], axis: Int, key: Text) -> [Text] {
   if 0 <= axis < row.size { row.with_item_at(axis, key) } else { [] }
-}
-
-spec fn Table.exempts(self, cell: [Size]) -> Bool {
-  any each in @exempted { each.region.holds(cell) }
 }

@@ -74,6 +74,8 @@ fn product_fits(sizes: [Size]) -> Bool {
   true
 }
 
+pub fn TableSlice.axis_count(self) -> Size { @axes.size }
+
 pub fn TableSlice.sizes(self) -> List<Size> { @axes.map(axis => axis.ids.size) }
 
 // Returns the ids of an axis's keys, in order.
@@ -142,8 +144,6 @@ fn Axis.rank(self, id: Size) -> Size {
 }
 
 // The definitions below are for claims.
-
-pub spec fn TableSlice.axis_count(self) -> Int { @axes.size }
 
 pub spec fn TableSlice.ids_on(self, axis: Int) -> [Size] {
   if 0 <= axis < @axes.size { @axes[axis].ids } else { [] }

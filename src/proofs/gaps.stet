@@ -6,7 +6,7 @@ spec fn Table.is_grid_of(self, slice: TableSlice, grid: Grid) -> Bool {
   grid.sizes == slice.sizes() and every cell: Cell {
     every ids: Cell {
       if slice.stands_for(cell, ids) {
-        grid.is_exempt(cell) == @exempts(ids) and grid.filled.has(cell) == @values.has(ids)
+        grid.is_exempt(cell) == @exempted.hold(ids) and grid.filled.has(cell) == @values.has(ids)
       }
     }
   }
@@ -36,7 +36,7 @@ pub proof fn combinations_are_exact<V: Owned>(
 proof fn cell_has_same_status<V: Owned>(whole: Table<V>, ids: Cell, combination: [Text]) {
   require whole.is_cell_of(ids, combination)
   claim whole.has_value(combination) == whole.values.has(ids)
-  claim whole.is_exempt(combination) == whole.exempts(ids)
+  claim whole.is_exempt(combination) == whole.exempted.hold(ids)
 
   prove every other: Cell {
     if whole.is_cell_of(other, combination) { other == ids }
