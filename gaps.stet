@@ -6,9 +6,9 @@
 
 pub module
 
-part src/definitions, src/proofs/gaps, src/proofs/overview
+part src/definitions, src/query, src/proofs/blocks, src/proofs/gaps, src/proofs/overview
 
-import ./src/block { SliceKeys, blocks_in_order, blocks_of, has_keys, is_made_of }
+import ./src/block { SliceKeys, are_blocks_of, blocks_in_order, blocks_of, has_keys, is_made_of }
 import ./src/counts { are_counts_of, count, count_by }
 import ./src/exemptions { Exemptions }
 import ./src/grid { Grid }
@@ -20,8 +20,7 @@ import ./src/listing {
 import ./src/overview { overview_of }
 import ./src/pick { Picked, pick_blocks }
 import ./src/problem
-import ./src/region { Cell, Region, key_on, times_in, with_key }
-import ./src/rows { is_summary }
+import ./src/region { Cell, Region, all_fit_in, any_holds, key_on, times_in, with_key }
 import ./src/run_set { covers, length_of, size_is_count }
 import ./src/selection {
   are_known, is_allowed, is_region_of, region_of, region_outlasts_new_keys, selected_keys,
@@ -373,29 +372,12 @@ pub fn Table.gaps(self, selected: Selection = Selection {}) -> List<Block> fails
     every found in result { @has_keys_of(found) }
   }
 
-  slice = TableSlice(@lists, selected)
-  lists = List.filled_by(@lists.size, axis => SliceKeys(@lists[axis], slice.ids(axis)))
-  grid = @grid_of(slice)
-  regions = summarize(grid)
-  prove every combination: List<Text> {
-    regions.count(region => has_keys(region, lists, combination))
-      == Int(@selects(selected, combination) and @is_missing(combination))
-  } by {
-    summary_in_keys(self, selected, slice, lists, grid, regions, combination)
-  }
-
-  spec before = (lists, regions)
-  blocks = blocks_of(lists, regions)
-  prove every found in blocks {
-    @has_keys_of(found)
-      and found.size == @combinations(selected).count(combination => found.holds(combination))
-  } by {
-    if before.1.first_where(region => is_made_of(found, before.0, region)) is some(region) {
-      block_in_keys(self, selected, slice, before.0, region, found)
-    }
-  }
-
-  proof sizes_add_up(self, selected, blocks)
+  query = @query(selected)
+  regions = summarize(query.grid)
+  spec before = (query, regions)
+  blocks = blocks_of(take query.lists, regions)
+  proof blocks_in_keys(self, selected, before.0, before.1, blocks)
+  proof summary_is_exact(self, selected, blocks)
   blocks
 }
 
@@ -450,63 +432,19 @@ pub fn Table.overview(self, limit: Limit, selected: Selection = Selection {}) ->
     every found in result.blocks { @leaves_no_row_over(selected, result.blocks, found.size) }
   }
 
-  slice = TableSlice(@lists, selected)
-  lists = List.filled_by(@lists.size, axis => SliceKeys(@lists[axis], slice.ids(axis)))
-  grid = @grid_of(slice)
-  picked = pick_blocks(grid, limit)
-  spec keys = lists
-  blocks = blocks_in_order(lists, picked.regions)
-  counted = count(grid)
+  query = @query(selected)
+  picked = pick_blocks(query.grid, limit)
+  counted = count(query.grid)
+  spec asked = query
+  blocks = blocks_in_order(take query.lists, picked.regions)
   left_out = counted.missing - blocks.sum(found => found.size)
   key_counts = picked.keys_left_out.map(left => left.size())
 
-  proof counts_in_keys(self, selected, slice, grid, grid.cells(), counted)
-  proof picked_in_keys(self, selected, slice, keys, grid, picked, blocks)
+  proof counts_in_keys(self, selected, asked.slice, asked.grid, asked.grid.cells(), counted)
+  proof blocks_in_keys(self, selected, asked, picked.regions, blocks)
   proof left_out_adds_up(self, selected, blocks)
-  proof left_out_in_keys(self, selected, slice, keys, grid, picked, blocks)
+  proof left_out_in_keys(self, selected, asked, picked, blocks)
   overview_of(blocks, left_out, @list_names(), key_counts)
-}
-
-fn Table.grid_of(self, slice: TableSlice) -> Grid {
-  proved require slice.axis_count() == @lists.size
-  claim result.is_valid() and result.has_no_cell_twice() and @is_grid_of(slice, result)
-
-  Grid { sizes: slice.sizes(), exempt: @exempted.regions_in(slice), filled: @cells_in(slice) }
-}
-
-fn Table.cells_in(self, slice: TableSlice) -> List<Cell> {
-  proved require slice.axis_count() == @lists.size
-  claim every j in 0..result.size {
-    every i in 0..j { result[i] != result[j] }
-  }
-
-  claim every cell in result {
-    any ids, _ in @values { slice.stands_for(cell, ids) }
-  }
-
-  claim every ids, _ in @values {
-    every cell: Cell {
-      if slice.stands_for(cell, ids) { result.has(cell) }
-    }
-  }
-
-  var cells = List<Cell>()
-  for at in 0..@values.size {
-    invariant every cell in cells {
-      any done in 0..at { slice.stands_for(cell, @values.key_at(done)) }
-    }
-
-    if slice.cell(@values.key_at(at)) is some(cell) {
-      // No two values have the same ids, so this cell isn't listed yet.
-      prove every done in 0..at { not slice.stands_for(cell, @values.key_at(done)) } by {
-        prove @values.key_at(done) != @values.key_at(at)
-      }
-
-      cells.push(cell)
-    }
-  }
-
-  cells
 }
 
 fn Table.entries_where<V: Owned + Copy>(self, in_use: Bool) -> List<Entry<V>> {

@@ -49,17 +49,9 @@ pub type Block { lists: Frozen<List<SliceKeys>>, region: Region, pub readonly si
 
 // Returns the largest block first. Blocks of one size are in the order of their first combinations.
 pub fn blocks_of(take lists: List<SliceKeys>, take regions: List<Region>) -> List<Block> {
-  claim every block in result {
-    any region in old regions { is_made_of(block, old lists, region) }
-  }
-
+  claim are_blocks_of(result, old lists, old regions)
   claim every j in 0..result.size {
     every i in 0..j { result[i].size >= result[j].size }
-  }
-
-  claim every combination: List<Text> {
-    result.count(block => block.holds(combination))
-      == (old regions).count(region => has_keys(region, old lists, combination))
   }
 
   var blocks = blocks_in_order(lists, regions)
@@ -72,6 +64,7 @@ pub fn blocks_of(take lists: List<SliceKeys>, take regions: List<Region>) -> Lis
 
 // Returns a block for each region, in the same order.
 pub fn blocks_in_order(take lists: List<SliceKeys>, regions: [Region]) -> List<Block> {
+  claim are_blocks_of(result, old lists, regions)
   claim result.size == regions.size
     and every at, block in result { is_made_of(block, old lists, regions[at]) }
 
@@ -237,6 +230,17 @@ pub spec fn is_made_of(block: Block, lists: [SliceKeys], region: Region) -> Bool
   identical(block.lists.value, lists)
     and identical(block.region, region)
     and block.size == volume_of(region.sides)
+}
+
+// Whether the blocks stand for these regions, in any order.
+pub spec fn are_blocks_of(blocks: [Block], lists: [SliceKeys], regions: [Region]) -> Bool {
+  (every block in blocks {
+    any region in regions { is_made_of(block, lists, region) }
+  })
+    and every combination: List<Text> {
+      blocks.count(block => block.holds(combination))
+        == regions.count(region => has_keys(region, lists, combination))
+    }
 }
 
 // Each block of a summary is valid. As a claim on the type, that would take a `proved require` on

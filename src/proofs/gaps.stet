@@ -1,4 +1,4 @@
-// Definitions and lemmas that carry a grid's summary over to the table's own keys.
+// Definitions and lemmas that carry a grid's statuses and counts over to the table's own keys.
 
 part of gaps
 
@@ -133,100 +133,5 @@ proof fn key_counts_in_keys<V: Owned>(
     grid.cells(),
     cell => key_on(cell, axis) == at,
     each => whole.is_key_of(each, list, key),
-  )
-}
-
-proof fn summary_in_keys<V: Owned>(
-  whole: Table<V>,
-  selected: Selection,
-  slice: TableSlice,
-  lists: [SliceKeys],
-  grid: Grid,
-  regions: [Region],
-  combination: List<Text>,
-) {
-  require slice.is_slice_of(whole.lists, selected) and whole.is_grid_of(slice, grid)
-  require lists.size == whole.lists.size and is_summary(grid, regions)
-  require every axis, list in lists { whole.lists[axis].are_keys_of(list.keys, slice.ids_on(axis)) }
-  claim regions.count(region => has_keys(region, lists, combination))
-    == Int(whole.selects(selected, combination) and whole.is_missing(combination))
-
-  if combination.size != lists.size { return }
-
-  prove every axis, list in lists {
-    list.keys.has(combination[axis])
-      == (whole.lists[axis].uses(combination[axis])
-        and is_allowed(selected.conditions, whole.lists, axis, combination[axis]))
-  }
-
-  if not every axis, list in lists { list.keys.has(combination[axis]) } { return }
-
-  cell: Cell =
-    List.filled_by(lists.size, axis => Size(lists[axis].keys.position(combination[axis]) else 0))
-  ids: Cell = List.filled_by(lists.size, axis => slice.ids_on(axis).get(cell[axis]) else 0)
-  prove slice.stands_for(cell, ids) and whole.is_cell_of(ids, combination)
-  cell_has_same_status(whole, ids, combination)
-  prove every region in regions { has_keys(region, lists, combination) == region.holds(cell) }
-  count_same(regions, region => has_keys(region, lists, combination), region => region.holds(cell))
-}
-
-proof fn block_in_keys<V: Owned>(
-  whole: Table<V>,
-  selected: Selection,
-  slice: TableSlice,
-  lists: [SliceKeys],
-  region: Region,
-  found: Block,
-) {
-  spec sides = selected_keys(selected, whole.lists)
-
-  require slice.numbers(whole.lists, sides) and lists.size == whole.lists.size
-  require every axis, list in lists {
-    list.list == whole.lists[axis].name
-      and whole.lists[axis].are_keys_of(list.keys, slice.ids_on(axis))
-  }
-
-  require is_made_of(found, lists, region) and region.fits(slice.sizes())
-
-  claim whole.has_keys_of(found)
-  claim found.size == whole.combinations(selected).count(combination => found.holds(combination))
-
-  sizes = slice.sizes()
-  volume_is_count(region, sizes, sizes.size)
-  prove every axis, list in lists {
-    every at, key in sides[axis] { list.keys.position(key) == at }
-  } by {
-    prove list.keys.key_at(at) == key
-  }
-
-  prove every cell in all_cells(sizes) { found.holds(keys_of(sides, cell)) == region.holds(cell) }
-}
-
-proof fn sizes_add_up<V: Owned>(whole: Table<V>, selected: Selection, blocks: [Block]) {
-  spec all = whole.combinations(selected)
-
-  require every found in blocks {
-    found.size == all.count(combination => found.holds(combination))
-  }
-
-  require every combination: List<Text> {
-    blocks.count(found => found.holds(combination))
-      == Int(whole.selects(selected, combination) and whole.is_missing(combination))
-  }
-
-  claim blocks.sum(found => found.size) == all.count(combination => whole.is_missing(combination))
-
-  prove every combination in all {
-    combination.size == whole.lists.size and whole.selects(selected, combination)
-  } by {
-    combinations_are_exact(whole, selected, combination)
-  }
-
-  sum_by_rows_or_columns(
-    blocks,
-    all,
-    (found, combination) => Int(found.holds(combination)),
-    found => found.size,
-    combination => Int(whole.is_missing(combination)),
   )
 }
