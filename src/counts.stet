@@ -31,25 +31,14 @@ data Required { size: Int, cells: List<Size> }
 // The grid's number of combinations has to fit in an Int.
 pub fn count(grid: Grid) -> Counts {
   proved require grid.is_valid() and grid.has_no_cell_twice()
-  spec order = grid.shortest_axes_first()
-  spec regions = grid.everything().regions.value
-
-  // The three counts add up to the whole.
-  claim result.filled + result.missing + result.exempt == whole(grid, order)
-
-  // They agree with going through the combinations one by one, however the regions overlap.
-  claim result.filled + result.missing == unexempt(grid, order, regions)
-  claim result.filled
-    == grid.filled.count(cell => every region in grid.exempt { not region.holds(cell) })
-
   claim are_counts_of(result, grid, grid.cells())
 
-  proof grid_is_listed(grid, order, regions)
+  proof grid_is_listed(grid, grid.shortest_axes_first(), grid.everything().regions.value)
   if grid.sizes.has(0) { return Counts { filled: 0, missing: 0, exempt: 0 } }
 
   axes = grid.shortest_axes_first()
   cheapest = cheapest_first(grid, axes)[0]
-  if is_crowded(grid, axes, cheapest) { return count_by_keys(grid, cheapest) }
+  if is_crowded(grid, axes, cheapest) { return add_up_along(grid, cheapest) }
 
   matches = grid.everything()
   found = required(grid, axes, matches)
@@ -92,16 +81,15 @@ pub fn count_by(grid: Grid, axis: Size) -> List<Counts> {
 }
 
 // Adds up the counts for each key of an axis.
-fn count_by_keys(grid: Grid, axis: Size) -> Counts {
+fn add_up_along(grid: Grid, axis: Size) -> Counts {
   proved require grid.is_valid() and grid.has_no_cell_twice() and axis < grid.sizes.size
-  claim result.filled == grid.cells().count(cell => grid.is_filled(cell))
-  claim result.missing == grid.cells().count(cell => grid.is_missing(cell))
-  claim result.exempt == grid.cells().count(cell => grid.is_exempt(cell))
+  claim are_counts_of(result, grid, grid.cells())
 
   by_key = count_by(grid, axis)
   proof keys_add_up(grid, axis, by_key, each => each.filled, cell => grid.is_filled(cell))
   proof keys_add_up(grid, axis, by_key, each => each.missing, cell => grid.is_missing(cell))
   proof keys_add_up(grid, axis, by_key, each => each.exempt, cell => grid.is_exempt(cell))
+  proof statuses_add_up(grid, grid.cells())
   Counts {
     filled: by_key.sum(each => each.filled),
     missing: by_key.sum(each => each.missing),
@@ -210,31 +198,6 @@ fn add_to_each(edit by_key: [Int], keys: RunSet, amount: Int) {
   }
 }
 
-// Whether these are the counts that looking at each of the cells gives.
-pub spec fn are_counts_of(counts: Counts, grid: Grid, cells: [Cell]) -> Bool {
-  counts.filled == cells.count(cell => grid.is_filled(cell))
-    and counts.missing == cells.count(cell => grid.is_missing(cell))
-    and counts.exempt == cells.count(cell => grid.is_exempt(cell))
-    and counts.filled + counts.missing + counts.exempt == cells.size
-}
-
-// How many combinations these axes have.
-pub spec fn whole(grid: Grid, axes: [Size]) -> Int {
-  claim result >= 0
-
-  if axes.size == 0 { 1 } else { grid.size_of(axes[0]) * whole(grid, axes[1..]) }
-}
-
-// How many of them are in none of the regions, found by trying each key of each axis.
-pub spec fn unexempt(grid: Grid, axes: [Size], regions: [Size]) -> Int {
-  decreases axes.size
-
-  if axes.size == 0 { return Int(regions.size == 0) }
-  range_list(0, grid.size_of(axes[0])).sum(key => {
-    unexempt(grid, axes[1..], grid.regions_with(regions, axes[0], key))
-  })
-}
-
 fn counts_of(total: Int, required_size: Int, filled: Int) -> Counts {
   Counts { filled, missing: required_size - filled, exempt: total - required_size }
 }
@@ -324,4 +287,13 @@ fn combinations(grid: Grid, axes: [Size]) -> Int {
   for axis in reverse axes { product *= grid.sizes[axis] }
 
   product
+}
+
+// Whether these are the counts that looking at each of the cells gives, and they add up to the
+// whole.
+pub spec fn are_counts_of(counts: Counts, grid: Grid, cells: [Cell]) -> Bool {
+  counts.filled == cells.count(cell => grid.is_filled(cell))
+    and counts.missing == cells.count(cell => grid.is_missing(cell))
+    and counts.exempt == cells.count(cell => grid.is_exempt(cell))
+    and counts.filled + counts.missing + counts.exempt == cells.size
 }

@@ -2,6 +2,23 @@
 
 part of counts
 
+// How many combinations these axes have.
+spec fn whole(grid: Grid, axes: [Size]) -> Int {
+  claim result >= 0
+
+  if axes.size == 0 { 1 } else { grid.size_of(axes[0]) * whole(grid, axes[1..]) }
+}
+
+// How many of them are in none of the regions, found by trying each key of each axis.
+spec fn unexempt(grid: Grid, axes: [Size], regions: [Size]) -> Int {
+  decreases axes.size
+
+  if axes.size == 0 { return Int(regions.size == 0) }
+  range_list(0, grid.size_of(axes[0])).sum(key => {
+    unexempt(grid, axes[1..], grid.regions_with(regions, axes[0], key))
+  })
+}
+
 // Whether each cell has a key on each of these axes.
 spec fn are_in(grid: Grid, axes: [Size], cells: [Size]) -> Bool {
   every cell in cells {

@@ -181,10 +181,6 @@ proof fn grid_is_listed(grid: Grid, axes: [Size], regions: [Size]) {
   listing_adds_up(grid, axes, regions, cells, filled)
 }
 
-spec fn filled_at(grid: Grid, axis: Int, key: Int) -> Int {
-  grid.filled.count(cell => key_on(cell, axis) == key and not grid.is_exempt(cell))
-}
-
 proof fn key_is_listed(grid: Grid, axis: Size, others: [Size], key: Int) {
   require grid.is_valid() and grid.has_no_cell_twice() and grid.is_order([axis] + others)
   require 0 <= key < grid.size_of(axis)
@@ -192,13 +188,9 @@ proof fn key_is_listed(grid: Grid, axis: Size, others: [Size], key: Int) {
   spec regions = grid.everything().regions.value
   spec with_key = grid.regions_with(regions, axis, key)
   spec cells = cells_at(grid.cells(), axis, key)
-  claim add_up_to(
-    whole(grid, others),
-    unexempt(grid, others, with_key),
-    filled_at(grid, axis, key),
-    grid,
-    cells,
-  )
+  spec filled = filled_with(grid, axis, key)
+  claim add_up_to(whole(grid, others), unexempt(grid, others, with_key), filled, grid, cells)
+  claim filled == grid.filled.count(cell => key_on(cell, axis) == key and not grid.is_exempt(cell))
 
   axes = [axis] + others
   prove axes[1..] == others and has_no_repeats(others)
@@ -221,7 +213,7 @@ proof fn key_is_listed(grid: Grid, axis: Size, others: [Size], key: Int) {
     cell => key_on(cell, axis) == key and grid.is_filled(cell),
     cell => key_on(cell, axis) == key and not grid.is_exempt(cell) and grid.filled.has(cell),
   )
-  listing_adds_up(grid, others, with_key, cells, filled_at(grid, axis, key))
+  listing_adds_up(grid, others, with_key, cells, filled)
 }
 
 proof fn group_is_listed(grid: Grid, axis: Size, others: [Size], group: Group, found: [Size]) {
@@ -273,7 +265,7 @@ proof fn group_is_listed(grid: Grid, axis: Size, others: [Size], group: Group, f
       prove all.cells.count(
         cell => grid.key_of(cell, axis) == key
           and is_required(grid, others, group.matches.regions, cell)
-      ) == filled_at(grid, axis, key)
+      ) == filled_with(grid, axis, key)
     }
   }
 }

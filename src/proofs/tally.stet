@@ -113,3 +113,14 @@ proof fn keys_add_up(
     keys_add_up(grid, axis, by_key[..by_key.size - 1], part, passes)
   }
 }
+
+// Each cell of a grid is just one of filled, missing and exempt.
+proof fn statuses_add_up(grid: Grid, cells: [Cell]) {
+  require every cell in cells { grid.has_room_for(cell) }
+  claim cells.count(cell => grid.is_filled(cell))
+      + cells.count(cell => grid.is_missing(cell))
+      + cells.count(cell => grid.is_exempt(cell))
+    == cells.size
+
+  if cells.size > 0 { statuses_add_up(grid, cells[..cells.size - 1]) }
+}
