@@ -14,18 +14,19 @@ import ./src/exemptions { Exemptions }
 import ./src/grid { Grid }
 import ./src/key_list { KeyList, are_extended, are_ids_in, axis_of, have_different_names }
 import ./src/listing {
-  all_cells, are_different, cells_at, combination_is_listed_once, combinations_of, count_splits,
-  filter_of_keys, keys_of, volume_is_count,
+  all_cells, cells_at, combination_is_listed_once, combinations_of, count_splits, filter_of_keys,
+  keys_of, volume_is_count,
 }
 import ./src/overview { overview_of }
 import ./src/pick { Picked, pick_blocks }
 import ./src/problem
-import ./src/region { Cell, Region, all_fit_in, any_holds, key_on, times_in, with_key }
+import ./src/region { Cell, Region, all_fit_in, any_holds, is_within, key_on, times_in, with_key }
 import ./src/run_set { covers, length_of, size_is_count }
 import ./src/selection {
   are_known, is_allowed, is_region_of, region_of, region_outlasts_new_keys, selected_keys,
   selected_keys_are_exact,
 }
+import ./src/sequence { has_no_repeats }
 import ./src/slice { TableSlice }
 import ./src/summary { summarize }
 

@@ -6,9 +6,10 @@
 
 part proofs/bands
 
-import ./grid { Grid, indexes }
+import ./grid { Grid }
 import ./region { Cell, Region, any_holds, key_on }
 import ./run_set { Run, RunSet, covers, is_rising }
+import ./sequence { indexes }
 
 // A band isn't halved again once it has no more regions than this.
 const regions_in_a_band = 16
@@ -121,7 +122,7 @@ fn Band.within(self, grid: Grid, axis: Size, half: Run) -> Band? {
 // with those keys. Returns none if no key is left.
 fn Band.simplified(take self, grid: Grid) -> Band? {
   claim if (old self).is_of(grid) and result is some(band) {
-    band.is_of(grid) and band.keys.is_part_of((old self).keys)
+    band.is_of(grid) and band.keys.is_inside((old self).keys)
   }
 
   claim if (old self).is_of(grid) {
@@ -224,7 +225,7 @@ fn without_keys(take keys: Region, take ruled_out: List<List<Run>>) -> Region {
 
 fn Band.as_grid(self, grid: Grid) -> Grid {
   claim if grid.is_valid() and @is_of(grid) {
-    is_part_of(result, grid) and every cell: Cell {
+    is_subgrid(result, grid) and every cell: Cell {
       result.requires(cell) == (grid.requires(cell) and @keys.holds(cell))
     }
   }

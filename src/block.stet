@@ -1,11 +1,11 @@
 // A block of a gap summary or an overview, in the caller's own keys.
 
 import ./key_list { KeyList }
-import ./listing { are_different }
 import ./problem { Problem }
 import ./region { Region, volume_of }
-import ./selection { Condition, Selection }
 import ./run_set { Run, RunSet, covers, length_of }
+import ./selection { Condition, Selection }
+import ./sequence { has_no_repeats }
 import ./wording { quote_if_unclear }
 
 // The keys of one list that a summary is about. A region's numbers are positions in `keys`.
@@ -13,9 +13,7 @@ import ./wording { quote_if_unclear }
 pub data SliceKeys { list: Text, keys: Set<Text>, is_whole_list: Bool, breaks: RunSet }
 
 pub fn SliceKeys.new(list: KeyList, ids: [Size]) -> SliceKeys {
-  proved require every j in 0..ids.size {
-    every i in 0..j { ids[i] != ids[j] }
-  }
+  proved require has_no_repeats(ids)
 
   claim result.list == list.name and list.are_keys_of(result.keys, ids)
   claim every at: Int { result.breaks.holds(at) == skips_key_before(list, ids, at) }
@@ -221,7 +219,7 @@ pub spec fn Block.has_key(self, axis: Int, key: Str) -> Bool {
 
 // Whether these are the block's keys of one list, each just once.
 pub spec fn Block.has_side(self, axis: Int, keys: [Text]) -> Bool {
-  are_different(keys)
+  has_no_repeats(keys)
     and keys.size == length_of(@region.runs_on(axis))
     and every key: Text { keys.has(key) == @has_key(axis, key) }
 }
@@ -246,7 +244,7 @@ pub spec fn are_blocks_of(blocks: [Block], lists: [SliceKeys], regions: [Region]
 // Each block of a summary is valid. As a claim on the type, that would take a `proved require` on
 // `blocks_of`, which every importer would have to prove again.
 pub spec fn Block.is_valid(self) -> Bool {
-  are_different(@list_names())
+  has_no_repeats(@list_names())
     and @region.sides.size == @lists.size
     and every axis, list in @lists { @region.fits_on(axis, list.keys.size) }
 }

@@ -2,12 +2,13 @@
 
 part proofs/counts, proofs/listed_counts, proofs/tally
 
-import ./bands { Bands, is_part_of }
+import ./bands { Bands, is_subgrid }
 import ./crowding { cheapest_first, is_crowded }
-import ./grid { Grid, Group, Matches, has_no_repeats, times_held }
+import ./grid { Grid, Group, Matches, times_held }
 import ./listing { cells_at, count_splits, listed_once }
-import ./region { Cell, key_on }
+import ./region { Cell, is_within, key_on }
 import ./run_set { RunSet, covers, length_of, size_is_count }
+import ./sequence { has_no_repeats }
 
 pub data Counts { filled: Int, missing: Int, exempt: Int }
 

@@ -7,9 +7,9 @@ import ./bands { Bands, is_band_of }
 import ./budget { cost_of }
 import ./crowding { cheapest_first, is_crowded }
 import ./grid { Grid }
-import ./listing { is_within }
 import ./region {
-  Cell, Region, all_fit_in, all_within, any_holds, are_outside, join_on, keep_in_row, times_in,
+  Cell, Region, adds_no_overlap, all_fit_in, all_within, any_holds, are_joined, are_outside,
+  is_within, join_on, keep_in_row, times_in,
 }
 import ./rows { Rows, are_rows_of }
 import ./run_set { RunSet }
@@ -63,7 +63,9 @@ fn walk_bands<E>(grid: Grid, axes: [Size], at: Size, watch: fn(Rows) fails E) ->
 
     // Joining takes as long as all that's been found, so it waits for that to double.
     if added_cost > joined_cost {
+      spec unjoined = found
       found = join_on(found, axis)
+      proof joining_keeps_times(found, unjoined, axis + 1)
       joined_cost = cost_of(found)
       added_cost = 0
     }

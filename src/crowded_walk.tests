@@ -1,7 +1,7 @@
 import random
 import ./budget { Budget }
-import ./grid { indexes }
 import ./sample_grids { crowded_grid }
+import ./sequence { indexes }
 
 test "a crowded grid gets the regions that going through it an axis at a time would give" {
   var rng = random.new(each(0..60))

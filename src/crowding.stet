@@ -2,7 +2,7 @@
 // ways that give the same answer.
 
 import random
-import ./grid { Grid, indexes }
+import ./grid { Grid }
 import ./region { Region }
 import ./run_set { RunSet }
 

@@ -6,8 +6,9 @@
 part proofs/grid
 
 import ./listing { all_cells }
-import ./region { Cell, Region, all_within, key_on }
+import ./region { Cell, Region, all_within, is_within, key_on }
 import ./run_set { Run, RunSet, covers, is_rising }
+import ./sequence { has_no_repeats, indexes }
 
 // The regions may overlap each other and the cells. No cell is listed twice.
 pub data Grid { sizes: List<Size>, exempt: List<Region>, filled: List<Cell> }
@@ -26,7 +27,7 @@ pub fn Grid.exempting(
 ) -> Grid {
   claim result.sizes == sizes and result.exempt == old regions and result.filled == old filled
   claim if all_within(old regions, sizes)
-      and (every cell in old filled { result.has_room_for(cell) }) {
+      and (every cell in old filled { is_within(cell, sizes) }) {
     result.is_valid()
   }
 
@@ -57,7 +58,9 @@ pub fn Grid.shortest_axes_first(self) -> List<Size> {
 pub fn Grid.is_covered(self, axes: [Size], regions: [Size]) -> Bool {
   claim if result { @has_cover(axes, regions) }
 
-  regions.any(region => axes.all(axis => @exempt[region].sides[axis].has_all_below(@sizes[axis])))
+  regions.any(region => {
+    axes.all(axis => @exempt[region].sides[axis].has_all_of(Run { start: 0, end: @sizes[axis] }))
+  })
 }
 
 // Returns the keys of an axis that none of these regions has.
@@ -251,28 +254,18 @@ fn segment_of(cuts: [Size], key: Size) -> Int {
   cuts.partition_point(cut => cut <= key) - 1
 }
 
-pub fn indexes(size: Size) -> List<Size> { List.filled_by(size, index => Size(index)) }
-
 // The definitions below are for claims.
 
 // Each cell has a key for each axis, and no region reaches past the end of one.
 pub spec fn Grid.is_valid(self) -> Bool {
-  (every cell in @filled { @has_room_for(cell) }) and every region in @exempt {
+  (every cell in @filled { is_within(cell, @sizes) }) and every region in @exempt {
     every axis, size in @sizes {
       every run in region.runs_on(axis) { run.end <= size }
     }
   }
 }
 
-pub spec fn Grid.has_room_for(self, cell: [Size]) -> Bool {
-  cell.size == @sizes.size and every axis, size in @sizes { cell[axis] < size }
-}
-
-pub spec fn Grid.has_no_cell_twice(self) -> Bool {
-  every j in 0..@filled.size {
-    every i in 0..j { @filled[i] != @filled[j] }
-  }
-}
+pub spec fn Grid.has_no_cell_twice(self) -> Bool { has_no_repeats(@filled) }
 
 // Lists the grid's combinations.
 pub spec fn Grid.cells(self) -> [Cell] { all_cells(@sizes) }
@@ -282,7 +275,7 @@ pub spec fn Grid.is_exempt(self, cell: [Size]) -> Bool {
 }
 
 pub spec fn Grid.requires(self, cell: [Size]) -> Bool {
-  @has_room_for(cell) and not @is_exempt(cell)
+  is_within(cell, @sizes) and not @is_exempt(cell)
 }
 
 pub spec fn Grid.is_filled(self, cell: [Size]) -> Bool {
@@ -291,7 +284,7 @@ pub spec fn Grid.is_filled(self, cell: [Size]) -> Bool {
 
 // What it means for a combination to be missing.
 pub spec fn Grid.is_missing(self, cell: [Size]) -> Bool {
-  @has_room_for(cell)
+  is_within(cell, @sizes)
     and (every region in @exempt { not region.holds(cell) })
     and every filled in @filled { filled != cell }
 }
@@ -303,12 +296,6 @@ pub spec fn Grid.is_order(self, axes: [Size]) -> Bool {
     and every axis in 0..@sizes.size {
       any listed in axes { listed == axis }
     }
-}
-
-pub spec fn has_no_repeats(axes: [Size]) -> Bool {
-  every j in 0..axes.size {
-    every i in 0..j { axes[i] != axes[j] }
-  }
 }
 
 pub spec fn times_held(groups: [Group], key: Int) -> Int {

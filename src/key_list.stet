@@ -2,6 +2,7 @@
 // position, so an id never changes, and is never given to another key.
 
 import ./problem { ListKey, Problem }
+import ./sequence { has_no_repeats }
 
 pub type KeyState = in_use | retired
 
@@ -67,9 +68,7 @@ pub fn KeyList.is_in_use(self, id: Size) -> Bool { @keys.value_at(id) == :in_use
 pub fn KeyList.key_at(self, id: Size) -> Str { @keys.key_at(id) }
 
 pub fn KeyList.keys_at(self, ids: [Size]) -> Set<Text> {
-  proved require every j in 0..ids.size {
-    every i in 0..j { ids[i] != ids[j] }
-  }
+  proved require has_no_repeats(ids)
 
   claim @are_keys_of(result, ids)
 

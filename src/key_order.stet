@@ -2,8 +2,8 @@
 // *place* is its position in that order.
 
 import ./extremes { ExtremesTree }
-import ./grid { has_no_repeats, indexes }
 import ./run_set { Run, RunSet, covers, is_rising, length_of, size_is_count }
+import ./sequence { has_no_repeats, indexes }
 
 // Brings some places to the front. They keep their order, and so do the others.
 pub type Move { front: List<Size>, back: List<Size> }

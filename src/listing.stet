@@ -1,8 +1,9 @@
 // Lists combinations one by one, as the package itself never does. Claims use this to say what a
 // count is, and none of it is ever built.
 
-import ./region { Cell, Region, key_on, volume_of }
+import ./region { Cell, Region, is_within, key_on, volume_of }
 import ./run_set { length_of, size_is_count }
+import ./sequence { has_no_repeats }
 
 // Every way to take one key from each side.
 pub spec fn combinations_of(sides: [List<Text>]) -> [List<Text>] {
@@ -40,10 +41,6 @@ pub spec fn cells_at(cells: [Cell], axis: Int, key: Int) -> [Cell] {
   cells.filter(cell => key_on(cell, axis) == key)
 }
 
-pub spec fn is_within(cell: [Size], sizes: [Size]) -> Bool {
-  cell.size == sizes.size and every axis, size in sizes { cell[axis] < size }
-}
-
 pub spec fn product_of(sizes: [Size]) -> Int {
   claim result >= 0 and (result == 0) == sizes.has(0)
 
@@ -58,18 +55,12 @@ pub proof fn product_grows(sizes: [Size], end: Int) {
   if end < sizes.size { product_grows(sizes[..sizes.size - 1], end) }
 }
 
-pub spec fn are_different(keys: [Text]) -> Bool {
-  every j in 0..keys.size {
-    every i in 0..j { keys[i] != keys[j] }
-  }
-}
-
 pub spec fn takes_from(sides: [List<Text>], combination: [Text]) -> Bool {
   combination.size == sides.size and every axis, keys in sides { keys.has(combination[axis]) }
 }
 
 pub proof fn combination_is_listed_once(sides: [List<Text>], combination: [Text]) {
-  require every keys in sides { are_different(keys) and keys.size <= 1 << 56 }
+  require every keys in sides { has_no_repeats(keys) and keys.size <= 1 << 56 }
   claim combinations_of(sides).count(each => each == combination)
     == Int(takes_from(sides, combination))
 

@@ -5,10 +5,11 @@
 // summary, which goes by store, and only the other stores' gaps from that one.
 
 import ./extremes { ExtremesTree }
-import ./grid { Grid, indexes }
+import ./grid { Grid }
 import ./region { Cell, Region, all_fit_in, times_in }
 import ./rows { Rows }
 import ./run_set { RunSet }
+import ./sequence { indexes }
 
 // The keys of an axis that count as late, how many regions a mix then takes, and the most runs that
 // cutting those keys out of the other keys' regions can add.

@@ -2,11 +2,11 @@
 
 part proofs/open_gaps
 
-import ./grid { Grid, indexes }
+import ./grid { Grid }
 import ./key_order { KeyOrder, Move, order_keeps_count }
-import ./listing { is_within }
-import ./region { Cell, Region, keep_in_row, key_on, volume_of, with_key }
+import ./region { Cell, Region, is_within, keep_in_row, key_on, volume_of, with_key }
 import ./run_set { RunSet, length_of, size_is_count }
+import ./sequence { indexes }
 import ./views { Views }
 
 // The numbers in `views` are places in `orders`, which only matter for speed: the public methods

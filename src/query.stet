@@ -27,9 +27,7 @@ fn Table.grid_of(self, slice: TableSlice) -> Grid {
 
 fn Table.cells_in(self, slice: TableSlice) -> List<Cell> {
   proved require slice.axis_count() == @lists.size
-  claim every j in 0..result.size {
-    every i in 0..j { result[i] != result[j] }
-  }
+  claim has_no_repeats(result)
 
   claim every cell in result {
     any ids, _ in @values { slice.stands_for(cell, ids) }

@@ -1,6 +1,5 @@
 // Blocks of combinations, as numbers. Each of a table's lists is an axis.
 
-import ./listing { is_within }
 import ./run_set { Run, RunSet, covers, length_of }
 
 // A combination, as one number for each axis.
@@ -181,6 +180,10 @@ pub spec fn key_on(cell: [Size], axis: Int) -> Int {
   if 0 <= axis < cell.size { cell[axis] } else { -1 }
 }
 
+pub spec fn is_within(cell: [Size], sizes: [Size]) -> Bool {
+  cell.size == sizes.size and every axis, size in sizes { cell[axis] < size }
+}
+
 pub spec fn with_key(cell: [Size], axis: Int, key: Int) -> [Size] {
   if 0 <= axis < cell.size and Size.of(key) is some(valid) {
     cell.with_item_at(axis, valid)
@@ -328,7 +331,7 @@ pub spec fn all_within(regions: [Region], sizes: [Size]) -> Bool {
   every region in regions { region.is_within(sizes) }
 }
 
-pub spec fn Region.is_part_of(self, other: Region) -> Bool {
+pub spec fn Region.is_inside(self, other: Region) -> Bool {
   every axis: Int {
     every key: Int {
       if @has_key(axis, key) { other.has_key(axis, key) }

@@ -3,9 +3,10 @@
 import ./budget { Allowance, Budget, cost_of }
 import ./crowded_walk { crowded_walk }
 import ./crowding { is_much_work }
-import ./grid { Grid, indexes }
+import ./grid { Grid }
 import ./region { Region, all_within, are_outside }
 import ./rows { Rows, are_rows_of }
+import ./sequence { indexes }
 import ./walk { walk }
 
 // No summary is given up before it costs this much.

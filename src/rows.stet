@@ -4,8 +4,7 @@ part proofs/rows
 
 import ./grid { Grid }
 import ./key_order { Move, is_seen_through }
-import ./listing { is_within }
-import ./region { Cell, Region, all_fit_in, any_holds, join_on, keep_in_row }
+import ./region { Cell, Region, all_fit_in, any_holds, is_within, join_on, keep_in_row }
 import ./run_set { Run, RunSet, covers }
 
 // All the gaps of a row are in one region, so a region is some rows that have the same gaps. With

@@ -126,14 +126,6 @@ pub fn RunSet.includes(self, other: RunSet) -> Bool {
   other.runs.all(run => @has_all_of(run))
 }
 
-pub fn RunSet.has_all_below(self, end: Size) -> Bool {
-  claim if result {
-    every number in 0..end { @holds(number) }
-  }
-
-  end == 0 or (@runs.first() is some(run) and run.start == 0 and end <= run.end)
-}
-
 // Returns the numbers below end that aren't in this set.
 pub fn RunSet.complement(self, end: Size) -> RunSet {
   claim every number: Int {

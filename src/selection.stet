@@ -1,10 +1,10 @@
 // How a caller names a block of combinations, to exempt it or to ask about it.
 
 import ./key_list { KeyList, are_extended, axis_of }
-import ./listing { are_different }
 import ./problem { Problem }
 import ./region { Region }
 import ./run_set { Run, RunSet, covers }
+import ./sequence { has_no_repeats }
 
 // Selects the combinations that meet all of its conditions. A list that no condition names has all
 // of its keys selected, including those that are added later.
@@ -89,7 +89,7 @@ pub proof fn selected_keys_are_exact(selection: Selection, lists: [KeyList], axi
   require 0 <= axis < lists.size
 
   spec keys = selected_keys(selection, lists)[axis]
-  claim are_different(keys) and keys.size <= lists[axis].id_count()
+  claim has_no_repeats(keys) and keys.size <= lists[axis].id_count()
   claim every key: Text {
     keys.has(key) == (lists[axis].uses(key) and is_allowed(selection.conditions, lists, axis, key))
   }

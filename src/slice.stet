@@ -7,6 +7,7 @@ import ./problem { Problem }
 import ./region { Cell, Region }
 import ./run_set { Run, RunSet }
 import ./selection { Selection, are_known, is_allowed, region_of, selected_keys }
+import ./sequence { has_no_repeats }
 
 pub type TableSlice { axes: List<Axis> }
 
@@ -81,9 +82,7 @@ pub fn TableSlice.sizes(self) -> List<Size> { @axes.map(axis => axis.ids.size) }
 // Returns the ids of an axis's keys, in order.
 pub fn TableSlice.ids(self, axis: Size) -> [Size] {
   claim result == @ids_on(axis)
-  claim every j in 0..result.size {
-    every i in 0..j { result[i] != result[j] }
-  }
+  claim has_no_repeats(result)
 
   @axes[axis].ids
 }

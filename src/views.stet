@@ -6,13 +6,13 @@
 
 part proofs/views
 
-import ./grid { Grid, indexes }
+import ./grid { Grid }
 import ./key_order { Move }
-import ./listing { is_within }
-import ./region { Cell, Region, all_fit_in, any_holds, volume_of }
+import ./region { Cell, Region, all_fit_in, any_holds, is_within, volume_of }
 import ./row_search { RowSearch, cells_outside, rows_along }
 import ./rows { Rows, are_rows_of, growing_is_safe }
 import ./run_set { RunSet }
+import ./sequence { indexes }
 
 // There's always at least one view.
 pub data Views { sizes: List<Size>, all: List<Rows> }

@@ -2,10 +2,11 @@
 
 part proofs/walk
 
-import ./grid { Grid, Group, Matches, has_no_repeats, times_held }
+import ./grid { Grid, Group, Matches, times_held }
 import ./region { Cell, Region, key_on }
 import ./rows { Rows, are_rows_of }
 import ./run_set { Run, RunSet, covers }
+import ./sequence { has_no_repeats }
 
 // Returns the gaps as rows along the last of these axes.
 pub fn walk(grid: Grid, axes: [Size]) -> Rows {
@@ -34,7 +35,7 @@ fn missing(grid: Grid, axes: [Size], matches: Matches) -> List<Region> {
     times_covered(result, axes, cell) == Int(is_gap(grid, axes, matches, cell))
   }
 
-  claim every region in result { fits_on(grid, axes, region) }
+  claim every region in result { has_sides_on(grid, axes, region) }
 
   // No row along the last axis is split between regions.
   claim every cell: Cell {
@@ -103,7 +104,7 @@ fn add_keys(edit keys_by_rest: KeysByRest, axes: [Size], rests: [Region], keys: 
   claim every grid: Grid {
     if all_fit(grid, axes, old keys_by_rest)
         and are_keys_of(grid, axes[0], keys.runs)
-        and (every rest in rests { fits_on(grid, axes[1..], rest) }) {
+        and (every rest in rests { has_sides_on(grid, axes[1..], rest) }) {
       all_fit(grid, axes, keys_by_rest)
     }
   }
@@ -128,7 +129,7 @@ fn add_keys(edit keys_by_rest: KeysByRest, axes: [Size], rests: [Region], keys: 
     invariant every grid: Grid {
       if all_fit(grid, axes, old keys_by_rest)
           and are_keys_of(grid, axes[0], keys.runs)
-          and (every each in rests { fits_on(grid, axes[1..], each) }) {
+          and (every each in rests { has_sides_on(grid, axes[1..], each) }) {
         all_fit(grid, axes, keys_by_rest)
       }
     }
@@ -157,7 +158,7 @@ fn join(keys_by_rest: KeysByRest, axes: [Size]) -> List<Region> {
 
   claim every grid: Grid {
     if all_fit(grid, axes, keys_by_rest) {
-      every region in result { fits_on(grid, axes, region) }
+      every region in result { has_sides_on(grid, axes, region) }
     }
   }
 
@@ -176,7 +177,7 @@ fn missing_on_last_axis(grid: Grid, axes: [Size], matches: Matches) -> List<Regi
     times_covered(result, axes, cell) == Int(is_gap(grid, axes, matches, cell))
   }
 
-  claim result.size <= 1 and every region in result { fits_on(grid, axes, region) }
+  claim result.size <= 1 and every region in result { has_sides_on(grid, axes, region) }
 
   axis = axes[0]
   filled = RunSet.of(matches.cells.map(cell => grid.filled[cell][axis]))

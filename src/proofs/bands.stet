@@ -3,7 +3,7 @@
 part of bands
 
 // Whether a grid requires some of what another does, and has the same values there.
-pub spec fn is_part_of(part: Grid, grid: Grid) -> Bool {
+pub spec fn is_subgrid(part: Grid, grid: Grid) -> Bool {
   part.sizes == grid.sizes
     and part.is_valid()
     and (not grid.has_no_cell_twice() or part.has_no_cell_twice())
@@ -16,7 +16,7 @@ pub spec fn is_part_of(part: Grid, grid: Grid) -> Bool {
 
 // Whether it's a part that has all that's required of each of its keys on this axis.
 pub spec fn is_band_of(band: Grid, grid: Grid, axis: Int) -> Bool {
-  is_part_of(band, grid) and every cell: Cell {
+  is_subgrid(band, grid) and every cell: Cell {
     every other: Cell {
       if band.requires(cell)
           and grid.requires(other)

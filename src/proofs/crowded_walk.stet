@@ -30,6 +30,16 @@ proof fn band_has_whole_rows(rows: Rows, band: Grid, grid: Grid, axis: Size) {
   }
 }
 
+// Joining regions doesn't change how many have a cell, unless it was in several.
+proof fn joining_keeps_times(joined: [Region], given: [Region], axes: Int) {
+  require are_joined(joined, given, axes) and adds_no_overlap(joined, given, axes)
+  claim every cell: Cell {
+    if cell.size >= axes and times_in(given, cell) <= 1 {
+      times_in(joined, cell) == times_in(given, cell)
+    }
+  }
+}
+
 // Different regions of a summary have no cell in common.
 proof fn are_apart(all: [Region], some_regions: [Region], others: [Region], cell: [Size]) {
   require every region in some_regions { all.has(region) and not others.has(region) }

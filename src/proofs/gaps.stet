@@ -22,7 +22,7 @@ pub proof fn combinations_are_exact<V: Owned>(
 
   sides = selected_keys(selected, whole.lists)
   prove every axis, keys in sides {
-    are_different(keys) and keys.size <= 1 << 56 and every key: Text {
+    has_no_repeats(keys) and keys.size <= 1 << 56 and every key: Text {
       keys.has(key)
         == (whole.lists[axis].uses(key) and is_allowed(selected.conditions, whole.lists, axis, key))
     }
@@ -57,7 +57,7 @@ proof fn cell_in_keys<V: Owned>(
   spec sides = selected_keys(selected, whole.lists)
 
   require slice.numbers(whole.lists, sides) and whole.is_grid_of(slice, grid)
-  require grid.has_room_for(cell)
+  require is_within(cell, grid.sizes)
 
   spec combination = keys_of(sides, cell)
   claim whole.is_filled(combination) == grid.is_filled(cell)
@@ -84,7 +84,7 @@ proof fn counts_in_keys<V: Owned>(
   spec sides = selected_keys(selected, whole.lists)
 
   require slice.numbers(whole.lists, sides) and whole.is_grid_of(slice, grid)
-  require are_counts_of(found, grid, cells) and every cell in cells { grid.has_room_for(cell) }
+  require are_counts_of(found, grid, cells) and every cell in cells { is_within(cell, grid.sizes) }
 
   claim whole.has_counts(cells.map(cell => keys_of(sides, cell)), found)
 

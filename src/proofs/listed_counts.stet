@@ -2,7 +2,7 @@
 
 part of counts
 
-spec fn fits_on(grid: Grid, axes: [Size], cell: [Size]) -> Bool {
+spec fn is_within_on(grid: Grid, axes: [Size], cell: [Size]) -> Bool {
   every axis in axes { 0 <= key_on(cell, axis) < grid.size_of(axis) }
 }
 
@@ -12,8 +12,8 @@ spec fn agree_on(axes: [Size], a: [Size], b: [Size]) -> Bool {
 
 // Whether the cells have each combination of these axes once.
 spec fn is_listing(grid: Grid, axes: [Size], cells: [Cell]) -> Bool {
-  (every cell in cells { fits_on(grid, axes, cell) }) and every wanted: Cell {
-    if wanted.size == grid.sizes.size and fits_on(grid, axes, wanted) {
+  (every cell in cells { is_within_on(grid, axes, cell) }) and every wanted: Cell {
+    if wanted.size == grid.sizes.size and is_within_on(grid, axes, wanted) {
       cells.count(cell => agree_on(axes, cell, wanted)) == 1
     }
   }
@@ -30,7 +30,7 @@ proof fn all_are_listed(grid: Grid, axes: [Size]) {
   claim is_listing(grid, axes, grid.cells())
 
   prove every wanted: Cell {
-    if wanted.size == grid.sizes.size and fits_on(grid, axes, wanted) {
+    if wanted.size == grid.sizes.size and is_within_on(grid, axes, wanted) {
       grid.cells().count(cell => agree_on(axes, cell, wanted)) == 1
     }
   } by {
@@ -47,12 +47,12 @@ proof fn rest_are_listed(grid: Grid, axes: [Size], cells: [Cell], key: Int) {
 
   axis = axes[0]
   prove every wanted: Cell {
-    if wanted.size == grid.sizes.size and fits_on(grid, axes[1..], wanted) {
+    if wanted.size == grid.sizes.size and is_within_on(grid, axes[1..], wanted) {
       cells_at(cells, axis, key).count(cell => agree_on(axes[1..], cell, wanted)) == 1
     }
   } by {
     full: Cell = wanted.with_item_at(axis, Size(key))
-    prove fits_on(grid, axes, full)
+    prove is_within_on(grid, axes, full)
     prove every cell in cells {
       agree_on(axes, cell, full)
         == (key_on(cell, axis) == key and agree_on(axes[1..], cell, wanted))
@@ -124,7 +124,8 @@ spec fn add_up_to(total: Int, required_size: Int, filled: Int, grid: Grid, cells
 proof fn listing_adds_up(grid: Grid, axes: [Size], regions: [Size], cells: [Cell], filled: Int) {
   require has_no_repeats(axes) and is_listing(grid, axes, cells)
   require every cell in cells {
-    grid.has_room_for(cell) and is_outside(grid, axes, regions, cell) == not grid.is_exempt(cell)
+    is_within(cell, grid.sizes)
+      and is_outside(grid, axes, regions, cell) == not grid.is_exempt(cell)
   }
 
   require filled == cells.count(cell => grid.is_filled(cell))

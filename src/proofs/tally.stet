@@ -70,7 +70,7 @@ spec fn is_next_band(
 }
 
 proof fn band_comes_next(before: Bands, after: Bands, band: Grid, grid: Grid, axis: Int, key: Int) {
-  require is_part_of(band, grid) and every cell: Cell {
+  require is_subgrid(band, grid) and every cell: Cell {
     if grid.requires(cell) {
       before.times_in(cell) == after.times_in(cell) + Int(band.requires(cell))
         and before.times_in(cell) <= 1
@@ -116,7 +116,7 @@ proof fn keys_add_up(
 
 // Each cell of a grid is just one of filled, missing and exempt.
 proof fn statuses_add_up(grid: Grid, cells: [Cell]) {
-  require every cell in cells { grid.has_room_for(cell) }
+  require every cell in cells { is_within(cell, grid.sizes) }
   claim cells.count(cell => grid.is_filled(cell))
       + cells.count(cell => grid.is_missing(cell))
       + cells.count(cell => grid.is_exempt(cell))

@@ -86,7 +86,8 @@ spec fn all_keep_on_last(keys_by_rest: KeysByRest, axes: [Size], cell: [Size]) -
   }
 }
 
-spec fn fits_on(grid: Grid, axes: [Size], region: Region) -> Bool {
+// Whether a region has some keys on each of these axes, and none beyond the grid.
+spec fn has_sides_on(grid: Grid, axes: [Size], region: Region) -> Bool {
   region.sides.size == grid.sizes.size
     and every axis in axes { region.fits_on(axis, grid.size_of(axis)) }
 }
@@ -102,7 +103,7 @@ spec fn all_fit(grid: Grid, axes: [Size], keys_by_rest: KeysByRest) -> Bool {
   require axes.size > 0
 
   every rest, runs in keys_by_rest {
-    fits_on(grid, axes[1..], rest) and are_keys_of(grid, axes[0], runs)
+    has_sides_on(grid, axes[1..], rest) and are_keys_of(grid, axes[0], runs)
   }
 }
 
