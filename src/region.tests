@@ -1,16 +1,14 @@
-fn region_of(stores: [Size], weeks: [Size]) -> Region {
-  Region { sides: [RunSet.of(stores), RunSet.of(weeks)] }
-}
+import ./sample_grids { region_with }
 
 test "joining goes on while one join makes way for another" {
   // Each of these only fits once all of those before it are joined.
   spiral: List<Region> = [
-    region_of([0], [0]),
-    region_of([0], [1]),
-    region_of([1], [0, 1]),
-    region_of([0, 1], [2]),
-    region_of([2], [0, 1, 2]),
+    region_with([[0], [0]]),
+    region_with([[0], [1]]),
+    region_with([[1], [0, 1]]),
+    region_with([[0, 1], [2]]),
+    region_with([[2], [0, 1, 2]]),
   ]
 
-  expect join_fully(spiral, 2) == [region_of([0, 1, 2], [0, 1, 2])]
+  expect join_fully(spiral, 2) == [region_with([[0, 1, 2], [0, 1, 2]])]
 }

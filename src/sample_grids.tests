@@ -5,6 +5,10 @@ import ./grid { Grid }
 import ./region { Cell, Region }
 import ./run_set { Run, RunSet }
 
+pub fn region_with(sides: [List<Size>]) -> Region {
+  Region { sides: sides.map(keys => RunSet.of(keys)) }
+}
+
 // Each region leaves one key of an axis a span or a scattering of another axis's keys. There are
 // few patterns, so that many rows have the same gaps.
 pub fn crowded_grid(edit rng: random.Rng) -> Grid {

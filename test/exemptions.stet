@@ -2,13 +2,8 @@
 // prints how long each query took.
 
 import gaps { Counts, only }
-import ../tests/tables { Layout, keys_of }
-
-data WrongAnswer { what: Text }
-
-fn check(is_right: Bool, what: Str) {
-  if not is_right { fail WrongAnswer { what } }
-}
+import ../tests/answers { check }
+import ../tests/tables { Layout, numbered }
 
 fn timed<T>(what: Str, query: fn() -> T fails gaps.Problem) -> T {
   start = Clock.monotonic()
@@ -75,7 +70,7 @@ fn spans(layout: Layout) {
 fn openings() {
   Console.print("openings")
   reports = Layout { lists: ["store", "week"] }.openings(5000, 520)
-  weeks = keys_of("week", 520)
+  weeks = numbered(520, "w")
   exempt = timed("statuses", () => {
     reports.keys("store")
       .sum(store => weeks.count(week => reports.status([store, week]) == :exempt))

@@ -2,20 +2,8 @@
 
 import gaps { Counts, Limit, Overview, Table, except, only }
 import random
-
-data WrongAnswer { what: Text }
-
-fn check(is_right: Bool, what: Str) {
-  if not is_right { fail WrongAnswer { what } }
-}
-
-fn table_of(sizes: [(Str, Size)]) -> Table<Int> {
-  var made = Table<Int>.new(sizes.map(((list, _)) => copy list))
-  for (list, size) in sizes { made.add_keys(list, numbered(size)) }
-  made
-}
-
-fn numbered(size: Size) -> List<Text> { List.filled_by(size, key => "{key}") }
+import ../tests/answers { check }
+import ../tests/tables { numbered, table_of }
 
 fn measure(name: Str, large: Table<Int>, expected: Counts, max_blocks: Int) {
   start = Clock.monotonic()
@@ -60,7 +48,7 @@ fn measure_overview(
 }
 
 fn translations() {
-  var texts = table_of([("message", 20_000), ("language", 50)])
+  var texts = table_of([20_000, 50], ["message", "language"])
   var rng = random.new(1), filled = 0
   for message in numbered(20_000) {
     for language in numbered(50) {
@@ -75,8 +63,8 @@ fn translations() {
 }
 
 // Each store opens in some week, and reports until week 400. Every tenth week is a holiday.
-fn reports() {
-  var owed = table_of([("store", 5000), ("week", 520)])
+fn openings() {
+  var owed = table_of([5000, 520], ["store", "week"])
   weeks = numbered(520)
   owed.exempt("holiday", only("week", List.filled_by(52, at => "{at * 10}")))
 
@@ -98,7 +86,7 @@ fn reports() {
 
 // No two keys have the same gaps, so this is as bad as a summary gets.
 fn diagonal() {
-  var pairs = table_of([("from", 100_000), ("to", 100_000)])
+  var pairs = table_of([100_000, 100_000], ["from", "to"])
   for key in numbered(100_000) { pairs.put([key, key], 1) }
   expected = Counts { filled: 100_000, missing: 100_000 * 99_999, exempt: 0 }
   measure("a diagonal", pairs, expected, 100_000)
@@ -106,7 +94,7 @@ fn diagonal() {
 }
 
 fn vast() {
-  var sparse = table_of([("a", 30_000), ("b", 30_000), ("c", 30_000), ("d", 30_000)])
+  var sparse = table_of([30_000, 30_000, 30_000, 30_000], ["a", "b", "c", "d"])
   for list in sparse.list_names() { sparse.exempt("half", only(list, numbered(15_000))) }
   for key in 15_000..25_000 { sparse.put(List.filled(4, "{key}"), 1) }
   required = 15_000.pow(4)
@@ -117,7 +105,7 @@ fn vast() {
 
 // Every other key of each list is exempt, so no run of keys is longer than one.
 fn checkered() {
-  var sparse = table_of([("from", 20_000), ("to", 20_000)])
+  var sparse = table_of([20_000, 20_000], ["from", "to"])
   odd = List.filled_by(10_000, at => "{2 * at + 1}")
   for list in sparse.list_names() { sparse.exempt("odd", only(list, odd)) }
   for at in 0..10_000 { sparse.put(["{2 * at}", "0"], 1) }
@@ -128,7 +116,7 @@ fn checkered() {
 
 // Half of each list's keys have an exemption of their own.
 fn closures() {
-  var sparse = table_of([("store", 100_000), ("product", 100_000), ("day", 100_000)])
+  var sparse = table_of([100_000, 100_000, 100_000], ["store", "product", "day"])
   for list in sparse.list_names() {
     for at in 0..50_000 { sparse.exempt("closed", only(list, ["{2 * at}"])) }
   }
@@ -146,7 +134,7 @@ fn closures() {
 
 // Six stores and six weeks are behind, and then 100,000 of each are added.
 fn backlog() {
-  var owed = table_of([("store", 100_070), ("week", 100_070)])
+  var owed = table_of([100_070, 100_070], ["store", "week"])
   for store in 0..70 {
     for week in 0..70 {
       (early, late) = (min(store, week), max(store, week))
@@ -162,7 +150,7 @@ fn backlog() {
 
 // A late week, a silent store and a stray for each store, and then 100,000 of each are added.
 fn new_keys() {
-  var owed = table_of([("store", 100_400), ("week", 100_104)])
+  var owed = table_of([100_400, 100_104], ["store", "week"])
   for store in 0..400 {
     for week in 0..103 {
       is_gap = (store == 7 and week >= 60) or week == store % 100
@@ -188,7 +176,7 @@ fn new_keys() {
 
 // Each of 100,000 blocks has nearly 100,000 keys, in a slice that leaves out one in a thousand.
 fn long_runs() {
-  var pairs = table_of([("from", 100_000), ("to", 100_000)])
+  var pairs = table_of([100_000, 100_000], ["from", "to"])
   for key in numbered(100_000) { pairs.put([key, key], 1) }
   skipped = List.filled_by(100, at => "{1000 * at + 999}")
   blocks = pairs.gaps(except("from", skipped).except("to", skipped))
@@ -202,7 +190,7 @@ fn long_runs() {
 }
 
 fn strays() {
-  var owed = table_of([("store", 1000), ("week", 1000)])
+  var owed = table_of([1000, 1000], ["store", "week"])
   var rng = random.new(1)
   keys = numbered(1000)
   for store in keys {
@@ -217,7 +205,7 @@ fn strays() {
 
 // The keys that have no values are scattered among those that do.
 fn scattered_values() {
-  var sparse = table_of([("store", 100_000), ("product", 100_000)])
+  var sparse = table_of([100_000, 100_000], ["store", "product"])
   var rng = random.new(1)
   for _ in 0..100_000 {
     sparse.put(["{rng.below(100_000)}", "{rng.below(100_000)}"], 1)
@@ -228,7 +216,7 @@ fn scattered_values() {
 
 fn main() {
   translations()
-  reports()
+  openings()
   diagonal()
   vast()
   checkered()

@@ -2,46 +2,11 @@
 
 import gaps { Counts, Table, only }
 import random
-
-fn named(prefix: Str, size: Size) -> List<Text> { List.filled_by(size, key => "{prefix}{key}") }
-
-// Has a value wherever `lacks(store, week)` is false. A list with another name has three keys,
-// which make no difference.
-fn reports(lists: [Text], stores: Size, weeks: Size, lacks: fn(Int, Int) -> Bool) -> Table<Int> {
-  var made = Table<Int>.new(lists)
-  for list in lists {
-    made.add_keys(list, match list {
-      "store" => named("s", stores)
-      "week" => named("w", weeks)
-      else => named("k", 3)
-    })
-  }
-
-  for store in 0..stores {
-    for week in 0..weeks {
-      if lacks(store, week) { continue }
-
-      var combinations: List<List<Text>> = [[]]
-      for list in lists {
-        keys: List<Text> = match list {
-          "store" => ["s{store}"]
-          "week" => ["w{week}"]
-          else => made.keys(list)
-        }
-
-        combinations = combinations.flat_map(start => keys.map(key => start + [key]))
-      }
-
-      for combination in combinations { made.put(combination, 1) }
-    }
-  }
-
-  made
-}
+import ./tables { Layout, numbered }
 
 // Store 64 + i lacks each week below 64 that has the bit i, and the same goes for week 64 + i.
 fn six_and_six(lists: [Text] = ["store", "week"]) -> Table<Int> {
-  reports(lists, 70, 70, (store, week) => {
+  Layout { lists }.reports(70, 70, (store, week) => {
     (early, late) = (min(store, week), max(store, week))
     early < 64 <= late and ((early >> (late - 64)) & 1) == 1
   })
@@ -90,15 +55,15 @@ test "a list that makes no difference takes no blocks, wherever it's declared" {
 
 test "any number of new stores and weeks take two more blocks" {
   var owed = six_and_six()
-  owed.add_keys("store", named("new ", 100_000))
-  owed.add_keys("week", named("new ", 100_000))
+  owed.add_keys("store", numbered(100_000, "new "))
+  owed.add_keys("week", numbered(100_000, "new "))
   expect_summary(owed, 10_014_000_384, 14)
 }
 
 test "a late store that owes nothing for the new weeks still takes one block" {
   var owed = six_and_six(each(["store", "week"], ["week", "store"]))
-  owed.exempt("closed", only("store", ["s64"]).except("week", named("w", 70)))
-  owed.add_keys("week", named("new ", 100))
+  owed.exempt("closed", only("store", ["s64"]).except("week", numbered(70, "w")))
+  owed.add_keys("week", numbered(100, "new "))
   expect_summary(owed, 384 + 69 * 100, 13)
 }
 
@@ -124,14 +89,14 @@ test "late keys share a block if they only differ where they cross others" {
 }
 
 test "stores that lack the same weeks still share a block" {
-  owed = reports(["store", "week"], 70, 70, (store, week) => store % 2 == week % 2)
+  owed = Layout { lists: ["store", "week"] }.reports(70, 70, (store, week) => store % 2 == week % 2)
   expect_summary(owed, 2450, 2)
 }
 
 test "ten of a thousand stores and ten of 520 weeks take twenty blocks" {
   var rng = random.new(1)
   coins = List.filled_by(1000, _ => List.filled_by(520, _ => rng.below(2) == 0))
-  owed = reports(["store", "week"], 1000, 520, (store, week) => {
+  owed = Layout { lists: ["store", "week"] }.reports(1000, 520, (store, week) => {
     (store % 100 == 7 or week % 52 == 7) and coins[store][week]
   })
 
@@ -178,12 +143,12 @@ fn some_backlog(edit rng: random.Rng) -> Backlog {
 fn table_with(backlog: Backlog, further: [Text], edit rng: random.Rng) -> Table<Int> {
   var lists: List<Text> = ["store", "week"] + further
   rng.shuffle(edit lists)
-  var owed = reports(lists, backlog.stores, backlog.weeks, (store, week) => {
+  var owed = Layout { lists }.reports(backlog.stores, backlog.weeks, (store, week) => {
     backlog.gaps.has((store, week))
   })
 
   for list in further {
-    unused = named("unused ", Size(rng.below(100)))
+    unused = numbered(Size(rng.below(100)), "unused ")
     owed.add_keys(list, unused)
     owed.exempt("not used", only(list, unused))
   }
@@ -195,7 +160,7 @@ test "late stores, late weeks and strays take at most a block each" (seed: u32) 
   set_time_limit(120s)
   var rng = random.new(seed)
   backlog = some_backlog(edit rng)
-  var owed = table_with(backlog, named("kind ", Size(rng.below(3))), edit rng)
+  var owed = table_with(backlog, numbered(Size(rng.below(3)), "kind "), edit rng)
 
   // It makes no difference whether the rest are filled or exempt.
   for store in some_keys(edit rng, backlog.stores, 2) {
@@ -207,10 +172,10 @@ test "late stores, late weeks and strays take at most a block each" (seed: u32) 
   expect owed.gaps().size <= backlog.max_blocks
 
   added = [0, 1, 5, 1000]
-  owed.add_keys("store", named("new ", Size(added[rng.below(4)])))
-  owed.add_keys("week", named("new ", Size(added[rng.below(4)])))
+  owed.add_keys("store", numbered(Size(added[rng.below(4)]), "new "))
+  owed.add_keys("week", numbered(Size(added[rng.below(4)]), "new "))
   expect owed.gaps().size <= backlog.max_blocks + 2
 
-  old_keys = only("store", named("s", backlog.stores)).only("week", named("w", backlog.weeks))
+  old_keys = only("store", numbered(backlog.stores, "s")).only("week", numbered(backlog.weeks, "w"))
   expect owed.gaps(old_keys).size <= backlog.max_blocks
 }

@@ -1,36 +1,13 @@
 // The owner's examples of overviews, and their edges.
 
 import gaps { ListKey, Overview, Table, except, only }
+import ./tables { Layout, numbered }
 
-fn named(prefix: Str, start: Size, end: Size) -> List<Text> {
-  List.filled_by(end - start, at => "{prefix}{start + at}")
-}
-
-// No store has reported w103, s7 has been silent since w60, and each store has one stray gap. A
-// list named "kind" has three keys, which make no difference.
-fn reports(lists: [Text] = ["store", "week"]) -> Table<Int> {
-  var made = Table<Int>.new(lists)
-  made.add_keys("store", named("s", 0, 400))
-  made.add_keys("week", named("w", 0, 104))
-  if lists.has("kind") { made.add_keys("kind", named("k", 0, 3)) }
-
-  for store in 0..400 {
-    for week in 0..103 {
-      if (store == 7 and week >= 60) or week == store % 100 { continue }
-
-      for kind in 0..if lists.has("kind") { 3 } else { 1 } {
-        combination = lists.map(list => match list {
-          "store" => "s{store}"
-          "week" => "w{week}"
-          else => "k{kind}"
-        })
-
-        made.put(combination, 1)
-      }
-    }
-  }
-
-  made
+// No store has reported w103, s7 has been silent since w60, and each store has one stray gap.
+fn late_reports(lists: [Text] = ["store", "week"]) -> Table<Int> {
+  Layout { lists }.reports(400, 104, (store, week) => {
+    week == 103 or (store == 7 and week >= 60) or week == store % 100
+  })
 }
 
 fn sizes(found: Overview) -> List<Int> { found.blocks.map(block => block.size) }
@@ -38,7 +15,7 @@ fn sizes(found: Overview) -> List<Int> { found.blocks.map(block => block.size) }
 fn last_line(found: Overview) -> Text { copy "{found}".lines().last() else panic("no text") }
 
 test "a late week and a silent store come first, and the strays are counted" {
-  owed = reports()
+  owed = late_reports()
   expect owed.counts().missing == 843 and owed.gaps().size == 101
   expect "{owed.overview(2)}" == """
     store: all 400; week: w103 (400 missing)
@@ -54,7 +31,7 @@ test "a late week and a silent store come first, and the strays are counted" {
 }
 
 test "an overview is of the selected slice, with any limit" {
-  owed = reports()
+  owed = late_reports()
   s7 = only("store", ["s7"])
   all = owed.overview(each(1_000_000_000, Int.max_value()), s7)
   expect "{all}" == "store: s7; week: w7, w60 to w103 (45 missing)"
@@ -73,7 +50,7 @@ test "an overview is of the selected slice, with any limit" {
 }
 
 test "what's exempt or retired is in no block and no count, and an earlier overview stays as it was" {
-  var owed = reports()
+  var owed = late_reports()
   earlier = owed.overview(2)
   text = "{earlier}"
   owed.exempt("too soon", earlier.blocks[0].selection())
@@ -88,7 +65,7 @@ test "what's exempt or retired is in no block and no count, and an earlier overv
 test "a list that makes no difference is taken whole, wherever it's declared" {
   var lists: List<Text> = each(["store", "week"], ["week", "store"])
   lists.insert(each(0..3), "kind")
-  found = reports(lists).overview(2)
+  found = late_reports(lists).overview(2)
   expect sizes(found) == [1200, 132] and found.left_out == 1197
 
   counts = Map<Text, Int>.of_pairs([("store", 399), ("week", 100), ("kind", 3)])
@@ -98,15 +75,15 @@ test "a list that makes no difference is taken whole, wherever it's declared" {
 }
 
 test "100,000 new stores and weeks take two blocks" {
-  var owed = reports()
-  owed.add_keys("store", named("s", 400, 100_400))
-  owed.add_keys("week", named("w", 104, 100_104))
+  var owed = late_reports()
+  owed.add_keys("store", numbered(100_000, "s", first: 400))
+  owed.add_keys("week", numbered(100_000, "w", first: 104))
   expect owed.counts().missing == 10_050_400_843
 
   found = owed.overview(3)
   expect sizes(found) == [10_040_100_400, 10_300_000, 44] and found.left_out == 399
-  expect found.blocks[0].keys("week") == named("w", 103, 100_104)
-  expect found.blocks[1].keys("store") == named("s", 400, 100_400)
+  expect found.blocks[0].keys("week") == numbered(100_001, "w", first: 103)
+  expect found.blocks[1].keys("store") == numbered(100_000, "s", first: 400)
   expect "{found}" == """
     store: all 100,400; week: all but w0 to w102 (10,040,100,400 missing)
     store: all but s0 to s399; week: w0 to w102 (10,300,000 missing)
@@ -119,15 +96,15 @@ test "100,000 new stores and weeks take two blocks" {
 }
 
 test "a table with no values is one block" {
-  var owed = reports()
+  var owed = late_reports()
   for entry in owed.entries() { owed.remove(entry.combination) }
   expect "{owed.overview(5)}" == "store: all 400; week: all 104 (41,600 missing)"
 }
 
 test "a release that twenty languages lack comes before the language that has nothing" {
   var texts = Table<Int>.new(["message", "language"])
-  texts.add_keys("message", named("m", 0, 3000))
-  texts.add_keys("language", named("l", 0, 30))
+  texts.add_keys("message", numbered(3000, "m"))
+  texts.add_keys("language", numbered(30, "l"))
   for message in 0..3000 {
     for language in 0..29 {
       is_gap = message == language or (1 <= language <= 20 and message >= 2700)
@@ -145,8 +122,8 @@ test "a release that twenty languages lack comes before the language that has no
 
 test "a block that only shows once another is taken goes first if it's larger" {
   var owed = Table<Int>.new(["store", "week"])
-  owed.add_keys("store", named("s", 0, 4))
-  owed.add_keys("week", named("w", 0, 4))
+  owed.add_keys("store", numbered(4, "s"))
+  owed.add_keys("week", numbered(4, "w"))
   for key in 0..4 { owed.put(["s{key}", "w{key}"], 1) }
 
   // Every row has three gaps. Taking w1's and w2's leaves s1 and s2 with the same two.

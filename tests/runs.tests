@@ -1,8 +1,10 @@
 // The owner's examples of runs of keys in a description, and their edges.
 
 import gaps { Table, except, only }
+import ./tables { numbered }
 
-fn table_of(list: Text, keys: [Text], missing: [Text]) -> Table<Int> {
+// Has a value for each key but the missing ones.
+fn one_list(list: Text, keys: [Text], missing: [Text]) -> Table<Int> {
   var made = Table<Int>.new([list])
   made.add_keys(list, keys)
   for key in keys {
@@ -14,7 +16,7 @@ fn table_of(list: Text, keys: [Text], missing: [Text]) -> Table<Int> {
 
 // The list has w0 to w39.
 fn weeks(missing: [Int]) -> Table<Int> {
-  table_of("week", List.filled_by(40, week => "w{week}"), missing.map(week => "w{week}"))
+  one_list("week", numbered(40, "w"), missing.map(week => "w{week}"))
 }
 
 test "keys are only written as a run if they don't all fit" {
@@ -45,7 +47,7 @@ test "the keys after all but are written the same way" {
 
 test "a run goes by the order in which keys were added" {
   months: List<Text> = "nov dec jan feb mar apr may jun jul aug sep oct".words().map(m => copy m)
-  expect "{table_of("month", months, months[1..7]).gaps()[0]}" == "month: dec to may (6 missing)"
+  expect "{one_list("month", months, months[1..7]).gaps()[0]}" == "month: dec to may (6 missing)"
 }
 
 test "the ends of a run are quoted if they could be misread" {
@@ -53,10 +55,10 @@ test "the ends of a run are quoted if they could be misread" {
     "home", "back to top", "help", "save", "open", "close", "go to", "total", "quit", "undo",
   ]
 
-  expect "{table_of("message", keys, keys[1..7]).gaps()[0]}"
+  expect "{one_list("message", keys, keys[1..7]).gaps()[0]}"
     == `message: "back to top" to "go to" (6 missing)`
 
-  expect "{table_of("message", keys, ["back to top", "total"]).gaps()[0]}"
+  expect "{one_list("message", keys, ["back to top", "total"]).gaps()[0]}"
     == `message: "back to top", total (2 missing)`
 }
 

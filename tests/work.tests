@@ -3,15 +3,7 @@
 
 import gaps { Counts, Selection, Table, everything, only }
 import random
-
-fn numbered(size: Size) -> List<Text> { List.filled_by(size, key => "{key}") }
-
-// List n is named "n", and so is key n.
-fn table_of(sizes: [Size]) -> Table<Int> {
-  var made = Table<Int>.new(numbered(sizes.size))
-  for list, size in sizes { made.add_keys("{list}", numbered(size)) }
-  made
-}
+import ./tables { numbered, table_of }
 
 test "keys that are exempted one at a time aren't tried in every combination" {
   var sales = table_of([2000, 2000, 2000])
