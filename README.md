@@ -144,7 +144,7 @@ These are proved for calls that return. The proofs are checked for tables of Int
 - **A call changes only what it names.** `add_keys`, `retire` and `restore` leave every other key as it was, `put` and `remove` every other value, and `exempt` and `lift_exemptions` every other exemption. None of them touches what the other calls change, and keys keep their order.
 - **A call is refused only for cause,** and then it changes nothing. The causes are those under "The calls", a combination with the wrong number of keys, and a new table with no lists or two of one name.
 
-The rest is only tested, mostly against a model that lists every combination (tests/model.tests):
+The rest is only tested, mostly against a model that lists every combination (tests/model/):
 - the text of a block's description, when it says "all" or "all but", and that it makes every run that it can, each as long as it can be
 - how counts and problems are worded and names are quoted, and which `Problem` a refusal gives
 - the order in which one `add_keys` adds its keys
