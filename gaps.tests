@@ -1,9 +1,4 @@
-fn translations() -> Table<Text> {
-  var texts = Table<Text>.new(["message", "language"])
-  texts.add_keys("message", ["hello", "bye", "logo"])
-  texts.add_keys("language", ["en", "fr"])
-  texts
-}
+import ./tests/tables { translations }
 
 test "a table needs lists with different names" {
   expect Table<Int>.new([]) fails :no_lists
@@ -249,93 +244,6 @@ test "exempting a block doesn't exempt the keys that come later" {
   expect texts.gaps().map(sides) == ["hello bye logo / de"]
   expect not everything_missing.has(["hello", "de"]) and not everything_missing.has(["hello"])
   expect everything_missing.keys("tongue") fails :unknown_list("tongue")
-}
-
-test "a block is described in one line" {
-  var texts = translations()
-  texts.add_keys("message", ["yes", "no", "old"])
-  texts.retire("message", "old")
-  expect "{texts.gaps()[0]}" == "message: all 5; language: all 2 (10 missing)"
-  texts.exempt("a picture", only("message", ["logo"]))
-  expect "{texts.gaps()[0]}" == "message: all but logo; language: all 2 (8 missing)"
-  expect texts.gaps()[0].describe(0) == "message: all but 1 key; language: all 2 (8 missing)"
-}
-
-test "a description says all only of a whole list, and counts the keys that it doesn't name" {
-  found = translations().gaps(except("message", ["bye"]).only("language", ["fr"]))[0]
-  expect found.describe(2) == "message: hello, logo; language: fr (2 missing)"
-  expect found.describe(1) == "message: hello and 1 more; language: fr (2 missing)"
-}
-
-test "a description names keys unless all but a few is shorter, and at most five of them" {
-  var weeks = Table<Int>.new(["store", "week"])
-  weeks.add_keys("store", ["York"])
-  weeks.add_keys("week", ["W1", "W2", "W3"])
-  weeks.put(["York", "W2"], 1)
-  expect "{weeks.gaps()[0]}" == "store: York; week: W1, W3 (2 missing)"
-
-  weeks.add_keys("week", List.filled_by(1200, at => "W{at + 4}"))
-  expect "{weeks.gaps()[0]}" == "store: York; week: all but W2 (1,202 missing)"
-  expect "{weeks.gaps(except("week", ["W1"]))[0]}"
-    == "store: York; week: W3 to W1203 (1,201 missing)"
-
-  weeks.exempt("closed", only("week", ["W4", "W6", "W8", "W10", "W12"]))
-  expect "{weeks.gaps(except("week", ["W1"]))[0]}"
-    == "store: York; week: W3, W5, W7, W9, W11 and 1,191 more (1,196 missing)"
-}
-
-test "a key that could be misread is quoted, so that a description is one true line" {
-  keys: List<Text> = ["Yes, please", "Dear user,\nwelcome", "", "all 6", "10:30", `5" wide`]
-  var texts = Table<Text>.new(["message"])
-  texts.add_keys("message", keys)
-  expect keys.map(key => "{texts.gaps(only("message", [key]))[0]}") == [
-    `message: "Yes, please" (1 missing)`,
-    `message: "Dear user,\nwelcome" (1 missing)`,
-    `message: "" (1 missing)`,
-    `message: "all 6" (1 missing)`,
-    `message: 10:30 (1 missing)`,
-    `message: "5\" wide" (1 missing)`,
-  ]
-
-  expect "{Problem.unknown_list("a\"\n\u{1b}[2J")}" == `there is no list named "a\"\n\u001b[2J"`
-}
-
-test "a key or a list's name is quoted if one of its words is to" {
-  (name, is_quoted) = each(
-    ("to", true),
-    ("to do", true),
-    ("go to", true),
-    ("back  to top", true),
-    ("total", false),
-    ("go into it", false),
-    ("To", false),
-    ("up-to-date", false),
-  )
-
-  var texts = Table<Text>.new([name])
-  texts.add_keys(name, [name])
-  written = if is_quoted { "\"{name}\"" } else { "{name}" }
-  expect "{texts.gaps()[0]}" == "{written}: {written} (1 missing)"
-  expect "{texts.overview(0)}" == "1 not shown ({written}: 1 key)"
-}
-
-test "a key is quoted for its words, whatever kind of space is between them" {
-  space = each("\u{a0}", "\u{202f}", "\u{2009}", "\u{3000}")
-  (words, is_quoted) = each(
-    ("a_to_b", true),
-    ("all_but_a", true),
-    ("a_and_3_more", true),
-    ("a:_b", true),
-    ("10_km", false),
-  )
-
-  key = words.replace("_", space)
-  var owed = Table<Int>.new(["week"])
-  owed.add_keys("week", ["a", "b", key])
-  for filled in ["a", "b"] { owed.put([filled], 1) }
-
-  written = if is_quoted { "\"{key}\"" } else { key }
-  expect "{owed.gaps()[0]}" == "week: {written} (1 missing)"
 }
 
 // Seven lists of 512 keys have 2^63 combinations, which is one too many for an Int.

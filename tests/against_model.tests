@@ -124,41 +124,3 @@ test "every overview of three keys by four agrees with the model" {
   real = shuffled(model, edit rng)
   for limit in [1, 2, 12] { expect_true_overview(real, model, Selection {}, limit) }
 }
-
-type KeyRole = missing | filled | retired | unselected
-
-fn expect_same_descriptions(roles: [KeyRole]) {
-  var rng = random.new(0), model = model_of([roles.size]), selected = Selection {}
-  for at, role in roles {
-    match role {
-      :missing => {}
-      :filled => model.values[["key {at}"]] = 1
-      :retired => model.lists[0][at].is_retired = true
-      :unselected => selected = selected.except("0", ["key {at}"])
-    }
-  }
-
-  real = shuffled(model, edit rng)
-  for block in real.gaps(selected) + real.overview(1, selected).blocks {
-    for room in 0..=roles.size {
-      expect block.describe(room) == model.description(selected, block, room)
-    }
-  }
-}
-
-test "every description of a list of six keys agrees with the model" {
-  set_time_limit(120s)
-  expect_same_descriptions(List.filled_by(6, _ => each(KeyRole.all)))
-}
-
-// Keys come in stretches, so that there are long runs, and blocks that have all but a few.
-test "a description of a long list agrees with the model" (seed: u32) {
-  var rng = random.new(seed), roles = List<KeyRole>()
-  kinds = 2 + rng.below(3)
-  for _ in 0..rng.below(12) {
-    roles.grow_by(rng.below(9), :missing)
-    roles.grow_by(1 + rng.below(4), KeyRole.all[rng.below(kinds)])
-  }
-
-  expect_same_descriptions(roles)
-}

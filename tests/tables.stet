@@ -17,6 +17,13 @@ pub fn table_of(sizes: [Size], names: List<Text>? = none) -> Table<Int> {
   made
 }
 
+pub fn translations() -> Table<Text> {
+  var texts = Table<Text>.new(["message", "language"])
+  texts.add_keys("message", ["hello", "bye", "logo"])
+  texts.add_keys("language", ["en", "fr"])
+  texts
+}
+
 // The lists in the order that they're declared, and whether their keys are added out of order. In
 // a layout's tables, a key is its list's initial and a number, such as s7.
 pub data Layout { lists: List<Text>, is_shuffled: Bool = false }
