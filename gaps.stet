@@ -374,10 +374,13 @@ pub fn Table.gaps(self, selected: Selection = Selection {}) -> List<Block> fails
   }
 
   query = @query(selected)
-  regions = summarize(query.grid)
-  spec before = (query, regions)
-  blocks = blocks_of(take query.lists, regions)
-  proof blocks_in_keys(self, selected, before.0, before.1, blocks)
+  spec asked = query
+  Query { lists, grid, .. } = take query
+  regions = summarize(grid)
+  spec summary = regions
+  blocks = blocks_of(lists, regions)
+
+  proof blocks_in_keys(self, selected, asked, summary, blocks)
   proof summary_is_exact(self, selected, blocks)
   blocks
 }
@@ -434,14 +437,15 @@ pub fn Table.overview(self, limit: Limit, selected: Selection = Selection {}) ->
   }
 
   query = @query(selected)
-  picked = pick_blocks(query.grid, limit)
-  counted = count(query.grid)
   spec asked = query
-  blocks = blocks_in_order(take query.lists, picked.regions)
+  Query { lists, grid, .. } = take query
+  picked = pick_blocks(grid, limit)
+  blocks = blocks_in_order(lists, picked.regions)
+  counted = count(grid)
   left_out = counted.missing - blocks.sum(found => found.size)
   key_counts = picked.keys_left_out.map(left => left.size())
 
-  proof counts_in_keys(self, selected, asked.slice, asked.grid, asked.grid.cells(), counted)
+  proof counts_in_keys(self, selected, asked.slice, grid, grid.cells(), counted)
   proof blocks_in_keys(self, selected, asked, picked.regions, blocks)
   proof left_out_adds_up(self, selected, blocks)
   proof left_out_in_keys(self, selected, asked, picked, blocks)

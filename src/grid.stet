@@ -59,7 +59,9 @@ pub fn Grid.is_covered(self, axes: [Size], regions: [Size]) -> Bool {
   claim if result { @has_cover(axes, regions) }
 
   regions.any(region => {
-    axes.all(axis => @exempt[region].sides[axis].has_all_of(Run { start: 0, end: @sizes[axis] }))
+    axes.all(
+      axis => @exempt[region].sides[axis].runs.first() == Run { start: 0, end: @sizes[axis] }
+    )
   })
 }
 

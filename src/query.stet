@@ -3,7 +3,7 @@
 part of gaps
 
 // What a query that answers with blocks starts from. `lists` turns the grid's numbers back into
-// keys.
+// keys. Only proofs need the slice, so a query takes the other two out, which frees its memory.
 type Query { slice: TableSlice, lists: List<SliceKeys>, grid: Grid }
 
 fn Table.query(self, selected: Selection) -> Query fails Problem {
