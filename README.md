@@ -1,7 +1,7 @@
 # gaps
-A table that knows its gaps. It expects a value for every required combination of several growing lists of keys, as when every message needs a translation in every language. It counts the missing combinations and describes them as a few blocks, without listing them.
+This package is a table that knows its gaps. Use it when you expect a value for every combination of several growing lists of keys, as when every message needs a translation in every language, or every store owes a report for every week. It counts the missing combinations and describes them as a few blocks, without listing them.
 
-Add it to a Stet project with `stet add PATH-TO-THIS-FOLDER local/gaps`.
+Add it to a Stet project with `stet add PATH-TO-THIS-FOLDER local/gaps`. Then declare your lists, add their keys, exempt what you don't expect, and put values in as they come. Ask for `counts` or `gaps` at any time.
 
 ```
 import local/gaps { Table, only }
@@ -25,6 +25,7 @@ fn main() {
   Console.print(texts.get(["hello", "fr"]) else "lost")
 }
 ```
+That prints:
 ```
 4 filled, 5 missing, 3 exempt
 message: all but logo; language: de (3 missing)
@@ -54,7 +55,7 @@ A *selection* names a block of combinations. Start from `everything()`, `only(li
 | `retire(list, key)`, `restore(list, key)` | Takes a key out of all counts and gaps and sets its values aside, or brings it back. |
 | `retired_keys(list)`, `set_aside()` | Returns the retired keys, and the values that have one. |
 
-The selection can be left out of `counts`, `counts_by`, `gaps` and `overview`, to ask about the whole table. A block has `size`, `keys(list)`, `has(combination)`, `describe(max_keys)` and `selection()`, which you can pass to `exempt` or to a query. A block is a snapshot, so its `selection()` doesn't cover keys that are added later.
+The selection can be left out of `counts`, `counts_by`, `gaps` and `overview`, to ask about the whole table. Those four calls are the *queries*, and the selected combinations whose keys are in use are a query's *slice*. What `gaps` returns is a *summary*. A block has `size`, `keys(list)`, `has(combination)`, `describe(max_keys)` and `selection()`, which you can pass to `exempt` or to a query. A block is a snapshot, so its `selection()` doesn't cover keys that are added later.
 
 An exempt combination counts as exempt even if it has a value. The value is kept and can be read, and it counts as filled once no exemption covers it.
 
@@ -101,34 +102,41 @@ A gap is *open* for a block if it's in the slice and no earlier block has it. A 
 - **Nothing large is passed over.** Each block is at least as large as the open gaps of any one row, and as the gaps that any row has left out. In a table of two lists, keys with exactly the same such gaps count together as one row.
 - **No block is larger than the one before it,** and there are fewer than the limit only if nothing is left out.
 
-A block needn't be the largest possible. It may be far from it if three or more lists have tens of thousands of scattered exemptions, as an overview then doesn't look along every list. Showing everything may take more blocks than a summary does. The same table and question always give the same overview, but a higher limit may begin with other, larger blocks.
+A block needn't be the largest possible. "Speed" says when it may be far from it. Showing everything may take more blocks than a summary does. The same table and question always give the same overview, but a higher limit may begin with other, larger blocks.
 
 ## Speed
-Each query reads all the keys, values and exemptions once, so prefer one `counts_by` to many calls of `counts`. With a million values, `counts` takes 40 to 200 ms and `gaps` about 200 ms. With 10,000 values among 8 × 10^17 combinations, they take 2 ms and 0.3 s. With 150,000 exemptions of one key each, on three lists, each takes 0.1 to 0.2 s. With six late stores, six late weeks and 100,000 new keys of each, `gaps` takes 20 ms. test/scale.stet has these cases.
+**A query about an ordinary table takes a fraction of a second.** Such a table has a few lists and most of its values, and its exemptions cover whole keys or large blocks. With a million values, `counts`, `gaps` and an overview of ten blocks each take 0.2 s or less. New keys cost little, even if they make billions of gaps: 100,000 new stores and as many new weeks add about 20 ms. Each query reads the whole table once, so prefer one `counts_by` to many calls of `counts`.
 
-`status` only tries the exemptions that are filed under its own keys, and those that have no `only` or name a great many keys with it. Half a million calls take 0.1 to 0.2 s among 100,000 exemptions.
+It's also fine for each student, store or product to have an exemption of its own, with the lists in any order. A query about 100,000 students who each take 5 of 10,000 courses takes about a second at most. If 2,000 stores and 10,000 products each trade for their own span of weeks, it takes up to about 4 s. Neither needs more than 350 MB.
 
-It's fine for each student, store or product to have an exemption of its own. The lists can be declared in any order, and the higher times here are for keys that were added out of order. No table here takes over 350 MB, and test/exemptions.stet has them.
+`status` takes under a microsecond, even among 100,000 exemptions. It only tries the exemptions that name its own keys with `only`, and those that have no `only` or name a great many keys with it.
 
-| Table | `counts` or `counts_by` | `gaps` | `overview(10)` |
-|-|-|-|-|
-| 100,000 students, who each take 5 of 10,000 courses | 0.1 to 0.4 s | 0.2 to 1 s | 0.3 to 1.1 s |
-| 1,000 stores, which each stock 2,000 of 10,000 products and close for 2 of 104 weeks | 0.05 to 0.4 s | 0.6 s | 0.6 to 0.9 s |
-| 2,000 stores and 10,000 products, which each trade for a span of 520 weeks | 0.03 to 0.5 s | 0.8 to 3 s | 0.8 to 3.5 s |
+**A table can be slow if its exemptions are scattered or it has many lists, and an overview can be slow if the table is nearly empty.** A slow query is never refused, so take care if strangers can declare lists or exemptions. The figures below are examples, and not limits.
 
-An overview first does about the work of `gaps`, and then goes through a summary along each list once for every block. With a million values and 1% missing at random, it takes 80 ms for 10 blocks, and 0.2 s for all 1,095. With 100,000 new stores and as many new weeks, 3 blocks take 10 ms. test/scale.stet has these too.
+### Tables that are slow
+An overview first does about the work of `gaps`, so it's slow on all of these too, and can take several times as long.
 
-Some tables cost far more, and a slow query is never refused. So take care if strangers can declare lists or exemptions.
-- **Thousands of keys that each have different gaps, where another long list has scattered exemptions.** The work grows with the product of the two. With 10,000 keys on each list, `gaps` takes 1 to 5 s and up to 3 GB, and `counts` up to 0.2 s. `overview(10)` took 55 s and 1.1 GB on one such table. Values can make the tables above like this. With 200,000 scattered values, the stores' ranges take 6 s and 1.8 GB for `gaps` and 9 s and 3.5 GB for `overview(10)`, and the spans of weeks take 6 s and 0.5 GB for either.
-- **Tens of thousands of scattered exemptions on three lists.** Take 1,000 stores, 10,000 products and 520 weeks, and 30,000 exemptions that each name one key of each of two lists. `counts` takes 1 s and `counts_by` up to 2 s. `gaps` takes 8 s and 0.7 GB for 510,000 blocks, and `overview(10)` 11 s and 1.2 GB. Fewer can be worse for an overview, which takes 33 s and 1.5 GB with 3,000 of them.
-- **An exemption for each key, and a further list whose keys have different values.** A summary does the work again for each of those keys. If the 100,000 students above have each grade in one of eight terms, `gaps` takes 19 s and `overview(10)` 24 s, in 0.8 GB.
-- **A dozen lists or more, with exemptions that each name several.** Each such exemption can double the time. Take lists of 5 keys, and 60 exemptions that each name one key of each of two lists, drawn at random. With 12 lists, `gaps` took 22 to 37 s and `counts` up to 1 s. With 14 lists `gaps` took 1 to 5 minutes, and with 16 it hadn't finished after 6. With 48 lists that are exempted in pairs, `counts` takes 10 to 20 s.
-- **Hundreds of lists.** The time for `gaps` grows with the cube of their number, and with the number of blocks. For 300 lists, it's 1 s with 2 blocks and 30 s with 30.
+| If your table has | What to expect |
+|-|-|
+| Thousands of keys that each have different gaps, and scattered exemptions on another long list | The work grows with the product of the two. With 10,000 keys on each list, `gaps` takes up to 5 s and 3 GB, and `overview(10)` has taken 55 s. |
+| An exemption for each key of a table with three lists, and many scattered values | With 200,000 such values, `gaps` takes 6 s and up to 1.8 GB, and `overview(10)` up to 9 s and 3.5 GB. |
+| An exemption for each key, and a further list whose keys have different values | The work is done again for each of those keys. If the students above have each grade in one of eight terms, `gaps` takes 19 s and 0.8 GB. |
+| Thousands of scattered exemptions on three lists | With 30,000 that each name a key of two lists, `counts` takes 1 s, `gaps` 8 s, and `overview(10)` 11 s and 1.2 GB. Fewer can be worse for an overview, which takes 33 s and 1.5 GB with 3,000. |
+| A dozen lists or more, and exemptions that each name several | Each such exemption can double the time. With lists of 5 keys and 60 such exemptions, `gaps` takes half a minute for 12 lists and minutes for 14, and hadn't finished after six minutes for 16. Even `counts` takes 10 to 20 s for 48 lists that are exempted in pairs. |
+| Hundreds of lists | The time for `gaps` grows with the cube of their number, and with the number of blocks. With 300 lists, it takes 30 s for 30 blocks. |
 
-An overview is slow on all of those too. With a limit of 10 it took 1.3 to 6 times as long as `gaps` on tables of 8 to 300 lists. It's also slow on these, where `gaps` isn't.
-- **Thousands of keys that each have different gaps, in a table that's nearly empty.** Each block crosses most of the rows. A limit of 10 takes 1 s with 100,000 values scattered over two lists of 100,000, and 5 s if they're on the diagonal. With 10,000 values in four lists of 30,000 it takes 4 to 15 s. These took up to 300 MB. With 20,000 stores, 3,650 days, exempt weekends and 100,000 scattered values, a limit of 10 takes 5 s, and 20 takes 21 s and 0.8 GB.
-- **A high limit on a nearly empty table.** Later blocks often turn out larger than earlier ones there, and then the blocks are chosen again, perhaps hundreds of times. With 30,000 values scattered over two lists of 10,000, a limit of 10 takes 0.1 s, 50 takes 7 s and 100 takes 22 s. With 10,000 values in 1,000 × 1,000, a limit of 100 takes 0.2 s, but showing everything takes 2 to 3 minutes. With no values, 5,000 stores and 3,650 days, and each store exempt for a span of up to 300 days, a limit of 50 takes 3 s and 100 takes 8 s.
-- **Thousands of blocks.** The time grows with the square of their number. With three lists of 100 keys and 1% missing at random, all 5,000 blocks take 4 s.
+With tens of thousands of scattered exemptions on three lists or more, **an overview's blocks may also be small,** far smaller than the largest possible. It doesn't look along every list there, to save time and memory.
+
+### Overviews that are slow
+An overview goes through the remaining gaps once for every block. So it's slow in these cases, even though `gaps` isn't.
+
+| If you ask for | What to expect |
+|-|-|
+| An overview of a nearly empty table, in which thousands of keys each have different gaps | Each block crosses most of the rows. With 10,000 to 100,000 scattered values, a limit of 10 takes 1 to 15 s. A limit of 20 has taken 21 s and 0.8 GB. |
+| A high limit, on a nearly empty table | Later blocks often turn out larger than earlier ones, and then all are chosen again, perhaps hundreds of times. A limit of 100 can take 20 s, and showing everything can take minutes. A table with no values can be slow too, if thousands of keys are each exempt for their own span of days. |
+| Thousands of blocks | The time grows with the square of their number, and 5,000 blocks take 4 s. |
+
+To time ordinary tables and some of the slow ones on your own machine, build and run test/scale.stet and test/exemptions.stet.
 
 ## What's proved and what's tested
 These are proved for calls that return. The proofs are checked for tables of Int, and the laws about several calls are in proved.stet. To rely on a claim for your own type, put one on your own function, as test/importer.sh does.
@@ -144,16 +152,10 @@ These are proved for calls that return. The proofs are checked for tables of Int
 - **A call changes only what it names.** `add_keys`, `retire` and `restore` leave every other key as it was, `put` and `remove` every other value, and `exempt` and `lift_exemptions` every other exemption. None of them touches what the other calls change, and keys keep their order.
 - **A call is refused only for cause,** and then it changes nothing. The causes are those under "The calls", a combination with the wrong number of keys, and a new table with no lists or two of one name.
 
-The rest is only tested, mostly against a model that lists every combination (tests/model/):
-- the text of a block's description, when it says "all" or "all but", and that it makes every run that it can, each as long as it can be
-- how counts and problems are worded and names are quoted, and which `Problem` a refusal gives
-- the order in which one `add_keys` adds its keys
-- the order of blocks of one size, of a block's `keys` and of `retired_keys`, and that a summary doesn't depend on the order in which values were put
-- that no two blocks of a summary could be joined into one, and that it has no more blocks than there are rows with a gap, whichever list the rows run along
-- all that "How long a summary is" promises. tests/length.tests draws tables with late stores and weeks, and the model works out the summaries that go by one list. src/row_search.tests checks that the shortest of those is never given up to save time.
-- that an overview's blocks are whole, that each is as large as any row's open gaps at its turn, and all that's said of keys that count together as one row. The model checks these on drawn tables, and on every table of 3 × 4.
-- an overview's text, which blocks it chooses, and that it doesn't depend on the order in which values were put
-- that `entries` and `set_aside` list no value twice
-- that no query goes through the missing combinations one by one. The tests ask about slices of up to 2^63 - 1, and tests/work.tests limits the work for many exemptions, values and conditions.
-- that an exemption for each key doesn't make a query take memory for every combination, or a status go through them all. tests/exemptions.tests limits the work, in every order of the lists. Memory was measured by hand.
-- that a call returns, and doesn't panic. Indexes and arithmetic are checked at run time where they aren't proved.
+The rest is only tested, mostly against the model in tests/model/, which lists every combination and shares no code with the package.
+- **The wording is only tested.** That covers the text of descriptions, overviews, counts and problems, the quoting of names, and which `Problem` a refusal gives. It includes when a description says "all" or "all but", and that it makes every run that it can, each as long as it can be.
+- **Some orders are only tested.** They are the order in which one `add_keys` adds its keys, and the order of blocks of one size, of a block's `keys` and of `retired_keys`. Tests also check that summaries and overviews don't depend on the order in which values were put, and that `entries` and `set_aside` list no value twice.
+- **A summary's length is only tested.** That covers all that "How long a summary is" promises. Tests also check that no two blocks could be joined into one, and that there are no more blocks than rows with a gap, whichever list the rows run along.
+- **An overview's choice of blocks is only tested.** That includes that they're whole, that each is as large as any row's open gaps at its turn, and all that's said of keys that count together as one row.
+- **Speed is only tested, and memory was measured by hand.** To show that no query goes through the missing combinations one by one, the tests ask about slices of up to 2^63 - 1. They also limit the work of queries and of `status` for many exemptions, values and conditions, in every order of the lists.
+- **That a call returns, and doesn't panic, is only tested.** Indexes and arithmetic are checked at run time where they aren't proved.
