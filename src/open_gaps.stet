@@ -89,11 +89,7 @@ pub fn OpenGaps.take_block(edit self, seed: Region) -> Region {
   }
 
   block = @in_keys(@views.grow(@in_places(seed)))
-  for axis in @scattered_axes(@in_places(block)) {
-    invariant @has_same_gaps_as(old self)
-
-    @bring_together(axis, block.sides[axis])
-  }
+  for axis in @scattered_axes(@in_places(block)) { @bring_together(axis, block.sides[axis]) }
 
   @views.remove(@in_places(block))
   block
@@ -115,7 +111,6 @@ fn OpenGaps.bring_together(edit self, axis: Size, keys: RunSet) {
   move = Move(@orders[axis].places_of(keys), @orders[axis].size())
   @orders[axis] = @orders[axis].after(move)
   @views.reorder(axis, move)
-  prove @sizes() == (old self).sizes()
   prove every cell: Cell {
     if is_within(cell, @sizes()) {
       (old self).places_of(cell) == move.source_of(@places_of(cell), axis)

@@ -24,6 +24,7 @@ pub fn pick_blocks(grid: Grid, limit: Limit) -> Picked {
   all_gaps = OpenGaps(grid)
   var on_offer = List<Region>()
   loop {
+    // Each round starts from all the gaps, so the last round's blocks are open again.
     invariant every offer in on_offer { all_gaps.has_all(offer) }
 
     var open = copy all_gaps

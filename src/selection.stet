@@ -199,6 +199,8 @@ proof fn new_key_is_later(
 
   // A condition can only name a key that was already there.
   prove not earlier[axis].has_key(key)
+
+  // So no condition on this list names the new one.
   prove every condition in conditions {
     if earlier.find_where(each => each.name == condition.list) == axis {
       not condition.keys.has(key)

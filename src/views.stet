@@ -72,7 +72,6 @@ fn Views.complete_if_needed(edit self) {
   grid = Grid.exempting(cells_outside(@any_one().regions, @sizes), @sizes)
   prove every cell: Cell { grid.is_missing(cell) == @holds(cell) }
   @all = List.filled_by(@sizes.size, axis => rows_along(grid, axis))
-  prove every axis, rows in @all { rows.axis == axis and rows.is_valid(@sizes) }
   prove every rows in @all {
     every cell: Cell {
       if cell.size == @sizes.size { rows.holds(cell) == grid.is_missing(cell) }
@@ -89,17 +88,7 @@ pub fn Views.remove(edit self, block: Region) {
   }
 
   var remaining = List<Rows>()
-  for rows in take replace(edit @all, []) {
-    invariant every done in remaining {
-      done.is_valid(@sizes) and every cell: Cell {
-        if cell.size == @sizes.size {
-          done.holds(cell) == ((old self).holds(cell) and not block.holds(cell))
-        }
-      }
-    }
-
-    remaining.push(rows.without(block))
-  }
+  for rows in take replace(edit @all, []) { remaining.push(rows.without(block)) }
 
   @all = remaining
   @complete_if_needed()

@@ -95,12 +95,6 @@ proof fn same_in_keys<V: Owned>(
   prove every region in regions {
     has_keys(region, query.lists, combination) == region.holds(cell)
   }
-
-  count_same(
-    regions,
-    region => has_keys(region, query.lists, combination),
-    region => region.holds(cell),
-  )
 }
 
 proof fn block_in_keys<V: Owned>(

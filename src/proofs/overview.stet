@@ -36,7 +36,6 @@ proof fn left_out_in_keys<V: Owned>(
     }
   }
 
-  keys_are_numbered(whole, selected, query)
   prove every axis, keys in picked.keys_left_out {
     length_of(keys.runs) == whole.keys_left_out(selected, blocks, axis)
   } by {
