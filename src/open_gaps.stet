@@ -148,7 +148,7 @@ pub fn OpenGaps.keys_on(self, axis: Size) -> RunSet {
 }
 
 fn OpenGaps.in_keys(self, places: Region) -> Region {
-  claim if @is_consistent() and @views.has_all(places) {
+  claim if @views.sizes == @sizes() and @views.has_all(places) {
     @has_all(result) and volume_of(result.sides) == volume_of(places.sides)
   }
 
@@ -180,7 +180,7 @@ fn OpenGaps.in_places(self, keys: Region) -> Region {
     }
   }
 
-  claim if @is_consistent() and @has_all(keys) { @views.has_all(result) }
+  claim if @views.sizes == @sizes() and @has_all(keys) { @views.has_all(result) }
 
   places = Region {
     sides: List.filled_by(@orders.size, axis => @orders[axis].places_of(keys.sides[axis])),
